@@ -1,0 +1,46 @@
+// A block is one thing on the page, with the dates and the priority that its maker gave it.
+import json { Json }
+import ./span { forever, long_ago }
+
+pub type Id = Int
+pub type EpisodeNumber = Int where it >= 1, "Use a whole number, from 1 up."
+pub type Date = Moment where long_ago < it < forever, "Use a date from 1970 to 9999."
+
+pub table Kind | label: Str {
+  link         | "Link"
+  countdown    | "Countdown"
+  announcement | "Announcement"
+  episode      | "Episode"
+}
+
+pub table Priority | label: Str | level: Int {
+  low              | "Low"      | 1
+  normal           | "Normal"   | 2
+  high             | "High"     | 3
+  urgent           | "Urgent"   | 4
+}
+
+pub data Block {
+  key id: Id,
+  kind: Kind,
+  number: EpisodeNumber? = none,
+  title: Text,
+  note: Text = "",
+  emoji: Text = "",
+  address: Text = "",
+  starts: Date? = none,
+  ends: Date? = none,
+  priority: Priority = :normal,
+  replaces: Id? = none,
+}
+  where (kind == :episode) == (number is not none), "Episodes have numbers, and nothing else does.",
+    kind != :countdown or ends is not none, "A countdown needs an end.",
+    (starts else long_ago) < (ends else forever), "A block has to start before it ends.",
+    replaces != id, "A block can't replace itself."
+
+pub Block is Json
+
+// What the builder calls a block, such as "#12 Dumplings".
+pub fn Block.name(self) -> Text {
+  if @number is some(number) { "#{number} {@title}" } else { @title }
+}

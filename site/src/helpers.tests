@@ -1,0 +1,28 @@
+// Short ways to write the blocks and the dates that tests need.
+import ./block { Block, Id, Priority }
+import ./span { Span }
+
+// A page test's clock starts at 9:00 on March 1, 2027, so day 1 is that day's midnight.
+pub fn day(number: Int) -> Moment { Moment.from_seconds(1_803_859_200) + 24h * (number - 1) }
+
+pub fn days(from: Int, until: Int) -> Span { Span { from: day(from), until: day(until) } }
+
+// A link whose title is "Link" and its id. Its dates are the numbers of days.
+pub fn link(
+  id: Id,
+  starts: Int? = none,
+  ends: Int? = none,
+  priority: Priority = :normal,
+  replaces: Id? = none,
+) -> Block {
+  Block {
+    id,
+    kind: :link,
+    title: "Link {id}",
+    address: "https://example.com/{id}",
+    starts: if starts is some(number) { day(number) } else { none },
+    ends: if ends is some(number) { day(number) } else { none },
+    priority,
+    replaces,
+  }
+}

@@ -1,0 +1,59 @@
+// When each block is active, once replacements are counted. That stretch is the block's run.
+//
+// A replacement and the block that it replaces are never active together. If the replacement has a
+// start, the other block leaves then. If it has none, it waits for the other block to leave.
+// Neither case follows a chain, so blocks that replace each other in a ring can't cause a loop.
+import ./block { Block }
+import ./span { Span, forever, long_ago }
+
+pub fn run_of(block: Block, blocks: [Block]) -> Span {
+  // A run stays within the block's own dates.
+  claim if block.starts is some(start) { result.from == start }
+  claim if block.ends is some(end) { result.until <= end }
+
+  // It's over once a replacement has started, and nothing else makes it any shorter.
+  claim every other in blocks {
+    if other.replaces == block.id and other.starts is some(start) { result.until <= start }
+  }
+
+  claim if block.starts is none and block.replaces is none { result.from == long_ago }
+  claim result.until == (block.ends else forever)
+    or blocks.any(other => other.replaces == block.id and other.starts == result.until)
+
+  Span { from: arrival(block, blocks), until: departure(block, blocks) }
+}
+
+fn arrival(block: Block, blocks: [Block]) -> Moment {
+  if block.starts is some(start) { return start }
+  awaited = block.replaces else return long_ago
+
+  // If the block that it waits for is missing, it's safer to stay hidden than to show too soon.
+  replaced = blocks.first_where(other => other.id == awaited) else return forever
+  departure(replaced, blocks)
+}
+
+fn departure(block: Block, blocks: [Block]) -> Moment {
+  var earliest: Moment = block.ends else forever
+  for other in blocks {
+    if other.replaces == block.id and other.starts is some(start) {
+      earliest = min(earliest, start)
+    }
+  }
+
+  earliest
+}
+
+pub spec fn has_unique_ids(blocks: [Block]) -> Bool {
+  every i in 0..blocks.size {
+    every j in 0..blocks.size { i == j or blocks[i].id != blocks[j].id }
+  }
+}
+
+pub proof fn handovers_are_clean(blocks: [Block], earlier: Block, later: Block) {
+  require has_unique_ids(blocks) and blocks.has(earlier) and blocks.has(later)
+  require later.replaces == earlier.id
+
+  // The two are never active together, and one that waits takes over at the very moment.
+  claim run_of(earlier, blocks).until <= run_of(later, blocks).from
+  claim if later.starts is none { run_of(later, blocks).from == run_of(earlier, blocks).until }
+}

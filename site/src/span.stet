@@ -1,0 +1,21 @@
+// Stretches of time. Each includes its first moment and leaves out its last, so when one ends as
+// another begins, they neither overlap nor leave a hole.
+
+// Every date falls between these two, so they can stand for "no start" and "no end". They're the
+// first moments of 1970 and of the year 10000.
+pub const long_ago = Moment.epoch()
+pub const forever = Moment.from_seconds(253_402_300_800)
+
+pub data Span { from: Moment, until: Moment }
+
+pub const all_time = Span { from: long_ago, until: forever }
+
+pub fn Span.has(self, at: Moment) -> Bool { @from <= at < @until }
+
+pub fn Span.is_empty(self) -> Bool { @until <= @from }
+
+pub fn Span.overlap(self, other: Span) -> Span {
+  claim every at: Moment { result.has(at) == (@has(at) and other.has(at)) }
+
+  Span { from: max(@from, other.from), until: min(@until, other.until) }
+}
