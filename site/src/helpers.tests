@@ -26,3 +26,13 @@ pub fn link(
     replaces,
   }
 }
+
+// An episode whose id is its number.
+pub fn episode(number: Int, starts: Int? = none, ends: Int? = none, replaces: Id? = none) -> Block {
+  Block {
+    ..link(number, starts: starts, ends: ends, replaces: replaces),
+    kind: :episode,
+    number,
+    title: "Episode {number}",
+  }
+}

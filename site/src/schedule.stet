@@ -1,0 +1,116 @@
+// Decides what followers see at a moment. Blocks are named here by their positions in page order.
+import ./block { Block }
+import ./runs { run_of }
+import ./span { Span }
+
+pub const max_spots = 5
+
+pub type Spots = Int where 1 <= it <= max_spots
+
+pub type Schedule {
+  pub readonly blocks: List<Block>,
+  pub readonly runs: List<Span>,
+  pub readonly spots: Spots,
+}
+  claim @runs.size == @blocks.size
+  claim every position, block in @blocks { @runs[position] == run_of(block, @blocks) }
+
+pub fn Schedule.new(blocks: [Block], spots: Spots) -> Schedule {
+  claim result.blocks == blocks and result.spots == spots
+
+  Schedule { blocks, runs: blocks.map(block => run_of(block, blocks)), spots }
+}
+
+// The three parts of the followers' page.
+pub data Lineup { top: List<Size>, more: List<Size>, archive: List<Size> }
+
+pub fn Lineup.shows(self, position: Size) -> Bool {
+  @top.has(position) or @more.has(position) or @archive.has(position)
+}
+
+pub fn Schedule.lineup(self, at: Moment) -> Lineup {
+  // Every active block is either in a top spot or listed below, and no other block is.
+  claim every position in 0..@blocks.size {
+    @runs[position].has(at) == (result.top.has(position) or result.more.has(position))
+  }
+
+  claim every position in result.top { not result.more.has(position) }
+
+  // The top spots go to the best blocks, in order, and none is left open while a block is below.
+  claim result.top.size <= @spots and (result.top.size == @spots or result.more.is_empty())
+  claim every winner in result.top {
+    every loser in result.more { outranks(@blocks, winner, loser) }
+  }
+
+  claim every spot in 1..result.top.size {
+    outranks(@blocks, result.top[spot - 1], result.top[spot])
+  }
+
+  // The archive has just the episodes that have both started and ended.
+  claim every position, block in @blocks {
+    result.archive.has(position)
+      == (block.kind == :episode and at >= @runs[position].from and at >= @runs[position].until)
+  }
+
+  top = @top_of(@ranking(at))
+  more = @active(at).filter(position => not top.has(position))
+  archive = @episodes().filter(position => @archived_from(position) <= at)
+  Lineup { top, more, archive }
+}
+
+spec fn outranks(blocks: [Block], one: Size, other: Size) -> Bool {
+  (level, other_level) = (blocks[one].priority.level, blocks[other].priority.level)
+  level > other_level or (level == other_level and one < other)
+}
+
+pub fn Schedule.positions(self) -> List<Size> { List.filled_by(@blocks.size, position => position) }
+
+// The blocks that are active, in page order.
+pub fn Schedule.active(self, at: Moment) -> List<Size> {
+  @positions().filter(position => @runs[position].has(at))
+}
+
+// The blocks that are active, best first.
+pub fn Schedule.ranking(self, at: Moment) -> List<Size> { @best_first(@active(at)) }
+
+pub fn Schedule.best_first(self, positions: [Size]) -> List<Size> {
+  positions.sorted_by(position => (-@blocks[position].priority.level, position))
+}
+
+pub fn Schedule.top_of(self, ranking: [Size]) -> List<Size> { ranking[..min(@spots, ranking.size)] }
+
+// All the episodes, from the highest number to the lowest.
+pub fn Schedule.episodes(self) -> List<Size> {
+  episodes = @positions().filter(position => @blocks[position].kind == :episode)
+  episodes.sorted_by(position => -(@blocks[position].number else 0))
+}
+
+// An episode that's replaced before it starts still waits for its start.
+pub fn Schedule.archived_from(self, position: Size) -> Moment {
+  max(@runs[position].from, @runs[position].until)
+}
+
+// These are the harms that must never happen, in terms of the dates that the maker typed.
+pub proof fn nothing_shows_early_or_late(schedule: Schedule, position: Size, at: Moment) {
+  require position < schedule.blocks.size
+
+  spec block = schedule.blocks[position]
+  spec lineup = schedule.lineup(at)
+
+  claim if block.starts is some(start) and at < start { not lineup.shows(position) }
+  claim if block.ends is some(end) and at >= end {
+    not lineup.top.has(position) and not lineup.more.has(position)
+  }
+}
+
+pub proof fn an_episode_never_vanishes(
+  schedule: Schedule,
+  position: Size,
+  filmed: Moment,
+  watched: Moment,
+) {
+  require position < schedule.blocks.size and schedule.blocks[position].kind == :episode
+  require filmed <= watched
+
+  claim if schedule.lineup(filmed).shows(position) { schedule.lineup(watched).shows(position) }
+}
