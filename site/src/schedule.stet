@@ -22,7 +22,17 @@ pub fn Schedule.new(blocks: [Block], spots: Spots) -> Schedule {
 }
 
 // The three parts of the followers' page.
+pub type Place = top | more | archive
+
 pub data Lineup { top: List<Size>, more: List<Size>, archive: List<Size> }
+
+pub fn Lineup.part(self, place: Place) -> [Size] {
+  match place {
+    :top => @top
+    :more => @more
+    :archive => @archive
+  }
+}
 
 pub fn Lineup.shows(self, position: Size) -> Bool {
   @top.has(position) or @more.has(position) or @archive.has(position)
@@ -54,8 +64,7 @@ pub fn Schedule.lineup(self, at: Moment) -> Lineup {
 
   top = @top_of(@ranking(at))
   more = @active(at).filter(position => not top.has(position))
-  archive = @episodes().filter(position => @archived_from(position) <= at)
-  Lineup { top, more, archive }
+  Lineup { top, more, archive: @archived(at) }
 }
 
 spec fn outranks(blocks: [Block], one: Size, other: Size) -> Bool {
@@ -85,9 +94,21 @@ pub fn Schedule.episodes(self) -> List<Size> {
   episodes.sorted_by(position => -(@blocks[position].number else 0))
 }
 
-// An episode that's replaced before it starts still waits for its start.
-pub fn Schedule.archived_from(self, position: Size) -> Moment {
-  max(@runs[position].from, @runs[position].until)
+fn Schedule.archived(self, at: Moment) -> List<Size> {
+  @episodes().filter(position => @runs[position].is_over(at))
+}
+
+// Nothing changes between two moments unless a run begins or ends.
+pub proof fn stands_still(schedule: Schedule, since: Moment, at: Moment) {
+  require every run in schedule.runs {
+    (run.from <= since) == (run.from <= at) and (run.until <= since) == (run.until <= at)
+  }
+
+  claim schedule.lineup(since) == schedule.lineup(at)
+
+  spec runs = schedule.runs
+  filter_same(schedule.positions(), it => runs[it].has(since), it => runs[it].has(at))
+  filter_same(schedule.episodes(), it => runs[it].is_over(since), it => runs[it].is_over(at))
 }
 
 // These are the harms that must never happen, in terms of the dates that the maker typed.

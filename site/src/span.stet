@@ -12,10 +12,27 @@ pub const all_time = Span { from: long_ago, until: forever }
 
 pub fn Span.has(self, at: Moment) -> Bool { @from <= at < @until }
 
+// A span that ends before it begins isn't over until it has begun.
+pub fn Span.is_over(self, at: Moment) -> Bool { @from <= at and @until <= at }
+
 pub fn Span.is_empty(self) -> Bool { @until <= @from }
 
 pub fn Span.overlap(self, other: Span) -> Span {
   claim every at: Moment { result.has(at) == (@has(at) and other.has(at)) }
 
   Span { from: max(@from, other.from), until: min(@until, other.until) }
+}
+
+pub fn covers(spans: [Span], at: Moment) -> Bool { spans.any(span => span.has(at)) }
+
+// Adds a span to a list. If it carries straight on from the last one, the two are joined.
+pub fn add_joined(edit spans: List<Span>, next: Span) {
+  require not next.is_empty()
+  claim every at: Moment { covers(spans, at) == (covers(old spans, at) or next.has(at)) }
+
+  if spans.last() is some(last) and last.until == next.from and not last.is_empty() {
+    spans[spans.size - 1].until = next.until
+  } else {
+    spans.push(next)
+  }
 }

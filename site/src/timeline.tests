@@ -1,0 +1,23 @@
+import ./helpers { day, days, episode, link }
+import ./span { all_time }
+
+test "an episode is pushed down by an urgent block, comes back, and is then archived" {
+  blocks = [episode(1, starts: 2, ends: 9), link(2, starts: 4, ends: 6, priority: :urgent)]
+  timeline = Timeline(Schedule(blocks, 1), days(1, 12))
+  expect timeline.stays(0, :top) == [days(2, 4), days(6, 9)]
+  expect timeline.stays(0, :more) == [days(4, 6)]
+  expect timeline.stays(0, :archive) == [days(9, 12)]
+  expect timeline.stays(1, :archive) == []
+}
+
+test "a stay isn't cut by the comings and goings of other blocks" {
+  timeline = Timeline(Schedule([link(1), link(2, starts: 4, ends: 6)], 1), all_time)
+  expect timeline.scenes.size == 3
+  expect timeline.stays(0, :top) == [all_time]
+}
+
+test "a change at this very moment is neither the next nor the previous" {
+  schedule = Schedule([link(1, starts: 2, ends: 4), link(2, starts: 4, ends: 7)], 1)
+  expect next_change(schedule, day(4)) == day(7)
+  expect previous_change(schedule, day(4)) == day(2)
+}
