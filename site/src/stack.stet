@@ -1,0 +1,138 @@
+// The blocks in page order, and the record of every episode number that has been given out.
+import json { Json }
+import ./block { Block, Date, EpisodeNumber, Id }
+import ./runs { has_unique_ids, run_of }
+import ./span { forever }
+
+pub type Stack {
+  pub readonly blocks: List<Block> = [],
+  pub readonly numbers: Map<Id, EpisodeNumber> = Map(),
+  // Episodes that have been taken off the page. They keep their numbers, and can be put back.
+  pub readonly withdrawn: Map<Id, Block> = Map(),
+}
+  // allow(slow-guard): It's one person's page, and a thousand blocks are checked in milliseconds.
+  claim has_unique_ids(@blocks)
+  // An episode keeps its number forever: each has the number that's on record for it, no number is
+  // on record for two, and nothing ever changes or removes a record.
+  claim every block in @blocks { @numbers.get(block.id) == block.number }
+  // allow(slow-guard): There's one number for each episode, so this is as small as the blocks are.
+  claim are_distinct(@numbers)
+  claim every method { keeps_all(old @numbers, @numbers) }
+
+spec fn are_distinct(numbers: Map<Id, EpisodeNumber>) -> Bool {
+  every id, number in numbers {
+    every other, other_number in numbers { id == other or number != other_number }
+  }
+}
+
+spec fn keeps_all(before: Map<Id, EpisodeNumber>, after: Map<Id, EpisodeNumber>) -> Bool {
+  every id, number in before { after.get(id) == number }
+}
+
+pub Stack is Json
+
+// A change was refused because it would have moved this number to another block, or taken it away.
+pub data NumberClash { number: EpisodeNumber }
+
+pub fn Stack.new() -> Stack { Stack {} }
+
+pub fn Stack.find(self, id: Id) -> read Block? { @blocks.first_where(block => block.id == id) }
+
+pub fn Stack.next_number(self) -> EpisodeNumber {
+  claim every _, number in @numbers { number < result }
+
+  (@numbers.values().max() else 0) + 1
+}
+
+// Puts a block's number on record, unless that would go against what's there.
+fn record(edit numbers: Map<Id, EpisodeNumber>, id: Id, number: EpisodeNumber?) {
+  if numbers.get(id) is some(own) {
+    if own != number { fail NumberClash { number: own } }
+  } else if number is some(wanted) {
+    if numbers.any((_, taken) => taken == wanted) { fail NumberClash { number: wanted } }
+    numbers[id] = wanted
+  }
+}
+
+// Saves a block in its place, or at the top of the page if it's new.
+pub fn Stack.put(edit self, block: Block) {
+  claim if fails { identical(self, old self) } else { @blocks.has(block) }
+  claim every other in old @blocks { other.id == block.id or @blocks.has(other) }
+
+  // A new block is accepted if its number is free, and so is any edit that keeps the number.
+  claim if every id, number in old @numbers { id != block.id and number != block.number } {
+    never fails
+  }
+
+  claim if (old @blocks).any(other => other.id == block.id and other.number == block.number) {
+    never fails
+  }
+
+  record(edit @numbers, block.id, block.number)
+  _ = @withdrawn.swap_remove(block.id)
+  match @blocks.find_where(other => other.id == block.id) {
+    some(position) => @blocks[position] = block
+    none => @blocks.insert(0, block)
+  }
+}
+
+// Takes a block off the page. One that was waiting for it is given the start that it had in effect,
+// so that it neither shows early nor vanishes.
+pub fn Stack.remove(edit self, id: Id) {
+  claim not @blocks.any(block => block.id == id)
+
+  position = @blocks.find_where(block => block.id == id) else return
+  leaves = run_of(@blocks[position], @blocks).until
+  removed = @blocks.remove(position)
+  if removed.kind == :episode { @withdrawn[id] = removed }
+  @blocks =
+    @blocks.map(block => if block.replaces == id { cut_loose(block, leaves) } else { block })
+}
+
+// A block that would never have had its turn goes on waiting.
+fn cut_loose(block: Block, turn: Moment) -> Block {
+  claim result.id == block.id and result.number == block.number
+
+  if block.starts is not none { return Block { ..block, replaces: none } }
+  start = Date.of(turn) else return block
+  if start >= (block.ends else forever) { return block }
+  Block { ..block, starts: start, replaces: none }
+}
+
+// Moves a block to just before another, or else to the end.
+pub fn Stack.move(edit self, id: Id, before: Id?) {
+  claim is_permutation(@blocks, old @blocks)
+
+  position = @blocks.find_where(block => block.id == id) else return
+  moved = @blocks.remove(position)
+  @blocks.insert(@blocks.find_where(block => before == block.id) else @blocks.size, moved)
+}
+
+// Takes the blocks of another version of this page, as Undo and opening a backup do. The numbers of
+// both stay on record, so going back never frees one.
+pub fn Stack.change_to(edit self, version: Stack) {
+  claim if fails { identical(self, old self) } else { @blocks == version.blocks }
+
+  var numbers = @numbers
+  for id, number in version.numbers {
+    invariant are_distinct(numbers) and keeps_all(@numbers, numbers)
+
+    record(edit numbers, id, number)
+  }
+
+  for done, block in version.blocks {
+    invariant are_distinct(numbers) and keeps_all(@numbers, numbers)
+    invariant every earlier in version.blocks[..done] { numbers.get(earlier.id) == earlier.number }
+
+    record(edit numbers, block.id, block.number)
+  }
+
+  withdrawn = withdrawn_by_change(self, version)
+  self = Stack { blocks: version.blocks, numbers, withdrawn }
+}
+
+fn withdrawn_by_change(from: Stack, to: Stack) -> Map<Id, Block> {
+  known = to.withdrawn.values() + from.withdrawn.values() + from.blocks
+  left_out = known.filter(block => block.kind == :episode and to.find(block.id) is none)
+  Map.of(left_out, block => (block.id, block))
+}

@@ -1,0 +1,75 @@
+import ./helpers { day, episode, link }
+
+fn stack_of(blocks: [Block]) -> Stack {
+  var stack = Stack()
+  for block in reverse blocks { stack.put(block) }
+  stack
+}
+
+fn Stack.ids(self) -> List<Id> { @blocks.map(block => block.id) }
+
+test "a new block goes at the top, and an edited one stays where it is" {
+  var stack = stack_of([link(1), link(2)])
+  stack.put(link(3))
+  stack.put(link(2, ends: 4))
+  expect stack.blocks == [link(3), link(1), link(2, ends: 4)]
+}
+
+test "a block moves before another, or to the end" {
+  var stack = stack_of([link(1), link(2), link(3)])
+  stack.move(3, 2)
+  expect stack.ids() == [1, 3, 2]
+  stack.move(1, none)
+  expect stack.ids() == [3, 2, 1]
+}
+
+test "an episode can't be renumbered, and its number can't go to another" {
+  var stack = stack_of([episode(7)])
+  expect stack.put(Block { ..episode(7), number: 8 }) fails NumberClash { number: 7 }
+  expect stack.put(link(7)) fails NumberClash { number: 7 }
+  expect stack.put(Block { ..episode(8), number: 7 }) fails NumberClash { number: 7 }
+}
+
+test "a withdrawn episode keeps its number, and can be put back" {
+  var stack = stack_of([episode(7), link(1)])
+  stack.remove(7)
+  stack.remove(1)
+  expect stack.withdrawn.keys() == [7] and stack.next_number() == 8
+  expect stack.put(Block { ..episode(8), number: 7 }) fails NumberClash { number: 7 }
+  stack.put(episode(7))
+  expect stack.ids() == [7] and stack.withdrawn.size == 0
+}
+
+test "removing a block leaves the one that waited for it with the same start" {
+  var stack = stack_of([link(1, ends: 9), link(2, replaces: 1), link(3, starts: 5, replaces: 1)])
+  stack.remove(1)
+  expect stack.blocks == [link(2, starts: 5), link(3, starts: 5)]
+}
+
+test "removing a block that never leaves doesn't reveal the one that waited for it" {
+  var stack = stack_of([link(1), link(2, replaces: 1)])
+  stack.remove(1)
+  expect not run_of(stack.blocks[0], stack.blocks).has(day(1))
+}
+
+test "going back to an earlier version doesn't free a number" {
+  earlier = stack_of([episode(1)])
+  var stack = stack_of([episode(2), episode(1)])
+  stack.change_to(earlier)
+  expect stack.ids() == [1] and stack.withdrawn.keys() == [2] and stack.next_number() == 3
+}
+
+test "a version that gives a number to a different episode is refused" {
+  var stack = stack_of([episode(1)])
+  other = stack_of([Block { ..episode(2), number: 1 }])
+  expect stack.change_to(other) fails NumberClash { number: 1 }
+}
+
+test "a saved stack reads back, unless it has been made to break the rules" {
+  stack = stack_of([episode(2, starts: 1), episode(1)])
+  saved = json.encode(stack)
+  expect json.try_decode<Stack>(saved) == stack
+  expect json.try_decode<Stack>(saved.replace(`"number":2`, `"number":1`)) is none
+  expect json.try_decode<Stack>(saved.replace(`"number":2`, `"number":1`).replace("[2,2]", "[2,1]"))
+    is none
+}
