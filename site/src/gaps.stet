@@ -1,0 +1,79 @@
+// Finds the times when followers would arrive and find something missing.
+import ./schedule { Lineup, Schedule }
+import ./span { Span }
+import ./timeline { Timeline }
+
+pub type Shortage =
+  | open_spots(count: Int)
+  | no_episode
+  | late_handover(replaced: Size, replacement: Size)
+
+pub data Gap { span: Span, shortage: Shortage }
+
+// Every gap in the timeline, soonest first.
+pub fn find_gaps(timeline: Timeline) -> List<Gap> {
+  // Open spots are reported at every moment when there are some, and at no other.
+  claim every at: Moment {
+    reports_open_spots(result, at) == has_open_spots(timeline, at)
+  }
+
+  gaps = open_spots(timeline) + no_episode(timeline) + late_handovers(timeline)
+  gaps.sorted_by(gap => gap.span.from)
+}
+
+spec fn reports_open_spots(gaps: [Gap], at: Moment) -> Bool {
+  gaps.any(gap => gap.shortage is :open_spots(_) and gap.span.has(at))
+}
+
+spec fn has_open_spots(timeline: Timeline, at: Moment) -> Bool {
+  timeline.within.has(at) and timeline.schedule.lineup(at).top.size < timeline.schedule.spots
+}
+
+fn open_spots(timeline: Timeline) -> List<Gap> {
+  claim every at: Moment {
+    reports_open_spots(result, at) == has_open_spots(timeline, at)
+  }
+
+  var gaps = List<Gap>()
+  for filled in 0..timeline.schedule.spots {
+    spans = timeline.spans_where(lineup => lineup.top.size == filled)
+    gaps += spans.map(span => Gap { span, shortage: :open_spots(timeline.schedule.spots - filled) })
+  }
+
+  gaps
+}
+
+// A page that has no episodes at all isn't missing one.
+fn no_episode(timeline: Timeline) -> List<Gap> {
+  claim every gap in result { gap.shortage is :no_episode }
+
+  schedule = timeline.schedule
+  if schedule.episodes().is_empty() { return [] }
+  spans = timeline.spans_where(lineup => not has_current_episode(schedule, lineup))
+  spans.map(span => Gap { span, shortage: :no_episode })
+}
+
+fn has_current_episode(schedule: Schedule, lineup: Lineup) -> Bool {
+  (lineup.top + lineup.more).any(position => schedule.blocks[position].kind == :episode)
+}
+
+// The waits between a block's leaving and its replacement's start.
+fn late_handovers(timeline: Timeline) -> List<Gap> {
+  claim every gap in result { gap.shortage is :late_handover(_, _) }
+
+  schedule = timeline.schedule
+  var gaps = List<Gap>()
+  for replaced, block in schedule.blocks {
+    replacements = schedule.positions().filter(
+      other => schedule.blocks[other].replaces == block.id and not schedule.runs[other].is_empty()
+    )
+    first = replacements.min_by(other => schedule.runs[other].from) else continue
+    wait = Span { from: schedule.runs[replaced].until, until: schedule.runs[first].from }
+    span = wait.overlap(timeline.within)
+    if not span.is_empty() {
+      gaps.push(Gap { span, shortage: :late_handover(replaced, first) })
+    }
+  }
+
+  gaps
+}
