@@ -1,0 +1,25 @@
+// Everything that the maker has set up. It's what the browser saves, and what a backup holds.
+import json { Json }
+import ./schedule { Schedule, Spots }
+import ./stack { Stack }
+
+pub table Theme | label: Str {
+  peach         | "Peach"
+  matcha        | "Matcha"
+  lagoon        | "Lagoon"
+  paper         | "Paper"
+  midnight      | "Midnight"
+}
+
+pub data Profile { name: Text = "", bio: Text = "", emoji: Text = "👋", theme: Theme = :peach }
+
+// `id` tells a backup of this page from a backup of another.
+pub data Plan { id: Int, profile: Profile = Profile {}, spots: Spots = 3, stack: Stack = Stack() }
+
+pub Plan is Json
+
+pub fn Plan.schedule(self) -> Schedule { Schedule(@stack.blocks, @spots) }
+
+pub fn Profile.heading(self) -> Text {
+  if @name.is_blank() { "My links" } else { @name }
+}

@@ -1,0 +1,11 @@
+// The plan, which is saved in the browser. Other files change it only by the functions here.
+import storage
+import ./sample { sample_plan }
+import ./wording { local_day, local_midnight }
+
+var sample = sample_plan(local_midnight(local_day(Clock.now())))
+
+live saved = storage.slot("plan", @sample)
+
+pub live plan = @saved.value
+pub live schedule = @plan.schedule()
