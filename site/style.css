@@ -31,3 +31,16 @@ body { background: var(--desk); }
   box-shadow: 0 16px 36px -16px #0007;
   scrollbar-width: none;
 }
+
+/* The axis, the lanes and the blocks all use this grid, so that their times line up. */
+.chart-row { display: grid; grid-template-columns: var(--names) minmax(0, 1fr); align-items: center; }
+:root { --names: clamp(220px, 22vw, 320px); }
+
+.time-bar {
+  grid-area: time;
+  padding: 12px 20px 0 16px;
+  border: 1px solid var(--border);
+  border-bottom: 0;
+  border-radius: 16px 16px 0 0;
+  background: var(--card);
+}

@@ -1,8 +1,10 @@
 // Marquee builds a link page whose blocks come and go on a schedule.
 import icons { Icon }
+import widgets/tooltips
 import ./playhead
 import ./preview { Preview }
 import ./store
+import ./time_bar { TimeBar }
 
 view Page() {
   live lineup = store.schedule.lineup(playhead.moment)
@@ -13,6 +15,7 @@ view Page() {
       <p class="muted wide-only">"A link page that keeps its own schedule"</p>
     </header>
     <main>
+      <TimeBar/>
       <aside class="stage" aria-label="What followers see">
         <div class="phone">
           <Preview
@@ -24,5 +27,6 @@ view Page() {
         </div>
       </aside>
     </main>
+    <tooltips.Tooltips/>
   </div>
 }

@@ -1,4 +1,5 @@
-// Short ways to write the blocks and the dates that tests need.
+// Short ways to write the blocks and the dates that tests need, and to use the page.
+import test_tabs { BrowserTab, css }
 import ./block { Block, Id, Priority }
 import ./span { Span }
 
@@ -35,4 +36,14 @@ pub fn episode(number: Int, starts: Int? = none, ends: Int? = none, replaces: Id
     number,
     title: "Episode {number}",
   }
+}
+
+pub fn shown_time(tab: BrowserTab) -> Text { tab.texts(css(".moment"))[0] }
+
+pub fn top_spots(tab: BrowserTab) -> List<Text> { tab.texts(css(".top-spots strong")) }
+
+pub fn preview_at(tab: BrowserTab, local_time: Str) {
+  tab.click(css(".moment"))
+  tab.type("Preview at", local_time)
+  tab.click("Go")
 }

@@ -1,7 +1,7 @@
 // Cuts a stretch of time into scenes, during each of which the page stands still. The builder's
 // chart, the search for gaps and the exported page are all read from these.
 import ./schedule { Lineup, Place, Schedule, stands_still }
-import ./span { Span, add_joined, covers, forever }
+import ./span { Span, add_joined, covers, forever, long_ago }
 
 pub data Scene { span: Span, lineup: Lineup } where span.from < span.until
 
@@ -74,20 +74,20 @@ pub fn Timeline.stays(self, position: Size, place: Place) -> List<Span> {
 }
 
 // The first moment after `after` at which a run begins or ends.
-pub fn next_change(schedule: Schedule, after: Moment) -> Moment? {
+fn next_change(schedule: Schedule, after: Moment) -> Moment? {
   claim if result is some(next) { next > after }
   claim every run in schedule.runs {
     (run.from <= after or result is some(next) and next <= run.from)
       and (run.until <= after or result is some(later) and later <= run.until)
   }
 
-  edges(schedule).filter(edge => edge > after).min()
+  edges(schedule.runs).filter(edge => edge > after).min()
 }
 
-pub fn previous_change(schedule: Schedule, before: Moment) -> Moment? {
-  edges(schedule).filter(edge => edge < before).max()
+// The moments at which a block comes or goes, in order.
+pub fn changes(schedule: Schedule) -> List<Moment> {
+  runs = schedule.runs.filter(run => not run.is_empty())
+  edges(runs).filter(edge => long_ago < edge < forever).sorted()
 }
 
-fn edges(schedule: Schedule) -> List<Moment> {
-  schedule.runs.map(run => run.from) + schedule.runs.map(run => run.until)
-}
+fn edges(runs: [Span]) -> List<Moment> { runs.map(run => run.from) + runs.map(run => run.until) }

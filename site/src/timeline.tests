@@ -16,8 +16,12 @@ test "a stay isn't cut by the comings and goings of other blocks" {
   expect timeline.stays(0, :top) == [all_time]
 }
 
-test "a change at this very moment is neither the next nor the previous" {
+test "a change at this very moment isn't the next one" {
   schedule = Schedule([link(1, starts: 2, ends: 4), link(2, starts: 4, ends: 7)], 1)
   expect next_change(schedule, day(4)) == day(7)
-  expect previous_change(schedule, day(4)) == day(2)
+}
+
+test "the changes leave out open ends, and blocks that never run" {
+  blocks = [link(1, starts: 6), link(2, ends: 4), link(3, ends: 9, replaces: 1)]
+  expect changes(Schedule(blocks, 1)) == [day(4), day(6)]
 }

@@ -18,6 +18,13 @@ pub fn time_left(left: Duration) -> Text {
 expect time_left(49h + 3m + 4s) == "2d 01h 03m 04s"
 expect time_left(1ms) == "0d 00h 00m 01s"
 
+// A moment with its weekday, such as "Fri, Mar 5, 6:00 PM". It has its year if that isn't this one.
+pub fn when(at: Moment, now: Moment) -> Text {
+  is_this_year = local_day(at).year == local_day(now).year
+  day = locale.moment_date(at, if is_this_year { :month_and_day } else { :medium })
+  "{locale.moment_date(at, :short_weekday)}, {day}, {locale.moment_time(at)}"
+}
+
 pub fn local_day(at: Moment) -> time.Date { locale.local_date(at) else time.date(at) }
 
 pub fn local_midnight(day: time.Date) -> Moment {

@@ -1,0 +1,71 @@
+import test_tabs { BrowserTab, css, open_blank_tab, open_tab, wait }
+import ./helpers { preview_at, shown_time, top_spots }
+
+with test_tabs
+
+test "the slider shows what followers will see, and Back to now returns" {
+  tab = open_tab("/")
+  expect shown_time(tab) == "Mon, Mar 1, 9:00 AM"
+
+  // The chart begins on February 25, and the slider counts hours.
+  tab.type("Time", "{24 * 9 + 19}")
+  expect shown_time(tab) == "Sat, Mar 6, 7:00 PM"
+  expect top_spots(tab) == ["Supper club pop-up", "My cookbook is coming", "One-pan gnocchi"]
+  expect tab.texts(css(".tile-clock")) == ["3d 15h 00m 00s"]
+  expect tab.texts(css(".archive small")) == ["Episode 41", "Episode 40", "Episode 39"]
+  tab.click("Back to now")
+  expect shown_time(tab) == "Mon, Mar 1, 9:00 AM" and tab.is_visible("Right now")
+}
+
+test "the countdown gives way to its replacement at the very minute" {
+  tab = open_tab("/")
+  preview_at(tab, "2027-03-10T09:59")
+  expect top_spots(tab)[0] == "My cookbook is coming"
+  tab.click("Next change")
+  expect shown_time(tab) == "Wed, Mar 10, 10:00 AM"
+  expect top_spots(tab) == ["Order the cookbook", "One-pan gnocchi", "Recipes by email"]
+  tab.click("Previous change")
+  expect shown_time(tab) == "Mon, Mar 8, 12:00 AM"
+}
+
+test "the chart follows the playhead to a far date, where nothing more changes" {
+  tab = open_tab("/")
+  preview_at(tab, "2031-07-20T12:30")
+  expect shown_time(tab) == "Sun, Jul 20, 2031, 12:30 PM"
+  expect tab.texts(css(".month-name")) == ["July 2031"]
+  expect tab.is_disabled("Next change")
+}
+
+test "zooming and turning change the days on the axis" {
+  tab = open_tab("/")
+  tab.click("Week")
+  expect tab.texts(css(".mark small")) == ["Sun", "Mar", "Tue", "Wed", "Thu", "Fri", "Sat"]
+  tab.click("Later")
+  expect shown_time(tab) == "Mon, Mar 8, 9:00 AM"
+  tab.click("Earlier")
+  tab.click("Earlier")
+  expect shown_time(tab) == "Mon, Feb 22, 9:00 AM"
+}
+
+test "playing stops when the slider is grabbed, and at the chart's end" {
+  tab = open_tab("/")
+  tab.click("Play")
+  wait(1s)
+  tab.type("Time", "660")
+  wait(1s)
+  expect shown_time(tab) == "Wed, Mar 24, 12:00 PM"
+  tab.click("Play")
+  wait(1s)
+  expect shown_time(tab) == "Wed, Mar 24, 11:00 PM" and tab.is_visible("Play")
+}
+
+test "times are in the maker's own zone, across a change of the clocks" {
+  tab = open_blank_tab()
+  tab.set_time_zone("America/New_York")
+  tab.visit("/")
+  expect shown_time(tab) == "Mon, Mar 1, 4:00 AM"
+
+  // The clocks go forward on March 14, so 18 days of 24 hours end at 1:00.
+  tab.type("Time", "{24 * 18}")
+  expect shown_time(tab) == "Mon, Mar 15, 1:00 AM"
+}
