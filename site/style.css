@@ -5,26 +5,42 @@
 
 :root {
   --radius: 10px;
+  --names: clamp(240px, 23vw, 340px);
   --desk: light-dark(#f5f2ee, #141217);
 }
 
 body { background: var(--desk); }
 
-.builder { display: grid; grid-template: auto minmax(0, 1fr) / minmax(0, 1fr); height: 100dvh; }
+.kind-link { --kind: light-dark(#1c68c7, #74b0f7); }
+.kind-countdown { --kind: light-dark(#b85c00, #f5b95a); }
+.kind-announcement { --kind: light-dark(#c42a6c, #f78bb8); }
+.kind-episode { --kind: light-dark(#0b7a62, #5bd0b2); }
+
+.top-bar { display: flex; align-items: center; gap: 8px 14px; min-height: 56px; padding: 0 20px; }
+.top-bar h1 { display: flex; align-items: center; gap: 8px; margin: 0; font-size: 1.3rem; font-weight: 800; letter-spacing: -0.03em; }
+.top-bar p { margin: 0; }
+.top-bar h1 svg { box-sizing: content-box; width: 18px; height: 18px; padding: 6px; border-radius: 9px; background: var(--primary); color: var(--primary-foreground); }
+
 .builder > main {
   display: grid;
-  grid-template: "time stage" auto "work stage" minmax(0, 1fr) / minmax(0, 1fr) clamp(310px, 26vw, 400px);
-  column-gap: 20px;
+  grid-template-columns: minmax(0, 1fr) clamp(310px, 26vw, 400px);
+  align-items: start;
+  gap: 20px;
+  max-width: 1900px;
+  margin: 0 auto;
   padding: 0 20px 16px;
 }
 
-.top-bar { display: flex; align-items: center; gap: 8px 14px; min-height: 56px; padding: 0 20px; }
-.top-bar h1 { display: flex; align-items: center; gap: 8px; font-size: 1.3rem; font-weight: 800; letter-spacing: -0.03em; }
-.top-bar h1 svg { box-sizing: content-box; width: 18px; height: 18px; padding: 6px; border-radius: 9px; background: var(--primary); color: var(--primary-foreground); }
+.board { min-height: calc(100dvh - 72px); border: 1px solid var(--border); border-radius: 16px; background: var(--card); }
+.work { padding: 0 20px 16px 16px; }
 
-.stage { display: grid; grid-area: stage; min-height: 0; }
+/* The axis, the lanes and the blocks all use this grid, so that their times line up. */
+.chart-row { display: grid; grid-template-columns: var(--names) minmax(0, 1fr); align-items: center; }
+.lane-name { display: flex; gap: 10px; min-width: 0; padding-right: 10px; font-size: 0.85rem; white-space: nowrap; }
+.overlaid { position: relative; }
+
+.stage { position: sticky; top: 16px; display: grid; height: min(100dvh - 72px, 860px); }
 .phone {
-  max-height: 860px;
   overflow: hidden auto;
   border: 8px solid light-dark(#211c29, #38323f);
   border-radius: 40px;
@@ -32,15 +48,7 @@ body { background: var(--desk); }
   scrollbar-width: none;
 }
 
-/* The axis, the lanes and the blocks all use this grid, so that their times line up. */
-.chart-row { display: grid; grid-template-columns: var(--names) minmax(0, 1fr); align-items: center; }
-:root { --names: clamp(220px, 22vw, 320px); }
-
-.time-bar {
-  grid-area: time;
-  padding: 12px 20px 0 16px;
-  border: 1px solid var(--border);
-  border-bottom: 0;
-  border-radius: 16px 16px 0 0;
-  background: var(--card);
-}
+/* A bar's weight says where on the page its block is. */
+.stay-top { background: var(--kind); color: var(--card); }
+.stay-more { background: color-mix(in srgb, var(--kind) 28%, var(--card)); }
+.stay-archive { background: repeating-linear-gradient(90deg, var(--kind) 0 3px, transparent 3px 7px) center / 100% 3px no-repeat; }

@@ -47,3 +47,11 @@ pub fn preview_at(tab: BrowserTab, local_time: Str) {
   tab.type("Preview at", local_time)
   tab.click("Go")
 }
+
+// What each bar in a part of the chart says of itself.
+pub fn bars(tab: BrowserTab, row: Str) -> List<Text> {
+  List.filled_by(
+    tab.count(css("{row} .bar")),
+    at => tab.name_of(css("{row} .bar:nth-child({at + 1})")),
+  )
+}

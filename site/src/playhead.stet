@@ -14,7 +14,9 @@ pub var picked: Moment? = none
 pub var days = Days.around(local_day(Clock.now()), :month)
 pub var is_playing = false
 
+pub live today = local_day(@now)
 pub live moment = @picked else @now
+pub live lineup = store.schedule.lineup(@moment)
 pub live span = @days.span()
 
 // Where the slider is, and where it ends.

@@ -1,5 +1,6 @@
 // The plan, which is saved in the browser. Other files change it only by the functions here.
 import storage
+import ./block { Id }
 import ./sample { sample_plan }
 import ./wording { local_day, local_midnight }
 
@@ -9,3 +10,5 @@ live saved = storage.slot("plan", @sample)
 
 pub live plan = @saved.value
 pub live schedule = @plan.schedule()
+
+pub fn move(id: Id, before: Id?) { @saved.change(plan => plan.stack.move(id, before)) }

@@ -1,3 +1,4 @@
+.time-bar { position: sticky; top: 0; z-index: 3; padding: 12px 20px 0 16px; border-radius: 16px 16px 0 0; background: var(--card); }
 .time-controls { display: flex; flex-wrap: wrap; align-items: center; gap: 4px 14px; margin-bottom: 8px; }
 .transport, .pager { display: flex; align-items: center; gap: 2px; }
 .pager { margin-inline-start: auto; }
@@ -8,7 +9,7 @@
 .moment { font-size: 1.25rem; font-weight: 750; font-variant-numeric: tabular-nums; letter-spacing: -0.02em; line-height: 1.25; }
 .moment:hover { color: var(--primary-text); }
 .readout small { height: 1.25rem; font-size: 0.82rem; }
-.month-name { color: var(--muted-foreground); font-size: 0.82rem; font-weight: 600; }
+.days-shown { color: var(--muted-foreground); font-size: 0.82rem; font-weight: 600; }
 
 .axis { position: relative; height: 54px; }
 .axis::before { content: ""; position: absolute; inset: auto 0 7px; height: 6px; border-radius: 3px; background: var(--border); }

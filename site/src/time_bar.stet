@@ -1,6 +1,7 @@
 // The slider, and the other ways to choose the moment that's previewed.
 import icons { Icon }
 import locale
+import time
 import widgets/menus
 import ./block { Date }
 import ./playhead
@@ -15,7 +16,9 @@ pub view TimeBar() {
       <Pager/>
     </div>
     <div class="chart-row">
-      <span class="month-name">{locale.date(playhead.days.first, :month_and_year)}</span>
+      <span class="days-shown">
+        "{locale.date(playhead.days.first, :month_and_day)} to {locale.date(playhead.days.last())}"
+      </span>
       <Slider/>
     </div>
   </section>
@@ -57,7 +60,7 @@ view Transport() {
 view Readout() {
   <div class="readout">
     <menus.Popover class="plain moment" popup_label="Go to a time" data-tip="Go to an exact time">
-      view label() { {when(playhead.moment, playhead.now)} }
+      view label() { {when(playhead.moment, playhead.today)} }
       <ExactTime/>
     </menus.Popover>
     if playhead.picked is some(at) {
@@ -124,7 +127,7 @@ view Slider() {
     <input
       type="range"
       aria-label="Time"
-      aria-valuetext={when(playhead.moment, playhead.now)}
+      aria-valuetext={when(playhead.moment, playhead.today)}
       min="0"
       max={playhead.last_step}
       value={playhead.step}
@@ -141,13 +144,14 @@ view Marks() {
       style.left="{percent_through(playhead.span, local_midnight(day))}%"
       aria-hidden="true"
     >
-      <small>
-        {locale.date(
-          day,
-          if playhead.days.zoom == :season or day.day == 1 { :short_month } else { :short_weekday },
-        )}
-      </small>
+      <small>{mark_caption(day, playhead.days.zoom)}</small>
       "{day.day}"
     </span>
   }
+}
+
+table mark_caption(day: time.Date, zoom: Zoom) -> Text {
+  _ | :week   => locale.date(day, :short_weekday)
+  _ | :month  => locale.date(day, :short_weekday).first_chars(2)
+  _ | :season => locale.date(day, :short_month)
 }

@@ -32,14 +32,14 @@ test "the chart follows the playhead to a far date, where nothing more changes" 
   tab = open_tab("/")
   preview_at(tab, "2031-07-20T12:30")
   expect shown_time(tab) == "Sun, Jul 20, 2031, 12:30 PM"
-  expect tab.texts(css(".month-name")) == ["July 2031"]
+  expect tab.texts(css(".days-shown")) == ["Jul 16 to Aug 12, 2031"]
   expect tab.is_disabled("Next change")
 }
 
 test "zooming and turning change the days on the axis" {
   tab = open_tab("/")
   tab.click("Week")
-  expect tab.texts(css(".mark small")) == ["Sun", "Mar", "Tue", "Wed", "Thu", "Fri", "Sat"]
+  expect tab.texts(css(".mark small")) == ["Sun", "Mon", "Tue", "Wed", "Thu", "Fri", "Sat"]
   tab.click("Later")
   expect shown_time(tab) == "Mon, Mar 8, 9:00 AM"
   tab.click("Earlier")

@@ -21,6 +21,8 @@ pub fn Days.shifted(self, count: Int) -> Days {
   Days { ..self, first: @first.plus_days(count) else @first }
 }
 
+pub fn Days.last(self) -> Date { @shifted(@zoom.days - 1).first }
+
 pub fn Days.span(self) -> Span {
   Span { from: local_midnight(@first), until: local_midnight(@shifted(@zoom.days).first) }
 }

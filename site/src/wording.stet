@@ -2,6 +2,8 @@
 import locale
 import time
 import ./block { Block }
+import ./schedule { Lineup, Place, Schedule }
+import ./span { Span, forever, long_ago }
 
 // The line above a block's title on the followers' page.
 pub fn kicker(block: Block) -> Text {
@@ -19,14 +21,39 @@ expect time_left(49h + 3m + 4s) == "2d 01h 03m 04s"
 expect time_left(1ms) == "0d 00h 00m 01s"
 
 // A moment with its weekday, such as "Fri, Mar 5, 6:00 PM". It has its year if that isn't this one.
-pub fn when(at: Moment, now: Moment) -> Text {
-  is_this_year = local_day(at).year == local_day(now).year
+pub fn when(at: Moment, today: time.Date) -> Text {
+  is_this_year = local_day(at).year == today.year
   day = locale.moment_date(at, if is_this_year { :month_and_day } else { :medium })
   "{locale.moment_date(at, :short_weekday)}, {day}, {locale.moment_time(at)}"
+}
+
+pub fn span_words(span: Span, today: time.Date) -> Text {
+  match (span.from > long_ago, span.until < forever) {
+    (true, true) => "from {when(span.from, today)} until {when(span.until, today)}"
+    (true, false) => "from {when(span.from, today)} on"
+    (false, true) => "until {when(span.until, today)}"
+    (false, false) => "all the time"
+  }
 }
 
 pub fn local_day(at: Moment) -> time.Date { locale.local_date(at) else time.date(at) }
 
 pub fn local_midnight(day: time.Date) -> Moment {
   locale.moment_at(day, time.TimeOfDay.from_ms_since_midnight(0)) else day.start_of_day()
+}
+
+pub table place_name(place: Place) -> Str {
+  :top     => "In a top spot"
+  :more    => "Listed below"
+  :archive => "In the archive"
+}
+
+// Where a block stands at a moment, given that moment's lineup.
+pub fn standing(schedule: Schedule, lineup: Lineup, position: Size, at: Moment) -> Text {
+  run = schedule.runs[position]
+  if lineup.top.find(position) is some(spot) { return "Top spot {spot + 1}" }
+  if lineup.more.has(position) { return place_name(:more) }
+  if lineup.archive.has(position) { return place_name(:archive) }
+  if run.is_empty() { return "Never gets its turn" }
+  if at < run.from { "Starts {locale.moment_date(run.from, :month_and_day)}" } else { "Ended" }
 }

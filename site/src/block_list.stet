@@ -1,0 +1,78 @@
+// The blocks in page order, each beside a chart of where it is over time.
+import extra/sortable { Sortable }
+import ./block { Block }
+import ./chart { Bar, Overlay, Track }
+import ./playhead
+import ./schedule { Place }
+import ./store
+import ./wording { place_name, standing }
+
+data Row { position: Size, block: Block }
+
+pub view BlockList() {
+  var shows_finished = false
+  live rows = store.schedule.positions()
+    .map(position => Row { position, block: store.schedule.blocks[position] })
+  live unfinished = @rows.filter(row => not is_finished(row))
+
+  <div class="overlaid">
+    <Sortable
+      class="blocks"
+      items={if @shows_finished { @rows } else { @unfinished }}
+      id={row => row.block.id}
+      name={row => row.block.name()}
+      label="Blocks, in page order"
+      by_handle_only
+      on.move={store.move(value.id, value.before)}
+    >
+      view row(row) { <BlockRow position={row.position} block={row.block}/> }
+    </Sortable>
+    <Overlay/>
+  </div>
+  <footer class="row">
+    if @unfinished.size < @rows.size {
+      <label>
+        <input type="checkbox" role="switch" checked={edit @shows_finished}/>
+        "Show {(@rows.size - @unfinished.size).with_noun("finished block", "finished blocks")}"
+      </label>
+    }
+    <Legend/>
+  </footer>
+}
+
+// Whether a block had left before the chart's first day, and before today.
+fn is_finished(row: Row) -> Bool {
+  run = store.schedule.runs[row.position]
+  not run.is_empty() and run.until <= playhead.span.from and run.until <= playhead.now
+}
+
+view BlockRow(position: Size, block: Block) {
+  <div class="block kind-{block.kind.name}">
+    <div class="about">
+      <span class="emoji" aria-hidden="true">{block.emoji}</span>
+      <strong>{block.name()}</strong>
+      <small>
+        <span class="priority">{block.priority.label}</span>
+        " · "
+        <span class="standing" class.featured={playhead.lineup.top.has(position)}>
+          {standing(store.schedule, playhead.lineup, position, playhead.moment)}
+        </span>
+      </small>
+    </div>
+    <Track>
+      for place in Place.all {
+        for i, span in chart.timeline.stays(position, place) key i {
+          <Bar span={span} label={place_name(place)} class="stay-{place.name}"/>
+        }
+      }
+    </Track>
+  </div>
+}
+
+view Legend() {
+  <ul class="legend kind-episode end" aria-label="What the bars mean">
+    for place in Place.all {
+      <li><span class="stay-{place.name}"></span>{place_name(place)}</li>
+    }
+  </ul>
+}

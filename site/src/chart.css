@@ -1,0 +1,28 @@
+.lanes { display: grid; gap: 3px; padding: 6px 0 3px; }
+.holder { overflow: hidden; text-overflow: ellipsis; }
+.holder:not(.danger) { color: var(--muted-foreground); }
+
+.track { position: relative; height: 26px; border-radius: 6px; background: color-mix(in srgb, var(--foreground) 4%, transparent); cursor: ew-resize; touch-action: pan-y; user-select: none; }
+.bar {
+  container-type: inline-size;
+  position: absolute;
+  inset-block: 0;
+  display: flex;
+  justify-content: safe center;
+  gap: 4px;
+  min-width: 3px;
+  overflow: hidden;
+  border-right: 1px solid var(--card);
+  border-radius: 6px;
+  font-size: 12px;
+  font-weight: 600;
+  line-height: 26px;
+  white-space: nowrap;
+}
+.bar-title { margin-right: 4px; overflow: hidden; text-overflow: ellipsis; }
+@container (width < 76px) { .bar-title { display: none; } }
+
+.overlay { position: absolute; inset: 0 0 0 var(--names); pointer-events: none; }
+.past, .playhead { position: absolute; inset-block: 0; }
+.past { border-right: 1px dashed var(--muted-foreground); background: color-mix(in srgb, var(--card) 40%, transparent); }
+.playhead { width: 2px; translate: -50%; background: var(--primary); box-shadow: 0 0 0 1px var(--card); }

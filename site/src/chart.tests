@@ -1,0 +1,45 @@
+import test_tabs { BrowserTab, css, open_tab }
+import ./helpers { bars, preview_at, shown_time }
+
+with test_tabs
+
+test "a lane shows who holds its spot, and from when to when" {
+  tab = open_tab("/")
+  tab.click("Week")
+  expect bars(tab, ".spot-1") == [
+    "My cookbook is coming: the chart’s start to Wed, Mar 3, 12:00 PM",
+    "Supper club pop-up: Wed, Mar 3, 12:00 PM to Sat, Mar 6, 10:00 PM",
+    "My cookbook is coming: Sat, Mar 6, 10:00 PM to the chart’s end",
+  ]
+  preview_at(tab, "2027-03-23T12:00")
+  expect tab.texts(css(".holder")) == ["Recipes by email", "What’s in my kitchen", "Open"]
+}
+
+test "a bar and the playhead are drawn at their times on the axis" {
+  tab = open_tab("/")
+  tab.click("Week")
+  preview_at(tab, "2027-03-03T12:00")
+  axis = tab.bounding_box(css(".axis"))
+
+  // The pop-up starts 3.5 days into the 7 that are shown, and lasts 82 of their 168 hours.
+  for bar in tab.bounding_boxes(css(".bar.kind-announcement, .kind-announcement .bar")) {
+    expect (bar.x - (axis.x + axis.width / 2.0)).abs() < 1.0
+    expect (bar.width - axis.width * 82.0 / 168.0).abs() < 1.0
+  }
+
+  for marker in tab.bounding_boxes(css(".playhead, .knob")) {
+    expect (marker.x + marker.width / 2.0 - (axis.x + axis.width / 2.0)).abs() < 1.0
+  }
+}
+
+test "dragging along a lane moves the playhead, until the button is let go" {
+  tab = open_tab("/")
+  lane = css(".spot-2 .track")
+  width = tab.bounding_box(lane).width
+  tab.point_at(lane, 10.0, 5.0)
+  tab.pointer_down()
+  tab.point_at(lane, width + 50.0, 5.0)
+  tab.pointer_up()
+  tab.point_at(lane, 10.0, 5.0)
+  expect shown_time(tab) == "Wed, Mar 24, 11:00 PM"
+}
