@@ -1,0 +1,33 @@
+// Turns what someone typed or pasted into an address that's safe to link to.
+
+// Returns none unless it's a web address, an email address or a phone link.
+pub fn read_address(typed: Str) -> Text? {
+  href = try safe_href(with_scheme(typed.trim()))
+  (scheme, some(rest)) = href.cut(':') else return none
+  host = href.host_and_port()
+  is_usable = match scheme.lower_ascii() {
+    "http" | "https" => host.has('.') and not host.has('%')
+    "mailto" | "tel" => not rest.is_empty()
+    else => false
+  }
+
+  if is_usable { "{href}" } else { none }
+}
+
+fn with_scheme(typed: Str) -> Text {
+  (first_part, _) = typed.cut('/')
+  if first_part.has(':') { return typed }
+  if typed.has('@') and not typed.has('/') { "mailto:{typed}" } else { "https://{typed}" }
+}
+
+expect read_address(" example.com/@noor ") == "https://example.com/@noor"
+expect read_address("HTTP://example.com/a b?c=1&d=é") == "HTTP://example.com/a%20b?c=1&d=é"
+expect read_address("noor@example.com") == "mailto:noor@example.com"
+expect read_address("tel:+15550100") == "tel:+15550100"
+expect read_address("bücher.example/straße") == "https://bücher.example/straße"
+
+expect read_address(each("", "my shop", "my shop.com", "shop", "/shop", "https://", "mailto:"))
+  is none
+
+expect read_address(each("javascript:alert(1)", "JavaScript://a.b/%0aalert(1)", "data:text/html,a"))
+  is none
