@@ -1,8 +1,12 @@
 // Marquee builds a link page whose blocks come and go on a schedule.
 import icons { Icon }
+import widgets/dialog
+import widgets/toasts
 import widgets/tooltips
-import ./block_list { BlockList }
+import ./block_list { AddMenu, BlockList }
 import ./chart { Overlay, SpotLanes }
+import ./editing
+import ./editor { Editor }
 import ./playhead
 import ./preview { Preview }
 import ./store
@@ -19,6 +23,7 @@ view Page() {
         <TimeBar/>
         <div class="work">
           <div class="overlaid"><SpotLanes/><Overlay/></div>
+          <div class="tab-row"><AddMenu/></div>
           <BlockList/>
         </div>
       </div>
@@ -33,6 +38,9 @@ view Page() {
         </div>
       </aside>
     </main>
+    if editing.opened is some(opened) { <Editor key={opened.id} opened={opened}/> }
+    <dialog.ConfirmDialog/>
+    <toasts.ToastList/>
     <tooltips.Tooltips/>
   </div>
 }

@@ -6,11 +6,11 @@ pub type Id = Int
 pub type EpisodeNumber = Int where it >= 1, "Use a whole number, from 1 up."
 pub type Date = Moment where long_ago < it < forever, "Use a date from 1970 to 9999."
 
-pub table Kind | label: Str {
-  link         | "Link"
-  countdown    | "Countdown"
-  announcement | "Announcement"
-  episode      | "Episode"
+pub table Kind | label: Str     | emoji: Str | purpose: Str {
+  link         | "Link"         | "🔗"       | "A shop, a sponsor or a sign-up"
+  countdown    | "Countdown"    | "⏳"       | "Ticks toward a launch, and then leaves"
+  announcement | "Announcement" | "📣"       | "News that shouldn’t be missed"
+  episode      | "Episode"      | "🎬"       | "Gets a number, and later joins the archive"
 }
 
 pub table Priority | label: Str | level: Int {

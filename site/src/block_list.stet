@@ -1,7 +1,10 @@
 // The blocks in page order, each beside a chart of where it is over time.
+import icons { Icon }
 import extra/sortable { Sortable }
-import ./block { Block }
+import widgets/menus
+import ./block { Block, Kind }
 import ./chart { Bar, Overlay, Track }
+import ./editing
 import ./playhead
 import ./schedule { Place }
 import ./store
@@ -29,6 +32,12 @@ pub view BlockList() {
     </Sortable>
     <Overlay/>
   </div>
+  if @rows.is_empty() {
+    <div class="empty">
+      <h3>"No blocks yet"</h3>
+      <p>"Add a link, a countdown, an announcement or an episode, and see it in the preview."</p>
+    </div>
+  }
   <footer class="row">
     if @unfinished.size < @rows.size {
       <label>
@@ -50,7 +59,9 @@ view BlockRow(position: Size, block: Block) {
   <div class="block kind-{block.kind.name}">
     <div class="about">
       <span class="emoji" aria-hidden="true">{block.emoji}</span>
-      <strong>{block.name()}</strong>
+      <button class="plain name" aria-label="Edit {block.name()}" on.click={editing.open(block)}>
+        {block.name()}
+      </button>
       <small>
         <span class="priority">{block.priority.label}</span>
         " · "
@@ -75,4 +86,19 @@ view Legend() {
       <li><span class="stay-{place.name}"></span>{place_name(place)}</li>
     }
   </ul>
+}
+
+pub view AddMenu() {
+  <menus.Menu>
+    view label() { <Icon name={icons.plus}/>"Add a block" }
+    for kind in Kind.all {
+      <menus.MenuItem aria-label={kind.label} on.click={editing.add(kind)}>
+        <span class="about kind-{kind.name}">
+          <span class="emoji" aria-hidden="true">{kind.emoji}</span>
+          <span class="name">{kind.label}</span>
+          <small>{kind.purpose}</small>
+        </span>
+      </menus.MenuItem>
+    }
+  </menus.Menu>
 }

@@ -55,3 +55,10 @@ pub fn bars(tab: BrowserTab, row: Str) -> List<Text> {
     at => tab.name_of(css("{row} .bar:nth-child({at + 1})")),
   )
 }
+
+// Opens the editor for a new block, and gives it a title.
+pub fn begin_block(tab: BrowserTab, kind: Str, title: Str) {
+  tab.click("Add a block")
+  tab.click(kind)
+  tab.type("Title", title)
+}

@@ -1,0 +1,175 @@
+// The dialog for adding or changing a block.
+import unicode
+import widgets/dialog
+import widgets/toasts
+import ./block { Id, Priority }
+import ./editing
+import ./form { Field, Form, Problem }
+import ./stack { NumberClash }
+import ./store
+
+pub view Editor(opened: Form) {
+  var draft = opened
+  var problem: Problem? = none
+  live is_new = store.plan.stack.find(opened.id) is none
+
+  fn save() {
+    store.put(@draft.to_block()) catch e {
+      found = match e {
+        Problem(it) => it
+        NumberClash(it) => Problem { field: :number, message: clash_words(it) }
+      }
+
+      Window.focus("field-{found.field.name}")
+      @problem = found
+      return
+    }
+
+    editing.close()
+  }
+
+  action leave() {
+    skip if running
+
+    if @draft == opened or await confirm_discard() { editing.close() }
+  }
+
+  <dialog.AlertDialog
+    class="editor"
+    role="dialog"
+    aria-labelledby="editor-title"
+    on.close={leave()}
+  >
+    <h2 id="editor-title">{heading(opened, @is_new)}</h2>
+    <form on.submit={save()} on.input={@problem = none}>
+      <Words
+        draft={edit @draft}
+        problem={@problem}
+        asks_for_number={@is_new and opened.kind == :episode}
+      />
+      <Timing draft={edit @draft} problem={@problem}/>
+      <footer>
+        if not @is_new { <RemoveButton opened={opened}/> }
+        <button type="button" on.click={editing.close()}>"Cancel"</button>
+        <button class="primary">"Save"</button>
+      </footer>
+    </form>
+  </dialog.AlertDialog>
+}
+
+fn heading(opened: Form, is_new: Bool) -> Text {
+  if is_new { return "New {opened.kind.name}" }
+  if opened.number is some(number) { "Edit episode {number}" } else { "Edit {opened.kind.name}" }
+}
+
+fn clash_words(clash: NumberClash) -> Text { "Number {clash.number} is taken for good." }
+
+fn confirm_discard() -> Bool {
+  await dialog.confirm(
+    "Discard your changes?",
+    accept: "Discard",
+    decline: "Keep editing",
+    is_destructive: true,
+  )
+}
+
+view RemoveButton(opened: Form) {
+  fn remove() {
+    store.remove(opened.id)
+    editing.close()
+    toasts.show(match opened.number {
+      some(number) => "Episode {number} is off the page. It keeps its number."
+      none => "Deleted “{opened.title}”."
+    })
+  }
+
+  <button type="button" class="ghost danger remove" on.click={remove()}>
+    if opened.kind == :episode { "Withdraw" } else { "Delete" }
+  </button>
+}
+
+view Words(edit draft: Form, problem: Problem?, asks_for_number: Bool) {
+  <div class="title-row">
+    <label class="emoji">
+      "Emoji"
+      <input
+        value={edit @draft.emoji}
+        on.change={@draft.emoji = unicode.first_graphemes(value.trim(), 1)}
+      />
+    </label>
+    <Labeled label="Title" field={:title} problem={problem}>
+      <input id="field-title" autofocus autocomplete="off" value={edit @draft.title}/>
+    </Labeled>
+    if asks_for_number {
+      <Labeled label="Number" field={:number} problem={problem}>
+        <input id="field-number" inputmode="numeric" value={edit @draft.number}/>
+      </Labeled>
+    }
+  </div>
+  <Labeled
+    label={if @draft.kind == :link { "Web address" } else { "Web address (optional)" }}
+    field={:address}
+    problem={problem}
+  >
+    <input
+      id="field-address"
+      inputmode="url"
+      autocapitalize="off"
+      placeholder="example.com/shop"
+      value={edit @draft.address}
+    />
+  </Labeled>
+  <label>"Second line (optional)" <input autocomplete="off" value={edit @draft.note}/></label>
+}
+
+view Timing(edit draft: Form, problem: Problem?) {
+  <div class="pair">
+    <label>"Starts" <input type="datetime-local" value={edit @draft.starts}/></label>
+    <Labeled
+      label={if @draft.kind == :countdown { "Counts down to" } else { "Ends" }}
+      field={:ends}
+      problem={problem}
+    >
+      <input id="field-ends" type="datetime-local" value={edit @draft.ends}/>
+    </Labeled>
+    <div class="priority">
+      <span id="priority-label">"Priority"</span>
+      <div class="segmented" role="group" aria-labelledby="priority-label">
+        for priority in Priority.all {
+          <button
+            type="button"
+            aria-pressed={@draft.priority == priority}
+            on.click={@draft.priority = priority}
+          >
+            {priority.label}
+          </button>
+        }
+      </div>
+    </div>
+    <ReplacesField id={@draft.id} replaces={edit @draft.replaces}/>
+  </div>
+}
+
+view ReplacesField(id: Id, edit replaces: Id?) {
+  <label>
+    "Replaces"
+    <select value={edit @replaces}>
+      <option value="">"Nothing"</option>
+      for block in store.plan.stack.blocks if block.id != id {
+        <option value={block.id}>{block.name()}</option>
+      }
+      if @replaces is some(gone) and store.plan.stack.find(gone) is none {
+        <option value={gone}>"A block that’s gone"</option>
+      }
+    </select>
+  </label>
+}
+
+view Labeled(label: Str, field: Field, problem: Problem?, children: view()) {
+  <div class="labeled">
+    <label>{label} children()</label>
+    if problem is some(found) and found.field == field {
+      <small class="field-error" role="alert">{found.message}</small>
+    }
+  </div>
+}

@@ -1,0 +1,98 @@
+import test_tabs { css, open_tab, role }
+import ./helpers { begin_block, preview_at, top_spots }
+
+with test_tabs
+
+test "a new link shows between its dates, and is still there after a reload" {
+  tab = open_tab("/")
+  begin_block(tab, "Link", "Flash sale")
+  tab.type("Web address", "example.com/sale")
+  tab.type("Starts", "2027-03-02T08:00")
+  tab.type("Ends", "2027-03-02T20:00")
+  tab.click("Urgent")
+  tab.click("Save")
+  tab.reload()
+  expect not top_spots(tab).has("Flash sale")
+  preview_at(tab, "2027-03-02T08:00")
+  expect top_spots(tab) == ["Flash sale", "My cookbook is coming", "Midnight chili noodles"]
+  expect tab.attribute(css(".top-spots li:first-child a"), "href") == "https://example.com/sale"
+  preview_at(tab, "2027-03-02T20:00")
+  expect not tab.has_text(css(".followers"), "Flash sale")
+}
+
+test "a new episode gets the next number, and sends the current one to the archive" {
+  tab = open_tab("/")
+  begin_block(tab, "Episode", "Toast")
+  expect tab.value("Number") == "44"
+  tab.click("Save")
+  expect tab.texts(css(".top-spots small")) == ["Episode 44"]
+  expect tab.texts(css(".archive small")) == ["Episode 41", "Episode 40", "Episode 39"]
+  tab.click("Edit #44 Toast")
+  expect tab.is_visible("Edit episode 44") and not tab.is_visible("Number")
+}
+
+test "moving a countdown moves the block that waits for it" {
+  tab = open_tab("/")
+  tab.click("Edit My cookbook is coming")
+  tab.type("Counts down to", "2027-03-12T10:00")
+  tab.click("Save")
+  expect tab.texts(css(".standing"))[2] == "Starts Mar 12"
+}
+
+test "deleting a countdown doesn't give away what was to follow it" {
+  tab = open_tab("/")
+  tab.click("Edit My cookbook is coming")
+  tab.click("Delete")
+  expect top_spots(tab) == ["Midnight chili noodles", "20% off my skillet", "Recipes by email"]
+  expect tab.texts(css(".standing"))[1] == "Starts Mar 10"
+}
+
+test "a form with a mistake stays open, and points to the mistake" {
+  tab = open_tab("/")
+  begin_block(tab, "Link", " ")
+  tab.click("Save")
+  expect tab.texts(css(".field-error")) == ["Give it a title."] and tab.is_focused("Title")
+  tab.type("Title", "Shop")
+  tab.type("Web address", "javascript:alert(1)")
+  tab.click("Save")
+  expect tab.texts(css(".field-error")) == ["Enter a web address, such as example.com/shop."]
+  tab.type("Web address", "example.com")
+  tab.type("Starts", "2027-03-09T10:00")
+  tab.type("Ends", "2027-03-08T10:00")
+  tab.click("Save")
+  expect tab.texts(css(".field-error")) == ["It has to end after it starts."]
+}
+
+test "a withdrawn episode's number can't be used again" {
+  tab = open_tab("/")
+  tab.click("Edit #43 Crispy rice salad")
+  tab.click("Withdraw")
+  begin_block(tab, "Episode", "Toast")
+  expect tab.value("Number") == "44"
+  tab.type("Number", "43")
+  tab.click("Save")
+  expect tab.texts(css(".field-error")) == ["Number 43 is taken for good."]
+}
+
+test "two tabs that add an episode at once don't share a number" {
+  (first, second) = (open_tab("/"), open_tab("/"))
+  begin_block(first, "Episode", "Toast")
+  begin_block(second, "Episode", "Jam")
+  first.click("Save")
+  second.click("Save")
+  expect second.texts(css(".field-error")) == ["Number 44 is taken for good."]
+  second.type("Number", "45")
+  second.click("Save")
+  expect first.is_visible("Edit #44 Toast") and first.is_visible("Edit #45 Jam")
+}
+
+test "Escape asks before it throws away a half-filled form" {
+  tab = open_tab("/")
+  begin_block(tab, "Announcement", "Half a thought")
+  tab.press("escape")
+  tab.click("Keep editing")
+  expect tab.value("Title") == "Half a thought"
+  tab.press("escape")
+  tab.click("Discard")
+  expect tab.count(role(:dialog)) == 0 and not tab.has_text(css("body"), "Half a thought")
+}
