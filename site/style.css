@@ -6,15 +6,22 @@
 :root {
   --radius: 10px;
   --names: clamp(240px, 23vw, 340px);
-  --desk: light-dark(#f5f2ee, #141217);
 }
 
-body { background: var(--desk); }
+body { background: #f5f2ee; }
 
-.kind-link { --kind: light-dark(#1c68c7, #74b0f7); }
-.kind-countdown { --kind: light-dark(#b85c00, #f5b95a); }
-.kind-announcement { --kind: light-dark(#c42a6c, #f78bb8); }
-.kind-episode { --kind: light-dark(#0b7a62, #5bd0b2); }
+.kind-link { --kind: #1c68c7; }
+.kind-countdown { --kind: #b85c00; }
+.kind-announcement { --kind: #c42a6c; }
+.kind-episode { --kind: #0b7a62; }
+
+@media (prefers-color-scheme: dark) {
+  body { background: var(--background); }
+  .kind-link { --kind: #74b0f7; }
+  .kind-countdown { --kind: #f5b95a; }
+  .kind-announcement { --kind: #f78bb8; }
+  .kind-episode { --kind: #5bd0b2; }
+}
 
 .top-bar { display: flex; align-items: center; gap: 8px 14px; min-height: 56px; padding: 0 20px; }
 .top-bar h1 { display: flex; align-items: center; gap: 8px; margin: 0; font-size: 1.3rem; font-weight: 800; letter-spacing: -0.03em; }
@@ -42,7 +49,7 @@ body { background: var(--desk); }
 .stage { position: sticky; top: 16px; display: grid; height: min(100dvh - 72px, 860px); }
 .phone {
   overflow: hidden auto;
-  border: 8px solid light-dark(#211c29, #38323f);
+  border: 8px solid #2a2433;
   border-radius: 40px;
   box-shadow: 0 16px 36px -16px #0007;
   scrollbar-width: none;

@@ -1,6 +1,6 @@
 .blocks { gap: 0; }
 .blocks > :global(li) { gap: 0; padding: 4px 0; border: 0; border-radius: 8px; }
-.blocks > :global(li) > :global(button) { width: 28px; min-width: 0; }
+.blocks > :global(li) > :global(button) { width: 28px; min-width: 0; padding: 4px 5px; }
 .block { display: grid; grid-template-columns: calc(var(--names) - 28px) minmax(0, 1fr); align-items: center; flex: 1; min-width: 0; }
 .about { position: relative; display: grid; grid-template-columns: auto minmax(0, 1fr); align-items: center; column-gap: 9px; padding-right: 8px; line-height: 1.25; }
 .about :is(.name, small) { overflow: hidden; text-overflow: ellipsis; white-space: nowrap; }
@@ -11,6 +11,7 @@ button.name::after { content: ""; position: absolute; inset: 0; }
 button.name:hover { color: var(--primary-text); text-decoration: underline; }
 .about small { color: var(--muted-foreground); font-size: 0.76rem; }
 .emoji { display: grid; grid-row: span 2; place-items: center; width: 32px; height: 32px; overflow: hidden; border-radius: 9px; background: color-mix(in srgb, var(--kind) 16%, var(--card)); font-size: 17px; }
+.choice { padding-block: 6px; }
 .featured { color: var(--kind); font-weight: 700; }
 
 footer { margin-top: 10px; font-size: 0.82rem; }

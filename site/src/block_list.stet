@@ -93,7 +93,7 @@ pub view AddMenu() {
     view label() { <Icon name={icons.plus}/>"Add a block" }
     for kind in Kind.all {
       <menus.MenuItem aria-label={kind.label} on.click={editing.add(kind)}>
-        <span class="about kind-{kind.name}">
+        <span class="about choice kind-{kind.name}">
           <span class="emoji" aria-hidden="true">{kind.emoji}</span>
           <span class="name">{kind.label}</span>
           <small>{kind.purpose}</small>

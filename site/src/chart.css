@@ -9,7 +9,6 @@
   inset-block: 0;
   display: flex;
   justify-content: safe center;
-  gap: 4px;
   min-width: 3px;
   overflow: hidden;
   border-right: 1px solid var(--card);
@@ -19,8 +18,10 @@
   line-height: 26px;
   white-space: nowrap;
 }
-.bar-title { margin-right: 4px; overflow: hidden; text-overflow: ellipsis; }
-@container (width < 76px) { .bar-title { display: none; } }
+.bar-title { overflow: hidden; text-overflow: ellipsis; }
+.bar-label { display: flex; gap: 4px; min-width: 0; padding-inline: 5px; }
+@container (width < 90px) { .bar-title { display: none; } .bar-label { padding: 0; } }
+@container (width < 17px) { .bar-label { display: none; } }
 
 .overlay { position: absolute; inset: 0 0 0 var(--names); pointer-events: none; }
 .past, .playhead { position: absolute; inset-block: 0; }

@@ -23,7 +23,9 @@ pub view SpotLanes() {
         <Track>
           for i, (span, block) in holders(@timeline, spot) key i {
             <Bar span={span} label={block.name()} class="stay-top kind-{block.kind.name}">
-              {block.emoji} <span class="bar-title">{block.name()}</span>
+              <span class="bar-label">
+                {block.emoji} <span class="bar-title">{block.name()}</span>
+              </span>
             </Bar>
           }
         </Track>

@@ -5,6 +5,7 @@ import widgets/toasts
 import ./block { Id, Priority }
 import ./editing
 import ./form { Field, Form, Problem }
+import ./outlook { Outlook }
 import ./stack { NumberClash }
 import ./store
 
@@ -48,6 +49,7 @@ pub view Editor(opened: Form) {
         asks_for_number={@is_new and opened.kind == :episode}
       />
       <Timing draft={edit @draft} problem={@problem}/>
+      <Outlook draft={@draft}/>
       <footer>
         if not @is_new { <RemoveButton opened={opened}/> }
         <button type="button" on.click={editing.close()}>"Cancel"</button>
@@ -124,9 +126,9 @@ view Words(edit draft: Form, problem: Problem?, asks_for_number: Bool) {
 
 view Timing(edit draft: Form, problem: Problem?) {
   <div class="pair">
-    <label>"Starts" <input type="datetime-local" value={edit @draft.starts}/></label>
+    <label>"Starts (optional)" <input type="datetime-local" value={edit @draft.starts}/></label>
     <Labeled
-      label={if @draft.kind == :countdown { "Counts down to" } else { "Ends" }}
+      label={if @draft.kind == :countdown { "Counts down to" } else { "Ends (optional)" }}
       field={:ends}
       problem={problem}
     >

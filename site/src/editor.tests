@@ -7,8 +7,8 @@ test "a new link shows between its dates, and is still there after a reload" {
   tab = open_tab("/")
   begin_block(tab, "Link", "Flash sale")
   tab.type("Web address", "example.com/sale")
-  tab.type("Starts", "2027-03-02T08:00")
-  tab.type("Ends", "2027-03-02T20:00")
+  tab.type("Starts (optional)", "2027-03-02T08:00")
+  tab.type("Ends (optional)", "2027-03-02T20:00")
   tab.click("Urgent")
   tab.click("Save")
   tab.reload()
@@ -57,8 +57,8 @@ test "a form with a mistake stays open, and points to the mistake" {
   tab.click("Save")
   expect tab.texts(css(".field-error")) == ["Enter a web address, such as example.com/shop."]
   tab.type("Web address", "example.com")
-  tab.type("Starts", "2027-03-09T10:00")
-  tab.type("Ends", "2027-03-08T10:00")
+  tab.type("Starts (optional)", "2027-03-09T10:00")
+  tab.type("Ends (optional)", "2027-03-08T10:00")
   tab.click("Save")
   expect tab.texts(css(".field-error")) == ["It has to end after it starts."]
 }
@@ -95,4 +95,18 @@ test "Escape asks before it throws away a half-filled form" {
   tab.press("escape")
   tab.click("Discard")
   expect tab.count(role(:dialog)) == 0 and not tab.has_text(css("body"), "Half a thought")
+}
+
+test "the editor says what the dates will come to, as they're typed" {
+  tab = open_tab("/")
+  begin_block(tab, "Link", "Thanks for coming")
+  tab.type("Replaces", "Supper club pop-up")
+  tab.type("Ends (optional)", "2027-03-08T10:00")
+  expect tab.texts(css(".outlook")) == [
+    "Active from Sat, Mar 6, 10:00 PM until Mon, Mar 8, 10:00 AM. It holds a top spot throughout. It has no start, so it waits for “Supper club pop-up” to leave.",
+  ]
+  tab.click("Low")
+  expect tab.has_text(css(".outlook"), "It holds a top spot for part of that time.")
+  tab.type("Replaces", "Recipes by email")
+  expect tab.has_text(css(".outlook"), "With these dates, it never gets its turn.")
 }

@@ -14,6 +14,7 @@ pub var picked: Moment? = none
 pub var days = Days.around(local_day(Clock.now()), :month)
 pub var is_playing = false
 
+pub live minute = @now.round_down(1m)
 pub live today = local_day(@now)
 pub live moment = @picked else @now
 pub live lineup = store.schedule.lineup(@moment)
