@@ -5,6 +5,7 @@
 
 :root {
   --radius: 10px;
+  --margin: 20px;
   --names: clamp(240px, 23vw, 340px);
 }
 
@@ -23,11 +24,6 @@ body { background: #f5f2ee; }
   .kind-episode { --kind: #5bd0b2; }
 }
 
-.top-bar { display: flex; align-items: center; gap: 8px 14px; min-height: 56px; padding: 0 20px; }
-.top-bar h1 { display: flex; align-items: center; gap: 8px; margin: 0; font-size: 1.3rem; font-weight: 800; letter-spacing: -0.03em; }
-.top-bar p { margin: 0; }
-.top-bar h1 svg { box-sizing: content-box; width: 18px; height: 18px; padding: 6px; border-radius: 9px; background: var(--primary); color: var(--primary-foreground); }
-
 .builder > main {
   display: grid;
   grid-template-columns: minmax(0, 1fr) clamp(310px, 26vw, 400px);
@@ -35,7 +31,7 @@ body { background: #f5f2ee; }
   gap: 20px;
   max-width: 1900px;
   margin: 0 auto;
-  padding: 0 20px 16px;
+  padding: 0 var(--margin) 16px;
 }
 
 .board { min-height: calc(100dvh - 72px); border: 1px solid var(--border); border-radius: 16px; background: var(--card); }

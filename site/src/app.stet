@@ -1,6 +1,6 @@
 // Marquee builds a link page whose blocks come and go on a schedule.
-import icons { Icon }
 import widgets/dialog
+import widgets/shortcuts
 import widgets/toasts
 import widgets/tooltips
 import ./block_list { AddMenu, BlockList }
@@ -11,13 +11,30 @@ import ./playhead
 import ./preview { Preview }
 import ./store
 import ./time_bar { TimeBar }
+import ./top_bar { TopBar }
+
+type Command = undo | redo
+
+const commands = [
+  shortcuts.Command { id: Command.undo, label: "Undo", keys: "mod+z" },
+  shortcuts.Command { id: Command.redo, label: "Redo", keys: "mod+shift+z" },
+]
+
+fn run(command: Command) {
+  match command {
+    :undo => store.undo_change()
+    :redo => store.redo_change()
+  }
+}
 
 view Page() {
-  <div class="builder">
-    <header class="top-bar">
-      <h1><Icon name={icons.sparkles}/>"Marquee"</h1>
-      <p class="muted wide-only">"A link page that keeps its own schedule"</p>
-    </header>
+  var listener = shortcuts.Listener()
+
+  <div
+    class="builder"
+    on.keydown={if @listener.press(event, commands) is some(command) { run(command) }}
+  >
+    <TopBar/>
     <main>
       <div class="board">
         <TimeBar/>

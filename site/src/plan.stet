@@ -20,6 +20,15 @@ pub Plan is Json
 
 pub fn Plan.schedule(self) -> Schedule { Schedule(@stack.blocks, @spots) }
 
+// Becomes another version of the same page, without forgetting any episode's number.
+pub fn Plan.change_to(edit self, version: Plan) {
+  claim every id, number in old @stack.numbers { @stack.numbers.get(id) == number }
+
+  @stack.change_to(version.stack)
+  @profile = version.profile
+  @spots = version.spots
+}
+
 pub fn Profile.heading(self) -> Text {
   if @name.is_blank() { "My links" } else { @name }
 }

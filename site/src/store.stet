@@ -1,18 +1,55 @@
 // The plan, which is saved in the browser. Other files change it only by the functions here.
 import storage
+import extra/undo
 import ./block { Block, Id }
+import ./plan { Plan }
 import ./sample { sample_plan }
 import ./wording { local_day, local_midnight }
 
 var sample = sample_plan(local_midnight(local_day(Clock.now())))
 
-live saved = storage.slot("plan", @sample)
+live saved = storage.slot("plan", @sample, on.outside_change: @history.clear())
+
+var history = undo.History<Plan>.new(200)
 
 pub live plan = @saved.value
 pub live schedule = @plan.schedule()
+pub live can_undo = @history.can_undo()
+pub live can_redo = @history.can_redo()
 
-pub fn move(id: Id, before: Id?) { @saved.change(plan => plan.stack.move(id, before)) }
+pub fn put(block: Block) { change(plan => plan.stack.put(block)) }
 
-pub fn put(block: Block) { @saved.change(plan => plan.stack.put(block)) }
+pub fn remove(id: Id) { change(plan => plan.stack.remove(id)) }
 
-pub fn remove(id: Id) { @saved.change(plan => plan.stack.remove(id)) }
+pub fn move(id: Id, before: Id?) { change(plan => plan.stack.move(id, before)) }
+
+// Makes a change to the newest saved plan, as one step for Undo.
+fn change<E>(make_change: pure fn(edit Plan) fails E) fails E {
+  before = @saved.change(plan => {
+    unchanged = copy plan
+    make_change(edit plan)
+    unchanged
+  })
+
+  if before != @plan { @history.record(before) }
+}
+
+pub fn undo_change() {
+  var version = copy @plan
+  if @history.undo(edit version) { revisit(version) }
+}
+
+pub fn redo_change() {
+  var version = copy @plan
+  if @history.redo(edit version) { revisit(version) }
+}
+
+// The version isn't saved as it is, since that would forget the numbers that were given out later.
+fn revisit(version: Plan) {
+  shown = @plan
+  @saved.change(plan => {
+    // A tab that was asleep may not have heard of another's work yet, and mustn't erase it.
+    if plan != shown { return }
+    plan.change_to(version) catch _ { panic("two versions of one page disagree about a number") }
+  })
+}

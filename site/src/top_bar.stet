@@ -1,0 +1,18 @@
+// The page's name, and the buttons that act on the whole plan.
+import icons { Icon }
+import ./store
+
+pub view TopBar() {
+  <header class="top-bar">
+    <h1><span class="logo"><Icon name={icons.sparkles}/></span>"Marquee"</h1>
+    <p class="muted wide-only">"A link page that keeps its own schedule"</p>
+    <div class="tools">
+      <button class="ghost icon" aria-label="Undo" data-tip="Undo" disabled={not store.can_undo} on.click={store.undo_change()}>
+        <Icon name={icons.undo_2}/>
+      </button>
+      <button class="ghost icon" aria-label="Redo" data-tip="Redo" disabled={not store.can_redo} on.click={store.redo_change()}>
+        <Icon name={icons.redo_2}/>
+      </button>
+    </div>
+  </header>
+}
