@@ -36,6 +36,9 @@ body { background: #f5f2ee; }
 
 .board { min-height: calc(100dvh - 72px); border: 1px solid var(--border); border-radius: 16px; background: var(--card); }
 .work { padding: 0 20px 16px 16px; }
+.tab-row { display: flex; flex-wrap: wrap; align-items: center; gap: 6px 16px; margin: 14px 0 6px; }
+.tab-row [role="tablist"] { flex: 1; }
+.work [role="tabpanel"] { padding: 0; }
 
 /* The axis, the lanes and the blocks all use this grid, so that their times line up. */
 .chart-row { display: grid; grid-template-columns: var(--names) minmax(0, 1fr); align-items: center; }

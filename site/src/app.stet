@@ -3,14 +3,12 @@ import widgets/dialog
 import widgets/shortcuts
 import widgets/toasts
 import widgets/tooltips
-import ./block_list { AddMenu, BlockList }
-import ./chart { Overlay, SpotLanes }
+import ./board { Board }
 import ./editing
 import ./editor { Editor }
 import ./playhead
 import ./preview { Preview }
 import ./store
-import ./time_bar { TimeBar }
 import ./top_bar { TopBar }
 
 type Command = undo | redo
@@ -36,14 +34,7 @@ view Page() {
   >
     <TopBar/>
     <main>
-      <div class="board">
-        <TimeBar/>
-        <div class="work">
-          <div class="overlaid"><SpotLanes/><Overlay/></div>
-          <div class="tab-row"><AddMenu/></div>
-          <BlockList/>
-        </div>
-      </div>
+      <Board/>
       <aside class="stage" aria-label="What followers see">
         <div class="phone">
           <Preview

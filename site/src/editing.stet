@@ -2,6 +2,7 @@
 import ./block { Block, Date, Id, Kind }
 import ./form { Form }
 import ./playhead
+import ./span { Span }
 import ./store
 
 // What the editor began with. It keeps its own copy while that's being changed.
@@ -25,6 +26,13 @@ pub fn add(kind: Kind) {
     Form { ..blank(kind), starts: if playhead.moment > playhead.now { start } else { none } }
   }
 }
+
+// Opens a new block whose dates are those of a gap.
+pub fn fill(kind: Kind, gap: Span) {
+  @opened = Form { ..blank(kind), starts: Date.of(gap.from), ends: Date.of(gap.until) }
+}
+
+pub fn extend(block: Block, until: Moment) { @opened = Form { ..Form.of(block), ends: Date.of(until) } }
 
 // Ids are random, so that blocks that are made in two tabs or on two devices stay distinct.
 fn blank(kind: Kind) -> Form {

@@ -62,3 +62,5 @@ pub fn begin_block(tab: BrowserTab, kind: Str, title: Str) {
   tab.click(kind)
   tab.type("Title", title)
 }
+
+pub fn open_part(tab: BrowserTab, name: Str) { tab.click(css("[role=tab]", showing: name)) }
