@@ -38,6 +38,21 @@ pub fn episode(number: Int, starts: Int? = none, ends: Int? = none, replaces: Id
   }
 }
 
+// A block to generate. It has few days and ids to choose from, so that ties and handovers are common.
+pub data Sketch { starts: Few?, length: Few?, priority: Priority, replaces: Few? }
+pub type Few = Int where 1 <= it <= 6
+
+// Makes links whose ids count from 1.
+pub fn sketched(sketches: [Sketch]) -> List<Block> {
+  List.filled_by(sketches.size, at => {
+    sketch = sketches[at]
+    starts = sketch.starts.map(it => Int(it))
+    ends = sketch.length.map(length => (starts else 0) + length)
+    replaces = if sketch.replaces == at + 1 { none } else { sketch.replaces.map(it => Int(it)) }
+    link(at + 1, starts: starts, ends: ends, priority: sketch.priority, replaces: replaces)
+  })
+}
+
 pub fn shown_time(tab: BrowserTab) -> Text { tab.texts(css(".moment"))[0] }
 
 pub fn top_spots(tab: BrowserTab) -> List<Text> { tab.texts(css(".top-spots strong")) }

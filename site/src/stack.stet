@@ -2,7 +2,7 @@
 import json { Json }
 import ./block { Block, Date, EpisodeNumber, Id }
 import ./runs { has_unique_ids, run_of }
-import ./span { forever }
+import ./span { forever, long_ago }
 
 pub type Stack {
   pub readonly blocks: List<Block> = [],
@@ -76,27 +76,46 @@ pub fn Stack.put(edit self, block: Block) {
   }
 }
 
-// Takes a block off the page. One that was waiting for it is given the start that it had in effect,
-// so that it neither shows early nor vanishes.
+// Takes a block off the page. The blocks that it handed over to and from are given the dates that
+// they had in effect, so that tidying up neither reveals one early nor brings an old one back.
 pub fn Stack.remove(edit self, id: Id) {
   claim not @blocks.any(block => block.id == id)
 
   position = @blocks.find_where(block => block.id == id) else return
-  leaves = run_of(@blocks[position], @blocks).until
+  before = copy @blocks
   removed = @blocks.remove(position)
   if removed.kind == :episode { @withdrawn[id] = removed }
-  @blocks =
-    @blocks.map(block => if block.replaces == id { cut_loose(block, leaves) } else { block })
+  after = @blocks.map(block => keep_end(block, removed))
+  @blocks = after.map(block => let_go(keep_start(block, before, after), id))
 }
 
 // A block that would never have had its turn goes on waiting.
-fn cut_loose(block: Block, turn: Moment) -> Block {
+fn keep_start(block: Block, before: [Block], after: [Block]) -> Block {
   claim result.id == block.id and result.number == block.number
 
-  if block.starts is not none { return Block { ..block, replaces: none } }
-  start = Date.of(turn) else return block
-  if start >= (block.ends else forever) { return block }
-  Block { ..block, starts: start, replaces: none }
+  turn = run_of(block, before).from
+  if turn == run_of(block, after).from or turn >= (block.ends else forever) { return block }
+  Block { ..block, starts: Date.of(turn) }
+}
+
+fn let_go(block: Block, removed: Id) -> Block {
+  claim result.id == block.id and result.number == block.number
+
+  if block.replaces == removed and block.starts is not none {
+    Block { ..block, replaces: none }
+  } else {
+    block
+  }
+}
+
+// A countdown is left alone, since its end is also what it counts down to.
+fn keep_end(block: Block, removed: Block) -> Block {
+  claim result.id == block.id and result.number == block.number
+
+  if removed.replaces != block.id or block.kind == :countdown { return block }
+  end = removed.starts else return block
+  is_cut_short = (block.starts else long_ago) < end < (block.ends else forever)
+  if is_cut_short { Block { ..block, ends: end } } else { block }
 }
 
 // Moves a block to just before another, or else to the end.

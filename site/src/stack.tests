@@ -1,4 +1,4 @@
-import ./helpers { day, episode, link }
+import ./helpers { Sketch, day, episode, link, sketched }
 
 fn stack_of(blocks: [Block]) -> Stack {
   var stack = Stack()
@@ -50,6 +50,31 @@ test "removing a block that never leaves doesn't reveal the one that waited for 
   var stack = stack_of([link(1), link(2, replaces: 1)])
   stack.remove(1)
   expect not run_of(stack.blocks[0], stack.blocks).has(day(1))
+}
+
+test "withdrawing an episode doesn't bring the one before it back from the archive" {
+  var stack = stack_of([episode(2, starts: 5, replaces: 1), episode(1, starts: 1)])
+  stack.remove(2)
+  expect stack.blocks == [episode(1, starts: 1, ends: 5)]
+}
+
+test "a block keeps its start when it waits for one that the removed block cut short" {
+  var stack =
+    stack_of([link(1, starts: 1, ends: 2, replaces: 2), link(2, replaces: 1), link(3, replaces: 2)])
+  stack.remove(1)
+  expect run_of(stack.blocks[1], stack.blocks).from == day(1)
+}
+
+test "removing a link never changes the run of another that has one" (sketches: List<Sketch>) {
+  before = stack_of(sketched(sketches))
+  for removed in before.blocks {
+    var after = copy before
+    after.remove(removed.id)
+    for block in after.blocks {
+      run = run_of(before.find(block.id) else panic("a block appeared"), before.blocks)
+      if not run.is_empty() { expect run_of(block, after.blocks) == run }
+    }
+  }
 }
 
 test "going back to an earlier version doesn't free a number" {
