@@ -3,11 +3,13 @@ import widgets/tabs
 import ./block_list { AddMenu, BlockList }
 import ./chart { Overlay, SpotLanes }
 import ./coverage { GapLane, GapList }
+import ./episodes { EpisodeTable }
 import ./time_bar { TimeBar }
 
 table Tab | label: Str {
   blocks | "Blocks"
   gaps | "Gaps"
+  episodes | "Episodes"
 }
 
 pub view Board() {
@@ -32,6 +34,7 @@ pub view Board() {
         match @selected {
           :blocks => <BlockList/>
           :gaps => <GapList/>
+          :episodes => <EpisodeTable/>
         }
       </tabs.Panel>
     </div>

@@ -12,7 +12,8 @@ import ./store
 pub view Editor(opened: Form) {
   var draft = opened
   var problem: Problem? = none
-  live is_new = store.plan.stack.find(opened.id) is none
+  live is_on_page = store.plan.stack.find(opened.id) is not none
+  live is_new = not @is_on_page and not store.plan.stack.numbers.has(opened.id)
 
   fn save() {
     store.put(@draft.to_block()) catch e {
@@ -51,7 +52,7 @@ pub view Editor(opened: Form) {
       <Timing draft={edit @draft} problem={@problem}/>
       <Outlook draft={@draft}/>
       <footer>
-        if not @is_new { <RemoveButton opened={opened}/> }
+        if @is_on_page { <RemoveButton opened={opened}/> }
         <button type="button" on.click={editing.close()}>"Cancel"</button>
         <button class="primary">"Save"</button>
       </footer>

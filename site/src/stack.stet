@@ -2,7 +2,7 @@
 import json { Json }
 import ./block { Block, Date, EpisodeNumber, Id }
 import ./runs { has_unique_ids, run_of }
-import ./span { forever, long_ago }
+import ./span { Span, forever, long_ago }
 
 pub type Stack {
   pub readonly blocks: List<Block> = [],
@@ -84,9 +84,18 @@ pub fn Stack.remove(edit self, id: Id) {
   position = @blocks.find_where(block => block.id == id) else return
   before = copy @blocks
   removed = @blocks.remove(position)
-  if removed.kind == :episode { @withdrawn[id] = removed }
+  if removed.kind == :episode {
+    @withdrawn[id] = standing_alone(removed, run_of(removed, before))
+  }
+
   after = @blocks.map(block => keep_end(block, removed))
   @blocks = after.map(block => let_go(keep_start(block, before, after), id))
+}
+
+// A withdrawn episode keeps the dates that its handovers gave it, in case it's put back.
+fn standing_alone(block: Block, run: Span) -> Block {
+  if run.is_empty() { return block }
+  Block { ..block, starts: Date.of(run.from), ends: Date.of(run.until), replaces: none }
 }
 
 // A block that would never have had its turn goes on waiting.

@@ -1,0 +1,31 @@
+import test_tabs { css, open_tab }
+import ./helpers { open_part, preview_at }
+
+with test_tabs
+
+test "the table has every episode, newest first, as of the previewed time" {
+  tab = open_tab("/")
+  open_part(tab, "Episodes")
+  preview_at(tab, "2027-03-06T12:00")
+  expect tab.texts(css("tbody tr")) == [
+    "43 Crispy rice salad Starts Mar 15 example.com/43",
+    "42 One-pan gnocchi Top spot 3 example.com/42",
+    "41 Midnight chili noodles In the archive example.com/41",
+    "40 Freezer dumplings In the archive example.com/40",
+    "39 Eggs in a hurry In the archive example.com/39",
+  ]
+}
+
+test "a withdrawn episode leaves the archive, and comes back with the same number" {
+  tab = open_tab("/")
+  open_part(tab, "Episodes")
+  tab.click(css("td button", text: "Freezer dumplings"))
+  tab.click("Withdraw")
+  tab.reload()
+  expect tab.texts(css(".archive small")) == ["Episode 39"]
+  open_part(tab, "Episodes")
+  tab.click("Put back #40 Freezer dumplings")
+  expect tab.is_visible("Edit episode 40") and not tab.is_visible("Number")
+  tab.click("Save")
+  expect tab.texts(css(".archive small")) == ["Episode 40", "Episode 39"]
+}
