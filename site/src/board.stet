@@ -4,12 +4,14 @@ import ./block_list { AddMenu, BlockList }
 import ./chart { Overlay, SpotLanes }
 import ./coverage { GapLane, GapList }
 import ./episodes { EpisodeTable }
+import ./profile_form { ProfileForm }
 import ./time_bar { TimeBar }
 
 table Tab | label: Str {
   blocks | "Blocks"
   gaps | "Gaps"
   episodes | "Episodes"
+  profile | "Profile"
 }
 
 pub view Board() {
@@ -35,6 +37,7 @@ pub view Board() {
           :blocks => <BlockList/>
           :gaps => <GapList/>
           :episodes => <EpisodeTable/>
+          :profile => <ProfileForm/>
         }
       </tabs.Panel>
     </div>

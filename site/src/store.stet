@@ -2,15 +2,19 @@
 import storage
 import extra/undo
 import ./block { Block, Id }
-import ./plan { Plan }
+import ./plan { Plan, Profile }
 import ./sample { sample_plan }
+import ./schedule { Spots }
 import ./wording { local_day, local_midnight }
 
 var sample = sample_plan(local_midnight(local_day(Clock.now())))
 
-live saved = storage.slot("plan", @sample, on.outside_change: @history.clear())
+live saved = storage.slot("plan", @sample, on.outside_change: forget_history())
 
 var history = undo.History<Plan>.new(200)
+
+// Whether the latest step of the history is typing that hasn't finished.
+var is_typing = false
 
 pub live plan = @saved.value
 pub live schedule = @plan.schedule()
@@ -23,6 +27,24 @@ pub fn remove(id: Id) { change(plan => plan.stack.remove(id)) }
 
 pub fn move(id: Id, before: Id?) { change(plan => plan.stack.move(id, before)) }
 
+pub fn set_spots(spots: Spots) { change(plan => plan.spots = spots) }
+
+pub fn set_profile(profile: Profile) { change(plan => plan.profile = copy profile) }
+
+// Each key is saved, but they make one step for Undo until `finish_typing` is called.
+pub fn retype_profile(profile: Profile) {
+  if @is_typing { return @saved.change(plan => plan.profile = copy profile) }
+  set_profile(profile)
+  @is_typing = true
+}
+
+pub fn finish_typing() { @is_typing = false }
+
+fn forget_history() {
+  @history.clear()
+  finish_typing()
+}
+
 // Makes a change to the newest saved plan, as one step for Undo.
 fn change<E>(make_change: pure fn(edit Plan) fails E) fails E {
   before = @saved.change(plan => {
@@ -31,6 +53,7 @@ fn change<E>(make_change: pure fn(edit Plan) fails E) fails E {
     unchanged
   })
 
+  finish_typing()
   if before != @plan { @history.record(before) }
 }
 
@@ -46,6 +69,7 @@ pub fn redo_change() {
 
 // The version isn't saved as it is, since that would forget the numbers that were given out later.
 fn revisit(version: Plan) {
+  finish_typing()
   shown = @plan
   @saved.change(plan => {
     // A tab that was asleep may not have heard of another's work yet, and mustn't erase it.

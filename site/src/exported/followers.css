@@ -4,11 +4,11 @@
 :where(.followers *) { all: revert; box-sizing: border-box; margin: 0; padding: 0; }
 .followers [hidden], .followers :is(ul, p, small, span):empty { display: none !important; }
 
-.theme-peach { --sky: #ffd9c0; --ground: #ffeef0; --ink: #43192b; --soft: #7a4557; --tile: #fff; --accent: #c22a55; --on-accent: #fff; }
-.theme-matcha { --sky: #cfe6b4; --ground: #f3f7e6; --ink: #1d3320; --soft: #4c6349; --tile: #fff; --accent: #2f6b3a; --on-accent: #fff; }
-.theme-lagoon { --sky: #b5e6f2; --ground: #e9e8ff; --ink: #14274e; --soft: #46587f; --tile: #fff; --accent: #2a4fd0; --on-accent: #fff; }
-.theme-paper { --sky: #ece5d8; --ground: #faf7f1; --ink: #211e1a; --soft: #625b50; --tile: #fff; --accent: #211e1a; --on-accent: #faf7f1; }
-.theme-midnight { --sky: #33206b; --ground: #0f0c20; --ink: #f5f1ff; --soft: #bdb3dd; --tile: #28214a; --accent: #ffcf5a; --on-accent: #241a00; }
+.theme-peach { --sky: #ffd9c0; --ground: #ffeef0; --ink: #43192b; --soft: #7a4557; --tile: #fff; --highlight: #c22a55; --on-highlight: #fff; }
+.theme-matcha { --sky: #cfe6b4; --ground: #f3f7e6; --ink: #1d3320; --soft: #4c6349; --tile: #fff; --highlight: #2f6b3a; --on-highlight: #fff; }
+.theme-lagoon { --sky: #b5e6f2; --ground: #e9e8ff; --ink: #14274e; --soft: #46587f; --tile: #fff; --highlight: #2a4fd0; --on-highlight: #fff; }
+.theme-paper { --sky: #ece5d8; --ground: #faf7f1; --ink: #211e1a; --soft: #625b50; --tile: #fff; --highlight: #211e1a; --on-highlight: #faf7f1; }
+.theme-midnight { --sky: #33206b; --ground: #0f0c20; --ink: #f5f1ff; --soft: #bdb3dd; --tile: #28214a; --highlight: #ffcf5a; --on-highlight: #241a00; }
 
 .followers {
   box-sizing: border-box;
@@ -68,8 +68,8 @@
 .top-spots .tile-emoji { font-size: 27px; }
 .top-spots .tile strong { font-size: 15px; font-weight: 700; }
 .top-spots .tile-clock { font-size: 20px; }
-.top-spots .tile-countdown { --soft: var(--on-accent); background: var(--accent); color: var(--on-accent); }
-.top-spots .tile-announcement { box-shadow: inset 0 0 0 2px var(--accent), 0 4px 14px -6px #0004; }
+.top-spots .tile-countdown { --soft: var(--on-highlight); background: var(--highlight); color: var(--on-highlight); }
+.top-spots .tile-announcement { box-shadow: inset 0 0 0 2px var(--highlight), 0 4px 14px -6px #0004; }
 
 .finder { display: grid; gap: 8px; padding: 10px 10px 10px 14px; border: 1.5px dashed color-mix(in srgb, var(--soft) 45%, transparent); border-radius: 14px; }
 .finder label { display: flex; align-items: center; justify-content: space-between; gap: 8px; font-size: 13px; font-weight: 600; }

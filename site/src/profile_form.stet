@@ -1,0 +1,85 @@
+// The maker's name and look, and how many top spots her page has. Each change shows at once.
+import unicode
+import ./plan { Profile, Theme }
+import ./schedule { max_spots }
+import ./store
+
+pub view ProfileForm() {
+  live profile = store.plan.profile
+
+  <div class="profile">
+    <div class="stack">
+      <label>
+        "Name"
+        <input
+          autocomplete="off"
+          placeholder="My links"
+          value={@profile.name}
+          on.input={store.retype_profile(Profile { ..@profile, name: value })}
+          on.blur={store.finish_typing()}
+        />
+      </label>
+      <label>
+        "One line about you"
+        <input
+          autocomplete="off"
+          value={@profile.bio}
+          on.input={store.retype_profile(Profile { ..@profile, bio: value })}
+          on.blur={store.finish_typing()}
+        />
+      </label>
+      <label class="emoji">
+        "Emoji"
+        <input
+          value={@profile.emoji}
+          on.change={store.set_profile(Profile {
+            ..@profile,
+            emoji: unicode.first_graphemes(value.trim(), 1),
+          })}
+        />
+      </label>
+    </div>
+    <div class="stack">
+      <ThemePicker/>
+      <SpotsPicker/>
+    </div>
+  </div>
+}
+
+view ThemePicker() {
+  <div class="picker" role="group" aria-labelledby="themes-label">
+    <span id="themes-label">"Colors"</span>
+    <div class="themes">
+      for theme in Theme.all {
+        <button
+          class="plain theme-{theme.name}"
+          aria-pressed={theme == store.plan.profile.theme}
+          on.click={store.set_profile(Profile { ..store.plan.profile, theme })}
+        >
+          <span class="swatch"></span>
+          {theme.label}
+        </button>
+      }
+    </div>
+  </div>
+}
+
+view SpotsPicker() {
+  <div class="picker" role="group" aria-labelledby="spots-label">
+    <span id="spots-label">"Top spots"</span>
+    <div class="segmented">
+      for spots in 1..=max_spots {
+        <button
+          aria-label={spots.with_noun("top spot", "top spots")}
+          aria-pressed={spots == store.plan.spots}
+          on.click={store.set_spots(spots)}
+        >
+          "{spots}"
+        </button>
+      }
+    </div>
+    <small class="muted">
+      "They go to the active blocks with the highest priority. In a tie, the block that’s higher in your list wins."
+    </small>
+  </div>
+}
