@@ -14,6 +14,9 @@ pub fn read_address(typed: Str) -> Text? {
   if is_usable { "{href}" } else { none }
 }
 
+// A saved address is checked again as it's used, since a backup may have been edited by hand.
+pub fn link_to(saved: Str) -> Href? { if saved.is_empty() { none } else { safe_href(saved) } }
+
 fn with_scheme(typed: Str) -> Text {
   (first_part, _) = typed.cut('/')
   if first_part.has(':') { return typed }

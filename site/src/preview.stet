@@ -1,4 +1,5 @@
 // The followers' page, as it is at one moment. The export has the same markup and style sheet.
+import ./address { link_to }
 import ./block { Block }
 import ./plan { Profile }
 import ./schedule { Lineup, Schedule }
@@ -54,9 +55,7 @@ view Tiles(positions: [Size], schedule: Schedule, at: Moment, ...ul) {
 }
 
 view Tile(block: Block, at: Moment) {
-  href = if block.address.is_empty() { none } else { safe_href(block.address) }
-
-  <a class="tile tile-{block.kind.name}" href={href} target="_blank" rel="noreferrer">
+  <a class="tile tile-{block.kind.name}" href={link_to(block.address)} target="_blank" rel="noreferrer">
     <span class="tile-emoji" aria-hidden="true">{block.emoji}</span>
     <span class="tile-words">
       <small>{kicker(block)}</small>

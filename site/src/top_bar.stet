@@ -1,8 +1,11 @@
 // The page's name, and the buttons that act on the whole plan.
 import icons { Icon }
+import ./export_dialog { ExportDialog }
 import ./store
 
 pub view TopBar() {
+  var is_exporting = false
+
   <header class="top-bar">
     <h1><span class="logo"><Icon name={icons.sparkles}/></span>"Marquee"</h1>
     <p class="muted wide-only">"A link page that keeps its own schedule"</p>
@@ -13,6 +16,8 @@ pub view TopBar() {
       <button class="ghost icon" aria-label="Redo" data-tip="Redo" disabled={not store.can_redo} on.click={store.redo_change()}>
         <Icon name={icons.redo_2}/>
       </button>
+      <button class="primary" on.click={@is_exporting = true}><Icon name={icons.share}/>"Export"</button>
     </div>
   </header>
+  if @is_exporting { <ExportDialog on.close={@is_exporting = false}/> }
 }

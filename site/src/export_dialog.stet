@@ -1,0 +1,63 @@
+// Offers the standalone page, after a last look at what might be wrong with it.
+import icons { Icon }
+import widgets/dialog
+import widgets/toasts
+import ./coverage
+import ./playhead
+import ./standalone { standalone_page }
+import ./store
+import ./wording { when }
+
+pub view ExportDialog(on.close) {
+  fn download() {
+    page = standalone_page(store.plan, Clock.now())
+    Files.download(Files.from_bytes("index.html", "text/html", page))
+    toasts.show("Exported index.html.", kind: :success)
+    on.close()
+  }
+
+  <dialog.Dialog aria-labelledby="export-title" on.close={on.close()}>
+    <h2 id="export-title">"Export your page"</h2>
+    <div class="stack">
+      <p>
+        "You get one file, which follows each visitor’s clock. Put it on any web host, and link to it from your profile."
+      </p>
+      <ul>
+        <li>"Export again whenever you change something here."</li>
+        <li>
+          "To send people to an episode, end the page’s address with its number, as in "
+          <code>"#12"</code> "."
+        </li>
+        <li>
+          "Blocks that haven’t started are hidden, but they aren’t secret. Anyone can read them in the file."
+        </li>
+      </ul>
+      for worry in worries() { <p class="alert warning">{worry}</p> }
+    </div>
+    <footer>
+      <button on.click={on.close()}>"Cancel"</button>
+      <button class="primary" autofocus on.click={download()}>
+        <Icon name={icons.download}/>"Download index.html"
+      </button>
+    </footer>
+  </dialog.Dialog>
+}
+
+fn worries() -> List<Text> {
+  var found = List<Text>()
+  if coverage.ahead.first() is some(gap) {
+    found.push("There’s a gap in coverage from {when(gap.span.from, playhead.today)}.")
+  }
+
+  for position, block in store.schedule.blocks {
+    if store.schedule.runs[position].is_empty() {
+      found.push("“{block.name()}” never gets its turn.")
+    }
+
+    if block.kind == :episode and block.address.is_empty() {
+      found.push("“{block.name()}” has no web address yet.")
+    }
+  }
+
+  found
+}

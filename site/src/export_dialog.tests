@@ -1,0 +1,19 @@
+import test_tabs { css, open_tab }
+import ./helpers { begin_block }
+
+with test_tabs
+
+test "Export points out what's amiss, and downloads the page as it is now" {
+  tab = open_tab("/")
+  begin_block(tab, "Episode", "Toast")
+  tab.type("Ends (optional)", "2027-03-04T09:00")
+  tab.click("Save")
+  tab.click("Export")
+  expect tab.texts(css("dialog .alert")) == [
+    "There’s a gap in coverage from Thu, Mar 4, 9:00 AM.",
+    "“#44 Toast” has no web address yet.",
+  ]
+  tab.click("Download index.html")
+  expect tab.downloads().map(file => file.name) == ["index.html"]
+  expect tab.downloads()[0].text().contains("<strong>Toast</strong>")
+}

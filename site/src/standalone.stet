@@ -1,0 +1,123 @@
+// Writes the followers' page as one HTML file, which loads nothing else.
+import json { Json }
+import markup
+import ./address { link_to }
+import ./block { Block }
+import ./plan { Plan, Profile }
+import ./schedule { Schedule }
+import ./span { forever }
+import ./timetable { Listing, timetable_for }
+import ./wording { kicker }
+
+const style: Str = embed "exported/followers.css"
+const script: Str = embed "exported/follow_clock.js"
+
+// The timetable as the script reads it, with its times in milliseconds.
+data Row { tile: Size, spans: List<(Int, Int)> }
+data Rows is Json { top: List<Row>, more: List<Row>, archive: List<Row> }
+
+// `now` only decides what's offered to a browser that runs no scripts.
+pub fn standalone_page(plan: Plan, now: Moment) -> Text {
+  """
+    <!doctype html>
+    <html lang="en">
+    <head>
+    {head(plan.profile).text()}
+    <style>
+    body \{ display: grid; min-height: 100vh; margin: 0; }
+    {style}</style>
+    </head>
+    <body>
+    {body(plan.profile, plan.schedule(), now).text()}
+    <script type="module">
+    {script}</script>
+    </body>
+    </html>
+    """
+}
+
+fn head(profile: Profile) -> Html {
+  """
+    <meta charset="utf-8">
+    <meta name="viewport" content="width=device-width, initial-scale=1">
+    <meta name="description" content="{profile.bio}">
+    <title>{profile.heading()}</title>
+    """
+}
+
+// The tiles wait in a template, where a browser neither shows nor loads them.
+fn body(profile: Profile, schedule: Schedule, now: Moment) -> Html {
+  """
+    <main class="followers theme-{profile.theme}">
+      <header class="masthead">
+        <span class="portrait" aria-hidden="true">{profile.emoji}</span>
+        <h1 class="maker">{profile.heading()}</h1>
+        <p>{profile.bio}</p>
+      </header>
+      <ul class="top-spots"></ul>
+      <p class="aside nothing-new" hidden>Nothing new right now. Check back soon!</p>
+      <ul class="more-links">{lasting(schedule, now).map(tile)}</ul>
+      <div class="finder" hidden>
+        <label>Here from an older video? <input inputmode="numeric" placeholder="Episode #"></label>
+        <ul class="found"></ul>
+        <p class="aside" role="status" hidden>There’s no episode with that number here.</p>
+      </div>
+      <h2 class="archive-heading" hidden>Episode archive</h2>
+      <ul class="archive"></ul>
+    </main>
+    <template id="tiles">{schedule.blocks.map(tile)}</template>
+    {markup.json_script("timetable", timetable_json(schedule))}
+    """
+}
+
+// These stand until the script runs, which may be never. So they're the blocks that won't go out of
+// date.
+fn lasting(schedule: Schedule, now: Moment) -> List<Block> {
+  lineup = schedule.lineup(now)
+  positions = (lineup.top + lineup.more + lineup.archive).filter(
+    position => schedule.runs[position].until == forever
+      or schedule.blocks[position].kind == :episode
+  )
+  positions.map(position => schedule.blocks[position])
+}
+
+fn tile(block: Block) -> Html {
+  clock: Html = if block.kind == :countdown and block.ends is some(end) {
+    """
+      <span class="tile-clock" data-ends="{milliseconds(end)}"></span>
+      """
+  } else {
+    ""
+  }
+
+  """
+    <li data-number="{block.number}"><a class="tile tile-{block.kind}" href="{link_to(block.address)}">
+      <span class="tile-emoji" aria-hidden="true">{block.emoji}</span>
+      <span class="tile-words">
+        <small>{kicker(block)}</small>
+        <strong>{block.title}</strong>
+        <span class="tile-note">{block.note}</span>
+        {clock}
+      </span>
+    </a></li>
+    """
+}
+
+fn timetable_json(schedule: Schedule) -> Text {
+  timetable = timetable_for(schedule)
+  json.encode(Rows {
+    top: rows(timetable.top),
+    more: rows(timetable.more),
+    archive: rows(timetable.archive),
+  })
+}
+
+fn rows(listings: [Listing]) -> List<Row> {
+  listings.filter(listing => not listing.spans.is_empty()).map(listing => Row {
+    tile: listing.position,
+    spans: listing.spans.map(span => (milliseconds(span.from), milliseconds(span.until))),
+  })
+}
+
+// The first reading of a browser's clock that isn't before this moment.
+fn milliseconds(at: Moment) -> Int { at.round_up(1ms).ms() }
