@@ -1,0 +1,107 @@
+// Just enough of Chromium's DevTools protocol to drive the built site and the page that it exports.
+import { spawn, spawnSync } from "node:child_process";
+import fs from "node:fs";
+import http from "node:http";
+import os from "node:os";
+import path from "node:path";
+import { setTimeout as sleep } from "node:timers/promises";
+
+const types = { ".html": "text/html", ".js": "text/javascript", ".svg": "image/svg+xml" };
+
+function findChromium() {
+  const names = [process.env.CHROME_PATH, process.env.CHROME, "chromium", "google-chrome"];
+  const found = names.find((name) => name && spawnSync(name, ["--version"]).status === 0);
+  if (!found) throw new Error("Chromium wasn't found. Set CHROME_PATH.");
+  return found;
+}
+
+function serveSite() {
+  const server = http.createServer((request, response) => {
+    const file = path.join(process.env.SITE, request.url === "/" ? "index.html" : request.url);
+    if (!fs.existsSync(file)) return response.writeHead(404).end();
+    response.writeHead(200, { "content-type": types[path.extname(file)] ?? "text/plain" });
+    response.end(fs.readFileSync(file));
+  });
+  return server.listen(process.env.PORT, "127.0.0.1");
+}
+
+function connect(chromium) {
+  const waiting = new Map();
+  let received = "";
+  chromium.stdio[4].setEncoding("utf8").on("data", (chunk) => {
+    const messages = (received + chunk).split("\0");
+    received = messages.pop();
+    for (const message of messages.map((text) => JSON.parse(text))) waiting.get(message.id)?.(message);
+  });
+  return (method, params = {}, sessionId) => new Promise((resolve, reject) => {
+    const id = waiting.size + 1;
+    waiting.set(id, ({ result, error }) => (error ? reject(new Error(error.message)) : resolve(result)));
+    chromium.stdio[3].write(JSON.stringify({ id, method, params, sessionId }) + "\0");
+  });
+}
+
+export async function until(what, check) {
+  for (let tries = 0; tries < 600; tries += 1) {
+    if (await check()) return;
+    await sleep(50);
+  }
+  throw new Error(`Gave up waiting for ${what}.`);
+}
+
+// Opens a tab whose clock stands still at `now`, until the test assigns to the page's `fakeNow`.
+async function openTab(send, url, { now, zone = "UTC" }) {
+  const { targetId } = await send("Target.createTarget", { url: "about:blank", newWindow: true });
+  const { sessionId } = await send("Target.attachToTarget", { targetId, flatten: true });
+  const call = (method, params) => send(method, params, sessionId);
+  const run = async (code, ...values) => {
+    const expression = `(${code})(...${JSON.stringify(values)})`;
+    const answer = await call("Runtime.evaluate", { expression, awaitPromise: true, returnByValue: true });
+    if (answer.exceptionDetails) throw new Error(answer.exceptionDetails.exception.description);
+    return answer.result.value;
+  };
+
+  await call("Page.enable");
+  await call("Emulation.setTimezoneOverride", { timezoneId: zone });
+  await call("Emulation.setDeviceMetricsOverride", { width: 1280, height: 800, deviceScaleFactor: 1, mobile: false });
+  await call("Page.addScriptToEvaluateOnNewDocument", { source: `fakeNow = ${now}; Date.now = () => fakeNow` });
+  await call("Page.navigate", { url });
+  await until("the page", () => run(() => document.readyState === "complete" && !!document.querySelector(".followers")));
+
+  const click = (label) => run(async (label) => {
+    const buttons = [...document.querySelectorAll("button")];
+    buttons.find((button) => (button.ariaLabel ?? button.textContent) === label).click();
+    await new Promise((resolve) => requestAnimationFrame(() => setTimeout(resolve)));
+  }, label);
+  return { call, run, click };
+}
+
+// Runs a test with the site being served. Downloads go to `folder`.
+export async function withBrowser(test) {
+  const folder = fs.mkdtempSync(path.join(os.tmpdir(), "marquee-"));
+  const flags = ["--headless", "--remote-debugging-pipe", "--lang=en-US", `--user-data-dir=${folder}/profile`];
+
+  // Chromium won't start as root with its sandbox on.
+  if (process.getuid?.() === 0) flags.push("--no-sandbox");
+  const chromium = spawn(findChromium(), flags, { stdio: ["ignore", "ignore", "ignore", "pipe", "pipe"] });
+  const exited = new Promise((resolve) => chromium.on("exit", resolve));
+  const server = serveSite();
+  const send = connect(chromium);
+  try {
+    await send("Browser.setDownloadBehavior", { behavior: "allow", downloadPath: folder });
+    const open = (url, clock) => openTab(send, url, clock);
+    await test({ open, folder, site: `http://127.0.0.1:${process.env.PORT}/` });
+  } finally {
+    chromium.kill();
+    await exited;
+    server.close();
+    fs.rmSync(folder, { recursive: true, force: true, maxRetries: 10 });
+  }
+}
+
+// Exports the builder's page, and returns the file's address.
+export async function exportPage(builder, folder) {
+  await builder.click("Export");
+  await builder.click("Download index.html");
+  await until("the download", () => fs.existsSync(`${folder}/index.html`));
+  return `file://${folder}/index.html`;
+}
