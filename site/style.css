@@ -58,3 +58,7 @@ body { background: #f5f2ee; }
 .stay-top { background: var(--kind); color: var(--card); }
 .stay-more { background: color-mix(in srgb, var(--kind) 28%, var(--card)); }
 .stay-archive { background: repeating-linear-gradient(90deg, var(--kind) 0 3px, transparent 3px 7px) center / 100% 3px no-repeat; }
+
+.page-menu { --popover-width: 17rem; padding: 8px; }
+.page-menu p { margin: 4px 10px 6px; font-size: 0.82rem; }
+.page-menu button { display: flex; justify-content: start; width: 100%; margin: 0; }

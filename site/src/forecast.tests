@@ -1,7 +1,7 @@
 import ./helpers { day, days, link }
 
 fn forecast_beside(rival: Block, block: Block) -> Forecast? {
-  var plan = Plan { id: 1, spots: 1 }
+  var plan = Plan { ..Plan.empty(1), spots: 1 }
   plan.stack.put(rival)
   forecast(plan, block, day(5))
 }

@@ -13,10 +13,13 @@ pub table Theme | label: Str {
 
 pub data Profile { name: Text = "", bio: Text = "", emoji: Text = "👋", theme: Theme = :peach }
 
-// `id` tells a backup of this page from a backup of another.
-pub data Plan { id: Int, profile: Profile = Profile {}, spots: Spots = 3, stack: Stack = Stack() }
+// `id` tells a backup of this page from a backup of another. No field has a default, so that some
+// other JSON file can't pass for an empty plan.
+pub data Plan { id: Int, profile: Profile, spots: Spots, stack: Stack }
 
 pub Plan is Json
+
+pub fn Plan.empty(id: Int) -> Plan { Plan { id, profile: Profile {}, spots: 3, stack: Stack() } }
 
 pub fn Plan.schedule(self) -> Schedule { Schedule(@stack.blocks, @spots) }
 

@@ -4,7 +4,7 @@ import ./block { Block, Id }
 import ./plan { Plan, Profile }
 import ./stack { Stack }
 
-pub const sample_id = 0
+const sample_id = 0
 
 pub fn sample_plan(midnight: Moment) -> Plan {
   var stack = Stack()
@@ -18,7 +18,7 @@ pub fn sample_plan(midnight: Moment) -> Plan {
     emoji: "🍜",
   }
 
-  Plan { id: sample_id, profile, stack }
+  Plan { ..Plan.empty(sample_id), profile, stack }
 }
 
 fn news(midnight: Moment) -> List<Block> {

@@ -1,7 +1,7 @@
 import ./helpers { day, episode, link }
 
 fn page_of(blocks: [Block], profile: Profile = Profile {}) -> Text {
-  var plan = Plan { id: 1, profile, spots: 1 }
+  var plan = Plan { ..Plan.empty(1), profile, spots: 1 }
   for block in reverse blocks { plan.stack.put(block) }
   standalone_page(plan, day(5))
 }

@@ -7,7 +7,7 @@ import ./sample { sample_plan }
 import ./schedule { Spots }
 import ./wording { local_day, local_midnight }
 
-var sample = sample_plan(local_midnight(local_day(Clock.now())))
+pub var sample = sample_plan(local_midnight(local_day(Clock.now())))
 
 live saved = storage.slot("plan", @sample, on.outside_change: forget_history())
 
@@ -18,6 +18,9 @@ var is_typing = false
 
 pub live plan = @saved.value
 pub live schedule = @plan.schedule()
+pub live is_sample = @plan.id == @sample.id and @plan.profile.name == @sample.profile.name
+pub live has_work = @plan != @sample and @plan != Plan.empty(@plan.id)
+pub live is_unreadable = @saved.is_unreadable
 pub live can_undo = @history.can_undo()
 pub live can_redo = @history.can_redo()
 
@@ -26,6 +29,15 @@ pub fn put(block: Block) { change(plan => plan.stack.put(block)) }
 pub fn remove(id: Id) { change(plan => plan.stack.remove(id)) }
 
 pub fn move(id: Id, before: Id?) { change(plan => plan.stack.move(id, before)) }
+
+// Goes back to a backup of this same page.
+pub fn restore(backup: Plan) { change(plan => plan.change_to(backup)) }
+
+// Another page has numbers of its own, so Undo can't cross from one to the other.
+pub fn switch_to(other: Plan) {
+  @saved.set(other)
+  forget_history()
+}
 
 pub fn set_spots(spots: Spots) { change(plan => plan.spots = spots) }
 

@@ -3,3 +3,5 @@ h1 { display: flex; align-items: center; gap: 8px; margin: 0; font-size: 1.3rem;
 p { margin: 0; }
 .logo { display: grid; place-items: center; width: 30px; height: 30px; border-radius: 9px; background: var(--primary); color: var(--primary-foreground); font-size: 1rem; }
 .tools { display: flex; align-items: center; gap: 4px; margin-inline-start: auto; }
+.hint { font-size: 0.92rem; }
+.alert { margin: 0 var(--margin) 12px; }

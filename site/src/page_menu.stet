@@ -1,0 +1,95 @@
+// Backups, and starting again.
+import icons { Icon }
+import json
+import uploads
+import widgets/dialog
+import widgets/menus
+import widgets/toasts
+import ./plan { Plan }
+import ./playhead
+import ./store
+
+pub view PageMenu() {
+  <menus.Popover
+    class="ghost"
+    popup_label="Your page"
+    popup_class="page-menu"
+    aria-label="Backups and more"
+  >
+    view label() {
+      <Icon name={icons.folder}/><span class="wide-only">"Page"</span>
+    }
+    <p class="muted">"Your page is saved in this browser only."</p>
+    <button class="ghost" on.click={save_backup()}>
+      <Icon name={icons.download}/>"Save a backup"
+    </button>
+    <uploads.FileButton
+      class="ghost"
+      accept=".json,application/json"
+      multiple={false}
+      on.files={for file in value { open_backup(file) }}
+    >
+      <Icon name={icons.upload}/>"Open a backup"
+    </uploads.FileButton>
+    <button class="ghost" on.click={start_new_page()}>
+      <Icon name={icons.file_plus}/>"Start a new page"
+    </button>
+    <button class="ghost" on.click={open_sample()}>
+      <Icon name={icons.soup}/>"Open the sample"
+    </button>
+  </menus.Popover>
+}
+
+fn save_backup() {
+  menus.close_popover()
+  name = "marquee-{playhead.today}.json"
+  Files.download(Files.from_bytes(name, "application/json", json.encode(store.plan)))
+}
+
+action open_backup(file: File) {
+  queue if running
+
+  menus.close_popover()
+  text = await Files.read_text(file)
+  backup = json.try_decode<Plan>(text else "")
+    else return toasts.show("That file isn’t a Marquee backup, or it’s damaged.", kind: :error)
+
+  if backup.id != store.plan.id { return await switch_to(backup) }
+  store.restore(backup) catch clash {
+    return toasts.show(
+      "That backup gives number {clash.number} to a different episode, so it wasn’t opened.",
+      kind: :error,
+      duration: 0s,
+    )
+  }
+
+  toasts.show("Opened the backup. Undo takes you back.", kind: :success)
+}
+
+pub action start_new_page() {
+  skip if running
+
+  await switch_to(Plan.empty(1 + Random.below(1 << 50)))
+}
+
+action open_sample() {
+  skip if running
+
+  await switch_to(store.sample)
+}
+
+fn switch_to(other: Plan) {
+  menus.close_popover()
+  if store.has_work and not await confirm_replacing() { return }
+  store.switch_to(other)
+  playhead.go_to_now()
+}
+
+fn confirm_replacing() -> Bool {
+  await dialog.confirm(
+    "Replace “{store.plan.profile.heading()}”?",
+    detail: "Its blocks and episode numbers will be erased from this browser, and Undo can’t bring them back. Save a backup first if you want to keep them.",
+    accept: "Replace",
+    is_destructive: true,
+  )
+}

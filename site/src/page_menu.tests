@@ -1,0 +1,89 @@
+import test_tabs { BrowserTab, css, open_blank_tab, open_tab }
+import ./helpers { begin_block, top_spots }
+
+with test_tabs
+
+fn add_episode(tab: BrowserTab, title: Str) {
+  begin_block(tab, "Episode", title)
+  tab.click("Save")
+}
+
+fn backup_of(tab: BrowserTab) -> Text {
+  tab.click("Backups and more")
+  tab.click("Save a backup")
+  (tab.downloads().last() else panic("nothing was downloaded")).text()
+}
+
+fn open_file(tab: BrowserTab, text: Str) {
+  tab.add_file("backup.json", "application/json", text)
+  tab.click("Backups and more")
+  tab.type("Open a backup", "backup.json")
+}
+
+test "a new page is empty, and its first episode may carry on from any number" {
+  tab = open_tab("/")
+  tab.click("start your own page")
+  expect tab.is_visible("No blocks yet")
+    and tab.is_visible("Nothing new right now. Check back soon!")
+  expect tab.texts(css(".gap-here")) == ["Nothing is featured"]
+  begin_block(tab, "Episode", "Toast")
+  expect tab.value("Number") == "1"
+  tab.type("Number", "200")
+  tab.click("Save")
+  add_episode(tab, "Jam")
+  expect tab.texts(css(".followers small")) == ["Episode 201", "Episode 200"]
+}
+
+test "work isn't replaced without asking" {
+  tab = open_tab("/")
+  add_episode(tab, "Toast")
+  tab.click("start your own page")
+  tab.click("Cancel")
+  expect tab.is_visible("Edit #44 Toast")
+  tab.click("start your own page")
+  tab.click("Replace")
+  expect tab.is_visible("No blocks yet") and tab.is_disabled("Undo")
+}
+
+test "a backup carries a page to another browser" {
+  (laptop, phone) = (open_tab("/"), open_tab("/", browser: "phone"))
+  laptop.click("start your own page")
+  add_episode(laptop, "Toast")
+  open_file(phone, backup_of(laptop))
+  expect top_spots(phone) == ["Toast"]
+}
+
+test "an old backup doesn't free the numbers that were given out since" {
+  tab = open_tab("/")
+  backup = backup_of(tab)
+  add_episode(tab, "Toast")
+  open_file(tab, backup)
+  expect not top_spots(tab).has("Toast")
+  add_episode(tab, "Jam")
+  expect tab.is_visible("Edit #45 Jam")
+}
+
+test "a backup that gives a number to a different episode is refused" {
+  (laptop, phone) = (open_tab("/"), open_tab("/", browser: "phone"))
+  add_episode(laptop, "Toast")
+  add_episode(phone, "Jam")
+  open_file(phone, backup_of(laptop))
+  expect phone.is_visible(
+    "That backup gives number 44 to a different episode, so it wasn’t opened."
+  )
+  expect phone.is_visible("Edit #44 Jam")
+}
+
+test "a file that isn't a backup changes nothing" {
+  tab = open_tab("/")
+  open_file(tab, each("<html>", `{"id": 7}`))
+  expect tab.is_visible("That file isn’t a Marquee backup, or it’s damaged.")
+  expect top_spots(tab).size == 3
+}
+
+test "damaged storage is reported" {
+  tab = open_blank_tab()
+  tab.store(:local, "plan", `{"id":`)
+  tab.visit("/")
+  expect tab.has_text(css(".alert"), "can’t be read")
+}
