@@ -6,22 +6,21 @@
 :root {
   --radius: 10px;
   --margin: 20px;
+  --inset: 18px;
   --names: clamp(240px, 23vw, 340px);
 }
 
 body { background: #f5f2ee; }
 
-.kind-link { --kind: #1c68c7; }
-.kind-countdown { --kind: #b85c00; }
-.kind-announcement { --kind: #c42a6c; }
-.kind-episode { --kind: #0b7a62; }
+/* Each kind of block has one color for its bars, and one that can be read as text. */
+.kind-link { --kind: #7db4fa; --kind-text: #1c62bd; }
+.kind-countdown { --kind: #fbbf55; --kind-text: #9c5400; }
+.kind-announcement { --kind: #fa8fbb; --kind-text: #bd2465; }
+.kind-episode { --kind: #5fd4b0; --kind-text: #0a735c; }
 
 @media (prefers-color-scheme: dark) {
   body { background: var(--background); }
-  .kind-link { --kind: #74b0f7; }
-  .kind-countdown { --kind: #f5b95a; }
-  .kind-announcement { --kind: #f78bb8; }
-  .kind-episode { --kind: #5bd0b2; }
+  .kind-link, .kind-countdown, .kind-announcement, .kind-episode { --kind-text: var(--kind); }
 }
 
 .builder > main {
@@ -35,7 +34,7 @@ body { background: #f5f2ee; }
 }
 
 .board { min-height: calc(100dvh - 72px); border: 1px solid var(--border); border-radius: 16px; background: var(--card); }
-.work { padding: 0 20px 16px 16px; }
+.work { padding: 0 var(--inset) 16px; }
 .tab-row { display: flex; flex-wrap: wrap; align-items: center; gap: 6px 16px; margin: 14px 0 6px; }
 .tab-row [role="tablist"] { flex: 1; }
 .work [role="tabpanel"] { padding: 0; }
@@ -55,10 +54,33 @@ body { background: #f5f2ee; }
 }
 
 /* A bar's weight says where on the page its block is. */
-.stay-top { background: var(--kind); color: var(--card); }
-.stay-more { background: color-mix(in srgb, var(--kind) 28%, var(--card)); }
+.stay-top { background: var(--kind); color: #1b1722; }
+.stay-more { background: color-mix(in srgb, var(--kind) 30%, var(--card)); }
 .stay-archive { background: repeating-linear-gradient(90deg, var(--kind) 0 3px, transparent 3px 7px) center / 100% 3px no-repeat; }
 
 .page-menu { --popover-width: 17rem; padding: 8px; }
 .page-menu p { margin: 4px 10px 6px; font-size: 0.82rem; }
 .page-menu button { display: flex; justify-content: start; width: 100%; margin: 0; }
+
+.side-switch, .short { display: none; }
+
+@media (max-width: 960px) {
+  .builder > main { display: block; padding-bottom: 76px; }
+  .side-switch { position: fixed; bottom: 12px; left: 50%; z-index: 4; display: flex; translate: -50%; box-shadow: 0 4px 20px #0005; white-space: nowrap; }
+  .stage, .previewing .work { display: none; }
+
+  /* Without its box, the board lets the slider stay in sight all the way down the preview. */
+  .previewing .board { display: contents; }
+  .previewing .stage { position: static; display: block; height: auto; }
+  .previewing .time-bar { padding-bottom: 8px; }
+  .phone { border: 0; border-radius: 0 0 16px 16px; box-shadow: none; }
+}
+
+@media (max-width: 640px) {
+  :root { --margin: 8px; --names: 28px; --inset: 10px; }
+  .long { display: none; }
+  .tab-row { column-gap: 6px; }
+  .tab-row [role="tablist"] { gap: 14px; }
+  .short { display: inline; }
+  .lane-name { justify-content: center; padding: 0; }
+}

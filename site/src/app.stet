@@ -28,8 +28,12 @@ fn run(command: Command) {
 view Page() {
   var listener = shortcuts.Listener()
 
+  // A narrow screen has room for the schedule or the preview, but not both.
+  var shows_preview = false
+
   <div
     class="builder"
+    class.previewing={@shows_preview}
     on.keydown={if @listener.press(event, commands) is some(command) { run(command) }}
   >
     <TopBar/>
@@ -46,6 +50,14 @@ view Page() {
         </div>
       </aside>
     </main>
+    <div class="segmented side-switch" role="group" aria-label="Show">
+      <button aria-pressed={not @shows_preview} on.click={@shows_preview = false}>
+        "Schedule"
+      </button>
+      <button aria-pressed={@shows_preview} on.click={@shows_preview = true}>
+        "Followers’ view"
+      </button>
+    </div>
     if editing.opened is some(opened) { <Editor key={opened.id} opened={opened}/> }
     <dialog.ConfirmDialog/>
     <toasts.ToastList/>

@@ -68,6 +68,12 @@ view BlockRow(position: Size, block: Block) {
         <span class="standing" class.featured={playhead.lineup.top.has(position)}>
           {standing(store.schedule, playhead.lineup, position, playhead.moment)}
         </span>
+        if block.replaces is some(id) and store.plan.stack.find(id) is some(replaced) {
+          words = "Replaces {replaced.name()}"
+          <span class="handover" role="img" aria-label={words} data-tip={words}>
+            "· replaces {replaced.emoji}"
+          </span>
+        }
       </small>
     </div>
     <Track>
@@ -89,8 +95,10 @@ view Legend() {
 }
 
 pub view AddMenu() {
-  <menus.Menu>
-    view label() { <Icon name={icons.plus}/>"Add a block" }
+  <menus.Menu aria-label="Add a block">
+    view label() {
+      <Icon name={icons.plus}/><span>"Add" <span class="long">" a block"</span></span>
+    }
     for kind in Kind.all {
       <menus.MenuItem aria-label={kind.label} on.click={editing.add(kind)}>
         <span class="about choice kind-{kind.name}">

@@ -36,3 +36,8 @@ test "blocks that finished before the chart are folded away" {
   tab.click("Show 1 finished block")
   expect tab.is_visible("#39 Eggs in a hurry")
 }
+
+test "a row names the block that it replaces" {
+  tab = open_tab("/")
+  expect tab.name_of(css(".blocks > li:nth-child(3) .handover")) == "Replaces My cookbook is coming"
+}

@@ -25,5 +25,5 @@
 
 .overlay { position: absolute; inset: 0 0 0 var(--names); pointer-events: none; }
 .past, .playhead { position: absolute; inset-block: 0; }
-.past { border-right: 1px dashed var(--muted-foreground); background: color-mix(in srgb, var(--card) 40%, transparent); }
+.past { border-right: 1px dashed var(--muted-foreground); background: color-mix(in srgb, var(--foreground) 5%, transparent); }
 .playhead { width: 2px; translate: -50%; background: var(--primary); box-shadow: 0 0 0 1px var(--card); }

@@ -14,10 +14,12 @@ pub view SpotLanes() {
     for spot in 0..store.schedule.spots {
       <div class="chart-row spot-{spot + 1}">
         <span class="lane-name">
-          <b>"Top spot {spot + 1}"</b>
+          <b><span class="long">"Top spot "</span>"{spot + 1}"</b>
           match playhead.lineup.top.get(spot) {
-            some(position) => <span class="holder">{store.schedule.blocks[position].name()}</span>
-            none => <span class="holder danger">"Open"</span>
+            some(position) => <span class="holder long">
+              {store.schedule.blocks[position].name()}
+            </span>
+            none => <span class="holder long danger">"Open"</span>
           }
         </span>
         <Track>

@@ -18,9 +18,12 @@ pub view GapLane() {
 
   <div class="chart-row gap-lane">
     <span class="lane-name">
-      <b>"Gaps"</b>
+      <b>
+        <span class="long">"Gaps"</span>
+        <span class="short danger"><Icon name={icons.triangle_alert}/></span>
+      </b>
       if @here.first() is some(gap) {
-        <span class="danger gap-here">{headline(gap.shortage, store.schedule)}</span>
+        <span class="gap-here long danger">{headline(gap.shortage, store.schedule)}</span>
       }
     </span>
     <Track>
@@ -55,8 +58,10 @@ view GapRow(gap: Gap) {
       <b>{title}</b>
       <small>{length_words(gap.span)} " " {span_words(gap.span, playhead.today)}</small>
     </div>
-    <button class="ghost small" on.click={playhead.go_to(gap.span.from)}>"Preview"</button>
-    <button class="small" on.click={remedy(gap)}>{remedy_name(gap.shortage)}</button>
+    <span class="row end">
+      <button class="ghost small" on.click={playhead.go_to(gap.span.from)}>"Preview"</button>
+      <button class="small" on.click={remedy(gap)}>{remedy_name(gap.shortage)}</button>
+    </span>
   </li>
 }
 

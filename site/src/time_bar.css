@@ -1,4 +1,4 @@
-.time-bar { position: sticky; top: 0; z-index: 3; padding: 12px 20px 0 16px; border-radius: 16px 16px 0 0; background: var(--card); }
+.time-bar { position: sticky; top: 0; z-index: 3; padding: 12px var(--inset) 0; border-radius: 16px 16px 0 0; background: var(--card); }
 .time-controls { display: flex; flex-wrap: wrap; align-items: center; gap: 4px 14px; margin-bottom: 8px; }
 .transport, .pager { display: flex; align-items: center; gap: 2px; }
 .pager { margin-inline-start: auto; }
@@ -25,4 +25,12 @@
 
 @media (max-width: 1150px) {
   .zoom-month .mark:not(.monday) { display: none; }
+}
+
+@media (max-width: 640px) {
+  .time-controls { gap: 4px 6px; }
+  .moment { font-size: 1.1rem; }
+  .pager { flex-basis: 100%; justify-content: space-between; }
+  .days-shown { height: 0; overflow: hidden; }
+  .zoom-season .mark:nth-child(even) { display: none; }
 }

@@ -6,7 +6,7 @@ import widgets/menus
 import ./block { Date }
 import ./playhead
 import ./window { Zoom, percent_through }
-import ./wording { local_midnight, when }
+import ./wording { distance, local_day, local_midnight, when }
 
 pub view TimeBar() {
   <section class="time-bar" aria-label="Preview time">
@@ -65,7 +65,7 @@ view Readout() {
     </menus.Popover>
     if playhead.picked is some(at) {
       <small class="muted">
-        "{locale.relative_time(at, playhead.now)} · "
+        "{distance(local_day(at), playhead.today)} · "
         <button class="link" on.click={playhead.go_to_now()}>"Back to now"</button>
       </small>
     } else {

@@ -13,6 +13,7 @@ test "the slider shows what followers will see, and Back to now returns" {
   expect top_spots(tab) == ["Supper club pop-up", "My cookbook is coming", "One-pan gnocchi"]
   expect tab.texts(css(".tile-clock")) == ["3d 15h 00m 00s"]
   expect tab.texts(css(".archive small")) == ["Episode 41", "Episode 40", "Episode 39"]
+  expect tab.texts(css(".readout small")) == ["In 5 days · Back to now"]
   tab.click("Back to now")
   expect shown_time(tab) == "Mon, Mar 1, 9:00 AM" and tab.is_visible("Right now")
 }

@@ -5,3 +5,8 @@ p { margin: 0; }
 .tools { display: flex; align-items: center; gap: 4px; margin-inline-start: auto; }
 .hint { font-size: 0.92rem; }
 .alert { margin: 0 var(--margin) 12px; }
+
+@media (max-width: 960px) {
+  .top-bar { flex-wrap: wrap; gap: 6px; padding-block: 10px; }
+  .hint { flex-basis: 100%; order: 1; }
+}

@@ -27,6 +27,16 @@ pub fn when(at: Moment, today: time.Date) -> Text {
   "{locale.moment_date(at, :short_weekday)}, {day}, {locale.moment_time(at)}"
 }
 
+pub fn distance(day: time.Date, today: time.Date) -> Text {
+  days = day.day_number() - today.day_number()
+  match days {
+    0 => "Today"
+    1 => "Tomorrow"
+    -1 => "Yesterday"
+    else => if days > 0 { "In {days.with_commas()} days" } else { "{(-days).with_commas()} days ago" }
+  }
+}
+
 pub fn span_words(span: Span, today: time.Date) -> Text {
   match (span.from > long_ago, span.until < forever) {
     (true, true) => "from {when(span.from, today)} until {when(span.until, today)}"
