@@ -15,7 +15,9 @@ pub fn read_address(typed: Str) -> Text? {
 }
 
 // A saved address is checked again as it's used, since a backup may have been edited by hand.
-pub fn link_to(saved: Str) -> Href? { if saved.is_empty() { none } else { safe_href(saved) } }
+pub fn link_to(saved: Str) -> Href? {
+  if saved.is_empty() { none } else { safe_href(saved) }
+}
 
 fn with_scheme(typed: Str) -> Text {
   (first_part, _) = typed.cut('/')

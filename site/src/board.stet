@@ -7,11 +7,11 @@ import ./episodes { EpisodeTable }
 import ./profile_form { ProfileForm }
 import ./time_bar { TimeBar }
 
-table Tab | label: Str {
-  blocks | "Blocks"
-  gaps | "Gaps"
+table Tab  | label: Str {
+  blocks   | "Blocks"
+  gaps     | "Gaps"
   episodes | "Episodes"
-  profile | "Profile"
+  profile  | "Profile"
 }
 
 pub view Board() {
@@ -22,7 +22,13 @@ pub view Board() {
     <div class="work">
       <div class="overlaid"><SpotLanes/><GapLane/><Overlay/></div>
       <div class="tab-row">
-        <tabs.Tabs id="parts" aria-label="Parts of the plan" items={Tab.all} selected={@selected} on.select={@selected = value}>
+        <tabs.Tabs
+          id="parts"
+          aria-label="Parts of the plan"
+          items={Tab.all}
+          selected={@selected}
+          on.select={@selected = value}
+        >
           view label(tab) {
             {tab.label}
             if tab == :gaps and not coverage.ahead.is_empty() {

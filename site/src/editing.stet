@@ -32,7 +32,9 @@ pub fn fill(kind: Kind, gap: Span) {
   @opened = Form { ..blank(kind), starts: Date.of(gap.from), ends: Date.of(gap.until) }
 }
 
-pub fn extend(block: Block, until: Moment) { @opened = Form { ..Form.of(block), ends: Date.of(until) } }
+pub fn extend(block: Block, until: Moment) {
+  @opened = Form { ..Form.of(block), ends: Date.of(until) }
+}
 
 // Ids are random, so that blocks that are made in two tabs or on two devices stay distinct.
 fn blank(kind: Kind) -> Form {

@@ -38,7 +38,8 @@ pub fn episode(number: Int, starts: Int? = none, ends: Int? = none, replaces: Id
   }
 }
 
-// A block to generate. It has few days and ids to choose from, so that ties and handovers are common.
+// A block to generate. It has few days and ids to choose from, so that ties and handovers are
+// common.
 pub data Sketch { starts: Few?, length: Few?, priority: Priority, replaces: Few? }
 pub type Few = Int where 1 <= it <= 6
 

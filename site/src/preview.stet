@@ -55,7 +55,12 @@ view Tiles(positions: [Size], schedule: Schedule, at: Moment, ...ul) {
 }
 
 view Tile(block: Block, at: Moment) {
-  <a class="tile tile-{block.kind.name}" href={link_to(block.address)} target="_blank" rel="noreferrer">
+  <a
+    class="tile tile-{block.kind.name}"
+    href={link_to(block.address)}
+    target="_blank"
+    rel="noreferrer"
+  >
     <span class="tile-emoji" aria-hidden="true">{block.emoji}</span>
     <span class="tile-words">
       <small>{kicker(block)}</small>

@@ -90,6 +90,9 @@ pub fn Schedule.top_of(self, ranking: [Size]) -> List<Size> { ranking[..min(@spo
 
 // All the episodes, from the highest number to the lowest.
 pub fn Schedule.episodes(self) -> List<Size> {
+  claim every position in result { position < @blocks.size }
+  claim every position, block in @blocks { result.has(position) == (block.kind == :episode) }
+
   episodes = @positions().filter(position => @blocks[position].kind == :episode)
   episodes.sorted_by(position => -(@blocks[position].number else 0))
 }

@@ -18,7 +18,7 @@ pub fn timetable_for(schedule: Schedule) -> Timetable {
   Timetable {
     top: listings(timeline, schedule.best_first(schedule.positions()), :top),
     more: listings(timeline, schedule.positions(), :more),
-    archive: listings(timeline, schedule.episodes(), :archive),
+    archive: archive_listings(schedule),
   }
 }
 
@@ -34,4 +34,19 @@ spec fn agrees(listed: [Listing], schedule: Schedule, place: Place) -> Bool {
 
 fn listings(timeline: Timeline, order: [Size], place: Place) -> List<Listing> {
   order.map(position => Listing { position, spans: timeline.stays(position, place) })
+}
+
+// An episode never leaves the archive, so there's no need to look for it in every scene.
+fn archive_listings(schedule: Schedule) -> List<Listing> {
+  claim agrees(result, schedule, :archive)
+
+  schedule.episodes()
+    .map(position => Listing { position, spans: archived(schedule.runs[position]) })
+}
+
+fn archived(run: Span) -> List<Span> {
+  claim every at: Moment { covers(result, at) == (all_time.has(at) and run.is_over(at)) }
+
+  span = all_time.overlap(Span { from: max(run.from, run.until), until: all_time.until })
+  if span.is_empty() { [] } else { [span] }
 }

@@ -19,18 +19,34 @@ pub view TopBar() {
       <p class="muted wide-only">"A link page that keeps its own schedule"</p>
     }
     <div class="tools">
-      <button class="ghost icon" aria-label="Undo" data-tip="Undo" disabled={not store.can_undo} on.click={store.undo_change()}>
+      <button
+        class="ghost icon"
+        aria-label="Undo"
+        data-tip="Undo"
+        disabled={not store.can_undo}
+        on.click={store.undo_change()}
+      >
         <Icon name={icons.undo_2}/>
       </button>
-      <button class="ghost icon" aria-label="Redo" data-tip="Redo" disabled={not store.can_redo} on.click={store.redo_change()}>
+      <button
+        class="ghost icon"
+        aria-label="Redo"
+        data-tip="Redo"
+        disabled={not store.can_redo}
+        on.click={store.redo_change()}
+      >
         <Icon name={icons.redo_2}/>
       </button>
       <PageMenu/>
-      <button class="primary" on.click={@is_exporting = true}><Icon name={icons.share}/>"Export"</button>
+      <button class="primary" on.click={@is_exporting = true}>
+        <Icon name={icons.share}/>"Export"
+      </button>
     </div>
   </header>
   if store.is_unreadable {
-    <p class="alert danger" role="alert">"The page that was saved here can’t be read, so this is the sample. If you have a backup, open it."</p>
+    <p class="alert danger" role="alert">
+      "The page that was saved here can’t be read, so this is the sample. If you have a backup, open it."
+    </p>
   }
   if @is_exporting { <ExportDialog on.close={@is_exporting = false}/> }
 }

@@ -33,7 +33,11 @@ pub fn distance(day: time.Date, today: time.Date) -> Text {
     0 => "Today"
     1 => "Tomorrow"
     -1 => "Yesterday"
-    else => if days > 0 { "In {days.with_commas()} days" } else { "{(-days).with_commas()} days ago" }
+    else => if days > 0 {
+      "In {days.with_commas()} days"
+    } else {
+      "{(-days).with_commas()} days ago"
+    }
   }
 }
 

@@ -79,6 +79,6 @@
 .archive-heading { margin-bottom: -6px; color: var(--soft); font-size: 12px; letter-spacing: 0.06em; text-align: center; text-transform: uppercase; }
 
 @media (prefers-reduced-motion: no-preference) {
-  .followers li { animation: tile-arrives 0.3s ease-out; }
+  :is(.top-spots, .more-links, .found) li { animation: tile-arrives 0.3s ease-out; }
 }
 @keyframes tile-arrives { from { opacity: 0; scale: 0.95; } }

@@ -1,0 +1,59 @@
+#!/usr/bin/env node
+// Opens a page with three years of daily episodes in the built site, and edits and exports it.
+import assert from "node:assert/strict";
+import fs from "node:fs";
+import { exportPage, until, withBrowser } from "./support/browser.mjs";
+
+const count = 1100;
+const day = 86_400_000;
+const now = Date.parse("2027-03-01T09:00Z");
+
+// Episode 1,080 started an hour ago, and each one replaces the one before.
+const blocks = Array.from({ length: count }, (_, index) => count - index).map((number) => ({
+  id: number,
+  kind: "episode",
+  number,
+  title: `Dish ${number}`,
+  address: `https://example.com/${number}`,
+  starts: new Date(now - 3_600_000 + (number - 1080) * day).toISOString(),
+  replaces: number > 1 ? number - 1 : null,
+}));
+const plan = { id: 1, profile: {}, spots: 3, stack: { blocks, numbers: blocks.map(({ id }) => [id, id]) } };
+
+async function timed(what, step) {
+  const start = performance.now();
+  const result = await step();
+  console.log(`${what}: ${Math.round(performance.now() - start)} ms`);
+  return result;
+}
+
+const summary = (tab) => tab.run(() => [
+  document.querySelector(".top-spots strong")?.textContent,
+  document.querySelectorAll(".archive li").length,
+]);
+
+async function openBackup(builder, file) {
+  await builder.click("Backups and more");
+  const { result } = await builder.call("Runtime.evaluate", { expression: "document.querySelector('[type=file]')" });
+  await builder.call("DOM.setFileInputFiles", { objectId: result.objectId, files: [file] });
+  await until("the backup", async () => (await summary(builder))[0] === "Dish 1080");
+}
+
+await withBrowser(async ({ open, folder, site }) => {
+  fs.writeFileSync(`${folder}/backup.json`, JSON.stringify(plan));
+  const builder = await open(site, { now });
+  await timed("open", () => openBackup(builder, `${folder}/backup.json`));
+  await timed("step", () => builder.click("Next change"));
+  await timed("step back", () => builder.click("Previous change"));
+  await timed("step again", () => builder.click("Next change"));
+  assert.deepEqual(await summary(builder), ["Dish 1081", 1080]);
+
+  await timed("editor", () => builder.click("Edit #1081 Dish 1081"));
+  await timed("forecast", () => builder.click("Urgent"));
+  await timed("save", () => builder.click("Save"));
+  await timed("undo", () => builder.click("Undo"));
+
+  const file = await timed("export", () => exportPage(builder, folder));
+  const visitor = await timed("visit", () => open(file, { now: now + 10 * day }));
+  assert.deepEqual(await summary(visitor), ["Dish 1090", 1089]);
+});
