@@ -11,7 +11,8 @@ pub table Theme | label: Str {
   midnight      | "Midnight"
 }
 
-pub data Profile { name: Text = "", bio: Text = "", emoji: Text = "👋", theme: Theme = :peach }
+// `photo` is a small JPEG, which takes the place of the emoji.
+pub data Profile { name: Text = "", bio: Text = "", emoji: Text = "👋", photo: List<u8>? = none, theme: Theme = :peach }
 
 // `id` tells a backup of this page from a backup of another. No field has a default, so that some
 // other JSON file can't pass for an empty plan.

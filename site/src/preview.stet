@@ -8,7 +8,11 @@ import ./wording { kicker, time_left }
 pub view Preview(profile: Profile, schedule: Schedule, lineup: Lineup, at: Moment) {
   <div class="followers theme-{profile.theme.name}">
     <header class="masthead">
-      <span class="portrait" aria-hidden="true">{profile.emoji}</span>
+      if profile.photo is some(jpeg) {
+        <Photo jpeg={jpeg}/>
+      } else {
+        <span class="portrait" aria-hidden="true">{profile.emoji}</span>
+      }
       <h2 class="maker">{profile.heading()}</h2>
       <p>{profile.bio}</p>
     </header>
@@ -25,6 +29,18 @@ pub view Preview(profile: Profile, schedule: Schedule, lineup: Lineup, at: Momen
       <Tiles class="archive" positions={lineup.archive} schedule={schedule} at={at}/>
     }
   </div>
+}
+
+view Photo(jpeg: List<u8>) {
+  var file: File? = none
+
+  task load {
+    restart on jpeg
+
+    @file = Files.from_bytes("photo.jpg", "image/jpeg", jpeg)
+  }
+
+  if @file is some(loaded) { <img class="portrait" alt="" file={loaded}/> }
 }
 
 // Looks an episode up by the number that a video gave, wherever on the page it is by now.

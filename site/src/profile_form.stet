@@ -1,5 +1,8 @@
 // The maker's name and look, and how many top spots her page has. Each change shows at once.
 import unicode
+import uploads
+import widgets/toasts
+import ./photo { shrink }
 import ./plan { Profile, Theme }
 import ./schedule { max_spots }
 import ./store
@@ -28,6 +31,20 @@ pub view ProfileForm() {
           on.blur={store.finish_typing()}
         />
       </label>
+      <PortraitPicker/>
+    </div>
+    <div class="stack">
+      <ThemePicker/>
+      <SpotsPicker/>
+    </div>
+  </div>
+}
+
+view PortraitPicker() {
+  live profile = store.plan.profile
+
+  <div class="portrait-picker">
+    if @profile.photo is none {
       <label class="emoji">
         "Emoji"
         <input
@@ -38,12 +55,28 @@ pub view ProfileForm() {
           })}
         />
       </label>
-    </div>
-    <div class="stack">
-      <ThemePicker/>
-      <SpotsPicker/>
-    </div>
+    }
+    <uploads.FileButton
+      accept="image/*"
+      multiple={false}
+      on.files={for file in value { use_photo(file) }}
+    >
+      "Choose a photo"
+    </uploads.FileButton>
+    if @profile.photo is not none {
+      <button class="ghost" on.click={store.set_profile(Profile { ..@profile, photo: none })}>
+        "Remove the photo"
+      </button>
+    }
   </div>
+}
+
+action use_photo(file: File) {
+  restart if running
+
+  photo = await shrink(file)
+    else return toasts.show("That file isn’t a picture that this browser can read.", kind: :error)
+  store.set_profile(Profile { ..store.plan.profile, photo })
 }
 
 view ThemePicker() {

@@ -1,4 +1,5 @@
-import test_tabs { css, open_tab }
+import codec
+import test_tabs { becomes_true, css, open_tab }
 import ./helpers { open_part, top_spots }
 
 with test_tabs
@@ -33,4 +34,32 @@ test "with fewer top spots, the rest are listed below in page order" {
   expect top_spots(tab) == ["My cookbook is coming"] and tab.count(css(".holder")) == 1
   expect tab.texts(css(".more-links strong"))
     == ["Midnight chili noodles", "20% off my skillet", "Recipes by email", "What’s in my kitchen"]
+}
+
+// A red dot, as a GIF.
+const picture = "R0lGODlhAQABAIAAAP8AAAAAACH5BAAAAAAALAAAAAABAAEAAAICRAEAOw=="
+
+test "a photo takes the emoji's place, in the preview and in the export" {
+  tab = open_tab("/")
+  open_part(tab, "Profile")
+  tab.add_file("me.gif", "image/gif", codec.from_base64(picture) else panic("it's base64"))
+  tab.type("Choose a photo", "me.gif")
+  expect becomes_true(10s, () => tab.is_visible(css("img.portrait")))
+  tab.click("Export")
+  tab.click("Download index.html")
+  expect tab.downloads()[0].text().contains("src='data:image/jpeg;base64,/9j/")
+  tab.click("Remove the photo")
+  expect tab.texts(css(".portrait")) == ["🍜"]
+}
+
+test "a file that isn't a picture is turned down" {
+  tab = open_tab("/")
+  open_part(tab, "Profile")
+  tab.add_file("me.png", "image/png", "not a picture")
+  tab.type("Choose a photo", "me.png")
+  expect becomes_true(
+    10s,
+    () => tab.is_visible("That file isn’t a picture that this browser can read."),
+  )
+  expect tab.is_disabled("Undo")
 }

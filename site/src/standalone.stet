@@ -1,4 +1,5 @@
 // Writes the followers' page as one HTML file, which loads nothing else.
+import codec
 import json { Json }
 import markup
 import ./address { link_to }
@@ -50,7 +51,7 @@ fn body(profile: Profile, schedule: Schedule, now: Moment) -> Html {
   """
     <main class="followers theme-{profile.theme}">
       <header class="masthead">
-        <span class="portrait" aria-hidden="true">{profile.emoji}</span>
+        {portrait(profile)}
         <h1 class="maker">{profile.heading()}</h1>
         <p>{profile.bio}</p>
       </header>
@@ -68,6 +69,12 @@ fn body(profile: Profile, schedule: Schedule, now: Moment) -> Html {
     <template id="tiles">{schedule.blocks.map(tile)}</template>
     {markup.json_script("timetable", timetable_json(schedule))}
     """
+}
+
+fn portrait(profile: Profile) -> Html {
+  jpeg = profile.photo else return "<span class='portrait' aria-hidden='true'>{profile.emoji}</span>"
+  source = "data:image/jpeg;base64,{codec.base64(jpeg)}"
+  "<img class='portrait' alt='' src='{source}'>"
 }
 
 // These stand until the script runs, which may be never. So they're the blocks that won't go out of
