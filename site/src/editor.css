@@ -3,8 +3,6 @@ form { max-width: none; }
 .title-row { display: flex; align-items: start; gap: 12px; }
 .title-row .labeled { flex: 1; }
 .title-row .labeled + .labeled { flex: 0 0 104px; }
-.emoji { flex: 0 0 56px; }
-.emoji input { padding-inline: 0; text-align: center; }
 .labeled { display: grid; gap: 4px; min-width: 0; }
 input, select { width: 100%; min-width: 0; }
 .pair { display: grid; grid-template-columns: repeat(auto-fit, minmax(min(250px, 100%), 1fr)); align-items: start; gap: 16px 12px; }

@@ -1,9 +1,9 @@
 // The dialog for adding or changing a block.
-import unicode
 import widgets/dialog
 import widgets/toasts
 import ./block { Id, Priority }
 import ./editing
+import ./emoji_field { EmojiField }
 import ./form { Field, Form, Problem }
 import ./outlook { Outlook }
 import ./stack { NumberClash }
@@ -93,13 +93,7 @@ view RemoveButton(opened: Form) {
 
 view Words(edit draft: Form, problem: Problem?, asks_for_number: Bool) {
   <div class="title-row">
-    <label class="emoji">
-      "Emoji"
-      <input
-        value={edit @draft.emoji}
-        on.change={@draft.emoji = unicode.first_graphemes(value.trim(), 1)}
-      />
-    </label>
+    <EmojiField emoji={@draft.emoji} on.pick={@draft.emoji = value}/>
     <Labeled label="Title" field={:title} problem={problem}>
       <input id="field-title" autofocus autocomplete="off" value={edit @draft.title}/>
     </Labeled>

@@ -1,6 +1,5 @@
 .profile { display: grid; grid-template-columns: repeat(auto-fit, minmax(min(300px, 100%), 1fr)); align-items: start; gap: 20px 40px; padding: 14px 0; }
 .portrait-picker { display: flex; flex-wrap: wrap; align-items: end; gap: 12px; }
-.emoji input { width: 56px; padding-inline: 0; text-align: center; }
 .picker { display: grid; justify-items: start; gap: 6px; }
 .picker > span { font-weight: 500; }
 .segmented button { width: 44px; }

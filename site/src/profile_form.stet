@@ -1,7 +1,7 @@
 // The maker's name and look, and how many top spots her page has. Each change shows at once.
-import unicode
 import uploads
 import widgets/toasts
+import ./emoji_field { EmojiField }
 import ./photo { shrink }
 import ./plan { Profile, Theme }
 import ./schedule { max_spots }
@@ -45,16 +45,10 @@ view PortraitPicker() {
 
   <div class="portrait-picker">
     if @profile.photo is none {
-      <label class="emoji">
-        "Emoji"
-        <input
-          value={@profile.emoji}
-          on.change={store.set_profile(Profile {
-            ..@profile,
-            emoji: unicode.first_graphemes(value.trim(), 1),
-          })}
-        />
-      </label>
+      <EmojiField
+        emoji={@profile.emoji}
+        on.pick={store.set_profile(Profile { ..@profile, emoji: value })}
+      />
     }
     <uploads.FileButton
       accept="image/*"
