@@ -23,3 +23,8 @@ test "a phone shows the schedule or the preview, with the slider in both" with t
   tab.type("Time", "400")
   expect top_spots(tab)[0] == "Order the cookbook" and not tab.is_visible("Add a block")
 }
+
+test "random clicking and typing never breaks the page" with test_tabs {
+  set_time_limit(120s)
+  open_tab("/").run_random_steps(60)
+}

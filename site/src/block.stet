@@ -3,7 +3,7 @@ import json { Json }
 import ./span { forever, long_ago }
 
 pub type Id = Int
-pub type EpisodeNumber = Int where it >= 1, "Use a whole number, from 1 up."
+pub type EpisodeNumber = Int where 1 <= it <= 999_999, "Use a whole number from 1 to 999,999."
 pub type Date = Moment where long_ago < it < forever, "Use a date from 1970 to 9999."
 
 pub table Kind | label: Str     | emoji: Str | purpose: Str {

@@ -38,7 +38,7 @@ pub fn extend(block: Block, until: Moment) {
 
 // Ids are random, so that blocks that are made in two tabs or on two devices stay distinct.
 fn blank(kind: Kind) -> Form {
-  number = if kind == :episode { some(store.plan.stack.next_number()) } else { none }
+  number = if kind == :episode { store.plan.stack.next_number() } else { none }
   Form { id: Random.below(1 << 50), kind, number, emoji: kind.emoji }
 }
 

@@ -110,3 +110,11 @@ test "the editor says what the dates will come to, as they're typed" {
   tab.type("Replaces", "Recipes by email")
   expect tab.has_text(css(".outlook"), "With these dates, it never gets its turn.")
 }
+
+test "a date that's out of range isn't saved as no date at all" {
+  tab = open_tab("/")
+  begin_block(tab, "Announcement", "Secret")
+  tab.type("Starts (optional)", "0027-03-09T10:00")
+  tab.click("Save")
+  expect tab.is_visible("New announcement") and not top_spots(tab).has("Secret")
+}

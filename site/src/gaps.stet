@@ -1,5 +1,4 @@
 // Finds the times when followers would arrive and find something missing.
-import ./schedule { Lineup, Schedule }
 import ./span { Span }
 import ./timeline { Timeline }
 
@@ -47,14 +46,10 @@ fn open_spots(timeline: Timeline) -> List<Gap> {
 fn no_episode(timeline: Timeline) -> List<Gap> {
   claim every gap in result { gap.shortage is :no_episode }
 
-  schedule = timeline.schedule
-  if schedule.episodes().is_empty() { return [] }
-  spans = timeline.spans_where(lineup => not has_current_episode(schedule, lineup))
+  episodes = timeline.schedule.episodes()
+  if episodes.is_empty() { return [] }
+  spans = timeline.spans_where(lineup => not episodes.any(it => lineup.is_active(it)))
   spans.map(span => Gap { span, shortage: :no_episode })
-}
-
-fn has_current_episode(schedule: Schedule, lineup: Lineup) -> Bool {
-  (lineup.top + lineup.more).any(position => schedule.blocks[position].kind == :episode)
 }
 
 // The waits between a block's leaving and its replacement's start.

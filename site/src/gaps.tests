@@ -1,6 +1,6 @@
 import ./block { Block }
 import ./helpers { days, episode, link }
-import ./schedule { Spots }
+import ./schedule { Schedule, Spots }
 
 fn gaps_in_march(blocks: [Block], spots: Spots) -> List<(Span, Shortage)> {
   find_gaps(Timeline(Schedule(blocks, spots), days(1, 32))).map(gap => (gap.span, gap.shortage))

@@ -16,7 +16,17 @@ pub fn shrink(file: File) -> List<u8>? {
   pen.fill_rect(0, 0, side, side)
   crop = min(bitmap.width, bitmap.height)
   pen.image_smoothing_quality = :high
-  pen.draw_image(bitmap, (bitmap.width - crop) / 2, (bitmap.height - crop) / 2, crop, crop, 0, 0, side, side)
+  pen.draw_image(
+    bitmap,
+    (bitmap.width - crop) / 2,
+    (bitmap.height - crop) / 2,
+    crop,
+    crop,
+    0,
+    0,
+    side,
+    side,
+  )
   jpeg = await canvas.convert_to_blob(quality: 0.85, type: "image/jpeg")
   (await jpeg.array_buffer()).list()
 }

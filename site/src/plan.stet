@@ -12,7 +12,13 @@ pub table Theme | label: Str {
 }
 
 // `photo` is a small JPEG, which takes the place of the emoji.
-pub data Profile { name: Text = "", bio: Text = "", emoji: Text = "👋", photo: List<u8>? = none, theme: Theme = :peach }
+pub data Profile {
+  name: Text = "",
+  bio: Text = "",
+  emoji: Text = "👋",
+  photo: List<u8>? = none,
+  theme: Theme = :peach,
+}
 
 // `id` tells a backup of this page from a backup of another. No field has a default, so that some
 // other JSON file can't pass for an empty plan.

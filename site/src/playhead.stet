@@ -57,7 +57,7 @@ pub fn set_zoom(zoom: Zoom) { @days = Days.around(local_day(@moment), zoom) }
 pub fn turn(direction: Int) {
   offset = @moment - @span.from
   @days = @days.shifted(direction * @days.zoom.days)
-  go_to((@span.from + offset).round_down(1m))
+  go_to(min(@span.from + offset, @span.until - 1m).round_down(1m))
 }
 
 fn keep_in_sight() {

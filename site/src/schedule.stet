@@ -34,9 +34,9 @@ pub fn Lineup.part(self, place: Place) -> [Size] {
   }
 }
 
-pub fn Lineup.shows(self, position: Size) -> Bool {
-  @top.has(position) or @more.has(position) or @archive.has(position)
-}
+pub fn Lineup.is_active(self, position: Size) -> Bool { @top.has(position) or @more.has(position) }
+
+pub fn Lineup.shows(self, position: Size) -> Bool { @is_active(position) or @archive.has(position) }
 
 pub fn Schedule.lineup(self, at: Moment) -> Lineup {
   // Every active block is either in a top spot or listed below, and no other block is.

@@ -15,9 +15,14 @@ pub type Stack {
   // An episode keeps its number forever: each has the number that's on record for it, no number is
   // on record for two, and nothing ever changes or removes a record.
   claim every block in @blocks { @numbers.get(block.id) == block.number }
+  claim every id, block in @withdrawn { is_on_record(block, id, @numbers) }
   // allow(slow-guard): There's one number for each episode, so this is as small as the blocks are.
   claim are_distinct(@numbers)
   claim every method { keeps_all(old @numbers, @numbers) }
+
+spec fn is_on_record(block: Block, id: Id, numbers: Map<Id, EpisodeNumber>) -> Bool {
+  block.id == id and block.kind == :episode and numbers.get(id) == block.number
+}
 
 spec fn are_distinct(numbers: Map<Id, EpisodeNumber>) -> Bool {
   every id, number in numbers {
@@ -38,10 +43,14 @@ pub fn Stack.new() -> Stack { Stack {} }
 
 pub fn Stack.find(self, id: Id) -> read Block? { @blocks.first_where(block => block.id == id) }
 
-pub fn Stack.next_number(self) -> EpisodeNumber {
-  claim every _, number in @numbers { number < result }
+// The first free number after the highest on the page. Withdrawn episodes don't count toward the
+// highest, so that one mistyped number doesn't throw off every later suggestion.
+pub fn Stack.next_number(self) -> EpisodeNumber? {
+  claim every _, number in @numbers { result != number }
 
-  (@numbers.values().max() else 0) + 1
+  var candidate = (@blocks.filter_map(block => block.number).max() else 0) + 1
+  while @numbers.any((_, taken) => taken == candidate) { candidate += 1 }
+  EpisodeNumber.of(candidate)
 }
 
 // Puts a block's number on record, unless that would go against what's there.
@@ -144,12 +153,14 @@ pub fn Stack.change_to(edit self, version: Stack) {
   var numbers = @numbers
   for id, number in version.numbers {
     invariant are_distinct(numbers) and keeps_all(@numbers, numbers)
+    invariant every done, kept in version.numbers { _rest.has(done) or numbers.get(done) == kept }
 
     record(edit numbers, id, number)
   }
 
   for done, block in version.blocks {
     invariant are_distinct(numbers) and keeps_all(@numbers, numbers)
+    invariant keeps_all(version.numbers, numbers)
     invariant every earlier in version.blocks[..done] { numbers.get(earlier.id) == earlier.number }
 
     record(edit numbers, block.id, block.number)
@@ -160,6 +171,10 @@ pub fn Stack.change_to(edit self, version: Stack) {
 }
 
 fn withdrawn_by_change(from: Stack, to: Stack) -> Map<Id, Block> {
+  claim every id, block in result {
+    is_on_record(block, id, from.numbers) or is_on_record(block, id, to.numbers)
+  }
+
   known = to.withdrawn.values() + from.withdrawn.values() + from.blocks
   left_out = known.filter(block => block.kind == :episode and to.find(block.id) is none)
   Map.of(left_out, block => (block.id, block))

@@ -34,10 +34,18 @@ test "a withdrawn episode keeps its number, and can be put back" {
   var stack = stack_of([episode(7), link(1)])
   stack.remove(7)
   stack.remove(1)
-  expect stack.withdrawn.keys() == [7] and stack.next_number() == 8
+  expect stack.withdrawn.keys() == [7] and stack.next_number() == 1
   expect stack.put(Block { ..episode(8), number: 7 }) fails NumberClash { number: 7 }
   stack.put(episode(7))
   expect stack.ids() == [7] and stack.withdrawn.size == 0
+}
+
+test "the suggested number skips withdrawn ones, and recovers from a mistyped one" {
+  var stack = stack_of([episode(999_999), episode(8), episode(7)])
+  expect stack.next_number() is none
+  stack.remove(999_999)
+  stack.remove(8)
+  expect stack.next_number() == 9
 }
 
 test "removing a block leaves the one that waited for it with the same start" {

@@ -72,7 +72,8 @@ fn body(profile: Profile, schedule: Schedule, now: Moment) -> Html {
 }
 
 fn portrait(profile: Profile) -> Html {
-  jpeg = profile.photo else return "<span class='portrait' aria-hidden='true'>{profile.emoji}</span>"
+  jpeg =
+    profile.photo else return "<span class='portrait' aria-hidden='true'>{profile.emoji}</span>"
   source = "data:image/jpeg;base64,{codec.base64(jpeg)}"
   "<img class='portrait' alt='' src='{source}'>"
 }

@@ -70,3 +70,13 @@ test "times are in the maker's own zone, across a change of the clocks" {
   tab.type("Time", "{24 * 18}")
   expect shown_time(tab) == "Mon, Mar 15, 1:00 AM"
 }
+
+test "the chart stops at the ends of the calendar" {
+  tab = open_tab("/")
+  preview_at(tab, "9999-12-30T12:00")
+  tab.click("Later")
+  expect tab.texts(css(".days-shown")) == ["Dec 3 to Dec 30, 9999"]
+  preview_at(tab, "1970-01-02T12:00")
+  tab.click("Earlier")
+  expect tab.texts(css(".days-shown")) == ["Jan 1 to Jan 28, 1970"]
+}

@@ -1,6 +1,6 @@
 // The days that the chart and the slider cover.
 import time { Date }
-import ./span { Span }
+import ./span { Span, forever }
 import ./wording { local_midnight }
 
 // `step` is how far an arrow key moves the slider.
@@ -17,19 +17,23 @@ pub fn Days.around(day: Date, zoom: Zoom) -> Days {
   Days { first: day, zoom }.shifted(-zoom.days / 7)
 }
 
+// Stops at either end of the calendar.
 pub fn Days.shifted(self, count: Int) -> Days {
-  Days { ..self, first: @first.plus_days(count) else @first }
+  latest = time.date(forever - 1s).day_number() - @zoom.days
+  Days { ..self, first: Date.from_day_number((@first.day_number() + count).clamp(0, latest)) }
 }
 
-pub fn Days.last(self) -> Date { @shifted(@zoom.days - 1).first }
+fn Days.day(self, count: Int) -> Date { Date.from_day_number(@first.day_number() + count) }
+
+pub fn Days.last(self) -> Date { @day(@zoom.days - 1) }
 
 pub fn Days.span(self) -> Span {
-  Span { from: local_midnight(@first), until: local_midnight(@shifted(@zoom.days).first) }
+  Span { from: local_midnight(@first), until: local_midnight(@day(@zoom.days)) }
 }
 
 // The days that get a label on the axis.
 pub fn Days.marks(self) -> List<Date> {
-  days = List.filled_by(@zoom.days, count => @shifted(count).first)
+  days = List.filled_by(@zoom.days, count => @day(count))
   if @zoom == :season { days.filter(day => day == day.monday()) } else { days }
 }
 
