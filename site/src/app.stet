@@ -1,4 +1,5 @@
 // Marquee builds a link page whose blocks come and go on a schedule.
+import site
 import widgets/dialog
 import widgets/shortcuts
 import widgets/toasts
@@ -10,6 +11,9 @@ import ./playhead
 import ./preview { Preview }
 import ./store
 import ./top_bar { TopBar }
+
+// This lets the site be served from any folder.
+const config = site.Config { base: "./" }
 
 type Command = undo | redo
 

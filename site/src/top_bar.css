@@ -1,7 +1,6 @@
 .top-bar { display: flex; align-items: center; gap: 14px; max-width: 1900px; min-height: 56px; margin: 0 auto; padding: 0 var(--margin); }
 h1 { display: flex; align-items: center; gap: 8px; margin: 0; font-size: 1.3rem; font-weight: 800; letter-spacing: -0.03em; }
 p { margin: 0; }
-.logo { display: grid; place-items: center; width: 30px; height: 30px; border-radius: 9px; background: var(--primary); color: var(--primary-foreground); font-size: 1rem; }
 .tools { display: flex; align-items: center; gap: 4px; margin-inline-start: auto; }
 .hint { font-size: 0.92rem; }
 .alert { margin: 0 var(--margin) 12px; }

@@ -8,7 +8,7 @@ pub view TopBar() {
   var is_exporting = false
 
   <header class="top-bar">
-    <h1><span class="logo"><Icon name={icons.sparkles}/></span>"Marquee"</h1>
+    <h1><img src="icon.svg" alt="" width="30" height="30"/>"Marquee"</h1>
     if store.is_sample {
       <p class="hint">
         "This is a sample. Drag the slider to see its future, or "
