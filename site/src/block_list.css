@@ -15,6 +15,11 @@ button.name:hover { color: var(--primary-text); text-decoration: underline; }
 .handover { position: relative; margin-inline-start: 0.3em; }
 .featured { color: var(--kind-text); font-weight: 700; }
 
+.first-block { display: grid; grid-template-columns: repeat(auto-fit, minmax(min(280px, 100%), 1fr)); gap: 10px; max-width: 660px; margin: 36px auto; }
+.first-block :is(h3, p) { grid-column: 1 / -1; margin: 0; text-align: center; }
+.first-block button { padding: 8px 12px; border: 1px solid var(--border); border-radius: 14px; text-align: start; }
+.first-block button:hover { border-color: var(--primary); }
+
 footer { margin-top: 10px; font-size: 0.82rem; }
 .legend { display: flex; flex-wrap: wrap; gap: 4px 16px; padding: 0; color: var(--muted-foreground); list-style: none; }
 .legend li { display: flex; align-items: center; gap: 6px; margin: 0; }

@@ -32,12 +32,6 @@ pub view BlockList() {
     </Sortable>
     <Overlay/>
   </div>
-  if @rows.is_empty() {
-    <div class="empty">
-      <h3>"No blocks yet"</h3>
-      <p>"Add a link, a countdown, an announcement or an episode, and see it in the preview."</p>
-    </div>
-  }
   <footer class="row">
     if @unfinished.size < @rows.size {
       <label>
@@ -101,12 +95,26 @@ pub view AddMenu() {
     }
     for kind in Kind.all {
       <menus.MenuItem aria-label={kind.label} on.click={editing.add(kind)}>
-        <span class="about choice kind-{kind.name}">
-          <span class="emoji" aria-hidden="true">{kind.emoji}</span>
-          <span class="name">{kind.label}</span>
-          <small>{kind.purpose}</small>
-        </span>
+        <Choice kind={kind}/>
       </menus.MenuItem>
     }
   </menus.Menu>
+}
+
+pub view NoBlocks() {
+  <div class="first-block">
+    <h3>"No blocks yet"</h3>
+    <p class="muted">"What should your followers find first?"</p>
+    for kind in Kind.all {
+      <button class="plain" aria-label="Add the first {kind.name}" on.click={editing.add(kind)}><Choice kind={kind}/></button>
+    }
+  </div>
+}
+
+view Choice(kind: Kind) {
+  <span class="about choice kind-{kind.name}">
+    <span class="emoji" aria-hidden="true">{kind.emoji}</span>
+    <span class="name">{kind.label}</span>
+    <small>{kind.purpose}</small>
+  </span>
 }

@@ -1,10 +1,11 @@
 // The maker's side of the screen: the slider, the chart's lanes, and the tabs below them.
 import widgets/tabs
-import ./block_list { AddMenu, BlockList }
+import ./block_list { AddMenu, BlockList, NoBlocks }
 import ./chart { Overlay, SpotLanes }
 import ./coverage { GapLane, GapList }
 import ./episodes { EpisodeTable }
 import ./profile_form { ProfileForm }
+import ./store
 import ./time_bar { TimeBar }
 
 table Tab  | label: Str {
@@ -40,6 +41,7 @@ pub view Board() {
       </div>
       <tabs.Panel id="parts">
         match @selected {
+          :blocks if store.plan.stack.blocks.is_empty() => <NoBlocks/>
           :blocks => <BlockList/>
           :gaps => <GapList/>
           :episodes => <EpisodeTable/>

@@ -26,7 +26,8 @@ test "a new page is empty, and its first episode may carry on from any number" {
   expect tab.is_visible("No blocks yet")
     and tab.is_visible("Nothing new right now. Check back soon!")
   expect tab.texts(css(".gap-here")) == ["Nothing is featured"]
-  begin_block(tab, "Episode", "Toast")
+  tab.click("Add the first episode")
+  tab.type("Title", "Toast")
   expect tab.value("Number") == "1"
   tab.type("Number", "200")
   tab.click("Save")
