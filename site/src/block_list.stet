@@ -2,11 +2,11 @@
 import icons { Icon }
 import extra/sortable { Sortable }
 import widgets/menus
-import ./block { Block, Kind }
 import ./chart { Bar, Overlay, Track }
 import ./editing
 import ./playhead
-import ./schedule { Place }
+import ./rules/block { Block, Kind }
+import ./rules/schedule { Place }
 import ./store
 import ./wording { place_name, standing }
 
@@ -106,7 +106,9 @@ pub view NoBlocks() {
     <h3>"No blocks yet"</h3>
     <p class="muted">"What should your followers find first?"</p>
     for kind in Kind.all {
-      <button class="plain" aria-label="Add the first {kind.name}" on.click={editing.add(kind)}><Choice kind={kind}/></button>
+      <button class="plain" aria-label="Add the first {kind.name}" on.click={editing.add(kind)}>
+        <Choice kind={kind}/>
+      </button>
     }
   </div>
 }

@@ -1,10 +1,10 @@
 // The chart of who holds each top spot, and the parts that any row of the chart is drawn from.
-import ./block { Block }
+import ./days { percent_through }
 import ./playhead
-import ./span { Span }
+import ./rules/block { Block }
+import ./rules/span { Span }
+import ./rules/timeline { Timeline }
 import ./store
-import ./timeline { Timeline }
-import ./window { percent_through }
 import ./wording { when }
 
 pub live timeline = Timeline(store.schedule, playhead.span)

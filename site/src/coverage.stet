@@ -3,12 +3,12 @@ import icons { Icon }
 import locale
 import ./chart { Bar, Track }
 import ./editing
-import ./gaps { Gap, Shortage, find_gaps }
 import ./playhead
-import ./schedule { Schedule }
-import ./span { Span, forever }
+import ./rules/gaps { Gap, Shortage, find_gaps }
+import ./rules/schedule { Schedule }
+import ./rules/span { Span, forever }
+import ./rules/timeline { Timeline }
 import ./store
-import ./timeline { Timeline }
 import ./wording { span_words }
 
 pub live ahead = find_gaps(Timeline(store.schedule, Span { from: playhead.minute, until: forever }))

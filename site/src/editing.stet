@@ -1,8 +1,8 @@
 // Which block is open in the editor, and the ways to open one.
-import ./block { Block, Date, Id, Kind }
-import ./form { Form }
 import ./playhead
-import ./span { Span }
+import ./rules/block { Block, Date, Id, Kind }
+import ./rules/form { Form }
+import ./rules/span { Span }
 import ./store
 
 // What the editor began with. It keeps its own copy while that's being changed.

@@ -1,12 +1,12 @@
 // The dialog for adding or changing a block.
 import widgets/dialog
 import widgets/toasts
-import ./block { Id, Priority }
 import ./editing
 import ./emoji_field { EmojiField }
-import ./form { Field, Form, Problem }
 import ./outlook { Outlook }
-import ./stack { NumberClash }
+import ./rules/block { Id, Priority }
+import ./rules/form { Field, Form, Problem }
+import ./rules/stack { NumberClash }
 import ./store
 
 pub view Editor(opened: Form) {

@@ -1,9 +1,9 @@
 // A table of every episode that has ever had a number, and where a search for it leads.
 import fields
 import extra/data_table
-import ./block { Block }
 import ./editing
 import ./playhead
+import ./rules/block { Block }
 import ./store
 import ./wording { standing }
 

@@ -1,9 +1,9 @@
 // Tells the maker, as she fills in a block, what its dates will come to.
 import time
-import ./block { Block }
-import ./forecast { Forecast, Share, forecast }
-import ./form { Form }
 import ./playhead
+import ./rules/block { Block }
+import ./rules/forecast { Forecast, Share, forecast }
+import ./rules/form { Form }
 import ./store
 import ./wording { span_words }
 

@@ -5,8 +5,8 @@ import uploads
 import widgets/dialog
 import widgets/menus
 import widgets/toasts
-import ./plan { Plan }
 import ./playhead
+import ./rules/plan { Plan }
 import ./store
 
 pub view PageMenu() {

@@ -1,7 +1,7 @@
 // The moment that's being previewed, and the days around it that the chart shows.
+import ./days { Days, Zoom }
+import ./rules/timeline { changes }
 import ./store
-import ./timeline { changes }
-import ./window { Days, Zoom }
 import ./wording { local_day }
 
 // Playing takes one step of the slider this often.

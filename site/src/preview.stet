@@ -1,8 +1,8 @@
 // The followers' page, as it is at one moment. The export has the same markup and style sheet.
-import ./address { link_to }
-import ./block { Block }
-import ./plan { Profile }
-import ./schedule { Lineup, Schedule }
+import ./rules/address { link_to }
+import ./rules/block { Block }
+import ./rules/plan { Profile }
+import ./rules/schedule { Lineup, Schedule }
 import ./wording { kicker, time_left }
 
 pub view Preview(profile: Profile, schedule: Schedule, lineup: Lineup, at: Moment) {

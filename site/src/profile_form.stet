@@ -3,8 +3,8 @@ import uploads
 import widgets/toasts
 import ./emoji_field { EmojiField }
 import ./photo { shrink }
-import ./plan { Profile, Theme }
-import ./schedule { max_spots }
+import ./rules/plan { Profile, Theme }
+import ./rules/schedule { max_spots }
 import ./store
 
 pub view ProfileForm() {

@@ -1,8 +1,8 @@
 // The page that a first visit opens with. Its dates are counted from today, so there's always
 // something behind and something ahead, including a few gaps to find.
-import ./block { Block, Id }
-import ./plan { Plan, Profile }
-import ./stack { Stack }
+import ./rules/block { Block, Id }
+import ./rules/plan { Plan, Profile }
+import ./rules/stack { Stack }
 
 const sample_id = 0
 

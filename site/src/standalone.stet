@@ -2,12 +2,12 @@
 import codec
 import json { Json }
 import markup
-import ./address { link_to }
-import ./block { Block }
-import ./plan { Plan, Profile }
-import ./schedule { Schedule }
-import ./span { forever }
-import ./timetable { Listing, timetable_for }
+import ./rules/address { link_to }
+import ./rules/block { Block }
+import ./rules/plan { Plan, Profile }
+import ./rules/schedule { Schedule }
+import ./rules/span { forever }
+import ./rules/timetable { Listing, timetable_for }
 import ./wording { kicker }
 
 const style: Str = embed "exported/followers.css"

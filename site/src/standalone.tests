@@ -1,4 +1,4 @@
-import ./helpers { day, episode, link }
+import ./rules/helpers { day, episode, link }
 
 fn page_of(blocks: [Block], profile: Profile = Profile {}) -> Text {
   var plan = Plan { ..Plan.empty(1), profile, spots: 1 }

@@ -1,10 +1,10 @@
 // The plan, which is saved in the browser. Other files change it only by the functions here.
 import storage
 import extra/undo
-import ./block { Block, Id }
-import ./plan { Plan, Profile }
+import ./rules/block { Block, Id }
+import ./rules/plan { Plan, Profile }
+import ./rules/schedule { Spots }
 import ./sample { sample_plan }
-import ./schedule { Spots }
 import ./wording { local_day, local_midnight }
 
 pub var sample = sample_plan(local_midnight(local_day(Clock.now())))

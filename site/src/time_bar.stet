@@ -3,9 +3,9 @@ import icons { Icon }
 import locale
 import time
 import widgets/menus
-import ./block { Date }
+import ./days { Zoom, percent_through }
 import ./playhead
-import ./window { Zoom, percent_through }
+import ./rules/block { Date }
 import ./wording { distance, local_day, local_midnight, when }
 
 pub view TimeBar() {

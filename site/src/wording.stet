@@ -1,9 +1,9 @@
 // How times and blocks are put into words.
 import locale
 import time
-import ./block { Block }
-import ./schedule { Lineup, Place, Schedule }
-import ./span { Span, forever, long_ago }
+import ./rules/block { Block }
+import ./rules/schedule { Lineup, Place, Schedule }
+import ./rules/span { Span, forever, long_ago }
 
 // The line above a block's title on the followers' page.
 pub fn kicker(block: Block) -> Text {

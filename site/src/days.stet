@@ -1,6 +1,6 @@
 // The days that the chart and the slider cover.
 import time { Date }
-import ./span { Span, forever }
+import ./rules/span { Span, forever }
 import ./wording { local_midnight }
 
 // `step` is how far an arrow key moves the slider.
