@@ -33,15 +33,31 @@ body { background: #f5f2ee; }
   padding: 0 var(--margin) 16px;
 }
 
-.board { min-height: calc(100dvh - 72px); border: 1px solid var(--border); border-radius: 16px; background: var(--card); }
+.board {
+  min-height: calc(100dvh - 72px);
+  border: 1px solid var(--border);
+  border-radius: 16px;
+  background: var(--card);
+}
 .work { padding: 0 var(--inset) 16px; }
 .tab-row { display: flex; flex-wrap: wrap; align-items: center; gap: 6px 16px; margin: 14px 0 6px; }
 .tab-row [role="tablist"] { flex: 1; }
 .work [role="tabpanel"] { padding: 0; }
 
 /* The axis, the lanes and the blocks all use this grid, so that their times line up. */
-.chart-row { display: grid; grid-template-columns: var(--names) minmax(0, 1fr); align-items: center; }
-.lane-name { display: flex; gap: 10px; min-width: 0; padding-right: 10px; font-size: 0.85rem; white-space: nowrap; }
+.chart-row {
+  display: grid;
+  grid-template-columns: var(--names) minmax(0, 1fr);
+  align-items: center;
+}
+.lane-name {
+  display: flex;
+  gap: 10px;
+  min-width: 0;
+  padding-right: 10px;
+  font-size: 0.85rem;
+  white-space: nowrap;
+}
 .overlaid { position: relative; }
 
 .stage { position: sticky; top: 16px; display: grid; height: min(100dvh - 72px, 860px); }
@@ -56,7 +72,10 @@ body { background: #f5f2ee; }
 /* A bar's weight says where on the page its block is. */
 .stay-top { background: var(--kind); color: #1b1722; }
 .stay-more { background: color-mix(in srgb, var(--kind) 30%, var(--card)); }
-.stay-archive { background: repeating-linear-gradient(90deg, var(--kind) 0 3px, transparent 3px 7px) center / 100% 3px no-repeat; }
+.stay-archive {
+  background: repeating-linear-gradient(90deg, var(--kind) 0 3px, transparent 3px 7px)
+    center / 100% 3px no-repeat;
+}
 
 .page-menu { --popover-width: 17rem; padding: 8px; }
 .page-menu p { margin: 4px 10px 6px; font-size: 0.82rem; }
@@ -66,7 +85,16 @@ body { background: #f5f2ee; }
 
 @media (max-width: 960px) {
   .builder > main { display: block; padding-bottom: 76px; }
-  .side-switch { position: fixed; bottom: 12px; left: 50%; z-index: 4; display: flex; translate: -50%; box-shadow: 0 4px 20px #0005; white-space: nowrap; }
+  .side-switch {
+    position: fixed;
+    bottom: 12px;
+    left: 50%;
+    z-index: 4;
+    display: flex;
+    translate: -50%;
+    box-shadow: 0 4px 20px #0005;
+    white-space: nowrap;
+  }
   .stage, .previewing .work { display: none; }
 
   /* Without its box, the board lets the slider stay in sight all the way down the preview. */

@@ -2,7 +2,15 @@
 .holder { overflow: hidden; text-overflow: ellipsis; }
 .holder:not(.danger) { color: var(--muted-foreground); }
 
-.track { position: relative; height: 26px; border-radius: 6px; background: color-mix(in srgb, var(--foreground) 4%, transparent); cursor: ew-resize; touch-action: pan-y; user-select: none; }
+.track {
+  position: relative;
+  height: 26px;
+  border-radius: 6px;
+  background: color-mix(in srgb, var(--foreground) 4%, transparent);
+  cursor: ew-resize;
+  touch-action: pan-y;
+  user-select: none;
+}
 .bar {
   container-type: inline-size;
   position: absolute;
@@ -25,5 +33,13 @@
 
 .overlay { position: absolute; inset: 0 0 0 var(--names); pointer-events: none; }
 .past, .playhead { position: absolute; inset-block: 0; }
-.past { border-right: 1px dashed var(--muted-foreground); background: color-mix(in srgb, var(--foreground) 5%, transparent); }
-.playhead { width: 2px; translate: -50%; background: var(--primary); box-shadow: 0 0 0 1px var(--card); }
+.past {
+  border-right: 1px dashed var(--muted-foreground);
+  background: color-mix(in srgb, var(--foreground) 5%, transparent);
+}
+.playhead {
+  width: 2px;
+  translate: -50%;
+  background: var(--primary);
+  box-shadow: 0 0 0 1px var(--card);
+}

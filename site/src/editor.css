@@ -5,11 +5,22 @@ form { max-width: none; }
 .title-row .labeled + .labeled { flex: 0 0 104px; }
 .labeled { display: grid; gap: 4px; min-width: 0; }
 input, select { width: 100%; min-width: 0; }
-.pair { display: grid; grid-template-columns: repeat(auto-fit, minmax(min(250px, 100%), 1fr)); align-items: start; gap: 16px 12px; }
+.pair {
+  display: grid;
+  grid-template-columns: repeat(auto-fit, minmax(min(250px, 100%), 1fr));
+  align-items: start;
+  gap: 16px 12px;
+}
 .priority { display: grid; gap: 6px; font-weight: 500; }
 .priority .segmented { display: flex; }
 .priority button { flex: 1; padding-inline: 0; }
 .remove { margin-inline-end: auto; }
 
 /* Save stays in reach when the dialog has to scroll. */
-footer { position: sticky; bottom: -24px; margin-block: 0 -24px; padding-block: 14px 24px; background: var(--popover); }
+footer {
+  position: sticky;
+  bottom: -24px;
+  margin-block: 0 -24px;
+  padding-block: 14px 24px;
+  background: var(--popover);
+}

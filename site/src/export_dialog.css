@@ -1,3 +1,8 @@
 .stack { --gap: 10px; }
 p, ul { margin: 0; }
-ul { padding-inline-start: 1.2em; color: var(--muted-foreground); font-size: 0.92rem; list-style: disc; }
+ul {
+  padding-inline-start: 1.2em;
+  color: var(--muted-foreground);
+  font-size: 0.92rem;
+  list-style: disc;
+}

@@ -1,5 +1,21 @@
-.top-bar { display: flex; align-items: center; gap: 14px; max-width: 1900px; min-height: 56px; margin: 0 auto; padding: 0 var(--margin); }
-h1 { display: flex; align-items: center; gap: 8px; margin: 0; font-size: 1.3rem; font-weight: 800; letter-spacing: -0.03em; }
+.top-bar {
+  display: flex;
+  align-items: center;
+  gap: 14px;
+  max-width: 1900px;
+  min-height: 56px;
+  margin: 0 auto;
+  padding: 0 var(--margin);
+}
+h1 {
+  display: flex;
+  align-items: center;
+  gap: 8px;
+  margin: 0;
+  font-size: 1.3rem;
+  font-weight: 800;
+  letter-spacing: -0.03em;
+}
 p { margin: 0; }
 .tools { display: flex; align-items: center; gap: 4px; margin-inline-start: auto; }
 .hint { font-size: 0.92rem; }

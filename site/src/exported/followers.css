@@ -4,11 +4,51 @@
 :where(.followers *) { all: revert; box-sizing: border-box; margin: 0; padding: 0; }
 .followers [hidden], .followers :is(ul, p, small, span):empty { display: none !important; }
 
-.theme-peach { --sky: #ffd9c0; --ground: #ffeef0; --ink: #43192b; --soft: #7a4557; --tile: #fff; --highlight: #c22a55; --on-highlight: #fff; }
-.theme-matcha { --sky: #cfe6b4; --ground: #f3f7e6; --ink: #1d3320; --soft: #4c6349; --tile: #fff; --highlight: #2f6b3a; --on-highlight: #fff; }
-.theme-lagoon { --sky: #b5e6f2; --ground: #e9e8ff; --ink: #14274e; --soft: #46587f; --tile: #fff; --highlight: #2a4fd0; --on-highlight: #fff; }
-.theme-paper { --sky: #ece5d8; --ground: #faf7f1; --ink: #211e1a; --soft: #625b50; --tile: #fff; --highlight: #211e1a; --on-highlight: #faf7f1; }
-.theme-midnight { --sky: #33206b; --ground: #0f0c20; --ink: #f5f1ff; --soft: #bdb3dd; --tile: #28214a; --highlight: #ffcf5a; --on-highlight: #241a00; }
+.theme-peach {
+  --sky: #ffd9c0;
+  --ground: #ffeef0;
+  --ink: #43192b;
+  --soft: #7a4557;
+  --tile: #fff;
+  --highlight: #c22a55;
+  --on-highlight: #fff;
+}
+.theme-matcha {
+  --sky: #cfe6b4;
+  --ground: #f3f7e6;
+  --ink: #1d3320;
+  --soft: #4c6349;
+  --tile: #fff;
+  --highlight: #2f6b3a;
+  --on-highlight: #fff;
+}
+.theme-lagoon {
+  --sky: #b5e6f2;
+  --ground: #e9e8ff;
+  --ink: #14274e;
+  --soft: #46587f;
+  --tile: #fff;
+  --highlight: #2a4fd0;
+  --on-highlight: #fff;
+}
+.theme-paper {
+  --sky: #ece5d8;
+  --ground: #faf7f1;
+  --ink: #211e1a;
+  --soft: #625b50;
+  --tile: #fff;
+  --highlight: #211e1a;
+  --on-highlight: #faf7f1;
+}
+.theme-midnight {
+  --sky: #33206b;
+  --ground: #0f0c20;
+  --ink: #f5f1ff;
+  --soft: #bdb3dd;
+  --tile: #28214a;
+  --highlight: #ffcf5a;
+  --on-highlight: #241a00;
+}
 
 .followers {
   box-sizing: border-box;
@@ -60,23 +100,69 @@
 .tile-emoji { flex: none; font-size: 18px; }
 .tile-words { display: grid; flex: 1; gap: 1px; min-width: 0; }
 .tile strong { font-size: 14px; font-weight: 600; }
-.tile small { color: var(--soft); font-size: 11px; font-weight: 700; letter-spacing: 0.06em; text-transform: uppercase; }
+.tile small {
+  color: var(--soft);
+  font-size: 11px;
+  font-weight: 700;
+  letter-spacing: 0.06em;
+  text-transform: uppercase;
+}
 .tile-note { color: var(--soft); font-size: 13px; }
 .tile-clock { font-weight: 800; font-variant-numeric: tabular-nums; }
 
-.top-spots .tile { min-height: 62px; border-radius: 18px; background: var(--tile); box-shadow: 0 4px 14px -6px #0004; }
+.top-spots .tile {
+  min-height: 62px;
+  border-radius: 18px;
+  background: var(--tile);
+  box-shadow: 0 4px 14px -6px #0004;
+}
 .top-spots .tile-emoji { font-size: 27px; }
 .top-spots .tile strong { font-size: 15px; font-weight: 700; }
 .top-spots .tile-clock { font-size: 20px; }
-.top-spots .tile-countdown { --soft: var(--on-highlight); background: var(--highlight); color: var(--on-highlight); }
-.top-spots .tile-announcement { box-shadow: inset 0 0 0 2px var(--highlight), 0 4px 14px -6px #0004; }
+.top-spots .tile-countdown {
+  --soft: var(--on-highlight);
+  background: var(--highlight);
+  color: var(--on-highlight);
+}
+.top-spots .tile-announcement {
+  box-shadow: inset 0 0 0 2px var(--highlight), 0 4px 14px -6px #0004;
+}
 
-.finder { display: grid; gap: 8px; padding: 10px 10px 10px 14px; border: 1.5px dashed color-mix(in srgb, var(--soft) 45%, transparent); border-radius: 14px; }
-.finder label { display: flex; align-items: center; justify-content: space-between; gap: 8px; font-size: 13px; font-weight: 600; }
-.finder input { flex: none; width: 100px; padding: 6px 10px; border: 0; border-radius: 9px; background: var(--tile); color: inherit; font: 16px system-ui, sans-serif; }
+.finder {
+  display: grid;
+  gap: 8px;
+  padding: 10px 10px 10px 14px;
+  border: 1.5px dashed color-mix(in srgb, var(--soft) 45%, transparent);
+  border-radius: 14px;
+}
+.finder label {
+  display: flex;
+  align-items: center;
+  justify-content: space-between;
+  gap: 8px;
+  font-size: 13px;
+  font-weight: 600;
+}
+.finder input {
+  flex: none;
+  width: 100px;
+  padding: 6px 10px;
+  border: 0;
+  border-radius: 9px;
+  background: var(--tile);
+  color: inherit;
+  font: 16px system-ui, sans-serif;
+}
 .finder input::placeholder { color: var(--soft); font-size: 14px; }
 .found .tile { background: var(--tile); }
-.archive-heading { margin-bottom: -6px; color: var(--soft); font-size: 12px; letter-spacing: 0.06em; text-align: center; text-transform: uppercase; }
+.archive-heading {
+  margin-bottom: -6px;
+  color: var(--soft);
+  font-size: 12px;
+  letter-spacing: 0.06em;
+  text-align: center;
+  text-transform: uppercase;
+}
 
 @media (prefers-reduced-motion: no-preference) {
   :is(.top-spots, .more-links, .found) li { animation: tile-arrives 0.3s ease-out; }
