@@ -118,3 +118,21 @@ test "a date that's out of range isn't saved as no date at all" {
   tab.click("Save")
   expect tab.is_visible("New announcement") and not top_spots(tab).has("Secret")
 }
+
+test "a date that's half typed isn't saved as no date at all" {
+  tab = open_tab("/")
+  begin_block(tab, "Announcement", "Secret")
+  tab.press_in("Starts (optional)", "3")
+  tab.click("Save")
+  expect tab.is_visible("New announcement") and not top_spots(tab).has("Secret")
+}
+
+test "a block that's added while previewing the future starts then" {
+  tab = open_tab("/")
+  preview_at(tab, "2027-03-07T12:30")
+  begin_block(tab, "Announcement", "Later")
+  expect tab.value("Starts (optional)") == "2027-03-07T12:30"
+  tab.click("Cancel")
+  begin_block(tab, "Episode", "Later")
+  expect tab.has_text(css(".outlook"), "“#42 One-pan gnocchi” is gone by the time it starts.")
+}

@@ -1,5 +1,5 @@
 import test_tabs { BrowserTab, css, open_blank_tab, open_tab, wait }
-import ./helpers { preview_at, shown_time, top_spots }
+import ./helpers { begin_block, preview_at, shown_time, top_spots }
 
 with test_tabs
 
@@ -79,4 +79,14 @@ test "the chart stops at the ends of the calendar" {
   preview_at(tab, "1970-01-02T12:00")
   tab.click("Earlier")
   expect tab.texts(css(".days-shown")) == ["Jan 1 to Jan 28, 1970"]
+}
+
+test "left alone, the preview follows the clock through a change" {
+  tab = open_tab("/")
+  begin_block(tab, "Announcement", "Live now")
+  tab.type("Ends (optional)", "2027-03-01T09:01")
+  tab.click("Save")
+  expect top_spots(tab).has("Live now")
+  wait(60s)
+  expect not top_spots(tab).has("Live now") and shown_time(tab) == "Mon, Mar 1, 9:01 AM"
 }
