@@ -33,7 +33,11 @@ test "moving a block up wins it a tie, and the order is saved" {
 test "blocks that finished before the chart are folded away" {
   tab = open_tab("/")
   expect not tab.is_visible("#39 Eggs in a hurry")
-  tab.click("Show 1 finished block")
+
+  // Looking far ahead doesn't fold away a block that has yet to finish.
+  preview_at(tab, "2027-09-01T12:00")
+  expect tab.is_visible("Supper club pop-up")
+  tab.click("Show 2 finished blocks")
   expect tab.is_visible("#39 Eggs in a hurry")
 }
 

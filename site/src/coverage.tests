@@ -28,6 +28,10 @@ test "Preview shows the page during a gap" {
   tab.click(in_row("1 top spot is open", "Preview"))
   expect shown_time(tab) == "Mon, Mar 22, 12:00 AM"
   expect top_spots(tab) == ["Recipes by email", "What’s in my kitchen"]
+  expect tab.texts(css(".gap-here")) == ["No episode is current"]
+
+  // The list still counts from now, and not from the previewed time.
+  expect tab.count(css(".gaps li")) == 4
 }
 
 test "each remedy closes its gap" {
@@ -46,4 +50,12 @@ test "each remedy closes its gap" {
   tab.type("Title", "Toast")
   tab.click("Save")
   expect tab.is_visible("No gaps ahead")
+}
+
+test "a block that fills a gap ends when the gap does" {
+  tab = open_tab("/")
+  open_part(tab, "Gaps")
+  tab.click(css(".gaps li:first-child button", text: "Add an episode"))
+  expect tab.value("Starts (optional)") == "2027-03-12T18:00"
+  expect tab.value("Ends (optional)") == "2027-03-15T18:00"
 }

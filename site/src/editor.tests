@@ -107,8 +107,9 @@ test "the editor says what the dates will come to, as they're typed" {
   ]
   tab.click("Low")
   expect tab.has_text(css(".outlook"), "It holds a top spot for part of that time.")
+  expect tab.count(css(".outlook.warning")) == 0
   tab.type("Replaces", "Recipes by email")
-  expect tab.has_text(css(".outlook"), "With these dates, it never gets its turn.")
+  expect tab.has_text(css(".outlook.warning"), "With these dates, it never gets its turn.")
 }
 
 test "a date that's out of range isn't saved as no date at all" {

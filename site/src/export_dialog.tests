@@ -17,3 +17,13 @@ test "Export points out what's amiss, and downloads the page as it is now" {
   expect tab.downloads().map(file => file.name) == ["index.html"]
   expect tab.downloads()[0].text().contains("<strong>Toast</strong>")
 }
+
+test "a block that can never show is pointed out, in its row and before exporting" {
+  tab = open_tab("/")
+  begin_block(tab, "Announcement", "Stuck")
+  tab.type("Replaces", "Recipes by email")
+  tab.click("Save")
+  expect tab.texts(css(".standing"))[0] == "Never gets its turn"
+  tab.click("Export")
+  expect tab.is_visible("“Stuck” never gets its turn.")
+}
