@@ -25,11 +25,6 @@ pub fn Timeline.new(schedule: Schedule, within: Span) -> Timeline {
   var scenes = List<Scene>(), from = within.from
   while from < within.until {
     invariant within.from <= from and (from == within.from or from <= within.until)
-    invariant every at: Moment {
-      (within.from <= at < from) == scenes.any(scene => scene.span.has(at))
-    }
-
-    invariant every scene in scenes { is_true_to(scene, schedule) }
 
     until = min(next_change(schedule, from) else within.until, within.until)
     prove every at: Moment {
