@@ -84,7 +84,7 @@ editing.stet hold the state, and standalone.stet writes the export, with the fil
 Most of the rest are views.
 
 It uses Stet's look, icons, sortable, data_table, undo, uploads, dialog, menus, tabs, toasts,
-tooltips and shortcuts. I left these parts out.
+tooltips, shortcuts and zoomable's cropper. I left these parts out.
 
 - **combobox,** for "Replaces". A plain select can't be left half typed, and it opens a phone's own
   picker.
@@ -92,4 +92,3 @@ tooltips and shortcuts. I left these parts out.
 - **panes,** since the preview has to stay as wide as a phone.
 - **avatar,** since the portrait has to look the same in the export, which has none of Stet's code.
 - **relative_time** follows the real clock, where the slider needs a count of whole days.
-- **zoomable's cropper,** since the middle of a photo is enough for a portrait that small.

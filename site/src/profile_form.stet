@@ -2,7 +2,7 @@
 import uploads
 import widgets/toasts
 import ./emoji_field { EmojiField }
-import ./photo { shrink }
+import ./photo { CropDialog, is_picture }
 import ./rules/plan { Profile, Theme }
 import ./rules/schedule { max_spots }
 import ./store
@@ -41,7 +41,23 @@ pub view ProfileForm() {
 }
 
 view PortraitPicker() {
+  var chosen: File? = none
   live profile = store.plan.profile
+
+  action choose(file: File) {
+    restart if running
+
+    if await is_picture(file) {
+      @chosen = file
+    } else {
+      toasts.show("That file isn’t a picture that this browser can read.", kind: :error)
+    }
+  }
+
+  fn use_photo(photo: List<u8>) {
+    store.set_profile(Profile { ..@profile, photo })
+    @chosen = none
+  }
 
   <div class="portrait-picker">
     if @profile.photo is none {
@@ -53,7 +69,7 @@ view PortraitPicker() {
     <uploads.FileButton
       accept="image/*"
       multiple={false}
-      on.files={for file in value { use_photo(file) }}
+      on.files={for file in value { choose(file) }}
     >
       "Choose a photo"
     </uploads.FileButton>
@@ -63,14 +79,9 @@ view PortraitPicker() {
       </button>
     }
   </div>
-}
-
-action use_photo(file: File) {
-  restart if running
-
-  photo = await shrink(file)
-    else return toasts.show("That file isn’t a picture that this browser can read.", kind: :error)
-  store.set_profile(Profile { ..store.plan.profile, photo })
+  if @chosen is some(file) {
+    <CropDialog file={file} on.crop={use_photo(value)} on.close={@chosen = none}/>
+  }
 }
 
 view ThemePicker() {

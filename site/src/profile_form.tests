@@ -44,6 +44,8 @@ test "a photo takes the emoji's place, in the preview and in the export" {
   open_part(tab, "Profile")
   tab.add_file("me.gif", "image/gif", codec.from_base64(picture) else panic("it's base64"))
   tab.type("Choose a photo", "me.gif")
+  expect becomes_true(10s, () => tab.is_visible("Frame your photo"))
+  tab.click("Use this photo")
   expect becomes_true(10s, () => tab.is_visible(css("img.portrait")))
   tab.click("Export")
   tab.click("Download index.html")
