@@ -67,7 +67,7 @@ The rest is only tested.
   on generated pages. So is which priority beats which. Generated pages also test that removing a
   block leaves the others' times alone.
 - Example tests cover how many spots a gap has, the other two kinds of gap, the form, and escaping.
-- Page tests cover all that the builder draws and does, including two tabs at once.
+- Page tests read back what the builder draws, and try its main uses, including two tabs at once.
 - The exported page's script is JavaScript, which only compares the clock with the timetable. A test
   opens the file in Chromium, and checks it at each of the sample's changes and a millisecond
   before. Another tries a page of 1,100 episodes.
