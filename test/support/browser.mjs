@@ -22,7 +22,7 @@ function serveSite() {
     response.writeHead(200, { "content-type": types[path.extname(file)] ?? "text/plain" });
     response.end(fs.readFileSync(file));
   });
-  return server.listen(process.env.PORT, "127.0.0.1");
+  return new Promise((resolve) => server.listen(0, "127.0.0.1", () => resolve(server)));
 }
 
 function connect(chromium) {
@@ -84,12 +84,12 @@ export async function withBrowser(test) {
   if (process.getuid?.() === 0) flags.push("--no-sandbox");
   const chromium = spawn(findChromium(), flags, { stdio: ["ignore", "ignore", "ignore", "pipe", "pipe"] });
   const exited = new Promise((resolve) => chromium.on("exit", resolve));
-  const server = serveSite();
+  const server = await serveSite();
   const send = connect(chromium);
   try {
     await send("Browser.setDownloadBehavior", { behavior: "allow", downloadPath: folder });
     const open = (url, clock) => openTab(send, url, clock);
-    await test({ open, folder, site: `http://127.0.0.1:${process.env.PORT}/` });
+    await test({ open, folder, site: `http://127.0.0.1:${server.address().port}/` });
   } finally {
     chromium.kill();
     await exited;
