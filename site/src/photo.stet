@@ -1,7 +1,8 @@
-// Crops and shrinks the maker's photo, so that it's small enough to save and to carry in the export.
+// Crops and shrinks the maker's photo, so that it's small enough to save and to carry in the
+// export.
 import browser
-import extra/zoomable/cropper { Cropper }
 import page { Rect }
+import extra/zoomable/cropper { Cropper }
 import widgets/dialog
 
 // This is three times the size that it's shown at, for sharp screens.
@@ -16,7 +17,9 @@ pub view CropDialog(file: File, on.crop: List<u8>, on.close) {
     <Cropper label="Your photo" part={edit @part}><img file={file} alt=""/></Cropper>
     <footer>
       <button on.click={on.close()}>"Cancel"</button>
-      <button class="primary" on.click={on.crop(await shrink(file, @part) else return)}>"Use this photo"</button>
+      <button class="primary" on.click={on.crop(await shrink(file, @part) else return)}>
+        "Use this photo"
+      </button>
     </footer>
   </dialog.Dialog>
 }
