@@ -1,6 +1,11 @@
 // What a new episode replaces. The page tests' clock starts at 9:00 AM on March 1, 2027.
-import test_tabs { BrowserTab, css, open_tab }
+import json
+import random { Rng }
+import test_tabs { BrowserTab, css, open_blank_tab, open_tab }
 import ./helpers { begin_block, preview_at, top_spots }
+import ./rules/helpers as blocks { Few, Sketch, day, sketched }
+import ./rules/plan { Plan }
+import ./rules/schedule { Schedule }
 
 with test_tabs
 
@@ -86,4 +91,132 @@ test "a saved episode keeps what it replaces when its start is changed" {
   tab.click("Edit #4 Pie")
   tab.type("Starts (optional)", "2027-03-10T18:00")
   expect replaces(tab) == "#3 Tacos"
+}
+
+// The rest of the tests draw their cases. A run in Chromium takes seconds, so they draw from a few
+// seeds, where a test with parameters would have 200 runs.
+fn few(edit dice: Rng) -> Few { dice.below(6) + 1 }
+
+fn few_or_none(edit dice: Rng) -> Few? { Few.of(dice.below(8)) }
+
+fn typed_day(number: Int?) -> Text {
+  if number is some(it) { "2027-03-{it.zero_pad(2)}T00:00" } else { "" }
+}
+
+fn saved_schedule(tab: BrowserTab) -> Schedule {
+  json.decode<Plan>(tab.stored(:local, "plan") else panic("nothing is saved")).schedule()
+}
+
+// Episodes 2, 4, 6, 8, 10 and 12, which leaves the odd numbers free.
+fn drawn_page(edit dice: Rng) -> BrowserTab {
+  sketches = List.filled_by(6, _ => Sketch {
+    starts: few_or_none(edit dice),
+    length: few_or_none(edit dice),
+    priority: :normal,
+    replaces: Few.of(dice.below(18)),
+  })
+
+  var plan = Plan.empty(1)
+  for block in sketched(sketches) {
+    plan.stack.put(Block { ..block, kind: :episode, number: 2 * block.id })
+  }
+
+  tab = open_blank_tab()
+  tab.store(:local, "plan", json.encode(plan))
+  tab.visit("/")
+  tab
+}
+
+// The ticket's rule, the slow way: count down from the new number to an episode that's active.
+fn first_active_below(schedule: Schedule, number: Int, at: Moment) -> Block? {
+  for lower in reverse 1..number {
+    for position, block in schedule.blocks {
+      if block.number == lower and schedule.runs[position].has(at) { return block }
+    }
+  }
+
+  none
+}
+
+test "Replaces, the sentence and Save agree with the rule, whatever is typed in whatever order" {
+  set_time_limit(120s)
+  var dice = random.new(each(1..=4))
+  tab = drawn_page(edit dice)
+  previewed = few(edit dice)
+  schedule = saved_schedule(tab)
+  preview_at(tab, "2027-03-0{previewed}T12:00")
+  begin_block(tab, "Episode", "New")
+  var at = day(previewed) + 12h, number: Int? = 13, has_chosen = false, expected: Block? = none
+  for _ in 0..16 {
+    drawn = few_or_none(edit dice)
+    match dice.below(16) {
+      0..=6 => {
+        tab.type("Starts (optional)", typed_day(drawn))
+        at = if drawn is some(it) { day(it) } else { day(previewed) + 12h }
+      }
+      7..=13 => {
+        number = drawn.map(it => 2 * it + 1)
+        tab.type("Number", if number is some(it) { "{it}" } else { "" })
+      }
+      14 => tab.type("Title", "Renamed")
+      else => {
+        expected = schedule.blocks.first_where(block => block.id == drawn)
+        tab.type("Replaces", expected?.name() else "Nothing")
+        has_chosen = true
+      }
+    }
+
+    if not has_chosen { expected = first_active_below(schedule, number else 99, at) }
+    expect replaces(tab) == (expected?.name() else "Nothing")
+    if number is none { continue }
+    named = schedule.blocks.filter(block => tab.has_text(css(".outlook"), "“{block.name()}”"))
+    expect named.first() == expected and named.size <= 1
+  }
+
+  if number is none { return }
+  tab.click("Save")
+  added = saved_schedule(tab).blocks[0]
+  expect added.number == number and added.replaces == expected?.id
+}
+
+test "adding an episode never cuts short one with a higher number" {
+  set_time_limit(120s)
+  var dice = random.new(each(1..=3))
+  tab = drawn_page(edit dice)
+  for number in [7, 1, 11, 5] {
+    starts = few_or_none(edit dice)
+    ends = few_or_none(edit dice).map(length => (starts else 0) + length)
+    before = saved_schedule(tab)
+    begin_block(tab, "Episode", "New")
+    tab.type("Starts (optional)", typed_day(starts))
+    tab.type("Ends (optional)", typed_day(ends))
+    tab.type("Number", "{number}")
+    tab.click("Save")
+    after = saved_schedule(tab)
+    expect after.blocks[1..] == before.blocks
+    for position, block in before.blocks {
+      if (block.number else 0) < number { continue }
+      (was, now) = (before.runs[position], after.runs[position + 1])
+      expect now.from <= was.from and now.until == was.until
+    }
+  }
+}
+
+test "episodes that are added in order are current one at a time" {
+  set_time_limit(120s)
+  var dice = random.new(each(1..=3))
+  starts = List.filled_by(5, _ => few(edit dice))
+  tab = empty_page()
+  for start in starts.sorted() {
+    begin_block(tab, "Episode", "New")
+    tab.type("Starts (optional)", typed_day(start))
+    tab.click("Save")
+  }
+
+  schedule = saved_schedule(tab)
+  for today in 1..=7 {
+    started = starts.count(start => start <= today)
+    current = schedule.active(day(today)).filter_map(it => schedule.blocks[it].number)
+    expect current.size == min(started, 1) and current.all(number => number == started)
+  }
 }
