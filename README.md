@@ -33,6 +33,11 @@ Where the brief is silent, I decided as follows.
   the top of that order.
 - If a replacement has a start, the block that it replaces leaves then at the latest. If it has
   none, it waits for that block to leave. It competes by its own priority.
+- In the form for a new episode, Replaces follows Starts and Number until you choose something there
+  yourself, even Nothing. It names the highest-numbered episode that's active at that start and has
+  a lower number, or else Nothing. With Starts empty, it goes by the previewed time, or by now if
+  that's later. While Number isn't a whole number from 1 to 999,999, every active episode counts.
+  Save keeps what Replaces shows, and it follows nothing after that.
 - Removing a block leaves the others' times as they were. There are two exceptions: a countdown that
   it cut short runs to its end again, and a block that it kept from ever showing may now show.
 - An episode's number is chosen once. An episode can be withdrawn and put back, but its number

@@ -1,6 +1,6 @@
 // Which block is open in the editor, and the ways to open one.
 import ./playhead
-import ./rules/block { Block, Date, Id, Kind }
+import ./rules/block { Block, Date, Kind }
 import ./rules/form { Form }
 import ./rules/span { Span }
 import ./store
@@ -12,19 +12,15 @@ pub fn open(block: Block) { @opened = Form.of(block) }
 
 pub fn close() { @opened = none }
 
-// A new block starts at the previewed moment, if that's in the future. A new episode always has a
-// start, and takes over from the episode that's current then.
+// The previewed moment, or now if that's later.
+pub live default_start = max(playhead.moment, playhead.now)
+
+// A new block starts at the previewed moment, if that's in the future. A new episode is always
+// offered a start.
 pub fn add(kind: Kind) {
-  start = Date.of(max(playhead.moment, playhead.now).round_down(1m))
-  @opened = if kind == :episode {
-    Form {
-      ..blank(kind),
-      starts: start,
-      replaces: current_episode(max(playhead.moment, playhead.now)),
-    }
-  } else {
-    Form { ..blank(kind), starts: if playhead.moment > playhead.now { start } else { none } }
-  }
+  has_start = kind == :episode or playhead.moment > playhead.now
+  starts = if has_start { Date.of(@default_start.round_down(1m)) } else { none }
+  @opened = Form { ..blank(kind), starts }
 }
 
 // Opens a new block whose dates are those of a gap.
@@ -39,10 +35,11 @@ pub fn extend(block: Block, until: Moment) {
 // Ids are random, so that blocks that are made in two tabs or on two devices stay distinct.
 fn blank(kind: Kind) -> Form {
   number = if kind == :episode { store.plan.stack.next_number() } else { none }
-  Form { id: Random.below(1 << 50), kind, number, emoji: kind.emoji }
-}
-
-fn current_episode(at: Moment) -> Id? {
-  position = try store.schedule.episodes().first_where(it => store.schedule.runs[it].has(at))
-  store.schedule.blocks[position].id
+  Form {
+    id: Random.below(1 << 50),
+    kind,
+    number,
+    emoji: kind.emoji,
+    wants_suggestion: kind == :episode,
+  }
 }

@@ -1,8 +1,8 @@
 // What a new episode replaces. The page tests' clock starts at 9:00 AM on March 1, 2027.
 import json
 import random { Rng }
-import test_tabs { BrowserTab, css, open_blank_tab, open_tab }
-import ./helpers { begin_block, preview_at, top_spots }
+import test_tabs { BrowserTab, css, open_blank_tab, open_tab, role, wait }
+import ./helpers { begin_block, open_part, preview_at, top_spots }
 import ./rules/helpers as blocks { Few, Sketch, day, sketched }
 import ./rules/plan { Plan }
 import ./rules/schedule { Schedule }
@@ -91,6 +91,62 @@ test "a saved episode keeps what it replaces when its start is changed" {
   tab.click("Edit #4 Pie")
   tab.type("Starts (optional)", "2027-03-10T18:00")
   expect replaces(tab) == "#3 Tacos"
+}
+
+test "while Number isn't usable, every active episode counts" {
+  tab = open_tab("/")
+  begin_block(tab, "Episode", "Toast")
+  for unusable in ["", "0", "1000000", "twelve"] {
+    tab.type("Number", "12")
+    expect replaces(tab) == "Nothing"
+    tab.type("Number", unusable)
+    expect replaces(tab) == "#41 Midnight chili noodles"
+  }
+}
+
+test "with no start, Replaces goes by the clock if the preview is behind it" {
+  tab = open_tab("/")
+  begin_block(tab, "Episode", "Toast")
+  tab.type("Starts (optional)", "2027-03-01T09:01")
+  tab.click("Save")
+  preview_at(tab, "2027-02-20T12:00")
+  begin_block(tab, "Episode", "Jam")
+  tab.type("Starts (optional)", "")
+  expect replaces(tab) == "#41 Midnight chili noodles"
+  wait(1m)
+  expect replaces(tab) == "#44 Toast"
+}
+
+test "Replaces follows an episode that's begun from a gap too" {
+  tab = open_tab("/")
+  open_part(tab, "Gaps")
+  tab.click(css(".gaps li:first-child button", text: "Add an episode"))
+  expect replaces(tab) == "Nothing"
+  tab.type("Starts (optional)", "2027-03-11T18:00")
+  expect replaces(tab) == "#42 One-pan gnocchi"
+}
+
+test "Replaces doesn't follow the start of a link, or of an episode that's put back" {
+  tab = open_tab("/")
+  begin_block(tab, "Link", "Aprons")
+  tab.type("Starts (optional)", "2027-03-02T18:00")
+  expect replaces(tab) == "Nothing"
+  tab.click("Cancel")
+  tab.click("Edit #43 Crispy rice salad")
+  tab.click("Withdraw")
+  open_part(tab, "Episodes")
+  tab.click("Put back #43 Crispy rice salad")
+  tab.type("Starts (optional)", "2027-03-02T18:00")
+  expect replaces(tab) == "Nothing"
+}
+
+test "Escape doesn't ask about a new episode that hasn't been touched" {
+  tab = open_tab("/")
+  tab.click("Add a block")
+  tab.click("Episode")
+  expect replaces(tab) == "#41 Midnight chili noodles"
+  tab.press("escape")
+  expect tab.count(role(:dialog)) == 0 and not tab.is_visible("Keep editing")
 }
 
 // The rest of the tests draw their cases. A run in Chromium takes seconds, so they draw from a few

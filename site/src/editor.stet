@@ -7,16 +7,18 @@ import ./outlook { Outlook }
 import ./rules/block { Id, Priority }
 import ./rules/form { Field, Form, Problem }
 import ./rules/stack { NumberClash }
+import ./rules/succession { with_suggestion }
 import ./store
 
 pub view Editor(opened: Form) {
   var draft = opened
   var problem: Problem? = none
+  live shown = with_suggestion(@draft, store.schedule, editing.default_start)
   live is_on_page = store.plan.stack.find(opened.id) is not none
   live is_new = not @is_on_page and not store.plan.stack.numbers.has(opened.id)
 
   fn save() {
-    store.put(@draft.to_block()) catch e {
+    store.put(@shown.to_block()) catch e {
       found = match e {
         Problem(it) => it
         NumberClash(it) => Problem { field: :number, message: clash_words(it) }
@@ -49,8 +51,8 @@ pub view Editor(opened: Form) {
         problem={@problem}
         asks_for_number={@is_new and opened.kind == :episode}
       />
-      <Timing draft={edit @draft} problem={@problem}/>
-      <Outlook draft={@draft}/>
+      <Timing draft={edit @draft} replaces={@shown.replaces} problem={@problem}/>
+      <Outlook draft={@shown}/>
       <footer>
         if @is_on_page { <RemoveButton opened={opened}/> }
         <button type="button" on.click={editing.close()}>"Cancel"</button>
@@ -119,7 +121,7 @@ view Words(edit draft: Form, problem: Problem?, asks_for_number: Bool) {
   <label>"Second line (optional)" <input autocomplete="off" value={edit @draft.note}/></label>
 }
 
-view Timing(edit draft: Form, problem: Problem?) {
+view Timing(edit draft: Form, replaces: Id?, problem: Problem?) {
   <div class="pair">
     <label>"Starts (optional)" <input type="datetime-local" value={edit @draft.starts}/></label>
     <Labeled
@@ -143,19 +145,23 @@ view Timing(edit draft: Form, problem: Problem?) {
         }
       </div>
     </div>
-    <ReplacesField id={@draft.id} replaces={edit @draft.replaces}/>
+    <ReplacesField
+      id={@draft.id}
+      replaces={replaces}
+      on.choose={@draft = Form { ..@draft, replaces: value, wants_suggestion: false }}
+    />
   </div>
 }
 
-view ReplacesField(id: Id, edit replaces: Id?) {
+view ReplacesField(id: Id, replaces: Id?, on.choose: Id?) {
   <label>
     "Replaces"
-    <select value={edit @replaces}>
+    <select value={replaces} on.change={on.choose(value)}>
       <option value="">"Nothing"</option>
       for block in store.plan.stack.blocks if block.id != id {
         <option value={block.id}>{block.name()}</option>
       }
-      if @replaces is some(gone) and store.plan.stack.find(gone) is none {
+      if replaces is some(gone) and store.plan.stack.find(gone) is none {
         <option value={gone}>"A block that’s gone"</option>
       }
     </select>

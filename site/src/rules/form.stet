@@ -15,6 +15,8 @@ pub data Form {
   ends: Date? = none,
   priority: Priority = :normal,
   replaces: Id? = none,
+  // True of a new episode until its maker chooses what it replaces. See succession.stet.
+  wants_suggestion: Bool = false,
 }
 
 pub type Field = number | title | address | ends
