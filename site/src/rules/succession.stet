@@ -69,9 +69,6 @@ pub proof fn no_higher_episode_is_cut_short(
 
   claim if run_of(higher, before.blocks).has(at) { run_of(higher, after).has(at) }
 
-  prove added.replaces != higher.id
-  prove run_of(higher, after).until == run_of(higher, before.blocks).until
-
   // If it waits for the episode that's replaced, it may begin sooner.
   prove every block in before.blocks {
     run_of(block, after).until <= run_of(block, before.blocks).until
