@@ -78,6 +78,8 @@ The rest is only tested.
   block leaves the others' times alone.
 - Example tests cover how many spots a gap has, the other two kinds of gap, the form, and escaping.
 - Page tests read back what the builder draws, and try its main uses, including two tabs at once.
+- A new episode's Replaces is tried in the form itself, on drawn pages and entries. A script picks
+  the option that it already shows, with real keys, and checks that this counts as a choice.
 - The exported page's script is JavaScript, which only compares the clock with the timetable. A test
   opens the file in Chromium, and checks it at each of the sample's changes and a millisecond
   before. Another tries a page of 1,100 episodes.

@@ -2,7 +2,7 @@
 // Opens a page with three years of daily episodes in the built site, and edits and exports it.
 import assert from "node:assert/strict";
 import fs from "node:fs";
-import { exportPage, until, withBrowser } from "./support/browser.mjs";
+import { exportPage, setStart, until, withBrowser } from "./support/browser.mjs";
 
 const count = 1100;
 const day = 86_400_000;
@@ -52,6 +52,12 @@ await withBrowser(async ({ open, folder, site }) => {
   await timed("forecast", () => builder.click("Urgent"));
   await timed("save", () => builder.click("Save"));
   await timed("undo", () => builder.click("Undo"));
+
+  await builder.click("Add a block");
+  await timed("new episode", () => builder.click("Episode"));
+  const replaced = await timed("new start", () => setStart(builder, "2027-03-11T09:00"));
+  assert.equal(replaced, "#1090 Dish 1090");
+  await builder.click("Cancel");
 
   const file = await timed("export", () => exportPage(builder, folder));
   const visitor = await timed("visit", () => open(file, { now: now + 10 * day }));

@@ -217,6 +217,9 @@ test "Replaces, the sentence and Save agree with the rule, whatever is typed in 
       14 => tab.type("Title", "Renamed")
       else => {
         expected = schedule.blocks.first_where(block => block.id == drawn)
+
+        // `type` can't pick what's already shown, so test/same_choice.mjs tries that.
+        if replaces(tab) == (expected?.name() else "Nothing") { continue }
         tab.type("Replaces", expected?.name() else "Nothing")
         has_chosen = true
       }

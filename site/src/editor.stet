@@ -148,17 +148,24 @@ view Timing(edit draft: Form, replaces: Id?, problem: Problem?) {
     <ReplacesField
       id={@draft.id}
       replaces={replaces}
+      is_suggestion={@draft.wants_suggestion}
       on.choose={@draft = Form { ..@draft, replaces: value, wants_suggestion: false }}
     />
   </div>
 }
 
-view ReplacesField(id: Id, replaces: Id?, on.choose: Id?) {
+view ReplacesField(id: Id, replaces: Id?, is_suggestion: Bool, on.choose: Id?) {
+  // A browser doesn't report a pick of the option that's already selected. So a suggestion is shown
+  // by a hidden twin of its option, and picking the real one counts as a choice.
   <label>
     "Replaces"
     <select value={replaces} on.change={on.choose(value)}>
+      if is_suggestion and replaces is none { <option hidden value="">"Nothing"</option> }
       <option value="">"Nothing"</option>
       for block in store.plan.stack.blocks if block.id != id {
+        if is_suggestion and replaces == block.id {
+          <option hidden value={block.id}>{block.name()}</option>
+        }
         <option value={block.id}>{block.name()}</option>
       }
       if replaces is some(gone) and store.plan.stack.find(gone) is none {

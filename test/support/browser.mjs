@@ -105,3 +105,13 @@ export async function exportPage(builder, folder) {
   await until("the download", () => fs.existsSync(`${folder}/index.html`));
   return `file://${folder}/index.html`;
 }
+
+// Enters a start in the editor, and returns what Replaces then shows.
+export const setStart = (tab, value) => tab.run(async (value) => {
+  const field = document.querySelector(".editor [type=datetime-local]");
+  field.focus();
+  field.value = value;
+  field.dispatchEvent(new Event("input", { bubbles: true }));
+  await new Promise((resolve) => requestAnimationFrame(() => setTimeout(resolve)));
+  return document.querySelector(".editor option:checked").textContent;
+}, value);
