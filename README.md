@@ -66,7 +66,8 @@ The claims are in site/src/rules/. These are proved for every page and every mom
   never overrides a choice. Adding an episode with it never cuts short one with a higher number. If
   episodes were current one at a time, they still are after adding one with a higher number than
   theirs and a start that's no earlier, provided that they all have starts (succession.stet). That
-  the form notices a choice, and shows and saves the suggestion otherwise, is only tested.
+  the form notices a choice, supplies the right time for an empty start, and shows and saves the
+  suggestion is only tested.
 - The search for gaps reports open top spots at just the moments when there are some (gaps.stet).
 - The timetable that's made for the export has each block in each part of the page at just the
   moments that the rules do, from 1970 to 9999 (timetable.stet).
