@@ -34,6 +34,8 @@ spec fn keeps_all(before: Map<Id, EpisodeNumber>, after: Map<Id, EpisodeNumber>)
   every id, number in before { after.get(id) == number }
 }
 
+spec fn all_but(blocks: [Block], id: Id) -> [Block] { blocks.filter(block => block.id != id) }
+
 pub Stack is Json
 
 // A change was refused because it would have moved this number to another block, or taken it away.
@@ -67,6 +69,15 @@ fn record(edit numbers: Map<Id, EpisodeNumber>, id: Id, number: EpisodeNumber?) 
 pub fn Stack.put(edit self, block: Block) {
   claim if fails { identical(self, old self) } else { @blocks.has(block) }
   claim every other in old @blocks { other.id == block.id or @blocks.has(other) }
+
+  // Page order settles ties, so nothing else may move, and nothing else may appear.
+  claim if succeeds and every other in old @blocks { other.id != block.id } {
+    @blocks == [block] + old @blocks
+  }
+
+  claim every position, other in old @blocks {
+    if succeeds and other.id == block.id { @blocks == (old @blocks).with_item_at(position, block) }
+  }
 
   // A new block is accepted if its number is free, and so is any edit that keeps the number.
   claim if every id, number in old @numbers { id != block.id and number != block.number } {
@@ -139,10 +150,33 @@ fn keep_end(block: Block, removed: Block) -> Block {
 // Moves a block to just before another, or else to the end.
 pub fn Stack.move(edit self, id: Id, before: Id?) {
   claim is_permutation(@blocks, old @blocks)
+  claim identical(self, Stack { ..old self, blocks: @blocks })
+
+  // The others keep their order, so no tie between two of them is settled differently.
+  claim all_but(@blocks, id) == all_but(old @blocks, id)
+
+  // It lands just before the one that's named, or last if that isn't among the others.
+  claim every position, block in @blocks {
+    if block.id == id {
+      if before != id and @blocks.any(other => before == other.id) {
+        @blocks.get(position + 1)?.id == before
+      } else {
+        position == @blocks.size - 1
+      }
+    }
+  }
 
   position = @blocks.find_where(block => block.id == id) else return
+  proof all_but_ignores(@blocks, position)
   moved = @blocks.remove(position)
-  @blocks.insert(@blocks.find_where(block => before == block.id) else @blocks.size, moved)
+  landing = @blocks.find_where(block => before == block.id) else @blocks.size
+  @blocks.insert(landing, moved)
+  proof all_but_ignores(@blocks, landing)
+}
+
+proof fn all_but_ignores(blocks: [Block], position: Size) {
+  require position < blocks.size and has_unique_ids(blocks)
+  claim all_but(blocks, blocks[position].id) == blocks.without(position)
 }
 
 // Takes the blocks of another version of this page, as Undo and opening a backup do. The numbers of

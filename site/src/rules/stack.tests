@@ -23,6 +23,14 @@ test "a block moves before another, or to the end" {
   expect stack.ids() == [3, 2, 1]
 }
 
+test "a move that names a block that another tab has deleted loses nothing" {
+  var stack = stack_of([link(1), link(2), link(3)])
+  stack.move(9, 1)
+  expect stack.ids() == [1, 2, 3]
+  stack.move(1, 9)
+  expect stack.ids() == [2, 3, 1]
+}
+
 test "an episode can't be renumbered, and its number can't go to another" {
   var stack = stack_of([episode(7)])
   expect stack.put(Block { ..episode(7), number: 8 }) fails NumberClash { number: 7 }
