@@ -19,6 +19,16 @@ pub type Stack {
   // allow(slow-guard): There's one number for each episode, so this is as small as the blocks are.
   claim are_distinct(@numbers)
   claim every method { keeps_all(old @numbers, @numbers) }
+  // Nothing ever loses an episode. If it's not on the page, it's there to be put back.
+  claim every method {
+    every id: Id {
+      if has_episode(old self, id) { has_episode(self, id) }
+    }
+  }
+
+spec fn has_episode(stack: Stack, id: Id) -> Bool {
+  stack.withdrawn.has(id) or stack.blocks.any(block => block.id == id and block.kind == :episode)
+}
 
 spec fn is_on_record(block: Block, id: Id, numbers: Map<Id, EpisodeNumber>) -> Bool {
   block.id == id and block.kind == :episode and numbers.get(id) == block.number
@@ -88,6 +98,13 @@ pub fn Stack.put(edit self, block: Block) {
     never fails
   }
 
+  // A withdrawn episode can be put back, and then it's no longer listed as withdrawn.
+  claim if (old @withdrawn).get(block.id) is some(kept) and kept.number == block.number {
+    never fails
+  }
+
+  claim if succeeds { not @withdrawn.has(block.id) }
+
   record(edit @numbers, block.id, block.number)
   _ = @withdrawn.swap_remove(block.id)
   match @blocks.find_where(other => other.id == block.id) {
@@ -100,8 +117,24 @@ pub fn Stack.put(edit self, block: Block) {
 // they had in effect, so that tidying up neither reveals one early nor brings an old one back.
 pub fn Stack.remove(edit self, id: Id) {
   claim not @blocks.any(block => block.id == id)
+  claim if not (old @blocks).any(block => block.id == id) { identical(self, old self) }
+
+  // The others stay, in the same order, and only their dates and Replaces can change.
+  spec others = all_but(old @blocks, id)
+  claim @blocks.size == others.size
+  claim every position, block in @blocks { is_retimed(block, others[position]) }
+
+  // An episode is kept, with its number and its words, so that it can be put back.
+  claim every block in old @blocks {
+    if block.id == id and block.kind == :episode {
+      @withdrawn.get(id) is some(kept) and is_retimed(kept, block)
+    }
+  }
+
+  claim every other, kept in old @withdrawn { other == id or @withdrawn.get(other) == kept }
 
   position = @blocks.find_where(block => block.id == id) else return
+  proof all_but_ignores(@blocks, position)
   before = copy @blocks
   removed = @blocks.remove(position)
   if removed.kind == :episode {
@@ -112,6 +145,14 @@ pub fn Stack.remove(edit self, id: Id) {
   @blocks = after.map(block => let_go(keep_start(block, before, after), id))
 }
 
+spec fn is_retimed(block: Block, original: Block) -> Bool {
+  block.id == original.id
+    and (block.kind, block.number, block.priority)
+      == (original.kind, original.number, original.priority)
+    and (block.title, block.note, block.emoji, block.address)
+      == (original.title, original.note, original.emoji, original.address)
+}
+
 // A withdrawn episode keeps the dates that its handovers gave it, in case it's put back.
 fn standing_alone(block: Block, run: Span) -> Block {
   if run.is_empty() { return block }
@@ -120,7 +161,7 @@ fn standing_alone(block: Block, run: Span) -> Block {
 
 // A block that would never have had its turn goes on waiting.
 fn keep_start(block: Block, before: [Block], after: [Block]) -> Block {
-  claim result.id == block.id and result.number == block.number
+  claim is_retimed(result, block)
 
   turn = run_of(block, before).from
   if turn == run_of(block, after).from or turn >= (block.ends else forever) { return block }
@@ -128,7 +169,7 @@ fn keep_start(block: Block, before: [Block], after: [Block]) -> Block {
 }
 
 fn let_go(block: Block, removed: Id) -> Block {
-  claim result.id == block.id and result.number == block.number
+  claim is_retimed(result, block)
 
   if block.replaces == removed and block.starts is not none {
     Block { ..block, replaces: none }
@@ -139,7 +180,7 @@ fn let_go(block: Block, removed: Id) -> Block {
 
 // A countdown is left alone, since its end is also what it counts down to.
 fn keep_end(block: Block, removed: Block) -> Block {
-  claim result.id == block.id and result.number == block.number
+  claim is_retimed(result, block)
 
   if removed.replaces != block.id or block.kind == :countdown { return block }
   end = removed.starts else return block
@@ -209,7 +250,17 @@ fn withdrawn_by_change(from: Stack, to: Stack) -> Map<Id, Block> {
     is_on_record(block, id, from.numbers) or is_on_record(block, id, to.numbers)
   }
 
+  claim every id: Id {
+    if has_episode(from, id) and to.find(id) is none { result.has(id) }
+  }
+
   known = to.withdrawn.values() + from.withdrawn.values() + from.blocks
+  prove every block in known {
+    block.kind != :episode
+      or is_on_record(block, block.id, from.numbers)
+      or is_on_record(block, block.id, to.numbers)
+  }
+
   left_out = known.filter(block => block.kind == :episode and to.find(block.id) is none)
   Map.of(left_out, block => (block.id, block))
 }
