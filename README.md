@@ -40,6 +40,9 @@ Where the brief is silent, I decided as follows.
   Save keeps what Replaces shows, and it follows nothing after that.
 - Removing a block leaves the others' times as they were. There are two exceptions: a countdown that
   it cut short runs to its end again, and a block that it kept from ever showing may now show.
+- Removing a block never takes another episode off the page. An episode that waits until after its
+  own end goes straight to the archive. If a removal would put that off, it's given a start one
+  minute before its end in place of its Replaces, and so it's in the archive from its end.
 - An episode's number is chosen once. An episode can be withdrawn and put back, but its number
   never goes to another, even after Undo or opening an older backup. While it's withdrawn, visitors
   can't find it. Starting a new page, or opening a different one, replaces all of that record.

@@ -1,5 +1,5 @@
 import test_tabs { css, open_tab }
-import ./helpers { open_part, preview_at }
+import ./helpers { begin_block, open_part, preview_at }
 
 with test_tabs
 
@@ -28,4 +28,18 @@ test "a withdrawn episode leaves the archive, and comes back with the same numbe
   expect tab.is_visible("Edit episode 40") and not tab.is_visible("Number")
   tab.click("Save")
   expect tab.texts(css(".archive small")) == ["Episode 40", "Episode 39"]
+}
+
+test "withdrawing an episode leaves the one that waited for it in the archive" {
+  tab = open_tab("/")
+  begin_block(tab, "Episode", "Old toast")
+  tab.type("Number", "12")
+  tab.type("Starts (optional)", "")
+  tab.type("Ends (optional)", "2027-01-08T18:00")
+  tab.type("Replaces", "#40 Freezer dumplings")
+  tab.click("Save")
+  expect tab.texts(css(".archive small")) == ["Episode 40", "Episode 39", "Episode 12"]
+  tab.click("Edit #40 Freezer dumplings")
+  tab.click("Withdraw")
+  expect tab.texts(css(".archive small")) == ["Episode 39", "Episode 12"]
 }

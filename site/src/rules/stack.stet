@@ -159,13 +159,19 @@ fn standing_alone(block: Block, run: Span) -> Block {
   Block { ..block, starts: Date.of(run.from), ends: Date.of(run.until), replaces: none }
 }
 
-// A block that would never have had its turn goes on waiting.
+// A block that would never have had its turn goes on waiting, unless it's an episode.
 fn keep_start(block: Block, before: [Block], after: [Block]) -> Block {
   claim is_retimed(result, block)
 
   turn = run_of(block, before).from
-  if turn == run_of(block, after).from or turn >= (block.ends else forever) { return block }
-  Block { ..block, starts: Date.of(turn) }
+  if turn == run_of(block, after).from { return block }
+  if turn < (block.ends else forever) { return Block { ..block, starts: Date.of(turn) } }
+  end = block.ends else return block
+  if block.kind != :episode { return block }
+
+  // Its turn came after its end, so it went straight to the archive, and waiting would take it out
+  // again. A start has to be before the end, and this is the latest that the form can show.
+  Block { ..block, starts: Date.of(end - 1m), replaces: none }
 }
 
 fn let_go(block: Block, removed: Id) -> Block {

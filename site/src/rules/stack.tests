@@ -93,6 +93,24 @@ test "removing a link never changes the run of another that has one" (sketches: 
   }
 }
 
+test "an episode that ended before its turn stays in the archive when what it waited for goes" {
+  var stack = stack_of([link(1, ends: 6), episode(2, ends: 3, replaces: 1)])
+  expect run_of(stack.blocks[1], stack.blocks).is_over(day(6))
+  stack.remove(1)
+  expect run_of(stack.blocks[0], stack.blocks) == Span { from: day(3) - 1m, until: day(3) }
+}
+
+test "removing a block never takes another episode off the page" (sketches: List<Sketch>) {
+  blocks = sketched(sketches).map(block => Block { ..block, kind: :episode, number: block.id })
+  for removed in blocks {
+    var after = stack_of(blocks)
+    after.remove(removed.id)
+    for block in after.blocks {
+      expect run_of(block, after.blocks).from <= run_of(blocks[block.id - 1], blocks).from
+    }
+  }
+}
+
 test "going back to an earlier version doesn't free a number" {
   earlier = stack_of([episode(1)])
   var stack = stack_of([episode(2), episode(1)])
