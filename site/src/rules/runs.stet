@@ -20,6 +20,13 @@ pub fn run_of(block: Block, blocks: [Block]) -> Span {
   claim result.until == (block.ends else forever)
     or blocks.any(other => other.replaces == block.id and other.starts == result.until)
 
+  // A block that waits isn't there from the beginning, and stays hidden if what it waits for is
+  // gone.
+  claim if block.starts is none and block.replaces is some(awaited) {
+    long_ago < result.from <= forever
+      and (result.from == forever or blocks.any(other => other.id == awaited))
+  }
+
   Span { from: arrival(block, blocks), until: departure(block, blocks) }
 }
 
@@ -35,6 +42,8 @@ fn arrival(block: Block, blocks: [Block]) -> Moment {
 fn departure(block: Block, blocks: [Block]) -> Moment {
   var earliest: Moment = block.ends else forever
   for other in blocks {
+    invariant long_ago < earliest <= forever
+
     if other.replaces == block.id and other.starts is some(start) {
       earliest = min(earliest, start)
     }

@@ -1,8 +1,8 @@
 // The blocks in page order, and the record of every episode number that has been given out.
 import json { Json }
-import ./block { Block, Date, EpisodeNumber, Id }
+import ./block { Block, EpisodeNumber, Id }
+import ./removal { is_retimed, keeps_times, remaining, standing_alone }
 import ./runs { has_unique_ids, run_of }
-import ./span { Span, forever, long_ago }
 
 pub type Stack {
   pub readonly blocks: List<Block> = [],
@@ -133,65 +133,29 @@ pub fn Stack.remove(edit self, id: Id) {
 
   claim every other, kept in old @withdrawn { other == id or @withdrawn.get(other) == kept }
 
+  // The others keep their times, and an episode that's put back as it was kept has its own again.
+  spec was = old @blocks
+  claim every removed in was {
+    every position, block in others {
+      removed.id != id
+        or keeps_times(block, run_of(block, was), run_of(@blocks[position], @blocks), removed)
+    }
+  }
+
+  claim every block in was {
+    if block.id == id and block.kind == :episode and not run_of(block, was).is_empty() {
+      @withdrawn.get(id) is some(kept) and run_of(kept, [kept] + @blocks) == run_of(block, was)
+    }
+  }
+
   position = @blocks.find_where(block => block.id == id) else return
   proof all_but_ignores(@blocks, position)
-  before = copy @blocks
-  removed = @blocks.remove(position)
+  removed = @blocks[position]
   if removed.kind == :episode {
-    @withdrawn[id] = standing_alone(removed, run_of(removed, before))
+    @withdrawn[id] = standing_alone(removed, run_of(removed, @blocks))
   }
 
-  after = @blocks.map(block => keep_end(block, removed))
-  @blocks = after.map(block => let_go(keep_start(block, before, after), id))
-}
-
-spec fn is_retimed(block: Block, original: Block) -> Bool {
-  block.id == original.id
-    and (block.kind, block.number, block.priority)
-      == (original.kind, original.number, original.priority)
-    and (block.title, block.note, block.emoji, block.address)
-      == (original.title, original.note, original.emoji, original.address)
-}
-
-// A withdrawn episode keeps the dates that its handovers gave it, in case it's put back.
-fn standing_alone(block: Block, run: Span) -> Block {
-  if run.is_empty() { return block }
-  Block { ..block, starts: Date.of(run.from), ends: Date.of(run.until), replaces: none }
-}
-
-// A block that would never have had its turn goes on waiting, unless it's an episode.
-fn keep_start(block: Block, before: [Block], after: [Block]) -> Block {
-  claim is_retimed(result, block)
-
-  turn = run_of(block, before).from
-  if turn == run_of(block, after).from { return block }
-  if turn < (block.ends else forever) { return Block { ..block, starts: Date.of(turn) } }
-  end = block.ends else return block
-  if block.kind != :episode { return block }
-
-  // Its turn came after its end, so it went straight to the archive, and waiting would take it out
-  // again. A start has to be before the end, and this is the latest that the form can show.
-  Block { ..block, starts: Date.of(end - 1m), replaces: none }
-}
-
-fn let_go(block: Block, removed: Id) -> Block {
-  claim is_retimed(result, block)
-
-  if block.replaces == removed and block.starts is not none {
-    Block { ..block, replaces: none }
-  } else {
-    block
-  }
-}
-
-// A countdown is left alone, since its end is also what it counts down to.
-fn keep_end(block: Block, removed: Block) -> Block {
-  claim is_retimed(result, block)
-
-  if removed.replaces != block.id or block.kind == :countdown { return block }
-  end = removed.starts else return block
-  is_cut_short = (block.starts else long_ago) < end < (block.ends else forever)
-  if is_cut_short { Block { ..block, ends: end } } else { block }
+  @blocks = remaining(@blocks, position)
 }
 
 // Moves a block to just before another, or else to the end.

@@ -1,4 +1,5 @@
 import ./helpers { Sketch, day, episode, link, sketched }
+import ./span { Span }
 
 fn stack_of(blocks: [Block]) -> Stack {
   var stack = Stack()

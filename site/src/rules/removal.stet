@@ -1,0 +1,208 @@
+// What becomes of the handovers that a block had, when it's taken off the page.
+import ./block { Block, Date, Id }
+import ./runs { handovers_are_clean, has_unique_ids, run_of }
+import ./span { Span, forever, long_ago }
+
+// The other blocks, once the one at `position` has gone.
+pub fn remaining(before: [Block], position: Size) -> List<Block> {
+  proved require position < before.size and has_unique_ids(before)
+
+  spec others = before.without(position)
+  claim result.size == others.size
+  claim every i, block in result { is_retimed(block, others[i]) }
+  claim every i, block in result {
+    keeps_times(others[i], run_of(others[i], before), run_of(block, result), before[position])
+  }
+
+  claim every block in result {
+    block.replaces != before[position].id or block.starts is none
+  }
+
+  removed = before[position]
+  after = (before[..position] + before[position + 1..]).map(block => keep_end(block, removed))
+  settled = after.map(block => let_go(keep_start(block, before, after), removed.id))
+  prove are_stages(before, position, after, settled)
+  prove every i in 0..settled.size {
+    ends_in_time(others[i], run_of(others[i], before), run_of(settled[i], settled), removed)
+  } by {
+    ends_are_kept(before, position, after, settled, i)
+  }
+
+  prove every i in 0..settled.size {
+    starts_in_time(others[i], run_of(others[i], before), run_of(settled[i], settled))
+  } by {
+    starts_are_kept(before, position, after, settled, i)
+  }
+
+  settled
+}
+
+// How the run of a block that stays can change, from `was` to `now`.
+pub spec fn keeps_times(block: Block, was: Span, now: Span, removed: Block) -> Bool {
+  starts_in_time(block, was, now) and ends_in_time(block, was, now, removed)
+}
+
+spec fn starts_in_time(block: Block, was: Span, now: Span) -> Bool {
+  if block.starts is not none or not was.is_empty() {
+    now.from == was.from
+  } else if block.kind == :episode {
+    // An episode is on the page from its start for good, so a later start would take it off.
+    was.until - 1m <= now.from <= was.from
+  } else {
+    was.from <= now.from
+  }
+}
+
+spec fn ends_in_time(block: Block, was: Span, now: Span, removed: Block) -> Bool {
+  was_cut_short = removed.replaces == block.id and removed.starts == was.until
+  may_run_on = was_cut_short and (block.kind == :countdown or was.is_empty())
+  if may_run_on { now.until >= was.until } else { now.until == was.until }
+}
+
+pub spec fn is_retimed(block: Block, original: Block) -> Bool {
+  block.id == original.id
+    and (block.kind, block.number, block.priority)
+      == (original.kind, original.number, original.priority)
+    and (block.title, block.note, block.emoji, block.address)
+      == (original.title, original.note, original.emoji, original.address)
+}
+
+// A withdrawn episode keeps the dates that its handovers gave it, in case it's put back.
+pub fn standing_alone(block: Block, run: Span) -> Block {
+  claim is_retimed(result, block)
+
+  if run.is_empty() { return block }
+  Block { ..block, starts: Date.of(run.from), ends: Date.of(run.until), replaces: none }
+}
+
+// A block that would never have had its turn goes on waiting, unless it's an episode.
+fn keep_start(block: Block, before: [Block], after: [Block]) -> Block {
+  claim is_retimed(result, block)
+
+  turn = run_of(block, before).from
+  if turn == run_of(block, after).from { return block }
+  if turn < (block.ends else forever) { return Block { ..block, starts: Date.of(turn) } }
+  end = block.ends else return block
+  if block.kind != :episode { return block }
+
+  // Its turn came after its end, so it went straight to the archive, and waiting would take it out
+  // again. A start has to be before the end, and this is the latest that the form can show.
+  Block { ..block, starts: Date.of(end - 1m), replaces: none }
+}
+
+fn let_go(block: Block, removed: Id) -> Block {
+  claim is_retimed(result, block)
+
+  if block.replaces == removed and block.starts is not none {
+    Block { ..block, replaces: none }
+  } else {
+    block
+  }
+}
+
+// A countdown is left alone, since its end is also what it counts down to.
+fn keep_end(block: Block, removed: Block) -> Block {
+  claim is_retimed(result, block)
+
+  if removed.replaces != block.id or block.kind == :countdown { return block }
+  end = removed.starts else return block
+  is_cut_short = (block.starts else long_ago) < end < (block.ends else forever)
+  if is_cut_short { Block { ..block, ends: end } } else { block }
+}
+
+// The lemmas below are about the lists that `remaining` goes through.
+spec fn are_stages(before: [Block], position: Size, after: [Block], settled: [Block]) -> Bool {
+  position < before.size
+    and has_unique_ids(before)
+    and after.size == before.size - 1
+    and settled.size == after.size
+    and every i in 0..after.size {
+      after[i] == keep_end(before.without(position)[i], before[position])
+        and settled[i] == let_go(keep_start(after[i], before, after), before[position].id)
+    }
+}
+
+proof fn ends_are_kept(before: [Block], position: Size, after: [Block], settled: [Block], i: Size) {
+  require are_stages(before, position, after, settled) and i < after.size
+
+  spec block = before.without(position)[i]
+  spec was = run_of(block, before)
+  claim was.until <= run_of(settled[i], settled).until <= run_of(after[i], after).until
+  claim ends_in_time(block, was, run_of(settled[i], settled), before[position])
+
+  spec others = before.without(position)
+  prove before.has(block) and block.id != before[position].id
+  prove every j in 0..after.size {
+    if settled[j].replaces == block.id and settled[j].starts is some(start) { was.until <= start }
+  } by {
+    prove before.has(others[j])
+  }
+
+  prove every j in 0..after.size {
+    if others[j].replaces == block.id and others[j].starts is some(start) {
+      after[j].replaces == block.id
+        and after[j].starts == start
+        and settled[j].replaces == block.id
+        and settled[j].starts == start
+    }
+  }
+
+  prove was.until <= run_of(settled[i], settled).until
+  prove run_of(settled[i], settled).until <= run_of(after[i], after).until
+  prove every j in 0..after.size {
+    if others[j].replaces == block.id and others[j].starts is some(start) {
+      run_of(settled[i], settled).until <= start
+    }
+  }
+
+  prove every k in 0..before.size {
+    if k != position and before[k].replaces == block.id and before[k].starts is some(start) {
+      run_of(settled[i], settled).until <= start
+    }
+  } by {
+    prove k == position or before[k] == others[if k < position { k } else { k - 1 }]
+  }
+}
+
+proof fn starts_are_kept(
+  before: [Block],
+  position: Size,
+  after: [Block],
+  settled: [Block],
+  i: Size,
+) {
+  require are_stages(before, position, after, settled) and i < after.size
+
+  spec block = before.without(position)[i]
+  claim starts_in_time(block, run_of(block, before), run_of(settled[i], settled))
+
+  spec others = before.without(position)
+  prove run_of(after[i], before).from == run_of(block, before).from
+  if block.starts is none and block.replaces is some(id) {
+    spec turn = run_of(block, before).from
+    prove long_ago < turn <= forever
+    prove run_of(block, before).until <= (after[i].ends else forever)
+    prove if settled[i].starts is some(start) { run_of(settled[i], settled).from == start }
+    prove after[i].starts is none and after[i].replaces == id
+    if others.find_where(other => other.id == id) is some(j) {
+      ends_are_kept(before, position, after, settled, j)
+      prove before.has(others[j])
+      handovers_are_clean(before, others[j], block)
+      prove has_unique_ids(after) and has_unique_ids(settled)
+      handovers_are_clean(after, after[j], after[i])
+      if settled[i].replaces == id { handovers_are_clean(settled, settled[j], settled[i]) }
+    } else {
+      prove every k in 0..after.size { after[k].id != id and settled[k].id != id }
+      prove run_of(after[i], after).from == forever
+      prove if settled[i].starts is none and settled[i].replaces == id {
+        run_of(settled[i], settled).from == forever
+      }
+
+      prove if turn == forever { settled[i] == after[i] }
+      prove if turn < (after[i].ends else forever) { settled[i].starts == turn }
+      prove if turn >= (after[i].ends else forever) and block.kind != :episode {
+        settled[i] == after[i]
+      }
+    }
+  }
+}
