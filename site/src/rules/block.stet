@@ -20,6 +20,9 @@ pub table Priority | label: Str | level: Int {
   urgent           | "Urgent"   | 4
 }
 
+// The claims about top spots compare levels, so they'd miss two that were swapped here.
+claim Priority.low.level < Priority.normal.level < Priority.high.level < Priority.urgent.level
+
 pub data Block {
   key id: Id,
   kind: Kind,

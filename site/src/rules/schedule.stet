@@ -62,6 +62,14 @@ pub fn Schedule.lineup(self, at: Moment) -> Lineup {
       == (block.kind == :episode and at >= @runs[position].from and at >= @runs[position].until)
   }
 
+  // Only blocks of this page are named. The list below is in page order, and the archive goes from
+  // the highest number to the lowest.
+  claim every position in result.top + result.more + result.archive { position < @blocks.size }
+  claim every i in 1..result.more.size { result.more[i - 1] < result.more[i] }
+  claim every i in 1..result.archive.size {
+    (@blocks[result.archive[i - 1]].number else 0) >= (@blocks[result.archive[i]].number else 0)
+  }
+
   top = @top_of(@ranking(at))
   more = @active(at).filter(position => not top.has(position))
   Lineup { top, more, archive: @archived(at) }
@@ -83,6 +91,9 @@ pub fn Schedule.active(self, at: Moment) -> List<Size> {
 pub fn Schedule.ranking(self, at: Moment) -> List<Size> { @best_first(@active(at)) }
 
 pub fn Schedule.best_first(self, positions: [Size]) -> List<Size> {
+  proved require every position in positions { position < @blocks.size }
+  claim never panics
+
   positions.sorted_by(position => (-@blocks[position].priority.level, position))
 }
 
@@ -112,6 +123,63 @@ pub proof fn stands_still(schedule: Schedule, since: Moment, at: Moment) {
   spec runs = schedule.runs
   filter_same(schedule.positions(), it => runs[it].has(since), it => runs[it].has(at))
   filter_same(schedule.episodes(), it => runs[it].is_over(since), it => runs[it].is_over(at))
+}
+
+// Blocks never swap places within a part of the page, so a part is always a selection from one
+// order.
+pub proof fn parts_keep_one_order(schedule: Schedule, at: Moment) {
+  spec top = schedule.lineup(at).top
+  spec more = schedule.lineup(at).more
+  spec archive = schedule.lineup(at).archive
+  spec ranked = schedule.best_first(schedule.positions())
+
+  claim ranked.filter(it => top.has(it)) == top
+  claim schedule.positions().filter(it => more.has(it)) == more
+  claim schedule.episodes().filter(it => archive.has(it)) == archive
+
+  spec blocks = schedule.blocks
+  spec best = ranked.filter(it => top.has(it))
+  prove is_ranked(blocks, ranked)
+  prove is_ranked(blocks, best)
+  prove is_ranked(blocks, top)
+  prove every it in best { top.has(it) }
+  prove every it in 0..blocks.size { schedule.positions()[it] == it }
+  prove every it in top { schedule.positions().has(it) } by { prove schedule.positions()[it] == it }
+  prove is_permutation(ranked, schedule.positions())
+  prove every it in top { ranked.has(it) }
+  prove every it in top { best.has(it) }
+  ranked_lists_agree(blocks, best, top)
+
+  spec below = schedule.positions().filter(it => more.has(it))
+  prove every it in more { schedule.positions().has(it) } by {
+    prove schedule.positions()[it] == it
+  }
+
+  prove every it in more { below.has(it) }
+  prove every i in 0..more.size { below.has(more[i]) }
+  same_members_sorted(below, more, (one, other) => one < other)
+
+  filter_same(schedule.episodes(), it => archive.has(it), it => schedule.runs[it].is_over(at))
+}
+
+spec fn is_ranked(blocks: [Block], positions: [Size]) -> Bool {
+  every later in 0..positions.size {
+    positions[later] < blocks.size and every earlier in 0..later {
+      positions[earlier] < blocks.size and outranks(blocks, positions[earlier], positions[later])
+    }
+  }
+}
+
+proof fn ranked_lists_agree(blocks: [Block], one: [Size], other: [Size]) {
+  require is_ranked(blocks, one) and is_ranked(blocks, other)
+  require one.all(it => other.has(it)) and other.all(it => one.has(it))
+  claim one == other
+
+  same_members_sorted(
+    one,
+    other,
+    (a, b) => a < blocks.size and b < blocks.size and outranks(blocks, a, b),
+  )
 }
 
 // These are the harms that must never happen, in terms of the dates that the maker typed.
