@@ -1,21 +1,17 @@
 // Writes the followers' page as one HTML file, which loads nothing else.
 import codec
-import json { Json }
 import markup
 import ./rules/address { link_to }
 import ./rules/block { Block }
 import ./rules/plan { Plan, Profile }
+import ./rules/rows { milliseconds, timetable_json }
+import ./rules/runs { run_of }
 import ./rules/schedule { Schedule }
 import ./rules/span { forever }
-import ./rules/timetable { Listing, timetable_for }
 import ./wording { kicker }
 
 const style: Str = embed "exported/followers.css"
 const script: Str = embed "exported/follow_clock.js"
-
-// The timetable as the script reads it, with its times in milliseconds.
-data Row { tile: Size, spans: List<(Int, Int)> }
-data Rows is Json { top: List<Row>, more: List<Row>, archive: List<Row> }
 
 // `now` only decides what's offered to a browser that runs no scripts.
 pub fn standalone_page(plan: Plan, now: Moment) -> Text {
@@ -81,6 +77,11 @@ fn portrait(profile: Profile) -> Html {
 // These stand until the script runs, which may be never. So they're the blocks that won't go out of
 // date.
 fn lasting(schedule: Schedule, now: Moment) -> List<Block> {
+  claim every block in result {
+    run_of(block, schedule.blocks).from <= now
+      and (block.kind == :episode or run_of(block, schedule.blocks).until == forever)
+  }
+
   lineup = schedule.lineup(now)
   positions = (lineup.top + lineup.more + lineup.archive).filter(
     position => schedule.runs[position].until == forever
@@ -110,22 +111,3 @@ fn tile(block: Block) -> Html {
     </a></li>
     """
 }
-
-fn timetable_json(schedule: Schedule) -> Text {
-  timetable = timetable_for(schedule)
-  json.encode(Rows {
-    top: rows(timetable.top),
-    more: rows(timetable.more),
-    archive: rows(timetable.archive),
-  })
-}
-
-fn rows(listings: [Listing]) -> List<Row> {
-  listings.filter(listing => not listing.spans.is_empty()).map(listing => Row {
-    tile: listing.position,
-    spans: listing.spans.map(span => (milliseconds(span.from), milliseconds(span.until))),
-  })
-}
-
-// The first reading of a browser's clock that isn't before this moment.
-fn milliseconds(at: Moment) -> Int { at.round_up(1ms).ms() }

@@ -28,7 +28,11 @@ pub Plan is Json
 
 pub fn Plan.empty(id: Int) -> Plan { Plan { id, profile: Profile {}, spots: 3, stack: Stack() } }
 
-pub fn Plan.schedule(self) -> Schedule { Schedule(@stack.blocks, @spots) }
+pub fn Plan.schedule(self) -> Schedule {
+  claim result.blocks == @stack.blocks and result.spots == @spots
+
+  Schedule(@stack.blocks, @spots)
+}
 
 // Becomes another version of the same page, without forgetting any episode's number.
 pub fn Plan.change_to(edit self, version: Plan) {
