@@ -1,8 +1,7 @@
 #!/usr/bin/env node
 // Opens a page with three years of daily episodes in the built site, and edits and exports it.
 import assert from "node:assert/strict";
-import fs from "node:fs";
-import { exportPage, setStart, until, withBrowser } from "./support/browser.mjs";
+import { exportPage, openBackup, setStart, until, withBrowser } from "./support/browser.mjs";
 
 const count = 1100;
 const day = 86_400_000;
@@ -32,17 +31,12 @@ const summary = (tab) => tab.run(() => [
   document.querySelectorAll(".archive li").length,
 ]);
 
-async function openBackup(builder, file) {
-  await builder.click("Backups and more");
-  const { result } = await builder.call("Runtime.evaluate", { expression: "document.querySelector('[type=file]')" });
-  await builder.call("DOM.setFileInputFiles", { objectId: result.objectId, files: [file] });
-  await until("the backup", async () => (await summary(builder))[0] === "Dish 1080");
-}
-
 await withBrowser(async ({ open, folder, site }) => {
-  fs.writeFileSync(`${folder}/backup.json`, JSON.stringify(plan));
   const builder = await open(site, { now });
-  await timed("open", () => openBackup(builder, `${folder}/backup.json`));
+  await timed("open", async () => {
+    await openBackup(builder, folder, plan);
+    await until("the backup", async () => (await summary(builder))[0] === "Dish 1080");
+  });
   await timed("step", () => builder.click("Next change"));
   await timed("step back", () => builder.click("Previous change"));
   await timed("step again", () => builder.click("Next change"));

@@ -72,7 +72,7 @@ async function openTab(send, url, { now, zone = "UTC" }) {
     buttons.find((button) => (button.ariaLabel ?? button.textContent) === label).click();
     await new Promise((resolve) => requestAnimationFrame(() => setTimeout(resolve)));
   }, label);
-  return { call, run, click };
+  return { call, run, click, close: () => send("Target.closeTarget", { targetId }) };
 }
 
 // Runs a test with the site being served. Downloads go to `folder`.
@@ -98,8 +98,18 @@ export async function withBrowser(test) {
   }
 }
 
+// Gives the builder a plan, as a backup. It may still be reading that when this returns.
+export async function openBackup(builder, folder, plan) {
+  const file = `${folder}/backup-${plan.id}.json`;
+  fs.writeFileSync(file, JSON.stringify(plan));
+  await builder.click("Backups and more");
+  const { result } = await builder.call("Runtime.evaluate", { expression: "document.querySelector('[type=file]')" });
+  await builder.call("DOM.setFileInputFiles", { objectId: result.objectId, files: [file] });
+}
+
 // Exports the builder's page, and returns the file's address.
 export async function exportPage(builder, folder) {
+  fs.rmSync(`${folder}/index.html`, { force: true });
   await builder.click("Export");
   await builder.click("Download index.html");
   await until("the download", () => fs.existsSync(`${folder}/index.html`));
