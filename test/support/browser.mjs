@@ -82,8 +82,12 @@ export async function withBrowser(test) {
 
   // Chromium won't start as root with its sandbox on.
   if (process.getuid?.() === 0) flags.push("--no-sandbox");
-  const chromium = spawn(findChromium(), flags, { stdio: ["ignore", "ignore", "ignore", "pipe", "pipe"] });
-  const exited = new Promise((resolve) => chromium.on("exit", resolve));
+  const chromium = spawn(findChromium(), flags, { stdio: ["ignore", "ignore", "pipe", "pipe", "pipe"] });
+
+  // Chromium's helpers can outlive it, and still write to the profile. They share its standard
+  // error, so that closes when the last of them has gone.
+  chromium.stderr.resume();
+  const exited = new Promise((resolve) => chromium.on("close", resolve));
   const server = await serveSite();
   const send = connect(chromium);
   try {
