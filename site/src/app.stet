@@ -15,6 +15,10 @@ import ./top_bar { TopBar }
 // This lets the site be served from any folder.
 const config = site.Config { base: "./" }
 
+// No button, present or future, can lose an episode's number. `store.save` is proved to keep them
+// all, and the only other way to write is to switch to another page.
+claim never uses Storage.set except [store.save, store.switch_to]
+
 type Command = undo | redo
 
 const commands = [

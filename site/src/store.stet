@@ -45,7 +45,11 @@ pub fn set_profile(profile: Profile) { change(plan => plan.profile = copy profil
 
 // Each key is saved, but they make one step for Undo until `finish_typing` is called.
 pub fn retype_profile(profile: Profile) {
-  if @is_typing { return @saved.change(plan => plan.profile = copy profile) }
+  if @is_typing {
+    _ = save(plan => plan.profile = copy profile)
+    return
+  }
+
   set_profile(profile)
   @is_typing = true
 }
@@ -59,14 +63,18 @@ fn forget_history() {
 
 // Makes a change to the newest saved plan, as one step for Undo.
 fn change<E>(make_change: pure fn(edit Plan) fails E) fails E {
-  before = @saved.change(plan => {
-    unchanged = copy plan
-    make_change(edit plan)
-    unchanged
-  })
-
+  before = save(make_change)
   finish_typing()
   if before != @plan { @history.record(before) }
+}
+
+// Every change to the page is saved here. Returns the plan as it was.
+fn save<E>(make_change: pure fn(edit Plan) fails E) -> Plan fails E {
+  @saved.change(plan => {
+    unchanged = copy plan
+    plan.apply(make_change)
+    unchanged
+  })
 }
 
 pub fn undo_change() {
@@ -83,7 +91,7 @@ pub fn redo_change() {
 fn revisit(version: Plan) {
   finish_typing()
   shown = @plan
-  @saved.change(plan => {
+  _ = save(plan => {
     // A tab that was asleep may not have heard of another's work yet, and mustn't erase it.
     if plan != shown { return }
     plan.change_to(version) catch _ { panic("two versions of one page disagree about a number") }

@@ -1,7 +1,8 @@
 // Everything that the maker has set up. It's what the browser saves, and what a backup holds.
 import json { Json }
+import ./block { Id }
 import ./schedule { Schedule, Spots }
-import ./stack { Stack }
+import ./stack { Stack, has_episode }
 
 pub table Theme | label: Str {
   peach         | "Peach"
@@ -34,9 +35,26 @@ pub fn Plan.schedule(self) -> Schedule {
   Schedule(@stack.blocks, @spots)
 }
 
+// Makes a change. Each one that the builder has is proved to leave this the same page, with all of
+// its episodes and their numbers.
+pub fn Plan.apply<E>(edit self, make_change: pure fn(edit Plan) fails E) fails E {
+  claim @id == old @id
+  claim every id, number in old @stack.numbers { @stack.numbers.get(id) == number }
+  claim every id: Id {
+    if has_episode(old @stack, id) { has_episode(@stack, id) }
+  }
+
+  make_change(edit self)
+}
+
 // Becomes another version of the same page, without forgetting any episode's number.
 pub fn Plan.change_to(edit self, version: Plan) {
   claim every id, number in old @stack.numbers { @stack.numbers.get(id) == number }
+  claim if fails {
+    identical(self, old self)
+  } else {
+    (@stack.blocks, @profile, @spots) == (version.stack.blocks, version.profile, version.spots)
+  }
 
   @stack.change_to(version.stack)
   @profile = version.profile

@@ -26,7 +26,7 @@ pub type Stack {
     }
   }
 
-spec fn has_episode(stack: Stack, id: Id) -> Bool {
+pub spec fn has_episode(stack: Stack, id: Id) -> Bool {
   stack.withdrawn.has(id) or stack.blocks.any(block => block.id == id and block.kind == :episode)
 }
 
@@ -194,6 +194,12 @@ proof fn all_but_ignores(blocks: [Block], position: Size) {
 // both stay on record, so going back never frees one.
 pub fn Stack.change_to(edit self, version: Stack) {
   claim if fails { identical(self, old self) } else { @blocks == version.blocks }
+
+  // An earlier version is accepted, unless an episode has since been given one of its links' ids.
+  claim if keeps_all(version.numbers, old @numbers)
+      and every block in version.blocks { (old @numbers).get(block.id) == block.number } {
+    never fails
+  }
 
   var numbers = @numbers
   for id, number in version.numbers {
