@@ -45,7 +45,9 @@ Where the brief is silent, I decided as follows.
   minute before its end in place of its Replaces, and so it's in the archive from its end.
 - An episode's number is chosen once. An episode can be withdrawn and put back, but its number
   never goes to another, even after Undo or opening an older backup. While it's withdrawn, visitors
-  can't find it. Starting a new page, or opening a different one, replaces all of that record.
+  can't find it. Starting a new page, opening the sample or opening a different page replaces all of
+  that record. It asks first if there's any work to lose, and is refused if another tab has changed
+  the page meanwhile.
 - Dates are typed in your time zone, and take effect at the same instant for every visitor.
 - The export holds blocks that haven't started. They're hidden but not secret, and a visitor whose
   clock is wrong sees the page for the wrong time.

@@ -19,6 +19,11 @@ const config = site.Config { base: "./" }
 // all, and the only other way to write is to switch to another page.
 claim never uses Storage.set except [store.save, store.switch_to]
 
+// That erases the page that was there, so it needs a yes unless there's nothing to lose.
+claim before store.switch_to(_, seen) {
+  dialog.confirm returned true or store.has_work(seen) returned false
+}
+
 type Command = undo | redo
 
 const commands = [

@@ -54,8 +54,7 @@ action open_backup(file: File) {
   backup = json.try_decode<Plan>(text else "")
     else return toasts.show("That file isn’t a Marquee backup, or it’s damaged.", kind: :error)
 
-  if backup.id != store.plan.id { return await switch_to(backup) }
-  store.restore(backup) catch clash {
+  is_restored = store.restore(backup) catch clash {
     return toasts.show(
       "That backup gives number {clash.number} to a different episode, so it wasn’t opened.",
       kind: :error,
@@ -63,6 +62,7 @@ action open_backup(file: File) {
     )
   }
 
+  if not is_restored { return await switch_to(backup) }
   toasts.show("Opened the backup. Undo takes you back.", kind: :success)
 }
 
@@ -80,8 +80,12 @@ action open_sample() {
 
 fn switch_to(other: Plan) {
   menus.close_popover()
-  if store.has_work and not await confirm_replacing() { return }
-  store.switch_to(other)
+  seen = copy store.plan
+  if store.has_work(seen) and not await confirm_replacing() { return }
+  if not store.switch_to(other, seen) {
+    return toasts.show("Another tab has changed your page, so it wasn’t replaced.", kind: :error)
+  }
+
   playhead.go_to_now()
 }
 

@@ -64,6 +64,73 @@ test "an old backup doesn't free the numbers that were given out since" {
   expect tab.is_visible("Edit #45 Jam")
 }
 
+// Gives a tab's browser another's saved page, as if a second tab had made it while this one slept.
+fn sleep_through(tab: BrowserTab, other: BrowserTab) {
+  text = other.stored(:local, "plan") else panic("nothing was saved")
+  tab.store(:local, "plan", text, is_heard: false)
+}
+
+const not_replaced = "Another tab has changed your page, so it wasn’t replaced."
+
+test "an old backup doesn't free numbers that were given out while this tab slept" {
+  (tab, other) = (open_tab("/"), open_tab("/", browser: "other"))
+  other.click("start your own page")
+  add_episode(other, "Toast")
+  backup = backup_of(other)
+  add_episode(other, "Jam")
+  sleep_through(tab, other)
+  open_file(tab, backup)
+  add_episode(tab, "Soup")
+  expect tab.is_visible("Edit #3 Soup") and not tab.is_visible("Edit #2 Jam")
+}
+
+test "work that this tab slept through isn't replaced without asking" {
+  (tab, other) = (open_tab("/"), open_tab("/", browser: "other"))
+  add_episode(other, "Toast")
+  sleep_through(tab, other)
+  tab.click("start your own page")
+  expect tab.is_visible(not_replaced)
+  tab.click("start your own page")
+  tab.click("Cancel")
+  expect tab.is_visible("Edit #44 Toast")
+}
+
+test "an old backup doesn't free numbers that another tab gave out while this one was asking" {
+  (tab, other) = (open_tab("/"), open_tab("/", browser: "other"))
+  other.click("start your own page")
+  backup = backup_of(other)
+  add_episode(tab, "Toast")
+  open_file(tab, backup)
+  add_episode(other, "Jam")
+  tab.store(:local, "plan", other.stored(:local, "plan") else panic("nothing was saved"))
+  tab.click("Replace")
+  expect tab.is_visible(not_replaced)
+  add_episode(tab, "Soup")
+  expect tab.is_visible("Edit #2 Soup")
+}
+
+test "a backup isn't mixed into another page that was started while this tab slept" {
+  (tab, other) = (open_tab("/"), open_tab("/", browser: "other"))
+  backup = backup_of(tab)
+  other.click("start your own page")
+  add_episode(other, "Toast")
+  sleep_through(tab, other)
+  open_file(tab, backup)
+  tab.click("Cancel")
+  expect top_spots(tab) == ["Toast"]
+}
+
+test "a page that couldn't be saved can still be replaced" {
+  tab = open_tab("/")
+  add_episode(tab, "Toast")
+  tab.set_storage_full(true)
+  add_episode(tab, "Jam")
+  expect tab.is_visible("Edit #45 Jam")
+  tab.click("start your own page")
+  tab.click("Replace")
+  expect tab.is_visible("No blocks yet")
+}
+
 test "a backup that gives a number to a different episode is refused" {
   (laptop, phone) = (open_tab("/"), open_tab("/", browser: "phone"))
   add_episode(laptop, "Toast")
@@ -87,4 +154,14 @@ test "damaged storage is reported" {
   tab.store(:local, "plan", `{"id":`)
   tab.visit("/")
   expect tab.has_text(css(".alert"), "can’t be read")
+}
+
+test "a backup opens over damaged storage, and the damaged text is kept" {
+  backup = backup_of(open_tab("/", browser: "other")).replace(`{"id":0,`, `{"id":7,`)
+  tab = open_blank_tab()
+  tab.store(:local, "plan", `{"id":`)
+  tab.visit("/")
+  open_file(tab, backup)
+  expect (tab.stored(:local, "plan") else "").starts_with(`{"id":7,`)
+  expect tab.stored(:local, "plan.unread") == `{"id":`
 }

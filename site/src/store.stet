@@ -19,7 +19,6 @@ var is_typing = false
 pub live plan = @saved.value
 pub live schedule = @plan.schedule()
 pub live is_sample = @plan.id == @sample.id and @plan.profile.name == @sample.profile.name
-pub live has_work = @plan != @sample and @plan != Plan.empty(@plan.id)
 pub live is_unreadable = @saved.is_unreadable
 pub live can_undo = @history.can_undo()
 pub live can_redo = @history.can_redo()
@@ -30,13 +29,26 @@ pub fn remove(id: Id) { change(plan => plan.stack.remove(id)) }
 
 pub fn move(id: Id, before: Id?) { change(plan => plan.stack.move(id, before)) }
 
-// Goes back to a backup of this same page.
-pub fn restore(backup: Plan) { change(plan => plan.change_to(backup)) }
+// Goes back to a backup. Returns false if it isn't of the page that's saved now.
+pub fn restore(backup: Plan) -> Bool {
+  change(plan => if plan.id == backup.id { plan.change_to(backup) })
+  @plan.id == backup.id
+}
 
-// Another page has numbers of its own, so Undo can't cross from one to the other.
-pub fn switch_to(other: Plan) {
-  @saved.set(other)
+pub fn has_work(page: Plan) -> Bool { page != @sample and page != Plan.empty(page.id) }
+
+// Erases `seen`, which is the page as the maker agreed to lose it. Returns false if another tab has
+// saved something else since.
+pub fn switch_to(other: Plan, seen: Plan) -> Bool {
+  is_switched = @saved.change(plan => {
+    if plan != seen { return false }
+    plan = copy other
+    true
+  })
+
+  // Another page has numbers of its own, so Undo can't cross from one to the other.
   forget_history()
+  is_switched
 }
 
 pub fn set_spots(spots: Spots) { change(plan => plan.spots = spots) }
