@@ -1,5 +1,8 @@
-import test_tabs { css, open_tab, role }
+import json
+import test_tabs { css, open_blank_tab, open_tab, role }
+import time
 import ./helpers { begin_block, preview_at, top_spots }
+import ./rules/plan { Plan }
 
 with test_tabs
 
@@ -18,6 +21,32 @@ test "a new link shows between its dates, and is still there after a reload" {
   expect tab.attribute(css(".top-spots li:first-child a"), "href") == "https://example.com/sale"
   preview_at(tab, "2027-03-02T20:00")
   expect not tab.has_text(css(".followers"), "Flash sale")
+}
+
+// New York's clocks go forward on March 14, between this start and this end.
+test "Save keeps what each field shows, with its dates in the maker's time zone" {
+  priority = each(Priority.low, :normal, :high, :urgent)
+  tab = open_blank_tab()
+  tab.set_time_zone("America/New_York")
+  tab.visit("/")
+  begin_block(tab, "Episode", "Toast")
+  tab.type("Number", "70")
+  tab.type("Starts (optional)", "2027-03-13T18:05")
+  tab.type("Ends (optional)", "2027-03-14T18:10")
+  tab.click(priority.label)
+  tab.type("Replaces", "Recipes by email")
+  tab.click("Save")
+  plan = json.decode<Plan>(tab.stored(:local, "plan") else panic("nothing is saved"))
+  saved = plan.stack.blocks[0]
+  expect saved.starts == time.parse("2027-03-13T23:05:00Z")
+  expect saved.ends == time.parse("2027-03-14T22:10:00Z")
+  expect saved.number == 70 and saved.priority == priority and saved.replaces == 5
+
+  tab.click("Edit #70 Toast")
+  expect tab.value("Starts (optional)") == "2027-03-13T18:05"
+  expect tab.value("Ends (optional)") == "2027-03-14T18:10"
+  expect tab.texts(css(".editor .priority [aria-pressed=true]")) == [priority.label]
+  expect tab.texts(css(".editor option:checked")) == ["Recipes by email"]
 }
 
 test "a new episode gets the next number, and sends the current one to the archive" {

@@ -2,6 +2,7 @@
 import unicode
 import ./address { read_address }
 import ./block { Block, Date, EpisodeNumber, Id, Kind, Priority }
+import ./span { forever, long_ago }
 
 pub data Form {
   id: Id,
@@ -23,12 +24,28 @@ pub type Field = number | title | address | ends
 pub data Problem { field: Field, message: Text }
 
 pub fn Form.of(block: Block) -> Form {
+  claim has_same_timing(result, block) and not result.wants_suggestion
+  claim (result.title, result.note, result.emoji, result.address)
+    == (block.title, block.note, block.emoji, block.address)
+
   Block { id, kind, number, title, note, emoji, address, starts, ends, priority, replaces } = block
   Form { id, kind, number, title, note, emoji, address, starts, ends, priority, replaces }
 }
 
 // Fails with the first problem, from the top of the form.
 pub fn Form.to_block(self) -> Block {
+  claim if succeeds { has_same_timing(self, result) }
+  claim if succeeds {
+    result.title == unicode.trim(@title)
+      and (@address.is_blank() or read_address(@address) == result.address)
+  }
+
+  // It's refused just when the title, the address or the timing is wrong.
+  claim succeeds
+    == (not unicode.trim(@title).is_empty()
+      and (@address.is_blank() and @kind != :link or read_address(@address) is not none)
+      and has_usable_timing(self))
+
   title = unicode.trim(@title)
   if title.is_empty() { fail Problem { field: :title, message: "Give it a title." } }
   address = @checked_address()
@@ -44,6 +61,9 @@ fn Form.checked_address(self) -> Text {
 
 // The block without its words, which is enough to say when it would show.
 pub fn Form.outline(self) -> Block {
+  claim succeeds == has_usable_timing(self)
+  claim if succeeds { has_same_timing(self, result) }
+
   if @kind == :episode and @number is none {
     fail Problem { field: :number, message: "Give it a number." }
   }
@@ -66,4 +86,23 @@ pub fn Form.outline(self) -> Block {
     priority: @priority,
     replaces: if @replaces == @id { none } else { @replaces },
   }
+}
+
+// The two agree on all that decides when and where a block shows. A form only shows a number for an
+// episode, and never offers the block itself under Replaces.
+pub spec fn has_same_timing(form: Form, block: Block) -> Bool {
+  (block.id, block.kind, block.priority) == (form.id, form.kind, form.priority)
+    and (block.starts, block.ends) == (form.starts, form.ends)
+    and (form.kind != :episode or block.number == form.number)
+    and if form.replaces == form.id {
+      block.replaces is none
+    } else {
+      block.replaces == form.replaces
+    }
+}
+
+spec fn has_usable_timing(form: Form) -> Bool {
+  (form.kind != :episode or form.number is not none)
+    and (form.kind != :countdown or form.ends is not none)
+    and (form.starts else long_ago) < (form.ends else forever)
 }

@@ -33,3 +33,10 @@ test "each thing that's missing is blamed on its own field" {
 test "no form makes the page panic" (form: Form) {
   _ = form.to_block() catch _ { return }
 }
+
+// Putting an episode back opens it in the form, which mustn't refuse or alter what it saved before.
+test "what a form has saved can be saved again unchanged" (form: Form, path: Text) {
+  site = each("example.com/", "HTTP://example.com:80?", "noor@example.com", "tel:+1")
+  block = Form { ..form, address: site + path }.to_block() catch _ { return }
+  expect Form.of(block).to_block() == block
+}

@@ -4,6 +4,7 @@ import ./form { Form }
 import ./runs { has_unique_ids, run_of }
 import ./schedule { Schedule }
 import ./span { forever }
+import ./stack { Stack }
 
 // The form as it's shown and saved. `previewed` stands in for a start that's empty.
 pub fn with_suggestion(form: Form, schedule: Schedule, previewed: Moment) -> Form {
@@ -52,6 +53,21 @@ spec fn is_candidate(block: Block, blocks: [Block], form: Form, at: Moment) -> B
 spec fn is_suggested(added: Block, schedule: Schedule, previewed: Moment) -> Bool {
   form = Form { ..Form.of(added), wants_suggestion: true }
   added.kind == :episode and added.replaces == with_suggestion(form, schedule, previewed).replaces
+}
+
+// Save gives the page what the proofs below require, so they hold of what was typed in the form.
+pub proof fn saving_adds_what_is_suggested(
+  stack: Stack,
+  before: Schedule,
+  form: Form,
+  previewed: Moment,
+) {
+  require before.blocks == stack.blocks and stack.find(form.id) is none
+  require form.kind == :episode and form.wants_suggestion
+
+  claim if with_suggestion(form, before, previewed).to_block() returns added {
+    is_suggested(added, before, previewed) and has_unique_ids([added] + before.blocks)
+  }
 }
 
 // These are the harms that must never happen. `after` is the page once the episode has been added.
