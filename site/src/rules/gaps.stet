@@ -16,6 +16,14 @@ pub fn find_gaps(timeline: Timeline) -> List<Gap> {
     reports_open_spots(result, at) == has_open_spots(timeline, at)
   }
 
+  // Each such gap says how many are open.
+  claim every gap in result { counts_its_spots(gap, timeline) }
+
+  // On a page that has episodes, so is every moment when none is current.
+  claim every at: Moment {
+    reports_no_episode(result, at) == has_no_episode(timeline, at)
+  }
+
   gaps = open_spots(timeline) + no_episode(timeline) + late_handovers(timeline)
   gaps.sorted_by(gap => gap.span.from)
 }
@@ -28,7 +36,32 @@ spec fn has_open_spots(timeline: Timeline, at: Moment) -> Bool {
   timeline.within.has(at) and timeline.schedule.lineup(at).top.size < timeline.schedule.spots
 }
 
+spec fn counts_its_spots(gap: Gap, timeline: Timeline) -> Bool {
+  every at: Moment {
+    if gap.shortage is :open_spots(count) and gap.span.has(at) {
+      count == timeline.schedule.spots - timeline.schedule.lineup(at).top.size
+    }
+  }
+}
+
+spec fn reports_no_episode(gaps: [Gap], at: Moment) -> Bool {
+  gaps.any(gap => gap.shortage is :no_episode and gap.span.has(at))
+}
+
+spec fn has_no_episode(timeline: Timeline, at: Moment) -> Bool {
+  blocks = timeline.schedule.blocks
+  timeline.within.has(at)
+    and blocks.any(block => block.kind == :episode)
+    and every position, block in blocks {
+      block.kind != :episode or not timeline.schedule.runs[position].has(at)
+    }
+}
+
 fn open_spots(timeline: Timeline) -> List<Gap> {
+  claim every gap in result {
+    gap.shortage is :open_spots(_) and counts_its_spots(gap, timeline)
+  }
+
   claim every at: Moment {
     reports_open_spots(result, at) == has_open_spots(timeline, at)
   }
@@ -45,6 +78,9 @@ fn open_spots(timeline: Timeline) -> List<Gap> {
 // A page that has no episodes at all isn't missing one.
 fn no_episode(timeline: Timeline) -> List<Gap> {
   claim every gap in result { gap.shortage is :no_episode }
+  claim every at: Moment {
+    reports_no_episode(result, at) == has_no_episode(timeline, at)
+  }
 
   episodes = timeline.schedule.episodes()
   if episodes.is_empty() { return [] }
