@@ -21,7 +21,6 @@ pub fn remaining(before: [Block], position: Size) -> List<Block> {
   removed = before[position]
   after = (before[..position] + before[position + 1..]).map(block => keep_end(block, removed))
   settled = after.map(block => let_go(keep_start(block, before, after), removed.id))
-  prove are_stages(before, position, after, settled)
   prove every i in 0..settled.size {
     ends_in_time(others[i], run_of(others[i], before), run_of(settled[i], settled), removed)
   } by {
@@ -53,6 +52,7 @@ spec fn starts_in_time(block: Block, was: Span, now: Span) -> Bool {
   }
 }
 
+// Only a countdown, or a block that never had its turn, runs on once what cut it short has gone.
 spec fn ends_in_time(block: Block, was: Span, now: Span, removed: Block) -> Bool {
   was_cut_short = removed.replaces == block.id and removed.starts == was.until
   may_run_on = was_cut_short and (block.kind == :countdown or was.is_empty())
@@ -131,6 +131,8 @@ proof fn ends_are_kept(before: [Block], position: Size, after: [Block], settled:
   claim ends_in_time(block, was, run_of(settled[i], settled), before[position])
 
   spec others = before.without(position)
+
+  // No start that was given to a waiting block is earlier than this one's old end.
   prove before.has(block) and block.id != before[position].id
   prove every j in 0..after.size {
     if settled[j].replaces == block.id and settled[j].starts is some(start) { was.until <= start }
@@ -138,6 +140,7 @@ proof fn ends_are_kept(before: [Block], position: Size, after: [Block], settled:
     prove before.has(others[j])
   }
 
+  // And every other block that cut it short still does.
   prove every j in 0..after.size {
     if others[j].replaces == block.id and others[j].starts is some(start) {
       after[j].replaces == block.id
@@ -147,20 +150,11 @@ proof fn ends_are_kept(before: [Block], position: Size, after: [Block], settled:
     }
   }
 
-  prove was.until <= run_of(settled[i], settled).until
   prove run_of(settled[i], settled).until <= run_of(after[i], after).until
   prove every j in 0..after.size {
     if others[j].replaces == block.id and others[j].starts is some(start) {
       run_of(settled[i], settled).until <= start
     }
-  }
-
-  prove every k in 0..before.size {
-    if k != position and before[k].replaces == block.id and before[k].starts is some(start) {
-      run_of(settled[i], settled).until <= start
-    }
-  } by {
-    prove k == position or before[k] == others[if k < position { k } else { k - 1 }]
   }
 }
 
@@ -184,25 +178,16 @@ proof fn starts_are_kept(
     prove run_of(block, before).until <= (after[i].ends else forever)
     prove if settled[i].starts is some(start) { run_of(settled[i], settled).from == start }
     prove after[i].starts is none and after[i].replaces == id
+
+    // What it waits for is either still on the page, with its end kept, or gone.
     if others.find_where(other => other.id == id) is some(j) {
       ends_are_kept(before, position, after, settled, j)
-      prove before.has(others[j])
       handovers_are_clean(before, others[j], block)
       prove has_unique_ids(after) and has_unique_ids(settled)
       handovers_are_clean(after, after[j], after[i])
       if settled[i].replaces == id { handovers_are_clean(settled, settled[j], settled[i]) }
     } else {
       prove every k in 0..after.size { after[k].id != id and settled[k].id != id }
-      prove run_of(after[i], after).from == forever
-      prove if settled[i].starts is none and settled[i].replaces == id {
-        run_of(settled[i], settled).from == forever
-      }
-
-      prove if turn == forever { settled[i] == after[i] }
-      prove if turn < (after[i].ends else forever) { settled[i].starts == turn }
-      prove if turn >= (after[i].ends else forever) and block.kind != :episode {
-        settled[i] == after[i]
-      }
     }
   }
 }

@@ -42,8 +42,6 @@ fn arrival(block: Block, blocks: [Block]) -> Moment {
 fn departure(block: Block, blocks: [Block]) -> Moment {
   var earliest: Moment = block.ends else forever
   for other in blocks {
-    invariant long_ago < earliest <= forever
-
     if other.replaces == block.id and other.starts is some(start) {
       earliest = min(earliest, start)
     }

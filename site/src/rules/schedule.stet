@@ -141,11 +141,8 @@ pub proof fn parts_keep_one_order(schedule: Schedule, at: Moment) {
   spec best = ranked.filter(it => top.has(it))
   prove is_ranked(blocks, ranked)
   prove is_ranked(blocks, best)
-  prove is_ranked(blocks, top)
-  prove every it in best { top.has(it) }
   prove every it in 0..blocks.size { schedule.positions()[it] == it }
   prove every it in top { schedule.positions().has(it) } by { prove schedule.positions()[it] == it }
-  prove is_permutation(ranked, schedule.positions())
   prove every it in top { ranked.has(it) }
   prove every it in top { best.has(it) }
   ranked_lists_agree(blocks, best, top)

@@ -14,6 +14,7 @@ pub fn timetable_for(schedule: Schedule) -> Timetable {
   claim agrees(result.more, schedule, :more)
   claim agrees(result.archive, schedule, :archive)
 
+  // The top spots always follow the ranking of all the blocks, and the list below the page order.
   proof one_order(schedule, schedule.best_first(schedule.positions()), :top)
   proof one_order(schedule, schedule.positions(), :more)
   timeline = Timeline(schedule, all_time)
@@ -92,18 +93,13 @@ proof fn one_order(schedule: Schedule, order: [Size], place: Place) {
     order.filter(it => wanted(schedule, place, at).has(it)) == wanted(schedule, place, at)
   } by {
     parts_keep_one_order(schedule, at)
-    if all_time.has(at) {
-      filter_same(
-        order,
-        it => wanted(schedule, place, at).has(it),
-        it => schedule.lineup(at).part(place).has(it),
-      )
-    } else {
+    if not all_time.has(at) {
       filter_none(order, it => wanted(schedule, place, at).has(it))
     }
   }
 }
 
+// Listings that were made from an order pick a part's blocks out of that order.
 proof fn selects(listed: [Listing], order: [Size], part: [Size], at: Moment) {
   require listed.size == order.size
   require every i, listing in listed {
