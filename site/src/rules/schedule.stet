@@ -70,9 +70,17 @@ pub fn Schedule.lineup(self, at: Moment) -> Lineup {
     (@blocks[result.archive[i - 1]].number else 0) >= (@blocks[result.archive[i]].number else 0)
   }
 
+  claim has_no_repeats(result.archive)
+
   top = @top_of(@ranking(at))
   more = @active(at).filter(position => not top.has(position))
   Lineup { top, more, archive: @archived(at) }
+}
+
+spec fn has_no_repeats(positions: [Size]) -> Bool {
+  every later in 0..positions.size {
+    every earlier in 0..later { positions[earlier] != positions[later] }
+  }
 }
 
 spec fn outranks(blocks: [Block], one: Size, other: Size) -> Bool {
@@ -103,6 +111,7 @@ pub fn Schedule.top_of(self, ranking: [Size]) -> List<Size> { ranking[..min(@spo
 pub fn Schedule.episodes(self) -> List<Size> {
   claim every position in result { position < @blocks.size }
   claim every position, block in @blocks { result.has(position) == (block.kind == :episode) }
+  claim has_no_repeats(result)
 
   episodes = @positions().filter(position => @blocks[position].kind == :episode)
   episodes.sorted_by(position => -(@blocks[position].number else 0))

@@ -15,7 +15,11 @@ pub fn Span.has(self, at: Moment) -> Bool { @from <= at < @until }
 // A span that ends before it begins isn't over until it has begun.
 pub fn Span.is_over(self, at: Moment) -> Bool { @from <= at and @until <= at }
 
-pub fn Span.is_empty(self) -> Bool { @until <= @from }
+pub fn Span.is_empty(self) -> Bool {
+  claim result == not @has(@from)
+
+  @until <= @from
+}
 
 pub fn Span.overlap(self, other: Span) -> Span {
   claim every at: Moment { result.has(at) == (@has(at) and other.has(at)) }

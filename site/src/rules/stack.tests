@@ -75,6 +75,17 @@ test "withdrawing an episode doesn't bring the one before it back from the archi
   expect stack.blocks == [episode(1, starts: 1, ends: 5)]
 }
 
+test "a countdown that the removed block cut short runs on, unless another took over then" {
+  countdown = Block { ..link(1, starts: 1, ends: 9), kind: :countdown }
+  var stack = stack_of([countdown, link(2, starts: 5, replaces: 1)])
+  stack.remove(2)
+  expect stack.blocks == [countdown]
+
+  stack = stack_of([countdown, link(2, starts: 5, replaces: 1), link(3, replaces: 1)])
+  stack.remove(2)
+  expect stack.blocks == [countdown, link(3, starts: 5, replaces: 1)]
+}
+
 test "a block keeps its start when it waits for one that the removed block cut short" {
   var stack =
     stack_of([link(1, starts: 1, ends: 2, replaces: 2), link(2, replaces: 1), link(3, replaces: 2)])
