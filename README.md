@@ -38,11 +38,13 @@ Where the brief is silent, I decided as follows.
   a lower number, or else Nothing. With Starts empty, it goes by the previewed time, or by now if
   that's later. While Number isn't a whole number from 1 to 999,999, every active episode counts.
   Save keeps what Replaces shows, and it follows nothing after that.
-- Removing a block leaves the others' times as they were. There are two exceptions: a countdown that
-  it cut short runs to its end again, and a block that it kept from ever showing may now show.
-- Removing a block never takes another episode off the page. An episode that waits until after its
-  own end goes straight to the archive. If a removal would put that off, it's given a start one
-  minute before its end in place of its Replaces, and so it's in the archive from its end.
+- Removing a block leaves the others' times as they were, and never takes another episode off the
+  page. There are three exceptions to the times.
+  - A countdown that it cut short runs to its end again, unless another block took over then.
+  - A block that it kept from ever showing may now show.
+  - An episode that waits until after its own end goes straight to the archive. If the removal would
+    put that off, the episode gets a start one minute before its end, and replaces nothing. So it's
+    active for that minute, and in the archive from then on.
 - An episode's number is chosen once. An episode can be withdrawn and put back, but its number
   never goes to another, even after Undo or opening an older backup. While it's withdrawn, visitors
   can't find it. Starting a new page, opening the sample or opening a different page replaces all of
@@ -54,41 +56,80 @@ Where the brief is silent, I decided as follows.
 
 ## What's proved, and what's only tested
 
-The claims are in site/src/rules/. These are proved for every page and every moment.
+These are proved for every page and every moment. The files are in site/src/rules/, unless they
+have a path. No claim covers what a view draws, or which values it passes to a rule.
+
+**What followers see**
 
 - Nothing is in any part of the page before its start, or among the top spots or the list below at
   or after its end. Every active block is in just one of those two (schedule.stet).
-- The top spots hold the best active blocks in order, by priority and then page order. None is open
-  while a block is listed below (schedule.stet).
-- The archive has exactly the episodes that have started and ended. So the passing of time never
-  takes an episode off the page (schedule.stet).
+- The top spots hold the best active blocks in order, by priority from Urgent down to Low, and then
+  by page order. None is open while a block is listed below, and that list is in page order
+  (schedule.stet, block.stet).
+- The archive has exactly the episodes that have started and ended, once each, from the highest
+  number down. So the passing of time never takes an episode off the page (schedule.stet).
 - A block and its replacement are never active together, and one that waits can take over at the
   very moment (runs.stet).
-- No change to a page's blocks alters an episode's number or gives it to another. A new block with a
-  free number is accepted, and so is an edit that keeps the number (stack.stet). That every button
-  goes through those changes is only tested.
-- The episode that's suggested under Replaces is the one that the rule above names, and a suggestion
-  never overrides a choice. Adding an episode with it never cuts short one with a higher number. If
-  episodes were current one at a time, they still are after adding one with a higher number than
-  theirs and a start that's no earlier, provided that they all have starts (succession.stet). That
-  the form notices a choice, supplies the right time for an empty start, and shows and saves the
-  suggestion is only tested.
-- The search for gaps reports open top spots at just the moments when there are some (gaps.stet).
-- The timetable that's made for the export has each block in each part of the page at just the
-  moments that the rules do, from 1970 to 9999 (timetable.stet).
+- The JSON that's written for the export gives each part of the page just the blocks that those
+  rules do, in the same order, at every millisecond from 1970 to 9999 (timetable.stet, rows.stet).
+  The proof stops at that text. The HTML around it and the script that reads it are only tested.
+- A browser with no scripts is offered only blocks that had started by the export, and that are
+  episodes or never leave (site/src/standalone.stet). That it's offered them all is only tested.
 
-The rest is only tested.
+**Changing the page**
 
-- The order of the list below, of the archive and of the timetable is compared with a plain model,
-  on generated pages. So is which priority beats which. Generated pages also test that removing a
-  block leaves the others' times alone.
-- Example tests cover how many spots a gap has, the other two kinds of gap, the form, and escaping.
-- Page tests read back what the builder draws, and try its main uses, including two tabs at once.
+- A new block goes at the top, and an edited one stays in its place. A block that's moved lands just
+  before the one that's named, or else last. The others keep their order (stack.stet).
+- Removing a block keeps the others, with their order, words, numbers and priorities. It keeps their
+  times too, apart from the three exceptions, and takes no other episode off the page (stack.stet,
+  removal.stet). How far a block runs on under an exception is only tested.
+- A withdrawn episode is kept with its number and words, and the page accepts it back. If it had a
+  turn, and is put back unchanged with nothing else changed meanwhile, it has the same times
+  (stack.stet). That the form accepts its words again is only tested.
+- No change to a page's blocks alters an episode's number, gives it to another, or loses the
+  episode. A new block with a free number is accepted, and so are an edit that keeps the number and
+  an earlier version whose blocks and numbers agree with the record (stack.stet).
+- The same rule is proved of each change that a button passes to `store.save`, including Undo, Redo
+  and opening a backup of this page (plan.stet). The compiler checks that the only other way to
+  write to storage is `store.switch_to`, which replaces the page. That's proved to come after a yes
+  in a dialog, unless `has_work` found nothing to lose (site/src/app.stet). The insides of those
+  three short functions are only tested.
+- The block that a form makes has the form's start, end, number, priority and Replaces. A form is
+  refused just when its title is blank, its address is refused or a link has none, an episode has no
+  number, a countdown has no end, or its end isn't after its start. Opening a block gives a form
+  with the same values (form.stet). Which addresses are refused, and that the fields show the form,
+  are only tested.
+- The episode that's suggested under Replaces is the one that the rule above names, a suggestion
+  never overrides a choice, and the form's block keeps it. Adding an episode with it never cuts
+  short one with a higher number. If episodes were current one at a time, they still are after
+  adding one with a higher number than theirs and a start that's no earlier, provided that they all
+  have starts (succession.stet). That the editor notices a choice, supplies the right time for an
+  empty start, and shows and saves the form with the suggestion in it is only tested.
+
+**Gaps**
+
+- Open top spots are reported at just the moments when there are some, with the right count. On a
+  page that has episodes, so are the moments when none is current (gaps.stet).
+
+**Checked as it runs**
+
+A saved page or a backup is checked as it's read. It's refused if two blocks share an id, two
+episodes share a number, a number isn't the one on record, or a block ends before it starts.
+
+**Only tested**
+
+- The exported file is opened in Chromium. On 24 drawn pages, its three lists and its search by
+  number are compared with a plain model, at each date and a millisecond before. The builder's
+  preview of each is compared at one moment. The sample is checked at each of its changes, and
+  there's a page of 1,100 episodes.
+- The lineup and the timetable are also compared with a plain model, on generated pages.
+- Example tests cover late replacements among the gaps, the editor's forecast, and escaping.
+- Page tests read back what the builder draws, and try its main uses. They include dates that are
+  typed across a change of the clocks, two tabs at once, and a tab that has missed another's work.
+  A browser has no lock on its storage, so if two tabs save within milliseconds, one change may be
+  lost.
 - A new episode's Replaces is tried in the form itself, on drawn pages and entries. A script picks
   the option that it already shows, with real keys, and checks that this counts as a choice.
-- The exported page's script is JavaScript, which only compares the clock with the timetable. A test
-  opens the file in Chromium, and checks it at each of the sample's changes and a millisecond
-  before. Another tries a page of 1,100 episodes.
 
 ## Working on it
 
