@@ -43,3 +43,22 @@ test "withdrawing an episode leaves the one that waited for it in the archive" {
   tab.click("Withdraw")
   expect tab.texts(css(".archive small")) == ["Episode 39", "Episode 12"]
 }
+
+test "an episode stays in the archive when the countdown that it waited for is used again" {
+  tab = open_tab("/")
+  tab.click("start your own page")
+  begin_block(tab, "Countdown", "Coming soon")
+  tab.type("Counts down to", "2027-02-27T10:00")
+  tab.click("Save")
+  begin_block(tab, "Episode", "Toast")
+  tab.type("Starts (optional)", "")
+  tab.type("Replaces", "Coming soon")
+  tab.click("Save")
+  begin_block(tab, "Episode", "Jam")
+  tab.click("Save")
+  expect tab.texts(css(".archive strong")) == ["Toast"]
+  tab.click("Edit Coming soon")
+  tab.type("Counts down to", "2027-06-01T10:00")
+  tab.click("Save")
+  expect tab.texts(css(".archive strong")) == ["Toast"]
+}

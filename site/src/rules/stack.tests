@@ -112,6 +112,12 @@ test "an episode that ended before its turn stays in the archive when what it wa
   expect run_of(stack.blocks[0], stack.blocks) == Span { from: day(3) - 1m, until: day(3) }
 }
 
+test "an episode that ends before its turn isn't featured when what it waited for goes" {
+  var stack = stack_of([link(1, ends: 6), episode(2, ends: 3, replaces: 1)])
+  stack.remove(1)
+  expect run_of(stack.blocks[0], stack.blocks).is_empty()
+}
+
 test "removing a block never takes another episode off the page" (sketches: List<Sketch>) {
   blocks = sketched(sketches).map(block => Block { ..block, kind: :episode, number: block.id })
   for removed in blocks {
