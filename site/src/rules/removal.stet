@@ -44,9 +44,6 @@ pub spec fn keeps_times(block: Block, was: Span, now: Span, removed: Block) -> B
 spec fn starts_in_time(block: Block, was: Span, now: Span) -> Bool {
   if block.starts is not none or not was.is_empty() {
     now.from == was.from
-  } else if block.kind == :episode {
-    // An episode is on the page from its start for good, so a later start would take it off.
-    was.until - 1m <= now.from <= was.from
   } else {
     was.from <= now.from
   }

@@ -201,6 +201,21 @@ pub proof fn nothing_shows_early_or_late(schedule: Schedule, position: Size, at:
   }
 }
 
+// What it replaces plays no part here, so no change to that block can take it out of the archive.
+pub proof fn an_ended_episode_is_in_the_archive(schedule: Schedule, position: Size, at: Moment) {
+  require position < schedule.blocks.size and schedule.blocks[position].kind == :episode
+
+  spec block = schedule.blocks[position]
+  spec is_archived = schedule.lineup(at).archive.has(position)
+
+  claim if block.ends is some(end) and end <= at { is_archived }
+  claim every other in schedule.blocks {
+    if other.replaces == block.id and other.starts is some(handover) and handover <= at {
+      is_archived or block.starts is some(start) and at < start
+    }
+  }
+}
+
 pub proof fn an_episode_never_vanishes(
   schedule: Schedule,
   position: Size,
