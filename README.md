@@ -33,18 +33,17 @@ Where the brief is silent, I decided as follows.
   the top of that order.
 - If a replacement has a start, the block that it replaces leaves then at the latest. If it has
   none, it waits for that block to leave. It competes by its own priority.
+- An episode that's still waiting when it ends, or when its own replacement starts, goes straight to
+  the archive then.
 - In the form for a new episode, Replaces follows Starts and Number until you choose something there
   yourself, even Nothing. It names the highest-numbered episode that's active at that start and has
   a lower number, or else Nothing. With Starts empty, it goes by the previewed time, or by now if
   that's later. While Number isn't a whole number from 1 to 999,999, every active episode counts.
   Save keeps what Replaces shows, and it follows nothing after that.
 - Removing a block leaves the others' times as they were, and never takes another episode off the
-  page. There are three exceptions to the times.
+  page. There are two exceptions to the times.
   - A countdown that it cut short runs to its end again, unless another block took over then.
   - A block that it kept from ever showing may now show.
-  - An episode that waits until after its own end goes straight to the archive. If the removal would
-    put that off, the episode gets a start one minute before its end, and replaces nothing. So it's
-    active for that minute, and in the archive from then on.
 - An episode's number is chosen once. An episode can be withdrawn and put back, but its number
   never goes to another, even after Undo or opening an older backup. While it's withdrawn, visitors
   can't find it. Starting a new page, opening the sample or opening a different page replaces all of
@@ -66,8 +65,9 @@ have a path. No claim covers what a view draws, or which values it passes to a r
 - The top spots hold the best active blocks in order, by priority from Urgent down to Low, and then
   by page order. None is open while a block is listed below, and that list is in page order
   (schedule.stet, block.stet).
-- The archive has exactly the episodes that have started and ended, once each, from the highest
-  number down. So the passing of time never takes an episode off the page (schedule.stet).
+- The archive has exactly the episodes that have ended and have no start still to come, whatever
+  they wait for. Each is there once, from the highest number down. The passing of time never takes
+  an episode off the page (schedule.stet).
 - A block and its replacement are never active together, and one that waits can take over at the
   very moment (runs.stet).
 - The JSON that's written for the export gives each part of the page just the blocks that those
@@ -81,7 +81,7 @@ have a path. No claim covers what a view draws, or which values it passes to a r
 - A new block goes at the top, and an edited one stays in its place. A block that's moved lands just
   before the one that's named, or else last. The others keep their order (stack.stet).
 - Removing a block keeps the others, with their order, words, numbers and priorities. It keeps their
-  times too, apart from the three exceptions, and takes no other episode off the page (stack.stet,
+  times too, apart from the two exceptions, and takes no other episode off the page (stack.stet,
   removal.stet). How far a block runs on under an exception is only tested.
 - A withdrawn episode is kept with its number and words, and the page accepts it back. If it had a
   turn, and is put back unchanged with nothing else changed meanwhile, it has the same times

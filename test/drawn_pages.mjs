@@ -68,7 +68,8 @@ function model({ blocks, spots }, now) {
   const active = blocks.filter((block) => hasCome(block) && !hasLeft(block));
   const top = priorities.flatMap((level) => active.filter(({ priority }) => priority === level)).slice(0, spots);
   const more = active.filter((block) => !top.includes(block));
-  const episodes = blocks.filter((block) => block.number && hasCome(block)).sort((a, b) => b.number - a.number);
+  const isOut = (block) => hasCome(block) || (block.starts === null && hasLeft(block));
+  const episodes = blocks.filter((block) => block.number && isOut(block)).sort((a, b) => b.number - a.number);
   const tiles = (list) => list.map(({ title, address }) => [title, address]);
   return {
     parts: [top, more, episodes.filter(hasLeft)].map(tiles),

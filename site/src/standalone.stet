@@ -5,7 +5,7 @@ import ./rules/address { link_to }
 import ./rules/block { Block }
 import ./rules/plan { Plan, Profile }
 import ./rules/rows { milliseconds, timetable_json }
-import ./rules/runs { run_of }
+import ./rules/runs { findable_from, run_of }
 import ./rules/schedule { Schedule }
 import ./rules/span { forever }
 import ./wording { kicker }
@@ -78,8 +78,11 @@ fn portrait(profile: Profile) -> Html {
 // date.
 fn lasting(schedule: Schedule, now: Moment) -> List<Block> {
   claim every block in result {
-    run_of(block, schedule.blocks).from <= now
-      and (block.kind == :episode or run_of(block, schedule.blocks).until == forever)
+    if block.kind == :episode {
+      findable_from(block, schedule.blocks) <= now
+    } else {
+      run_of(block, schedule.blocks).from <= now and run_of(block, schedule.blocks).until == forever
+    }
   }
 
   lineup = schedule.lineup(now)

@@ -1,6 +1,6 @@
 // What becomes of the handovers that a block had, when it's taken off the page.
 import ./block { Block, Date, Id }
-import ./runs { handovers_are_clean, has_unique_ids, run_of }
+import ./runs { findable_from, handovers_are_clean, has_unique_ids, run_of }
 import ./span { Span, forever, long_ago }
 
 // The other blocks, once the one at `position` has gone.
@@ -12,6 +12,10 @@ pub fn remaining(before: [Block], position: Size) -> List<Block> {
   claim every i, block in result { is_retimed(block, others[i]) }
   claim every i, block in result {
     keeps_times(others[i], run_of(others[i], before), run_of(block, result), before[position])
+  }
+
+  claim every i, block in result {
+    block.kind != :episode or findable_from(block, result) == findable_from(others[i], before)
   }
 
   claim every block in result {
@@ -49,10 +53,12 @@ spec fn starts_in_time(block: Block, was: Span, now: Span) -> Bool {
   }
 }
 
-// Only a countdown, or a block that never had its turn, runs on once what cut it short has gone.
+// Only a countdown, or a block that was replaced by its start, runs on once what cut it short has
+// gone.
 spec fn ends_in_time(block: Block, was: Span, now: Span, removed: Block) -> Bool {
   was_cut_short = removed.replaces == block.id and removed.starts == was.until
-  may_run_on = was_cut_short and (block.kind == :countdown or was.is_empty())
+  may_run_on =
+    was_cut_short and (block.kind == :countdown or block.starts is not none and was.is_empty())
   if may_run_on { now.until >= was.until } else { now.until == was.until }
 }
 
@@ -72,19 +78,13 @@ pub fn standing_alone(block: Block, run: Span) -> Block {
   Block { ..block, starts: Date.of(run.from), ends: Date.of(run.until), replaces: none }
 }
 
-// A block that would never have had its turn goes on waiting, unless it's an episode.
+// A block that would never have had its turn goes on waiting.
 fn keep_start(block: Block, before: [Block], after: [Block]) -> Block {
   claim is_retimed(result, block)
 
-  turn = run_of(block, before).from
-  if turn == run_of(block, after).from { return block }
-  if turn < (block.ends else forever) { return Block { ..block, starts: Date.of(turn) } }
-  end = block.ends else return block
-  if block.kind != :episode { return block }
-
-  // Its turn came after its end, so it went straight to the archive, and waiting would take it out
-  // again. A start has to be before the end, and this is the latest that the form can show.
-  Block { ..block, starts: Date.of(end - 1m), replaces: none }
+  run = run_of(block, before)
+  if run.is_empty() or run.from == run_of(block, after).from { return block }
+  Block { ..block, starts: Date.of(run.from) }
 }
 
 fn let_go(block: Block, removed: Id) -> Block {

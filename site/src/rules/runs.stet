@@ -50,6 +50,18 @@ fn departure(block: Block, blocks: [Block]) -> Moment {
   earliest
 }
 
+// When an episode joins the archive. That waits for a start of its own, but not for its turn, which
+// may never come.
+pub fn archived_from(episode: Block, run: Span) -> Moment {
+  if episode.starts is none { run.until } else { max(run.from, run.until) }
+}
+
+// From this moment on, an episode is somewhere on the page.
+pub spec fn findable_from(episode: Block, blocks: [Block]) -> Moment {
+  run = run_of(episode, blocks)
+  min(run.from, archived_from(episode, run))
+}
+
 pub spec fn has_unique_ids(blocks: [Block]) -> Bool {
   every i in 0..blocks.size {
     every j in 0..blocks.size { i == j or blocks[i].id != blocks[j].id }

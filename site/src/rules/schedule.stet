@@ -1,6 +1,6 @@
 // Decides what followers see at a moment. Blocks are named here by their positions in page order.
 import ./block { Block }
-import ./runs { run_of }
+import ./runs { archived_from, findable_from, run_of }
 import ./span { Span }
 
 pub const max_spots = 5
@@ -56,10 +56,12 @@ pub fn Schedule.lineup(self, at: Moment) -> Lineup {
     outranks(@blocks, result.top[spot - 1], result.top[spot])
   }
 
-  // The archive has just the episodes that have both started and ended.
+  // The archive has just the episodes that have ended, and have no start still to come.
   claim every position, block in @blocks {
     result.archive.has(position)
-      == (block.kind == :episode and at >= @runs[position].from and at >= @runs[position].until)
+      == (block.kind == :episode
+        and at >= @runs[position].until
+        and (block.starts is none or at >= @runs[position].from))
   }
 
   // Only blocks of this page are named. The list below is in page order, and the archive goes from
@@ -118,7 +120,7 @@ pub fn Schedule.episodes(self) -> List<Size> {
 }
 
 fn Schedule.archived(self, at: Moment) -> List<Size> {
-  @episodes().filter(position => @runs[position].is_over(at))
+  @episodes().filter(position => archived_from(@blocks[position], @runs[position]) <= at)
 }
 
 // Nothing changes between two moments unless a run begins or ends.
@@ -131,7 +133,11 @@ pub proof fn stands_still(schedule: Schedule, since: Moment, at: Moment) {
 
   spec runs = schedule.runs
   filter_same(schedule.positions(), it => runs[it].has(since), it => runs[it].has(at))
-  filter_same(schedule.episodes(), it => runs[it].is_over(since), it => runs[it].is_over(at))
+  filter_same(
+    schedule.episodes(),
+    it => archived_from(schedule.blocks[it], runs[it]) <= since,
+    it => archived_from(schedule.blocks[it], runs[it]) <= at,
+  )
 }
 
 // Blocks never swap places within a part of the page, so a part is always a selection from one
@@ -165,7 +171,11 @@ pub proof fn parts_keep_one_order(schedule: Schedule, at: Moment) {
   prove every i in 0..more.size { below.has(more[i]) }
   same_members_sorted(below, more, (one, other) => one < other)
 
-  filter_same(schedule.episodes(), it => archive.has(it), it => schedule.runs[it].is_over(at))
+  filter_same(
+    schedule.episodes(),
+    it => archive.has(it),
+    it => archived_from(blocks[it], schedule.runs[it]) <= at,
+  )
 }
 
 spec fn is_ranked(blocks: [Block], positions: [Size]) -> Bool {
@@ -226,4 +236,6 @@ pub proof fn an_episode_never_vanishes(
   require filmed <= watched
 
   claim if schedule.lineup(filmed).shows(position) { schedule.lineup(watched).shows(position) }
+  claim schedule.lineup(watched).shows(position)
+    == (findable_from(schedule.blocks[position], schedule.blocks) <= watched)
 }

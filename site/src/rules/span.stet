@@ -12,9 +12,6 @@ pub const all_time = Span { from: long_ago, until: forever }
 
 pub fn Span.has(self, at: Moment) -> Bool { @from <= at < @until }
 
-// A span that ends before it begins isn't over until it has begun.
-pub fn Span.is_over(self, at: Moment) -> Bool { @from <= at and @until <= at }
-
 pub fn Span.is_empty(self) -> Bool {
   claim result == not @has(@from)
 

@@ -2,7 +2,7 @@
 import json { Json }
 import ./block { Block, EpisodeNumber, Id }
 import ./removal { is_retimed, keeps_times, remaining, standing_alone }
-import ./runs { has_unique_ids, run_of }
+import ./runs { findable_from, has_unique_ids, run_of }
 
 pub type Stack {
   pub readonly blocks: List<Block> = [],
@@ -146,6 +146,11 @@ pub fn Stack.remove(edit self, id: Id) {
     if block.id == id and block.kind == :episode and not run_of(block, was).is_empty() {
       @withdrawn.get(id) is some(kept) and run_of(kept, [kept] + @blocks) == run_of(block, was)
     }
+  }
+
+  // Every other episode can be found by its number at just the times that it could before.
+  claim every position, block in others {
+    block.kind != :episode or findable_from(@blocks[position], @blocks) == findable_from(block, was)
   }
 
   position = @blocks.find_where(block => block.id == id) else return

@@ -1,5 +1,5 @@
 import ./helpers { Sketch, day, episode, link, sketched }
-import ./span { Span }
+import ./schedule { Schedule }
 
 fn stack_of(blocks: [Block]) -> Stack {
   var stack = Stack()
@@ -107,9 +107,9 @@ test "removing a link never changes the run of another that has one" (sketches: 
 
 test "an episode that ended before its turn stays in the archive when what it waited for goes" {
   var stack = stack_of([link(1, ends: 6), episode(2, ends: 3, replaces: 1)])
-  expect run_of(stack.blocks[1], stack.blocks).is_over(day(6))
+  expect Schedule(stack.blocks, 1).lineup(day(3)).archive == [1]
   stack.remove(1)
-  expect run_of(stack.blocks[0], stack.blocks) == Span { from: day(3) - 1m, until: day(3) }
+  expect Schedule(stack.blocks, 1).lineup(day(3)).archive == [0]
 }
 
 test "an episode that ends before its turn isn't featured when what it waited for goes" {
@@ -118,13 +118,20 @@ test "an episode that ends before its turn isn't featured when what it waited fo
   expect run_of(stack.blocks[0], stack.blocks).is_empty()
 }
 
+fn Stack.shown_on(self, number: Int) -> List<Id> {
+  lineup = Schedule(@blocks, 1).lineup(day(number))
+  (lineup.top + lineup.more + lineup.archive).map(position => @blocks[position].id).sorted()
+}
+
 test "removing a block never takes another episode off the page" (sketches: List<Sketch>) {
   blocks = sketched(sketches).map(block => Block { ..block, kind: :episode, number: block.id })
+  before = stack_of(blocks)
+  shown = List.filled_by(13, number => before.shown_on(number))
   for removed in blocks {
-    var after = stack_of(blocks)
+    var after = copy before
     after.remove(removed.id)
-    for block in after.blocks {
-      expect run_of(block, after.blocks).from <= run_of(blocks[block.id - 1], blocks).from
+    for number, ids in shown {
+      expect after.shown_on(number) == ids.filter(id => id != removed.id)
     }
   }
 }

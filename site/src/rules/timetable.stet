@@ -1,5 +1,6 @@
 // The whole schedule, worked out ahead of time. The exported page carries this in place of the
 // rules, so all that its script has to do is compare the visitor's clock with some spans.
+import ./runs { archived_from }
 import ./schedule { Place, Schedule, parts_keep_one_order }
 import ./span { Span, all_time, covers }
 import ./timeline { Timeline }
@@ -64,7 +65,11 @@ fn archive_listings(schedule: Schedule) -> List<Listing> {
   claim agrees(result, schedule, :archive)
 
   order = schedule.episodes()
-  listed = order.map(position => Listing { position, spans: archived(schedule.runs[position]) })
+  listed = order.map(position => Listing {
+    position,
+    spans: ever_after(archived_from(schedule.blocks[position], schedule.runs[position])),
+  })
+
   proof one_order(schedule, order, :archive)
   prove every at: Moment { listed_at(listed, at) == wanted(schedule, :archive, at) } by {
     selects(listed, order, wanted(schedule, :archive, at), at)
@@ -73,10 +78,10 @@ fn archive_listings(schedule: Schedule) -> List<Listing> {
   listed
 }
 
-fn archived(run: Span) -> List<Span> {
-  claim every at: Moment { covers(result, at) == (all_time.has(at) and run.is_over(at)) }
+fn ever_after(from: Moment) -> List<Span> {
+  claim every at: Moment { covers(result, at) == (all_time.has(at) and from <= at) }
 
-  span = all_time.overlap(Span { from: max(run.from, run.until), until: all_time.until })
+  span = all_time.overlap(Span { from, until: all_time.until })
   if span.is_empty() { [] } else { [span] }
 }
 

@@ -15,7 +15,8 @@ fn plain_lineup(blocks: [Block], spots: Spots, at: Moment) -> Lineup {
 
   for position, block in blocks {
     if is_active(block, blocks, at) and not top.has(position) { more.push(position) }
-    if block.kind == :episode and has_come(block, blocks, at) and has_left(block, blocks, at) {
+    is_early = block.starts is some(start) and at < start
+    if block.kind == :episode and not is_early and has_left(block, blocks, at) {
       archive.insert(0, position)
     }
   }
