@@ -25,3 +25,8 @@ test "the changes leave out open ends, and blocks that never run" {
   blocks = [link(1, starts: 6), link(2, ends: 4), link(3, ends: 9, replaces: 1)]
   expect changes(Schedule(blocks, 1)) == [day(4), day(6)]
 }
+
+test "an episode that goes straight to the archive is a change" {
+  blocks = [episode(1, starts: 5), link(2, starts: 3, replaces: 1)]
+  expect changes(Schedule(blocks, 1)) == [day(3), day(5)]
+}
