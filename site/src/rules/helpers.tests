@@ -52,3 +52,12 @@ pub fn sketched(sketches: [Sketch]) -> List<Block> {
     link(at + 1, starts: starts, ends: ends, priority: sketch.priority, replaces: replaces)
   })
 }
+
+// Makes every second block an episode.
+pub fn with_episodes(blocks: [Block]) -> List<Block> {
+  blocks.map(block => if block.id % 2 == 0 {
+    Block { ..block, kind: :episode, number: block.id }
+  } else {
+    block
+  })
+}

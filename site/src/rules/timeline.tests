@@ -1,4 +1,4 @@
-import ./helpers { day, days, episode, link }
+import ./helpers { Sketch, day, days, episode, link, sketched, with_episodes }
 import ./span { all_time }
 
 test "an episode is pushed down by an urgent block, comes back, and is then archived" {
@@ -29,4 +29,13 @@ test "the changes leave out open ends, and blocks that never run" {
 test "an episode that goes straight to the archive is a change" {
   blocks = [episode(1, starts: 5), link(2, starts: 3, replaces: 1)]
   expect changes(Schedule(blocks, 1)) == [day(3), day(5)]
+}
+
+test "the changes are just the moments when the followers' page changes" (sketches: List<Sketch>) {
+  schedule = Schedule(with_episodes(sketched(sketches)), 2)
+  listed = changes(schedule)
+  for number in 1..=13 {
+    at = day(number)
+    expect listed.has(at) == (schedule.lineup(at - 1ms) != schedule.lineup(at))
+  }
 }

@@ -1,5 +1,5 @@
 import ./block { Block, Priority }
-import ./helpers { Sketch, day, sketched }
+import ./helpers { Sketch, day, sketched, with_episodes }
 import ./schedule { Lineup, Spots }
 
 // The brief's rules, written as plainly as they can be and with none of the page's own code.
@@ -47,12 +47,7 @@ test "the lineup and the timetable both match a plain model, in order" (
   sketches: List<Sketch>,
   spots: Spots,
 ) {
-  blocks = sketched(sketches).map(block => if block.id % 2 == 0 {
-    Block { ..block, kind: :episode, number: block.id }
-  } else {
-    block
-  })
-
+  blocks = with_episodes(sketched(sketches))
   schedule = Schedule(blocks, spots)
   Timetable { top, more, archive } = timetable_for(schedule)
   for number in 1..=13 {
