@@ -1,5 +1,6 @@
 // Cuts a stretch of time into scenes, during each of which the page stands still. The builder's
 // chart, the search for gaps and the exported page are all read from these.
+import ./runs { archived_from }
 import ./schedule { Lineup, Place, Schedule, stands_still }
 import ./span { Span, add_joined, covers, forever, long_ago }
 
@@ -79,10 +80,11 @@ fn next_change(schedule: Schedule, after: Moment) -> Moment? {
   edges(schedule.runs).filter(edge => edge > after).min()
 }
 
-// The moments at which a block comes or goes, in order.
+// The moments at which a block comes, goes or joins the archive, in order.
 pub fn changes(schedule: Schedule) -> List<Moment> {
   runs = schedule.runs.filter(run => not run.is_empty())
-  edges(runs).filter(edge => long_ago < edge < forever).sorted()
+  archivals = schedule.episodes().map(it => archived_from(schedule.blocks[it], schedule.runs[it]))
+  (edges(runs) + archivals).filter(edge => long_ago < edge < forever).sorted()
 }
 
 fn edges(runs: [Span]) -> List<Moment> { runs.map(run => run.from) + runs.map(run => run.until) }
