@@ -62,3 +62,31 @@ test "an episode stays in the archive when the countdown that it waited for is u
   tab.click("Save")
   expect tab.texts(css(".archive strong")) == ["Toast"]
 }
+
+test "an episode that Redo withdrew goes back to the archive" {
+  tab = open_tab("/")
+  tab.click("Edit #40 Freezer dumplings")
+  tab.click("Withdraw")
+  tab.click("Undo")
+  tab.click("Redo")
+  open_part(tab, "Episodes")
+  tab.click("Put back #40 Freezer dumplings")
+  tab.click("Save")
+  expect tab.texts(css(".archive small")) == ["Episode 40", "Episode 39"]
+}
+
+test "an episode that was replaced as it started goes back to the archive" {
+  tab = open_tab("/")
+  tab.click("start your own page")
+  for title in ["Toast", "Jam"] {
+    begin_block(tab, "Episode", title)
+    tab.click("Save")
+  }
+
+  tab.click("Edit #1 Toast")
+  tab.click("Withdraw")
+  open_part(tab, "Episodes")
+  tab.click("Put back #1 Toast")
+  tab.click("Save")
+  expect tab.texts(css(".archive strong")) == ["Toast"]
+}
