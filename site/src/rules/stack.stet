@@ -104,6 +104,7 @@ pub fn Stack.put(edit self, block: Block) {
   }
 
   claim if succeeds { not @withdrawn.has(block.id) }
+  claim every id, kept in old @withdrawn { id == block.id or @withdrawn.get(id) == kept }
 
   record(edit @numbers, block.id, block.number)
   _ = @withdrawn.swap_remove(block.id)
@@ -143,7 +144,7 @@ pub fn Stack.remove(edit self, id: Id) {
   }
 
   claim every block in was {
-    if block.id == id and block.kind == :episode and not run_of(block, was).is_empty() {
+    if block.id == id and block.kind == :episode {
       @withdrawn.get(id) is some(kept) and run_of(kept, [kept] + @blocks) == run_of(block, was)
     }
   }
@@ -199,6 +200,11 @@ proof fn all_but_ignores(blocks: [Block], position: Size) {
 // both stay on record, so going back never frees one.
 pub fn Stack.change_to(edit self, version: Stack) {
   claim if fails { identical(self, old self) } else { @blocks == version.blocks }
+
+  // What was withdrawn then is kept as it was then, with the dates that it needs to be put back.
+  claim every id, kept in version.withdrawn {
+    if succeeds and version.find(id) is none { @withdrawn.get(id) == kept }
+  }
 
   // An earlier version is accepted, unless an episode has since been given one of its links' ids.
   claim if keeps_all(version.numbers, old @numbers)
