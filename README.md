@@ -83,9 +83,10 @@ have a path. No claim covers what a view draws, or which values it passes to a r
 - Removing a block keeps the others, with their order, words, numbers and priorities. It keeps their
   times too, apart from the two exceptions, and takes no other episode off the page (stack.stet,
   removal.stet). How far a block runs on under an exception is only tested.
-- A withdrawn episode is kept with its number and words, and the page accepts it back. If it had a
-  turn, and is put back unchanged with nothing else changed meanwhile, it has the same times
-  (stack.stet). That the form accepts its words again is only tested.
+- A withdrawn episode is kept with its number and words, and the page accepts it back. If it's put
+  back unchanged after Withdraw, with nothing else changed meanwhile, it has the same times. Undo,
+  Redo and a backup bring back their withdrawn episodes as they were (stack.stet). That the form
+  accepts its words again is only tested.
 - No change to a page's blocks alters an episode's number, gives it to another, or loses the
   episode. A new block with a free number is accepted, and so are an edit that keeps the number and
   an earlier version whose blocks and numbers agree with the record (stack.stet).

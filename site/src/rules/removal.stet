@@ -19,12 +19,12 @@ pub fn remaining(before: [Block], position: Size) -> List<Block> {
   }
 
   claim every block in result {
-    block.replaces != before[position].id or block.starts is none
+    block.replaces != before[position].id or block.starts is none or needs_its_handovers(before[position], before)
   }
 
   removed = before[position]
   after = (before[..position] + before[position + 1..]).map(block => keep_end(block, removed))
-  settled = after.map(block => let_go(keep_start(block, before, after), removed.id))
+  settled = after.map(block => let_go(keep_start(block, before, after), removed, before))
   prove every i in 0..settled.size {
     ends_in_time(others[i], run_of(others[i], before), run_of(settled[i], settled), removed)
   } by {
@@ -87,10 +87,16 @@ fn keep_start(block: Block, before: [Block], after: [Block]) -> Block {
   Block { ..block, starts: Date.of(run.from) }
 }
 
-fn let_go(block: Block, removed: Id) -> Block {
+// An episode that never had a turn has no dates to stand alone on. So its replacement goes on naming
+// it, and ends it again if it's put back.
+fn needs_its_handovers(removed: Block, before: [Block]) -> Bool {
+  removed.kind == :episode and run_of(removed, before).is_empty()
+}
+
+fn let_go(block: Block, removed: Block, before: [Block]) -> Block {
   claim is_retimed(result, block)
 
-  if block.replaces == removed and block.starts is not none {
+  if block.replaces == removed.id and block.starts is not none and not needs_its_handovers(removed, before) {
     Block { ..block, replaces: none }
   } else {
     block
@@ -115,7 +121,7 @@ spec fn are_stages(before: [Block], position: Size, after: [Block], settled: [Bl
     and settled.size == after.size
     and every i in 0..after.size {
       after[i] == keep_end(before.without(position)[i], before[position])
-        and settled[i] == let_go(keep_start(after[i], before, after), before[position].id)
+        and settled[i] == let_go(keep_start(after[i], before, after), before[position], before)
     }
 }
 

@@ -241,7 +241,10 @@ fn withdrawn_by_change(from: Stack, to: Stack) -> Map<Id, Block> {
     if has_episode(from, id) and to.find(id) is none { result.has(id) }
   }
 
-  known = to.withdrawn.values() + from.withdrawn.values() + from.blocks
+  claim every id, kept in to.withdrawn { to.find(id) is not none or result.get(id) == kept }
+
+  // Where there are several copies of an episode, the last one is kept.
+  known = from.withdrawn.values() + from.blocks + to.withdrawn.values()
   prove every block in known {
     block.kind != :episode
       or is_on_record(block, block.id, from.numbers)
