@@ -166,3 +166,28 @@ test "a block that's added while previewing the future starts then" {
   begin_block(tab, "Episode", "Later")
   expect tab.has_text(css(".outlook"), "“#42 One-pan gnocchi” is gone by the time it starts.")
 }
+
+test "saving a form doesn't erase what another tab has saved in that block" {
+  (first, second) = (open_tab("/"), open_tab("/"))
+  first.click("Edit 20% off my skillet")
+  first.click("Urgent")
+  second.click("Edit 20% off my skillet")
+  second.type("Title", "30% off")
+  second.click("Save")
+  first.click("Save")
+  expect second.is_visible("Edit 30% off")
+  expect first.has_text(css(".editor .alert"), "Another tab") and first.value("Title") == "30% off"
+  first.click("Save")
+  expect top_spots(second)[0] == "30% off"
+}
+
+test "saving a form doesn't quietly put back an episode that another tab withdrew" {
+  (first, second) = (open_tab("/"), open_tab("/"))
+  first.click("Edit #40 Freezer dumplings")
+  second.click("Edit #40 Freezer dumplings")
+  second.click("Withdraw")
+  first.click("Save")
+  expect second.texts(css(".archive small")) == ["Episode 39"]
+  first.click("Save")
+  expect second.texts(css(".archive small")) == ["Episode 40", "Episode 39"]
+}

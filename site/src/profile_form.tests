@@ -65,3 +65,13 @@ test "a file that isn't a picture is turned down" {
   )
   expect tab.is_disabled("Undo")
 }
+
+test "choosing colors doesn't erase a name that this tab slept through" {
+  tab = open_tab("/")
+  open_part(tab, "Profile")
+  tab.click("Matcha")
+  text = tab.stored(:local, "plan") else panic("nothing was saved")
+  tab.store(:local, "plan", text.replace("Tiny", "Huge"), is_heard: false)
+  tab.click("Midnight")
+  expect tab.value("Name") == "Noor’s Huge Kitchen"
+}

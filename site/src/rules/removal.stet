@@ -19,7 +19,9 @@ pub fn remaining(before: [Block], position: Size) -> List<Block> {
   }
 
   claim every block in result {
-    block.replaces != before[position].id or block.starts is none or needs_its_handovers(before[position], before)
+    block.replaces != before[position].id
+      or block.starts is none
+      or needs_its_handovers(before[position], before)
   }
 
   removed = before[position]
@@ -87,8 +89,8 @@ fn keep_start(block: Block, before: [Block], after: [Block]) -> Block {
   Block { ..block, starts: Date.of(run.from) }
 }
 
-// An episode that never had a turn has no dates to stand alone on. So its replacement goes on naming
-// it, and ends it again if it's put back.
+// An episode that never had a turn has no dates to stand alone on. So its replacement goes on
+// naming it, and ends it again if it's put back.
 fn needs_its_handovers(removed: Block, before: [Block]) -> Bool {
   removed.kind == :episode and run_of(removed, before).is_empty()
 }
@@ -96,7 +98,9 @@ fn needs_its_handovers(removed: Block, before: [Block]) -> Bool {
 fn let_go(block: Block, removed: Block, before: [Block]) -> Block {
   claim is_retimed(result, block)
 
-  if block.replaces == removed.id and block.starts is not none and not needs_its_handovers(removed, before) {
+  if block.replaces == removed.id
+      and block.starts is not none
+      and not needs_its_handovers(removed, before) {
     Block { ..block, replaces: none }
   } else {
     block
