@@ -1,5 +1,6 @@
-import test_tabs { css, open_tab }
-import ./helpers { begin_block, top_spots }
+import json
+import test_tabs { BrowserTab, css, open_tab }
+import ./helpers { begin_block, open_part, top_spots }
 
 with test_tabs
 
@@ -48,4 +49,47 @@ test "Undo can't erase a change that this tab slept through" {
   tab.store(:local, "plan", text.replace(`"One"`, `"Two"`), is_heard: false)
   tab.click("Undo")
   expect tab.is_visible("Edit Two") and tab.is_disabled("Redo")
+}
+
+type Edit = priority | delete | reorder | add | name | emoji | colors | spots
+
+fn make_edit(tab: BrowserTab, kind: Edit) {
+  if kind is :name | :emoji | :colors | :spots { open_part(tab, "Profile") }
+  match kind {
+    :priority => for label in ["Edit Supper club pop-up", "Low", "Save"] { tab.click(label) }
+    :delete => for label in ["Edit Recipes by email", "Delete"] { tab.click(label) }
+    :reorder => for key in ["space", "up", "space"] { tab.press_in("Move Recipes by email", key) }
+    :add => {
+      begin_block(tab, "Episode", "Toast")
+      tab.click("Save")
+    }
+    :name => tab.type("Name", "Sam")
+    :emoji => {
+      tab.type("Emoji", "🍲")
+      tab.press("enter")
+    }
+    :colors => tab.click("Midnight")
+    :spots => tab.click("1 top spot")
+  }
+}
+
+test "every edit has the same result whether or not the tab heard of another's work" {
+  kind = each(Edit.priority, :delete, :reorder, :add, :name, :emoji, :colors, :spots)
+  var results = List<(Profile, Spots, List<Block>)>()
+  for is_heard in [true, false] {
+    tab = open_tab("/", browser: "{is_heard}")
+    for label in ["Edit 20% off my skillet", "Delete"] { tab.click(label) }
+    text = tab.stored(:local, "plan") else panic("nothing was saved")
+    reworded = text.replace("Forty seats", "Fifty seats").replace("two burners", "one burner")
+    tab.store(:local, "plan", reworded, is_heard: is_heard)
+    make_edit(tab, kind)
+
+    // A form that was out of date is shown again first.
+    if tab.is_visible("Save") { tab.click("Save") }
+    result = json.decode<Plan>(tab.stored(:local, "plan") else panic("nothing was saved"))
+    blocks = result.stack.blocks.map(block => Block { ..block, id: 0 })
+    results.push((result.profile, result.spots, blocks))
+  }
+
+  expect results[1] == results[0]
 }
