@@ -24,6 +24,10 @@ pub fn remaining(before: [Block], position: Size) -> List<Block> {
       or needs_its_handovers(before[position], before)
   }
 
+  claim if needs_its_handovers(before[position], before) {
+    keeps_handovers(before, position, result)
+  }
+
   removed = before[position]
   after = (before[..position] + before[position + 1..]).map(block => keep_end(block, removed))
   settled = after.map(block => let_go(keep_start(block, before, after), removed, before))
@@ -115,6 +119,68 @@ fn keep_end(block: Block, removed: Block) -> Block {
   end = removed.starts else return block
   is_cut_short = (block.starts else long_ago) < end < (block.ends else forever)
   if is_cut_short { Block { ..block, ends: end } } else { block }
+}
+
+spec fn keeps_handovers(before: [Block], position: Size, after: [Block]) -> Bool {
+  others = before.without(position)
+  after.size == others.size and every i, block in after {
+    (block.id, block.replaces) == (others[i].id, others[i].replaces)
+      and (block.starts == others[i].starts
+        or others[i].starts is none and block.starts == run_of(others[i], before).from)
+      and (before[position].starts is not none
+        or run_of(block, after).until == run_of(others[i], before).until)
+  }
+}
+
+pub proof fn handovers_resume(before: [Block], position: Size, after: [Block]) {
+  require position < before.size and has_unique_ids(before)
+  require if needs_its_handovers(before[position], before) {
+    keeps_handovers(before, position, after)
+  }
+
+  spec removed = before[position]
+  spec again = [removed] + after
+  claim if needs_its_handovers(removed, before) {
+    run_of(removed, again) == run_of(removed, before)
+  }
+
+  if needs_its_handovers(removed, before) {
+    spec others = before.without(position)
+    prove every i in 0..after.size { again[i + 1] == after[i] and before.has(others[i]) }
+
+    // The same blocks cut it short, and one that has been given a start does so no sooner.
+    prove every i in 0..after.size {
+      if after[i].replaces == removed.id and after[i].starts is some(start) {
+        run_of(removed, before).until <= start
+      }
+    } by {
+      if others[i].replaces == removed.id { handovers_are_clean(before, removed, others[i]) }
+    }
+
+    prove every i in 0..after.size {
+      if others[i].replaces == removed.id and others[i].starts is some(start) {
+        run_of(removed, again).until <= start
+      }
+    } by {
+      prove again[i + 1] == after[i]
+    }
+
+    prove run_of(removed, again).until >= run_of(removed, before).until
+    prove run_of(removed, again).until <= run_of(removed, before).until
+
+    // What it waits for leaves when it did, or is gone as it was.
+    if removed.starts is none and removed.replaces is some(id) {
+      if others.find_where(other => other.id == id) is some(j) {
+        prove has_unique_ids(again) and again.has(after[j]) and again[0] == removed
+        handovers_are_clean(before, others[j], removed)
+        handovers_are_clean(again, after[j], removed)
+        prove run_of(after[j], again).until == run_of(after[j], after).until
+      } else {
+        prove every block in again { block.id != id }
+        prove every block in before { block.id != id }
+      }
+    }
+  }
 }
 
 // The lemmas below are about the lists that `remaining` goes through.

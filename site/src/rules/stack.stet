@@ -1,7 +1,7 @@
 // The blocks in page order, and the record of every episode number that has been given out.
 import json { Json }
 import ./block { Block, EpisodeNumber, Id }
-import ./removal { is_retimed, keeps_times, remaining, standing_alone }
+import ./removal { handovers_resume, is_retimed, keeps_times, remaining, standing_alone }
 import ./runs { findable_from, has_unique_ids, run_of }
 
 pub type Stack {
@@ -162,6 +162,7 @@ pub fn Stack.remove(edit self, id: Id) {
   }
 
   @blocks = remaining(@blocks, position)
+  proof handovers_resume(was, position, @blocks)
 }
 
 // Moves a block to just before another, or else to the end.
@@ -243,8 +244,14 @@ fn withdrawn_by_change(from: Stack, to: Stack) -> Map<Id, Block> {
 
   claim every id, kept in to.withdrawn { to.find(id) is not none or result.get(id) == kept }
 
-  // Where there are several copies of an episode, the last one is kept.
-  known = from.withdrawn.values() + from.blocks + to.withdrawn.values()
+  newer = (from.withdrawn.values() + from.blocks).filter(block => not to.withdrawn.has(block.id))
+  prove every id: Id {
+    if has_episode(from, id) and not to.withdrawn.has(id) {
+      newer.any(block => block.id == id and block.kind == :episode)
+    }
+  }
+
+  known = to.withdrawn.values() + newer
   prove every block in known {
     block.kind != :episode
       or is_on_record(block, block.id, from.numbers)
@@ -252,5 +259,14 @@ fn withdrawn_by_change(from: Stack, to: Stack) -> Map<Id, Block> {
   }
 
   left_out = known.filter(block => block.kind == :episode and to.find(block.id) is none)
+  prove every block in left_out {
+    not to.withdrawn.has(block.id) or to.withdrawn.get(block.id) == block
+  }
+
+  prove every id, kept in to.withdrawn { to.find(id) is not none or left_out.has(kept) }
+  prove every id: Id {
+    if has_episode(from, id) and to.find(id) is none { left_out.any(block => block.id == id) }
+  }
+
   Map.of(left_out, block => (block.id, block))
 }
