@@ -4,24 +4,29 @@ import widgets/toasts
 import ./editing
 import ./emoji_field { EmojiField }
 import ./outlook { Outlook }
-import ./rules/block { Id, Priority }
+import ./rules/block { Block, Id, Priority }
 import ./rules/form { Field, Form, Problem }
 import ./rules/stack { NumberClash }
 import ./rules/succession { with_suggestion }
-import ./store
+import ./store { Outdated }
 
 pub view Editor(opened: Form) {
   var draft = opened
   var problem: Problem? = none
+
+  // The saved block that the draft is a change to.
+  var seen: Block? = store.plan.stack.find(opened.id)
+  var was_outdated = false
   live shown = with_suggestion(@draft, store.schedule, editing.default_start)
   live is_on_page = store.plan.stack.find(opened.id) is not none
   live is_new = not @is_on_page and not store.plan.stack.numbers.has(opened.id)
 
   fn save() {
-    store.put(@shown.to_block()) catch e {
+    store.put(@shown.to_block(), @seen) catch e {
       found = match e {
         Problem(it) => it
         NumberClash(it) => Problem { field: :number, message: clash_words(it) }
+        Outdated(it) => return catch_up(it.latest)
       }
 
       Window.focus("field-{found.field.name}")
@@ -30,6 +35,14 @@ pub view Editor(opened: Form) {
     }
 
     editing.close()
+  }
+
+  fn catch_up(latest: Block?) {
+    base = if @seen is some(block) { Form.of(block) } else { opened }
+    kept = if latest is none { store.plan.stack.withdrawn.get(opened.id) } else { latest }
+    if kept is some(block) { @draft = @draft.rebased(base, Form.of(block)) }
+    @seen = latest
+    @was_outdated = true
   }
 
   action leave() {
@@ -53,6 +66,9 @@ pub view Editor(opened: Form) {
       />
       <Timing draft={edit @draft} replaces={@shown.replaces} problem={@problem}/>
       <Outlook draft={@shown}/>
+      if @was_outdated {
+        <p class="alert warning" role="alert">{outdated_words(@seen)}</p>
+      }
       <footer>
         if @is_on_page { <RemoveButton opened={opened}/> }
         <button type="button" on.click={editing.close()}>"Cancel"</button>
@@ -68,6 +84,14 @@ fn heading(opened: Form, is_new: Bool) -> Text {
 }
 
 fn clash_words(clash: NumberClash) -> Text { "Number {clash.number} is taken for good." }
+
+fn outdated_words(latest: Block?) -> Text {
+  if latest is none {
+    "Another tab has taken this block off the page. Save again to put it back."
+  } else {
+    "Another tab has changed this block. The form now has those changes and yours, so check it and save again."
+  }
+}
 
 fn confirm_discard() -> Bool {
   await dialog.confirm(

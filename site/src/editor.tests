@@ -182,12 +182,14 @@ test "saving a form doesn't erase what another tab has saved in that block" {
 }
 
 test "saving a form doesn't quietly put back an episode that another tab withdrew" {
-  (first, second) = (open_tab("/"), open_tab("/"))
+  (first, second) = (open_tab("/"), open_tab("/", browser: "other"))
   first.click("Edit #40 Freezer dumplings")
   second.click("Edit #40 Freezer dumplings")
   second.click("Withdraw")
+  text = second.stored(:local, "plan") else panic("nothing was saved")
+  first.store(:local, "plan", text, is_heard: each(true, false))
   first.click("Save")
-  expect second.texts(css(".archive small")) == ["Episode 39"]
+  expect first.texts(css(".archive small")) == ["Episode 39"]
   first.click("Save")
-  expect second.texts(css(".archive small")) == ["Episode 40", "Episode 39"]
+  expect first.texts(css(".archive small")) == ["Episode 40", "Episode 39"]
 }

@@ -3,7 +3,7 @@ import uploads
 import widgets/toasts
 import ./emoji_field { EmojiField }
 import ./photo { CropDialog, is_picture }
-import ./rules/plan { Profile, Theme }
+import ./rules/plan { Theme }
 import ./rules/schedule { max_spots }
 import ./store
 
@@ -18,7 +18,7 @@ pub view ProfileForm() {
           autocomplete="off"
           placeholder="My links"
           value={@profile.name}
-          on.input={store.retype_profile(Profile { ..@profile, name: value })}
+          on.input={store.retype_profile(it => it.name = copy value)}
           on.blur={store.finish_typing()}
         />
       </label>
@@ -27,7 +27,7 @@ pub view ProfileForm() {
         <input
           autocomplete="off"
           value={@profile.bio}
-          on.input={store.retype_profile(Profile { ..@profile, bio: value })}
+          on.input={store.retype_profile(it => it.bio = copy value)}
           on.blur={store.finish_typing()}
         />
       </label>
@@ -55,7 +55,7 @@ view PortraitPicker() {
   }
 
   fn use_photo(photo: List<u8>) {
-    store.set_profile(Profile { ..@profile, photo })
+    store.change_profile(it => it.photo = copy photo)
     @chosen = none
   }
 
@@ -63,7 +63,7 @@ view PortraitPicker() {
     if @profile.photo is none {
       <EmojiField
         emoji={@profile.emoji}
-        on.pick={store.set_profile(Profile { ..@profile, emoji: value })}
+        on.pick={store.change_profile(it => it.emoji = copy value)}
       />
     }
     <uploads.FileButton
@@ -74,7 +74,7 @@ view PortraitPicker() {
       "Choose a photo"
     </uploads.FileButton>
     if @profile.photo is not none {
-      <button class="ghost" on.click={store.set_profile(Profile { ..@profile, photo: none })}>
+      <button class="ghost" on.click={store.change_profile(it => it.photo = none)}>
         "Remove the photo"
       </button>
     }
@@ -92,7 +92,7 @@ view ThemePicker() {
         <button
           class="plain theme-{theme.name}"
           aria-pressed={theme == store.plan.profile.theme}
-          on.click={store.set_profile(Profile { ..store.plan.profile, theme })}
+          on.click={store.change_profile(it => it.theme = theme)}
         >
           <span class="swatch"></span>
           {theme.label}

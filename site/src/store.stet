@@ -23,7 +23,17 @@ pub live is_unreadable = @saved.is_unreadable
 pub live can_undo = @history.can_undo()
 pub live can_redo = @history.can_redo()
 
-pub fn put(block: Block) { change(plan => plan.stack.put(block)) }
+// Another tab has changed the block to `latest`, or has removed it.
+pub data Outdated { latest: Block? }
+
+// `seen` is the block that this one was edited from, or none if it wasn't on the page.
+pub fn put(block: Block, seen: Block?) {
+  change(plan => {
+    latest = plan.stack.find(block.id)
+    if latest != seen { fail Outdated { latest } }
+    plan.stack.put(block)
+  })
+}
 
 pub fn remove(id: Id) { change(plan => plan.stack.remove(id)) }
 
@@ -53,16 +63,18 @@ pub fn switch_to(other: Plan, seen: Plan) -> Bool {
 
 pub fn set_spots(spots: Spots) { change(plan => plan.spots = spots) }
 
-pub fn set_profile(profile: Profile) { change(plan => plan.profile = copy profile) }
+pub fn change_profile(make_change: pure fn(edit Profile)) {
+  change(plan => make_change(edit plan.profile))
+}
 
 // Each key is saved, but they make one step for Undo until `finish_typing` is called.
-pub fn retype_profile(profile: Profile) {
+pub fn retype_profile(make_change: pure fn(edit Profile)) {
   if @is_typing {
-    _ = save(plan => plan.profile = copy profile)
+    _ = save(plan => make_change(edit plan.profile))
     return
   }
 
-  set_profile(profile)
+  change_profile(make_change)
   @is_typing = true
 }
 

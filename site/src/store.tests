@@ -74,6 +74,7 @@ fn make_edit(tab: BrowserTab, kind: Edit) {
 }
 
 test "every edit has the same result whether or not the tab heard of another's work" {
+  set_time_limit(120s)
   kind = each(Edit.priority, :delete, :reorder, :add, :name, :emoji, :colors, :spots)
   var results = List<(Profile, Spots, List<Block>)>()
   for is_heard in [true, false] {

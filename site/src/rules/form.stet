@@ -32,6 +32,37 @@ pub fn Form.of(block: Block) -> Form {
   Form { id, kind, number, title, note, emoji, address, starts, ends, priority, replaces }
 }
 
+// Keeps the fields that were changed since `base`, and takes the others from `latest`.
+pub fn Form.rebased(self, base: Form, latest: Form) -> Form {
+  // Neither side's changes are lost if the other made none.
+  claim if latest == base { result == self }
+  claim if self == base {
+    result == Form {
+      ..latest,
+      id: @id,
+      kind: @kind,
+      number: @number,
+      wants_suggestion: @wants_suggestion,
+    }
+  }
+
+  Form {
+    ..self,
+    title: merged(@title, base.title, latest.title),
+    note: merged(@note, base.note, latest.note),
+    emoji: merged(@emoji, base.emoji, latest.emoji),
+    address: merged(@address, base.address, latest.address),
+    starts: merged(@starts, base.starts, latest.starts),
+    ends: merged(@ends, base.ends, latest.ends),
+    priority: merged(@priority, base.priority, latest.priority),
+    replaces: merged(@replaces, base.replaces, latest.replaces),
+  }
+}
+
+fn merged<T: Equal + Copy>(typed: T, base: T, latest: T) -> T {
+  if typed == base { latest } else { typed }
+}
+
 // Fails with the first problem, from the top of the form.
 pub fn Form.to_block(self) -> Block {
   claim if succeeds { has_same_timing(self, result) }
