@@ -193,3 +193,16 @@ test "saving a form doesn't quietly put back an episode that another tab withdre
   first.click("Save")
   expect first.texts(css(".archive small")) == ["Episode 40", "Episode 39"]
 }
+
+test "the browser asks before a reload throws away a half-filled form, and only then" {
+  tab = open_tab("/")
+  tab.click("Edit Recipes by email")
+  tab.reload()
+  begin_block(tab, "Announcement", "A whole thought")
+  tab.click("Save")
+  tab.reload()
+  expect tab.browser_messages() == []
+  begin_block(tab, "Announcement", "Half a thought")
+  tab.reload()
+  expect tab.browser_messages() == ["Leave site?"]
+}
