@@ -1,4 +1,5 @@
 // The dialog for adding or changing a block.
+import router
 import widgets/dialog
 import widgets/toasts
 import ./editing
@@ -20,6 +21,12 @@ pub view Editor(opened: Form) {
   live shown = with_suggestion(@draft, store.schedule, editing.default_start)
   live is_on_page = store.plan.stack.find(opened.id) is not none
   live is_new = not @is_on_page and not store.plan.stack.numbers.has(opened.id)
+
+  task guard_the_draft {
+    run while @draft != opened
+
+    await router.ask_before_leaving("Discard your changes?")
+  }
 
   fn save() {
     store.put(@shown.to_block(), @seen) catch e {
