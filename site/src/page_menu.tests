@@ -165,3 +165,20 @@ test "a backup opens over damaged storage, and the damaged text is kept" {
   expect (tab.stored(:local, "plan") else "").starts_with(`{"id":7,`)
   expect tab.stored(:local, "plan.unread") == `{"id":`
 }
+
+fn reopen_sample(tab: BrowserTab) {
+  tab.click("Backups and more")
+  tab.click("Open the sample")
+  if tab.is_visible("Replace") { tab.click("Replace") }
+}
+
+test "a page that grew from the sample comes back after another look at the sample" {
+  tab = open_tab("/")
+  add_episode(tab, "Toast")
+  backup = backup_of(tab)
+  reopen_sample(tab)
+  add_episode(tab, "Just trying")
+  open_file(tab, backup)
+  tab.click("Replace")
+  expect tab.is_visible("Edit #44 Toast")
+}
