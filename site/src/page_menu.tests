@@ -182,3 +182,27 @@ test "a page that grew from the sample comes back after another look at the samp
   tab.click("Replace")
   expect tab.is_visible("Edit #44 Toast")
 }
+
+type Beginning = first_visit | reopened_sample | new_page
+
+fn page_with(title: Str, beginning: Beginning) -> BrowserTab {
+  tab = open_tab("/", browser: title)
+  match beginning {
+    :first_visit => {}
+    :reopened_sample => reopen_sample(tab)
+    :new_page => tab.click("start your own page")
+  }
+
+  begin_block(tab, "Announcement", title)
+  tab.click("Save")
+  tab
+}
+
+test "however two pages began, one doesn't replace the other without asking" {
+  mine = page_with("Mine", each(Beginning.first_visit, :reopened_sample, :new_page))
+  theirs = page_with("Theirs", each(Beginning.first_visit, :reopened_sample, :new_page))
+  open_file(mine, backup_of(theirs))
+  expect mine.is_visible("Replace")
+  mine.click("Cancel")
+  expect mine.is_visible("Edit Mine")
+}
