@@ -7,6 +7,7 @@ import widgets/menus
 import widgets/toasts
 import ./playhead
 import ./rules/plan { Plan }
+import ./sample { new_sample_id }
 import ./store
 
 pub view PageMenu() {
@@ -75,7 +76,7 @@ pub action start_new_page() {
 action open_sample() {
   skip if running
 
-  await switch_to(store.sample)
+  await switch_to(Plan { ..store.sample, id: new_sample_id() })
 }
 
 fn switch_to(other: Plan) {

@@ -133,6 +133,7 @@ test "a page that couldn't be saved can still be replaced" {
 
 test "a backup that gives a number to a different episode is refused" {
   (laptop, phone) = (open_tab("/"), open_tab("/", browser: "phone"))
+  open_file(phone, backup_of(laptop))
   add_episode(laptop, "Toast")
   add_episode(phone, "Jam")
   open_file(phone, backup_of(laptop))
@@ -157,12 +158,12 @@ test "damaged storage is reported" {
 }
 
 test "a backup opens over damaged storage, and the damaged text is kept" {
-  backup = backup_of(open_tab("/", browser: "other")).replace(`{"id":0,`, `{"id":7,`)
+  backup = backup_of(open_tab("/", browser: "other"))
   tab = open_blank_tab()
   tab.store(:local, "plan", `{"id":`)
   tab.visit("/")
   open_file(tab, backup)
-  expect (tab.stored(:local, "plan") else "").starts_with(`{"id":7,`)
+  expect tab.stored(:local, "plan") == backup
   expect tab.stored(:local, "plan.unread") == `{"id":`
 }
 

@@ -4,9 +4,13 @@ import ./rules/block { Block, Id }
 import ./rules/plan { Plan, Profile }
 import ./rules/stack { Stack }
 
-const sample_id = 0
+// Each copy of the sample may grow into a page of its own, so each has its own id. Other pages'
+// ids are above zero.
+pub fn new_sample_id() -> Int { -Random.below(1 << 50) }
 
-pub fn sample_plan(midnight: Moment) -> Plan {
+pub fn began_as_sample(plan: Plan) -> Bool { plan.id <= 0 }
+
+pub fn sample_plan(id: Int, midnight: Moment) -> Plan {
   var stack = Stack()
   for block in reverse news(midnight) + episodes(midnight) + links(midnight) {
     stack.put(block) catch _ { panic("the sample repeats an episode number") }
@@ -18,7 +22,7 @@ pub fn sample_plan(midnight: Moment) -> Plan {
     emoji: "🍜",
   }
 
-  Plan { ..Plan.empty(sample_id), profile, stack }
+  Plan { ..Plan.empty(id), profile, stack }
 }
 
 fn news(midnight: Moment) -> List<Block> {

@@ -4,10 +4,10 @@ import extra/undo
 import ./rules/block { Block, Id }
 import ./rules/plan { Plan, Profile }
 import ./rules/schedule { Spots }
-import ./sample { sample_plan }
+import ./sample { began_as_sample, new_sample_id, sample_plan }
 import ./wording { local_day, local_midnight }
 
-pub var sample = sample_plan(local_midnight(local_day(Clock.now())))
+pub var sample = sample_plan(new_sample_id(), local_midnight(local_day(Clock.now())))
 
 live saved = storage.slot("plan", @sample, on.outside_change: forget_history())
 
@@ -18,7 +18,7 @@ var is_typing = false
 
 pub live plan = @saved.value
 pub live schedule = @plan.schedule()
-pub live is_sample = @plan.id == @sample.id and @plan.profile.name == @sample.profile.name
+pub live is_sample = began_as_sample(@plan) and @plan.profile.name == @sample.profile.name
 pub live is_unreadable = @saved.is_unreadable
 pub live can_undo = @history.can_undo()
 pub live can_redo = @history.can_redo()
@@ -45,7 +45,7 @@ pub fn restore(backup: Plan) -> Bool {
   @plan.id == backup.id
 }
 
-pub fn has_work(page: Plan) -> Bool { page != @sample and page != Plan.empty(page.id) }
+pub fn has_work(page: Plan) -> Bool { page != Plan { ..@sample, id: page.id } and page != Plan.empty(page.id) }
 
 // Erases `seen`, which is the page as the maker agreed to lose it. Returns false if another tab has
 // saved something else since.
