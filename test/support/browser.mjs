@@ -75,9 +75,7 @@ async function openTab(send, url, { now, zone = "UTC" }) {
   return { call, run, click, close: () => send("Target.closeTarget", { targetId }) };
 }
 
-// Runs a test with the site being served. Downloads go to `folder`.
-export async function withBrowser(test) {
-  const folder = fs.mkdtempSync(path.join(os.tmpdir(), "marquee-"));
+function startChromium(folder) {
   const flags = ["--headless", "--remote-debugging-pipe", "--lang=en-US", `--user-data-dir=${folder}/profile`];
 
   // Chromium won't start as root with its sandbox on.
@@ -88,15 +86,29 @@ export async function withBrowser(test) {
   // error, so that closes when the last of them has gone.
   chromium.stderr.resume();
   const exited = new Promise((resolve) => chromium.on("close", resolve));
+  const stop = (signal) => {
+    chromium.kill(signal);
+    return exited;
+  };
+  return { send: connect(chromium), stop };
+}
+
+// Runs a test with the site being served. Downloads go to `folder`. `crash` kills the browser, and
+// starts it again with the same profile.
+export async function withBrowser(test) {
+  const folder = fs.mkdtempSync(path.join(os.tmpdir(), "marquee-"));
+  let chromium = startChromium(folder);
   const server = await serveSite();
-  const send = connect(chromium);
   try {
-    await send("Browser.setDownloadBehavior", { behavior: "allow", downloadPath: folder });
-    const open = (url, clock) => openTab(send, url, clock);
-    await test({ open, folder, site: `http://127.0.0.1:${server.address().port}/` });
+    await chromium.send("Browser.setDownloadBehavior", { behavior: "allow", downloadPath: folder });
+    const open = (url, clock) => openTab(chromium.send, url, clock);
+    const crash = async () => {
+      await chromium.stop("SIGKILL");
+      chromium = startChromium(folder);
+    };
+    await test({ open, crash, folder, site: `http://127.0.0.1:${server.address().port}/` });
   } finally {
-    chromium.kill();
-    await exited;
+    await chromium.stop("SIGTERM");
     server.close();
     fs.rmSync(folder, { recursive: true, force: true, maxRetries: 10 });
   }
