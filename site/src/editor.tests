@@ -36,7 +36,7 @@ test "Save keeps what each field shows, with its dates in the maker's time zone"
   tab.click(priority.label)
   tab.type("Replaces", "Recipes by email")
   tab.click("Save")
-  plan = json.decode<Plan>(tab.stored(:local, "plan") else panic("nothing is saved"))
+  plan = json.decode<Plan>(tab.stored(:unsent, "plan") else panic("nothing is saved"))
   saved = plan.stack.blocks[0]
   expect saved.starts == time.parse("2027-03-13T23:05:00Z")
   expect saved.ends == time.parse("2027-03-14T22:10:00Z")
@@ -186,8 +186,8 @@ test "saving a form doesn't quietly put back an episode that another tab withdre
   first.click("Edit #40 Freezer dumplings")
   second.click("Edit #40 Freezer dumplings")
   second.click("Withdraw")
-  text = second.stored(:local, "plan") else panic("nothing was saved")
-  first.store(:local, "plan", text, is_heard: each(true, false))
+  text = second.stored(:unsent, "plan") else panic("nothing was saved")
+  first.store(:unsent, "plan", text, is_heard: each(true, false))
   first.click("Save")
   expect first.texts(css(".archive small")) == ["Episode 39"]
   first.click("Save")

@@ -66,8 +66,8 @@ test "an old backup doesn't free the numbers that were given out since" {
 
 // Gives a tab's browser another's saved page, as if a second tab had made it while this one slept.
 fn sleep_through(tab: BrowserTab, other: BrowserTab) {
-  text = other.stored(:local, "plan") else panic("nothing was saved")
-  tab.store(:local, "plan", text, is_heard: false)
+  text = other.stored(:unsent, "plan") else panic("nothing was saved")
+  tab.store(:unsent, "plan", text, is_heard: false)
 }
 
 const not_replaced = "Another tab has changed your page, so it wasn’t replaced."
@@ -102,7 +102,7 @@ test "an old backup doesn't free numbers that another tab gave out while this on
   add_episode(tab, "Toast")
   open_file(tab, backup)
   add_episode(other, "Jam")
-  tab.store(:local, "plan", other.stored(:local, "plan") else panic("nothing was saved"))
+  tab.store(:unsent, "plan", other.stored(:unsent, "plan") else panic("nothing was saved"))
   tab.click("Replace")
   expect tab.is_visible(not_replaced)
   add_episode(tab, "Soup")

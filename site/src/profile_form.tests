@@ -70,8 +70,8 @@ test "choosing colors doesn't erase a name that this tab slept through" {
   tab = open_tab("/")
   open_part(tab, "Profile")
   tab.click("Matcha")
-  text = tab.stored(:local, "plan") else panic("nothing was saved")
-  tab.store(:local, "plan", text.replace("Tiny", "Huge"), is_heard: false)
+  text = tab.stored(:unsent, "plan") else panic("nothing was saved")
+  tab.store(:unsent, "plan", text.replace("Tiny", "Huge"), is_heard: false)
   tab.click("Midnight")
   expect tab.value("Name") == "Noor’s Huge Kitchen"
 }

@@ -9,7 +9,10 @@ import ./wording { local_day, local_midnight }
 
 pub var sample = sample_plan(new_sample_id(), local_midnight(local_day(Clock.now())))
 
-live saved = storage.slot("plan", @sample, on.outside_change: forget_history())
+// Only `:unsent` outlasts a crash of the browser. The spare is where earlier builds keep the page,
+// so it carries a page over from them, and is kept up to date in case one of them comes back.
+live spare = storage.slot("plan", @sample, shows_notice: false)
+live saved = storage.slot("plan", @spare.value, area: :unsent, on.outside_change: forget_history())
 
 var history = undo.History<Plan>.new(200)
 
@@ -19,7 +22,10 @@ var is_typing = false
 pub live plan = @saved.value
 pub live schedule = @plan.schedule()
 pub live is_sample = began_as_sample(@plan) and @plan.profile.name == @sample.profile.name
-pub live is_unreadable = @saved.is_unreadable
+
+pub live is_unreadable =
+  (@saved.is_unreadable or @spare.is_unreadable) and @saved.found is none and @spare.found is none
+
 pub live can_undo = @history.can_undo()
 pub live can_redo = @history.can_redo()
 
@@ -45,7 +51,9 @@ pub fn restore(backup: Plan) -> Bool {
   @plan.id == backup.id
 }
 
-pub fn has_work(page: Plan) -> Bool { page != Plan { ..@sample, id: page.id } and page != Plan.empty(page.id) }
+pub fn has_work(page: Plan) -> Bool {
+  page != Plan { ..@sample, id: page.id } and page != Plan.empty(page.id)
+}
 
 // Erases `seen`, which is the page as the maker agreed to lose it. Returns false if another tab has
 // saved something else since.
@@ -55,6 +63,8 @@ pub fn switch_to(other: Plan, seen: Plan) -> Bool {
     plan = copy other
     true
   })
+
+  @spare.set(@plan)
 
   // Another page has numbers of its own, so Undo can't cross from one to the other.
   forget_history()
@@ -94,11 +104,14 @@ fn change<E>(make_change: pure fn(edit Plan) fails E) fails E {
 
 // Every change to the page is saved here. Returns the plan as it was.
 fn save<E>(make_change: pure fn(edit Plan) fails E) -> Plan fails E {
-  @saved.change(plan => {
+  before = @saved.change(plan => {
     unchanged = copy plan
     plan.apply(make_change)
     unchanged
   })
+
+  @spare.set(@plan)
+  before
 }
 
 pub fn undo_change() {

@@ -1,5 +1,5 @@
 import json
-import test_tabs { BrowserTab, css, open_tab }
+import test_tabs { BrowserTab, css, open_blank_tab, open_tab }
 import ./helpers { begin_block, open_part, top_spots }
 
 with test_tabs
@@ -45,8 +45,8 @@ test "Undo can't erase a change that this tab slept through" {
   tab = open_tab("/")
   begin_block(tab, "Announcement", "One")
   tab.click("Save")
-  text = tab.stored(:local, "plan") else panic("nothing was saved")
-  tab.store(:local, "plan", text.replace(`"One"`, `"Two"`), is_heard: false)
+  text = tab.stored(:unsent, "plan") else panic("nothing was saved")
+  tab.store(:unsent, "plan", text.replace(`"One"`, `"Two"`), is_heard: false)
   tab.click("Undo")
   expect tab.is_visible("Edit Two") and tab.is_disabled("Redo")
 }
@@ -80,17 +80,31 @@ test "every edit has the same result whether or not the tab heard of another's w
   for is_heard in [true, false] {
     tab = open_tab("/", browser: "{is_heard}")
     for label in ["Edit 20% off my skillet", "Delete"] { tab.click(label) }
-    text = tab.stored(:local, "plan") else panic("nothing was saved")
+    text = tab.stored(:unsent, "plan") else panic("nothing was saved")
     reworded = text.replace("Forty seats", "Fifty seats").replace("two burners", "one burner")
-    tab.store(:local, "plan", reworded, is_heard: is_heard)
+    tab.store(:unsent, "plan", reworded, is_heard: is_heard)
     make_edit(tab, kind)
 
     // A form that was out of date is shown again first.
     if tab.is_visible("Save") { tab.click("Save") }
-    result = json.decode<Plan>(tab.stored(:local, "plan") else panic("nothing was saved"))
+    result = json.decode<Plan>(tab.stored(:unsent, "plan") else panic("nothing was saved"))
     blocks = result.stack.blocks.map(block => Block { ..block, id: 0 })
     results.push((result.profile, result.spots, blocks))
   }
 
   expect results[1] == results[0]
+}
+
+test "a page that an earlier build saved is carried over, and that build can still read it" {
+  earlier = open_tab("/", browser: "earlier")
+  begin_block(earlier, "Episode", "Toast")
+  earlier.click("Save")
+  tab = open_blank_tab()
+  tab.store(:local, "plan", earlier.stored(:unsent, "plan") else panic("nothing was saved"))
+  tab.visit("/")
+  begin_block(tab, "Episode", "Jam")
+  tab.click("Save")
+  tab.reload()
+  expect tab.is_visible("Edit #44 Toast") and tab.is_visible("Edit #45 Jam")
+  expect tab.stored(:local, "plan") == tab.stored(:unsent, "plan")
 }
