@@ -36,3 +36,7 @@ expect read_address(each("", "my shop", "my shop.com", "shop", "/shop", "https:/
 
 expect read_address(each("javascript:alert(1)", "JavaScript://a.b/%0aalert(1)", "data:text/html,a"))
   is none
+
+expect read_address(each("@noor", "@noor.kitchen", "noor@", "me @ home.com")) is none
+expect read_address("example.com?ref=@noor") == "https://example.com?ref=@noor"
+expect read_address("\u{a0}example.com\u{a0}") == "https://example.com"
