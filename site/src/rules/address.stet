@@ -40,3 +40,10 @@ expect read_address(each("javascript:alert(1)", "JavaScript://a.b/%0aalert(1)", 
 expect read_address(each("@noor", "@noor.kitchen", "noor@", "me @ home.com")) is none
 expect read_address("example.com?ref=@noor") == "https://example.com?ref=@noor"
 expect read_address("\u{a0}example.com\u{a0}") == "https://example.com"
+
+test "a web address means the same without its https://" {
+  site = each("example.com", "www.example.com:8080")
+  rest =
+    "{each("/", "?", "#")}{each("", "@noor", "to=noor@example.com", "t=1:30", "https://a.b/c")}"
+  expect read_address(site + rest) == "https://{site}{rest}"
+}
