@@ -1,8 +1,9 @@
 // Turns what someone typed or pasted into an address that's safe to link to.
+import unicode
 
 // Returns none unless it's a web address, an email address or a phone link.
 pub fn read_address(typed: Str) -> Text? {
-  href = try safe_href(with_scheme(typed.trim()))
+  href = try safe_href(with_scheme(unicode.trim(typed)))
   (scheme, some(rest)) = href.cut(':') else return none
   host = href.host_and_port()
   is_usable = match scheme.lower_ascii() {
@@ -20,9 +21,14 @@ pub fn link_to(saved: Str) -> Href? {
 }
 
 fn with_scheme(typed: Str) -> Text {
-  (first_part, _) = typed.cut('/')
-  if first_part.has(':') { return typed }
-  if typed.has('@') and not typed.has('/') { "mailto:{typed}" } else { "https://{typed}" }
+  // A colon that comes after a dot belongs to a port or the like, and not to a scheme.
+  if typed.cut('.').0.has(':') { return typed }
+  if is_email_address(typed.cut('?').0) { "mailto:{typed}" } else { "https://{typed}" }
+}
+
+fn is_email_address(text: Str) -> Bool {
+  (name, some(domain)) = text.cut('@') else return false
+  not name.is_empty() and domain.has('.') and not text.bytes.any(it => it is ' ' | '/' | '#')
 }
 
 expect read_address(" example.com/@noor ") == "https://example.com/@noor"
