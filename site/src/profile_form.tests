@@ -27,6 +27,17 @@ test "all the typing in one field is one step for Undo" {
   expect tab.value("Name") == "Noor’s Tiny Kitchen" and tab.is_disabled("Undo")
 }
 
+test "typing is a step for Undo of its own, whatever it's typed over" {
+  (before, after) = each(("S", "Sam"), ("Sam", "S"), ("Jo", "Sam"))
+  tab = open_tab("/")
+  open_part(tab, "Profile")
+  tab.type("Name", before)
+  tab.click("Midnight")
+  tab.type("Name", after)
+  tab.click("Undo")
+  expect tab.value("Name") == before and tab.count(css(".followers.theme-midnight")) == 1
+}
+
 test "with fewer top spots, the rest are listed below in page order" {
   tab = open_tab("/")
   open_part(tab, "Profile")
