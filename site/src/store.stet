@@ -84,8 +84,10 @@ pub fn retype_profile(make_change: pure fn(edit Profile)) {
     return
   }
 
+  // A key that changes nothing makes no step for the next ones to join.
+  before = copy @plan.profile
   change_profile(make_change)
-  @is_typing = true
+  @is_typing = @plan.profile != before
 }
 
 pub fn finish_typing() { @is_typing = false }
