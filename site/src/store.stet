@@ -52,6 +52,11 @@ pub fn restore(backup: Plan) -> Bool {
 }
 
 pub fn has_work(page: Plan) -> Bool {
+  // This is what lets a page be erased without asking, so it may overlook no block and no number.
+  claim result
+    or page.stack == @sample.stack
+    or page.stack.blocks.is_empty() and page.stack.numbers.size == 0
+
   page != Plan { ..@sample, id: page.id } and page != Plan.empty(page.id)
 }
 

@@ -68,6 +68,8 @@ pub fn Form.to_block(self) -> Block {
   claim if succeeds { has_same_timing(self, result) }
   claim if succeeds {
     result.title == unicode.trim(@title)
+      and result.note == unicode.trim(@note)
+      and result.emoji == unicode.trim(@emoji)
       and (@address.is_blank() or read_address(@address) == result.address)
   }
 
