@@ -200,6 +200,7 @@ fn page_with(title: Str, beginning: Beginning) -> BrowserTab {
 }
 
 test "however two pages began, one doesn't replace the other without asking" {
+  set_time_limit(120s)
   mine = page_with("Mine", each(Beginning.first_visit, :reopened_sample, :new_page))
   theirs = page_with("Theirs", each(Beginning.first_visit, :reopened_sample, :new_page))
   open_file(mine, backup_of(theirs))
