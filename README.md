@@ -6,6 +6,27 @@ found by its number. It runs in the browser, with no server.
 
 It's written in Stet, whose pages are experimental. It has only been tried in Chromium.
 
+## Open questions for the owner
+
+The brief doesn't settle these. Each says what happens today, and then the alternative.
+
+1. **Should an old video's number always lead somewhere?** A withdrawn episode can't be found. Undo
+   and opening an older backup also withdraw the newer episodes, and Export doesn't warn of that.
+   The page could keep a "no longer available" entry for each.
+2. **Should an episode that's already out stay out?** A current episode that waited for a block is
+   hidden again if that block's end is moved later. That suits a postponed launch, but not a
+   countdown that's used again. Its start could be fixed once it has passed.
+3. **May an episode be archived before its turn?** One that's still waiting at its end is archived
+   then, even if the launch that it waits for is later. Otherwise it might never be found.
+4. **Should opening a backup of the same page ask first?** It drops the links and edits made since,
+   and only Undo, until the next reload, brings them back.
+5. **May changing one block reveal another?** Removing a block can bring back the countdown that it
+   cut short. A replacement with a start also brings forward any block that waits for the same one.
+   The builder could warn of both.
+6. **Is a replacement late if one of the two never gets its turn?** The wait is reported if that's
+   the earlier block, and not if it's the later one. Where such a block is involved, **Extend it**
+   may not close the gap. The builder could follow the chain to the next block that does show.
+
 ## Using it
 
 1. It opens with a sample. Drag the slider, or press Play, and the phone shows what followers will
@@ -48,7 +69,10 @@ Where the brief is silent, I decided as follows.
   never goes to another, even after Undo or opening an older backup. While it's withdrawn, visitors
   can't find it. Starting a new page, opening the sample or opening a different page replaces all of
   that record. It asks first if there's any work to lose, and is refused if another tab has changed
-  the page meanwhile.
+  the page meanwhile. Each copy of the sample is a different page, except that those saved by the
+  earliest builds all count as one.
+- If another tab changes a block while its form is open, Save brings those changes into the form,
+  and has to be pressed again. Where both changed a field, the form keeps its own.
 - Dates are typed in your time zone, and take effect at the same instant for every visitor.
 - The export holds blocks that haven't started. They're hidden but not secret, and a visitor whose
   clock is wrong sees the page for the wrong time.
@@ -81,8 +105,9 @@ have a path. No claim covers what a view draws, or which values it passes to a r
 - A new block goes at the top, and an edited one stays in its place. A block that's moved lands just
   before the one that's named, or else last. The others keep their order (stack.stet).
 - Removing a block keeps the others, with their order, words, numbers and priorities. It keeps their
-  times too, apart from the two exceptions, and takes no other episode off the page (stack.stet,
-  removal.stet). How far a block runs on under an exception is only tested.
+  times too, apart from the two exceptions, and every other episode can be found at just the times
+  that it could before (stack.stet, removal.stet). How far a block runs on under an exception is
+  only tested.
 - A withdrawn episode is kept with its number and words, and the page accepts it back. If it's put
   back unchanged after Withdraw, with nothing else changed meanwhile, it has the same times. Undo,
   Redo and a backup bring back their withdrawn episodes as they were (stack.stet). That the form
@@ -93,8 +118,9 @@ have a path. No claim covers what a view draws, or which values it passes to a r
 - The same rule is proved of each change that a button passes to `store.save`, including Undo, Redo
   and opening a backup of this page (plan.stet). The compiler checks that the only other way to
   write to storage is `store.switch_to`, which replaces the page. That's proved to come after a yes
-  in a dialog, unless `has_work` found nothing to lose (site/src/app.stet). The insides of those
-  three short functions are only tested.
+  in a dialog, unless `has_work` found nothing to lose (site/src/app.stet). It finds nothing
+  only if the blocks and numbers are the sample's, or there are none. The rest of those three short
+  functions is only tested, and so is telling a backup of this page from a backup of another.
 - The block that a form makes has the form's start, end, number, priority and Replaces. A form is
   refused just when its title is blank, its address is refused or a link has none, an episode has no
   number, a countdown has no end, or its end isn't after its start. Opening a block gives a form
@@ -129,6 +155,8 @@ episodes share a number, a number isn't the one on record, or a block ends befor
   typed across a change of the clocks, two tabs at once, and a tab that has missed another's work.
   A browser has no lock on its storage, so if two tabs save within milliseconds, one change may be
   lost.
+- A script kills Chromium three seconds after a save, and finds the episode there afterward.
+- The moments that Next change stops at are compared with the lineup, on generated pages.
 - A new episode's Replaces is tried in the form itself, on drawn pages and entries. A script picks
   the option that it already shows, with real keys, and checks that this counts as a choice.
 
