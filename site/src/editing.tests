@@ -178,7 +178,7 @@ fn drawn_page(edit dice: Rng) -> BrowserTab {
   }
 
   tab = open_blank_tab()
-  tab.store(:unsent, "plan", json.encode(plan))
+  tab.store(:local, "plan", json.encode(plan))
   tab.visit("/")
   tab
 }
