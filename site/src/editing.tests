@@ -160,7 +160,7 @@ fn typed_day(number: Int?) -> Text {
 }
 
 fn saved_schedule(tab: BrowserTab) -> Schedule {
-  json.decode<Plan>(tab.stored(:unsent, "plan") else panic("nothing is saved")).schedule()
+  json.decode<Plan>(tab.stored(:local, "plan") else panic("nothing is saved")).schedule()
 }
 
 // Episodes 2, 4, 6, 8, 10 and 12, which leaves the odd numbers free.
