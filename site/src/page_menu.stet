@@ -10,6 +10,8 @@ import ./rules/plan { Plan }
 import ./sample { new_sample_id }
 import ./store
 
+var chosen_files: List<File> = []
+
 pub view PageMenu() {
   <menus.Popover
     class="ghost"
@@ -28,7 +30,7 @@ pub view PageMenu() {
       class="ghost"
       accept=".json,application/json"
       multiple={false}
-      on.files={for file in value { open_backup(file) }}
+      on.files={for file in value { @chosen_files.push(file) }}
     >
       <Icon name={icons.upload}/>"Open a backup"
     </uploads.FileButton>
@@ -47,9 +49,18 @@ fn save_backup() {
   Files.download(Files.from_bytes(name, "application/json", json.encode(store.plan)))
 }
 
-action open_backup(file: File) {
-  queue if running
+// A question that's asked from the file field's own handler can be declined before she sees it.
+task open_chosen_files {
+  run while not @chosen_files.is_empty()
 
+  while not @chosen_files.is_empty() {
+    file = copy @chosen_files[0]
+    await open_backup(file)
+    _ = @chosen_files.remove(0)
+  }
+}
+
+fn open_backup(file: File) {
   menus.close_popover()
   text = await Files.read_text(file)
   backup = json.try_decode<Plan>(text else "")
