@@ -2,7 +2,7 @@
 import json
 import random { Rng }
 import test_tabs { BrowserTab, css, open_blank_tab, open_tab, role, wait }
-import ./helpers { begin_block, open_part, preview_at, top_spots }
+import ./helpers { begin_block, empty_page, open_part, preview_at, top_spots }
 import ./rules/helpers as blocks { Few, Sketch, day, sketched }
 import ./rules/plan { Plan }
 import ./rules/schedule { Schedule }
@@ -12,12 +12,6 @@ with test_tabs
 fn replaces(tab: BrowserTab) -> Text { tab.texts(css(".editor option:checked"))[0] }
 
 fn archive(tab: BrowserTab) -> List<Text> { tab.texts(css(".archive strong")) }
-
-fn empty_page() -> BrowserTab {
-  tab = open_tab("/")
-  tab.click("start your own page")
-  tab
-}
 
 // A shop, today's episode, and three more that start a week apart.
 fn weekly_page() -> BrowserTab {

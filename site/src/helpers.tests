@@ -1,5 +1,5 @@
 // Steps and questions that several page tests share.
-import test_tabs { BrowserTab, css }
+import test_tabs { BrowserTab, css, open_tab }
 
 pub fn shown_time(tab: BrowserTab) -> Text { tab.texts(css(".moment"))[0] }
 
@@ -27,3 +27,48 @@ pub fn begin_block(tab: BrowserTab, kind: Str, title: Str) {
 }
 
 pub fn open_part(tab: BrowserTab, name: Str) { tab.click(css("[role=tab]", showing: name)) }
+
+pub fn empty_page() -> BrowserTab {
+  tab = open_tab("/")
+  tab.click("start your own page")
+  tab
+}
+
+// What a date field holds for 6:00 PM on a day of 2027, such as "03-08".
+pub fn evening(day: Str) -> Text {
+  if day.is_empty() { "" } else { "2027-{day}T18:00" }
+}
+
+// Adds a block through its form. Its dates are days for `evening`.
+pub fn add_block(
+  tab: BrowserTab,
+  kind: Str,
+  title: Str,
+  number: Int? = none,
+  starts: Str = "",
+  ends: Str = "",
+  replaces: Str = "Nothing",
+) {
+  begin_block(tab, kind, title)
+  if number is some(it) { tab.type("Number", "{it}") }
+  tab.type(css("#field-address"), "example.com")
+  tab.type("Starts (optional)", evening(starts))
+  tab.type(css("#field-ends"), evening(ends))
+  tab.type("Replaces", replaces)
+  tab.click("Save")
+}
+
+// Opens a block's form, even if it's folded away among the finished ones.
+pub fn open_block(tab: BrowserTab, name: Str) {
+  if not tab.is_visible("Edit {name}") { tab.click(css("[role=switch]")) }
+  tab.click("Edit {name}")
+}
+
+// Opens a block's form to read its Starts, its end and its Replaces.
+pub fn timing_of(tab: BrowserTab, name: Str) -> (Text, Text, Text) {
+  open_block(tab, name)
+  replaces = tab.texts(css(".editor option:checked"))[0]
+  timing = (tab.value("Starts (optional)"), tab.value(css("#field-ends")), replaces)
+  tab.click("Cancel")
+  timing
+}
