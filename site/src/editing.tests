@@ -168,7 +168,7 @@ fn drawn_page(edit dice: Rng) -> BrowserTab {
 
   var plan = Plan.empty(1)
   for block in sketched(sketches) {
-    plan.stack.put(Block { ..block, kind: :episode, number: 2 * block.id })
+    plan.stack.put(Block { ..block, kind: :episode, number: 2 * block.id }, day(1))
   }
 
   tab = open_blank_tab()

@@ -13,7 +13,7 @@ pub fn began_as_sample(plan: Plan) -> Bool { plan.id <= 0 }
 pub fn sample_plan(id: Int, midnight: Moment) -> Plan {
   var stack = Stack()
   for block in reverse news(midnight) + episodes(midnight) + links(midnight) {
-    stack.put(block) catch _ { panic("the sample repeats an episode number") }
+    stack.put(block, midnight) catch _ { panic("the sample repeats an episode number") }
   }
 
   profile = Profile {

@@ -2,7 +2,7 @@ import ./rules/helpers { day, episode, link }
 
 fn page_of(blocks: [Block], profile: Profile = Profile {}) -> Text {
   var plan = Plan { ..Plan.empty(1), profile, spots: 1 }
-  for block in reverse blocks { plan.stack.put(block) }
+  for block in reverse blocks { plan.stack.put(block, day(5)) }
   standalone_page(plan, day(5))
 }
 

@@ -34,10 +34,11 @@ pub data Outdated { latest: Block? }
 
 // `seen` is the block that this one was edited from, or none if it wasn't on the page.
 pub fn put(block: Block, seen: Block?) {
+  now = Clock.now()
   change(plan => {
     latest = plan.stack.find(block.id)
     if latest != seen { fail Outdated { latest } }
-    plan.stack.put(block)
+    plan.stack.put(block, now)
   })
 }
 

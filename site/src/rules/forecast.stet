@@ -12,7 +12,7 @@ pub data Forecast { run: Span, share: Share }
 // Returns none if the block couldn't be saved.
 pub fn forecast(plan: Plan, block: Block, now: Moment) -> Forecast? {
   var proposed = copy plan
-  proposed.stack.put(block) catch _ { return none }
+  proposed.stack.put(block, now) catch _ { return none }
   schedule = proposed.schedule()
   position = try schedule.blocks.find_where(other => other.id == block.id)
   run = schedule.runs[position]

@@ -2,7 +2,7 @@ import ./helpers { day, days, link }
 
 fn forecast_beside(rival: Block, block: Block) -> Forecast? {
   var plan = Plan { ..Plan.empty(1), spots: 1 }
-  plan.stack.put(rival)
+  plan.stack.put(rival, day(5))
   forecast(plan, block, day(5))
 }
 

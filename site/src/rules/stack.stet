@@ -76,9 +76,18 @@ fn record(edit numbers: Map<Id, EpisodeNumber>, id: Id, number: EpisodeNumber?) 
 }
 
 // Saves a block in its place, or at the top of the page if it's new.
-pub fn Stack.put(edit self, block: Block) {
+pub fn Stack.put(edit self, block: Block, now: Moment) {
   claim if fails { identical(self, old self) } else { @blocks.has(block) }
   claim every other in old @blocks { other.id == block.id or @blocks.has(other) }
+
+  // No other episode that visitors can find now is taken away, so its video still leads somewhere.
+  claim every episode in old @blocks {
+    if episode.kind == :episode
+        and episode.id != block.id
+        and findable_from(episode, old @blocks) <= now {
+      @blocks.any(it => it.id == episode.id and findable_from(it, @blocks) <= now)
+    }
+  }
 
   // Page order settles ties, so nothing else may move, and nothing else may appear.
   claim if succeeds and every other in old @blocks { other.id != block.id } {

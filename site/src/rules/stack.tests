@@ -1,9 +1,9 @@
-import ./helpers { Sketch, day, episode, link, sketched }
+import ./helpers { Few, Sketch, day, episode, link, sketched, with_episodes }
 import ./schedule { Schedule }
 
 fn stack_of(blocks: [Block]) -> Stack {
   var stack = Stack()
-  for block in reverse blocks { stack.put(block) }
+  for block in reverse blocks { stack.put(block, day(1)) }
   stack
 }
 
@@ -11,8 +11,8 @@ fn Stack.ids(self) -> List<Id> { @blocks.map(block => block.id) }
 
 test "a new block goes at the top, and an edited one stays where it is" {
   var stack = stack_of([link(1), link(2)])
-  stack.put(link(3))
-  stack.put(link(2, ends: 4))
+  stack.put(link(3), day(1))
+  stack.put(link(2, ends: 4), day(1))
   expect stack.blocks == [link(3), link(1), link(2, ends: 4)]
 }
 
@@ -34,9 +34,9 @@ test "a move that names a block that another tab has deleted loses nothing" {
 
 test "an episode can't be renumbered, and its number can't go to another" {
   var stack = stack_of([episode(7)])
-  expect stack.put(Block { ..episode(7), number: 8 }) fails NumberClash { number: 7 }
-  expect stack.put(link(7)) fails NumberClash { number: 7 }
-  expect stack.put(Block { ..episode(8), number: 7 }) fails NumberClash { number: 7 }
+  expect stack.put(Block { ..episode(7), number: 8 }, day(1)) fails NumberClash { number: 7 }
+  expect stack.put(link(7), day(1)) fails NumberClash { number: 7 }
+  expect stack.put(Block { ..episode(8), number: 7 }, day(1)) fails NumberClash { number: 7 }
 }
 
 test "a withdrawn episode keeps its number, and can be put back" {
@@ -44,8 +44,8 @@ test "a withdrawn episode keeps its number, and can be put back" {
   stack.remove(7)
   stack.remove(1)
   expect stack.withdrawn.keys() == [7] and stack.next_number() == 1
-  expect stack.put(Block { ..episode(8), number: 7 }) fails NumberClash { number: 7 }
-  stack.put(episode(7))
+  expect stack.put(Block { ..episode(8), number: 7 }, day(1)) fails NumberClash { number: 7 }
+  stack.put(episode(7), day(1))
   expect stack.ids() == [7] and stack.withdrawn.size == 0
 }
 
@@ -133,6 +133,36 @@ test "removing a block never takes another episode off the page" (sketches: List
     for number, ids in shown {
       expect after.shown_on(number) == ids.filter(id => id != removed.id)
     }
+  }
+}
+
+// What saving a block should leave, worked out from what visitors see on each day.
+fn after_saving(before: Stack, saved: Block, today: Int) -> List<Block> {
+  edited = stack_of(before.blocks.map(block => if block.id == saved.id { saved } else { block }))
+  lost = before.shown_on(today).filter(id => id != saved.id and not edited.shown_on(today).has(id))
+  edited.blocks.map(block => {
+    if block.kind != :episode or not lost.has(block.id) { return block }
+    var came_out = today
+    while before.shown_on(came_out - 1).has(block.id) { came_out -= 1 }
+    Block { ..block, starts: day(came_out), replaces: none }
+  })
+}
+
+type SmallPage = List<Sketch> where it.size <= 6
+
+test "a save rewrites just the episodes that it would take away" (
+  sketches: SmallPage,
+  change: Sketch,
+  today: Few,
+) {
+  before = stack_of(with_episodes(sketched(sketches)))
+  for position in 0..sketches.size {
+    var changed: List<Sketch> = copy sketches
+    changed[position] = change
+    saved = with_episodes(sketched(changed))[position]
+    var after = copy before
+    after.put(saved, day(today))
+    expect after.blocks == after_saving(before, saved, today)
   }
 }
 
