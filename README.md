@@ -13,17 +13,14 @@ The brief doesn't settle these. Each says what happens today, and then the alter
 1. **Should an old video's number always lead somewhere?** A withdrawn episode can't be found. Undo
    and opening an older backup also withdraw the newer episodes, and Export doesn't warn of that.
    The page could keep a "no longer available" entry for each.
-2. **Should an episode that's already out stay out?** A current episode that waited for a block is
-   hidden again if that block's end is moved later. That suits a postponed launch, but not a
-   countdown that's used again. Its start could be fixed once it has passed.
-3. **May an episode be archived before its turn?** One that's still waiting at its end is archived
+2. **May an episode be archived before its turn?** One that's still waiting at its end is archived
    then, even if the launch that it waits for is later. Otherwise it might never be found.
-4. **Should opening a backup of the same page ask first?** It drops the links and edits made since,
+3. **Should opening a backup of the same page ask first?** It drops the links and edits made since,
    and only Undo, until the next reload, brings them back.
-5. **May changing one block reveal another?** Removing a block can bring back the countdown that it
+4. **May changing one block reveal another?** Removing a block can bring back the countdown that it
    cut short. A replacement with a start also brings forward any block that waits for the same one.
    The builder could warn of both.
-6. **Is a replacement late if one of the two never gets its turn?** The wait is reported if that's
+5. **Is a replacement late if one of the two never gets its turn?** The wait is reported if that's
    the earlier block, and not if it's the later one. Where such a block is involved, **Extend it**
    may not close the gap. The builder could follow the chain to the next block that does show.
 
@@ -61,6 +58,11 @@ Where the brief is silent, I decided as follows.
   a lower number, or else Nothing. With Starts empty, it goes by the previewed time, or by now if
   that's later. While Number isn't a whole number from 1 to 999,999, every active episode counts.
   Save keeps what Replaces shows, and it follows nothing after that.
+- Saving a block never takes away another episode that visitors can find now, by the real clock.
+  Where it would, that episode gets the moment that it came onto the page as its own start, its
+  Replaces becomes Nothing, and a message names it. One Undo takes back the whole save. No other
+  block is rewritten. An episode can still be postponed in its own form, and Undo, Redo and backups
+  bring back their versions as they were.
 - Removing a block leaves the others' times as they were, and never takes another episode off the
   page. There are two exceptions to the times.
   - A countdown that it cut short runs to its end again, unless another block took over then.
@@ -104,6 +106,10 @@ have a path. No claim covers what a view draws, or which values it passes to a r
 
 - A new block goes at the top, and an edited one stays in its place. A block that's moved lands just
   before the one that's named, or else last. The others keep their order (stack.stet).
+- After a block is saved, every other episode that could be found at that moment still can. Just
+  those that would have gone are rewritten, and only in Starts and Replaces, as the rule above says
+  (stack.stet, staying_out.stet). That Save goes by the real clock, its message, and that it's one
+  step for Undo are only tested.
 - Removing a block keeps the others, with their order, words, numbers and priorities. It keeps their
   times too, apart from the two exceptions, and every other episode can be found at just the times
   that it could before (stack.stet, removal.stet). How far a block runs on under an exception is
@@ -148,7 +154,7 @@ episodes share a number, a number isn't the one on record, or a block ends befor
 - The exported file is opened in Chromium. On 24 drawn pages, its three lists and its search by
   number are compared with a plain model, at each date and a millisecond before. The builder's
   preview of each is compared at one moment. The sample is checked at each of its changes, and
-  there's a page of 1,100 episodes.
+  there are two pages of 1,100 episodes. On one, they all wait for a countdown that's used again.
 - The lineup and the timetable are also compared with a plain model, on generated pages.
 - Example tests cover late replacements among the gaps, the editor's forecast, and escaping.
 - Page tests read back what the builder draws, and try its main uses. They include dates that are

@@ -10,6 +10,7 @@ import ./rules/form { Field, Form, Problem }
 import ./rules/stack { NumberClash }
 import ./rules/succession { with_suggestion }
 import ./store { Outdated }
+import ./wording { episode_names }
 
 pub view Editor(opened: Form) {
   var draft = opened
@@ -29,7 +30,7 @@ pub view Editor(opened: Form) {
   }
 
   fn save() {
-    store.put(@shown.to_block(), @seen) catch e {
+    kept = store.put(@shown.to_block(), @seen) catch e {
       found = match e {
         Problem(it) => it
         NumberClash(it) => Problem { field: :number, message: clash_words(it) }
@@ -42,6 +43,7 @@ pub view Editor(opened: Form) {
     }
 
     editing.close()
+    if not kept.is_empty() { toasts.show(kept_words(kept), duration: 15s) }
   }
 
   fn catch_up(latest: Block?) {
@@ -91,6 +93,15 @@ fn heading(opened: Form, is_new: Bool) -> Text {
 }
 
 fn clash_words(clash: NumberClash) -> Text { "Number {clash.number} is taken for good." }
+
+fn kept_words(episodes: [Block]) -> Text {
+  names = episode_names(episodes).join(", ")
+  if episodes.size == 1 {
+    "{names} is already out, so it stays on the page, with a start of its own."
+  } else {
+    "These episodes are already out, so each stays on the page, with a start of its own: {names}."
+  }
+}
 
 fn outdated_words(latest: Block?) -> Text {
   if latest is none {

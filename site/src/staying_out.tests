@@ -1,5 +1,5 @@
 // An episode that's out stays out when another block is saved. It's 9:00 AM on March 1, 2027.
-import test_tabs { BrowserTab, css }
+import test_tabs { BrowserTab, css, open_tab }
 import ./helpers { add_block, empty_page, evening, open_block, preview_at, timing_of, top_spots }
 
 with test_tabs
@@ -43,6 +43,30 @@ test "postponing the block that brought an episode forward leaves that episode o
   set_date(tab, "Shop", "Starts (optional)", "03-05")
   expect top_spots(tab) == ["Soup", "Launch"] and tab.is_visible(soup_stays)
   expect timing_of(tab, "#12 Soup") == (evening("02-25"), "", "Nothing")
+}
+
+test "every episode that stays is named, and the form's forecast counts them" {
+  tab = launch_page("02-22")
+  add_block(tab, "Episode", "Rice", number: 100, replaces: "Launch")
+  add_block(tab, "Episode", "Pie", number: 9, replaces: "Launch")
+  open_block(tab, "Launch")
+  tab.type("Counts down to", evening("03-08"))
+  expect tab.has_text(css(".outlook"), "Other blocks keep it out of the top spots.")
+  tab.click("Save")
+  expect top_spots(tab) == ["Pie", "Rice", "Soup"]
+  expect tab.is_visible(
+    "These episodes are already out, so each stays on the page, with a start of its own: “#100 Rice”, “#12 Soup”, “#9 Pie”."
+  )
+}
+
+test "an episode that another tab added while this one slept stays too" {
+  (tab, other) = (empty_page(), open_tab("/", browser: "other"))
+  add_block(tab, "Countdown", "Launch", ends: "02-28")
+  other.store(:unsent, "plan", tab.stored(:unsent, "plan"))
+  add_block(other, "Episode", "Soup", number: 12, replaces: "Launch")
+  tab.store(:unsent, "plan", other.stored(:unsent, "plan"), is_heard: false)
+  set_date(tab, "Launch", "Counts down to", "03-08")
+  expect top_spots(tab) == ["Soup", "Launch"] and tab.is_visible(soup_stays)
 }
 
 test "an episode that would be found anyway goes on following its countdown" {

@@ -32,8 +32,9 @@ pub live can_redo = @history.can_redo()
 // Another tab has changed the block to `latest`, or has removed it.
 pub data Outdated { latest: Block? }
 
-// `seen` is the block that this one was edited from, or none if it wasn't on the page.
-pub fn put(block: Block, seen: Block?) {
+// `seen` is the block that this one was edited from, or none if it wasn't on the page. Returns the
+// episodes that were given a start of their own, so that they stay on it.
+pub fn put(block: Block, seen: Block?) -> List<Block> {
   now = Clock.now()
   change(plan => {
     latest = plan.stack.find(block.id)
@@ -104,22 +105,22 @@ fn forget_history() {
 }
 
 // Makes a change to the newest saved plan, as one step for Undo.
-fn change<E>(make_change: pure fn(edit Plan) fails E) fails E {
-  before = save(make_change)
+fn change<R: Owned, E>(make_change: pure fn(edit Plan) -> R fails E) -> R fails E {
+  (before, outcome) = save(make_change)
   finish_typing()
   if before != @plan { @history.record(before) }
+  outcome
 }
 
-// Every change to the page is saved here. Returns the plan as it was.
-fn save<E>(make_change: pure fn(edit Plan) fails E) -> Plan fails E {
-  before = @saved.change(plan => {
-    unchanged = copy plan
-    plan.apply(make_change)
-    unchanged
+// Every change to the page is saved here. Returns the plan as it was, and the change's result.
+fn save<R: Owned, E>(make_change: pure fn(edit Plan) -> R fails E) -> (Plan, R) fails E {
+  done = @saved.change(plan => {
+    before = copy plan
+    (before, plan.apply(make_change))
   })
 
   @spare.set(@plan)
-  before
+  done
 }
 
 pub fn undo_change() {

@@ -10,6 +10,11 @@ pub fn kicker(block: Block) -> Text {
   if block.number is some(number) { "Episode {number}" } else { "" }
 }
 
+// Each episode's number and title, from the highest number down.
+pub fn episode_names(episodes: [Block]) -> List<Text> {
+  episodes.sorted_by(episode => -(episode.number else 0)).map(episode => "“{episode.name()}”")
+}
+
 // What a countdown shows. It rounds up, so it never reads zero while there's still time.
 pub fn time_left(left: Duration) -> Text {
   seconds = left.ms().ceil_div(1000)

@@ -132,12 +132,14 @@ export async function exportPage(builder, folder) {
   return `file://${folder}/index.html`;
 }
 
-// Enters a start in the editor, and returns what Replaces then shows.
-export const setStart = (tab, value) => tab.run(async (value) => {
-  const field = document.querySelector(".editor [type=datetime-local]");
+// Enters a date in the editor, and returns what Replaces then shows.
+export const setDate = (tab, selector, value) => tab.run(async (selector, value) => {
+  const field = document.querySelector(selector);
   field.focus();
   field.value = value;
   field.dispatchEvent(new Event("input", { bubbles: true }));
   await new Promise((resolve) => requestAnimationFrame(() => setTimeout(resolve)));
   return document.querySelector(".editor option:checked").textContent;
-}, value);
+}, selector, value);
+
+export const setStart = (tab, value) => setDate(tab, ".editor [type=datetime-local]", value);

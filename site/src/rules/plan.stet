@@ -37,7 +37,7 @@ pub fn Plan.schedule(self) -> Schedule {
 
 // Makes a change. Each one that the builder has is proved to leave this the same page, with all of
 // its episodes and their numbers.
-pub fn Plan.apply<E>(edit self, make_change: pure fn(edit Plan) fails E) fails E {
+pub fn Plan.apply<R, E>(edit self, make_change: pure fn(edit Plan) -> R fails E) -> R fails E {
   claim @id == old @id
   claim every id, number in old @stack.numbers { @stack.numbers.get(id) == number }
   claim every id: Id {

@@ -3,6 +3,7 @@ import json { Json }
 import ./block { Block, EpisodeNumber, Id }
 import ./removal { handovers_resume, is_retimed, keeps_times, remaining, standing_alone }
 import ./runs { findable_from, has_unique_ids, run_of }
+import ./staying_out { adding_delays_no_episode, is_kept_out, keep_episodes_out, would_vanish }
 
 pub type Stack {
   pub readonly blocks: List<Block> = [],
@@ -75,10 +76,13 @@ fn record(edit numbers: Map<Id, EpisodeNumber>, id: Id, number: EpisodeNumber?) 
   }
 }
 
-// Saves a block in its place, or at the top of the page if it's new.
-pub fn Stack.put(edit self, block: Block, now: Moment) {
+// Saves a block in its place, or at the top of the page if it's new. Returns the other episodes
+// that it gave a start of their own, to keep them on the page.
+pub fn Stack.put(edit self, block: Block, now: Moment) -> ignorable List<Block> {
   claim if fails { identical(self, old self) } else { @blocks.has(block) }
-  claim every other in old @blocks { other.id == block.id or @blocks.has(other) }
+  claim every other in old @blocks {
+    other.id == block.id or @blocks.has(other) or other.kind == :episode and other.starts is none
+  }
 
   // No other episode that visitors can find now is taken away, so its video still leads somewhere.
   claim every episode in old @blocks {
@@ -94,8 +98,24 @@ pub fn Stack.put(edit self, block: Block, now: Moment) {
     @blocks == [block] + old @blocks
   }
 
+  // An edit rewrites just the episodes that it would otherwise take away.
   claim every position, other in old @blocks {
-    if succeeds and other.id == block.id { @blocks == (old @blocks).with_item_at(position, block) }
+    if succeeds and other.id == block.id {
+      edited = (old @blocks).with_item_at(position, block)
+      @blocks.size == edited.size and every i, it in edited {
+        if i != position and would_vanish(it, old @blocks, edited, now) {
+          is_kept_out(@blocks[i], it, old @blocks)
+        } else {
+          @blocks[i] == it
+        }
+      }
+    }
+  }
+
+  claim if succeeds {
+    every it: Block {
+      result.has(it) == (@blocks.has(it) and it != block and not (old @blocks).has(it))
+    }
   }
 
   // A new block is accepted if its number is free, and so is any edit that keeps the number.
@@ -117,10 +137,20 @@ pub fn Stack.put(edit self, block: Block, now: Moment) {
 
   record(edit @numbers, block.id, block.number)
   _ = @withdrawn.swap_remove(block.id)
-  match @blocks.find_where(other => other.id == block.id) {
-    some(position) => @blocks[position] = block
-    none => @blocks.insert(0, block)
+  position = @blocks.find_where(other => other.id == block.id) else {
+    spec before = @blocks
+    @blocks.insert(0, block)
+    prove every it in before { findable_from(it, @blocks) <= findable_from(it, before) } by {
+      adding_delays_no_episode(before, block, @blocks, it)
+    }
+
+    return []
   }
+
+  var edited = copy @blocks
+  edited[position] = block
+  @blocks = keep_episodes_out(@blocks, edited, block.id, now)
+  @blocks.filter(other => not edited.has(other))
 }
 
 // Takes a block off the page. The blocks that it handed over to and from are given the dates that

@@ -136,6 +136,23 @@ test "removing a block never takes another episode off the page" (sketches: List
   }
 }
 
+test "an episode that has come out this very moment stays, and one that's about to doesn't" {
+  var stack = stack_of([link(1, ends: 5), episode(2, replaces: 1)])
+  expect stack.put(link(1, ends: 6), day(5) - 1ms) == []
+  expect stack.put(link(1), day(6)) == [episode(2, starts: 6)]
+}
+
+test "an episode that was archived without a turn stays when its replacement is postponed" {
+  var stack = stack_of([link(1), episode(2, replaces: 1), episode(3, starts: 4, replaces: 2)])
+  expect stack.put(episode(3, starts: 9, replaces: 2), day(5)) == [episode(2, starts: 4)]
+}
+
+test "an episode that's in the archive anyway isn't rewritten" {
+  var stack = stack_of([link(1, ends: 2), episode(2, ends: 4, replaces: 1)])
+  expect stack.put(link(1, ends: 9), day(5)) == []
+  expect stack.blocks == [link(1, ends: 9), episode(2, ends: 4, replaces: 1)]
+}
+
 // What saving a block should leave, worked out from what visitors see on each day.
 fn after_saving(before: Stack, saved: Block, today: Int) -> List<Block> {
   edited = stack_of(before.blocks.map(block => if block.id == saved.id { saved } else { block }))

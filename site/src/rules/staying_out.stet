@@ -1,0 +1,98 @@
+// Keeps an episode on the page when a change to another block would send it back to waiting.
+import ./block { Block, Date, Id }
+import ./removal { is_retimed }
+import ./runs { findable_from, has_unique_ids, run_of }
+
+// Gives a start of its own to each episode that's out now on `before`, and wouldn't be on `edited`.
+// The block that was saved is left as its form had it.
+pub fn keep_episodes_out(before: [Block], edited: [Block], saved: Id, now: Moment) -> List<Block> {
+  proved require has_unique_ids(edited)
+  claim result.size == edited.size
+  claim every i, block in edited {
+    if block.id != saved and would_vanish(block, before, edited, now) {
+      is_kept_out(result[i], block, before)
+    } else {
+      result[i] == block
+    }
+  }
+
+  // Giving one episode a start does nothing to the times of any other block.
+  claim every block in edited { run_of(block, result) == run_of(block, edited) }
+  claim every i, block in edited {
+    if block.kind == :episode and block.id != saved and findable_from(block, before) <= now {
+      findable_from(result[i], result) <= now
+    }
+  }
+
+  after = edited.map(it => if it.id == saved { it } else { keep_out(it, before, edited, now) })
+  prove every block in edited { run_of(block, after).until == run_of(block, edited).until }
+  prove every block in edited { run_of(block, after).from == run_of(block, edited).from } by {
+    if block.starts is none and block.replaces is some(id) {
+      if edited.find_where(other => other.id == id) is some(j) {
+        prove after.find_where(other => other.id == id) == j
+        prove run_of(block, edited).from == run_of(edited[j], edited).until
+        prove run_of(block, after).from == run_of(after[j], after).until
+        prove run_of(after[j], after).until == run_of(edited[j], after).until
+      } else {
+        prove every other in after { other.id != id }
+      }
+    }
+  }
+
+  after
+}
+
+// A new block can cut others short, but it makes none of them wait longer.
+pub proof fn adding_delays_no_episode(
+  before: [Block],
+  added: Block,
+  after: [Block],
+  episode: Block,
+) {
+  require after == [added] + before and every block in before { block.id != added.id }
+
+  claim findable_from(episode, after) <= findable_from(episode, before)
+
+  prove every block in before { after.has(block) }
+  prove run_of(episode, after).until <= run_of(episode, before).until
+
+  if episode.starts is none and episode.replaces is some(id) {
+    if before.find_where(other => other.id == id) is some(j) {
+      prove after.find_where(other => other.id == id) == j + 1
+      prove run_of(episode, before).from == run_of(before[j], before).until
+      prove run_of(episode, after).from == run_of(before[j], after).until
+      prove run_of(before[j], after).until <= run_of(before[j], before).until
+    }
+  }
+}
+
+pub spec fn would_vanish(block: Block, before: [Block], edited: [Block], now: Moment) -> Bool {
+  block.kind == :episode and findable_from(block, before) <= now < findable_from(block, edited)
+}
+
+// It starts when it came onto the page, it replaces nothing, and the rest of it is the same.
+pub spec fn is_kept_out(kept: Block, episode: Block, before: [Block]) -> Bool {
+  kept.starts == findable_from(episode, before)
+    and kept.replaces is none
+    and kept.ends == episode.ends
+    and is_retimed(kept, episode)
+}
+
+fn keep_out(block: Block, before: [Block], edited: [Block], now: Moment) -> Block {
+  claim if would_vanish(block, before, edited, now) {
+    is_kept_out(result, block, before)
+  } else {
+    result == block
+  }
+
+  if block.kind != :episode or block.starts is not none { return block }
+  came_out = end_of_wait(block, before)
+  if now < came_out or end_of_wait(block, edited) <= now { return block }
+  Block { ..block, starts: Date.of(came_out), replaces: none }
+}
+
+// An episode with no start comes out when it gets its turn, or when it's archived without one.
+fn end_of_wait(episode: Block, blocks: [Block]) -> Moment {
+  run = run_of(episode, blocks)
+  min(run.from, run.until)
+}
