@@ -1,5 +1,5 @@
 import test_tabs { BrowserTab, css, open_blank_tab, open_tab }
-import ./helpers { begin_block, top_spots }
+import ./helpers { add_block, begin_block, empty_page, top_spots }
 
 with test_tabs
 
@@ -72,6 +72,67 @@ fn sleep_through(tab: BrowserTab, other: BrowserTab) {
 
 const not_replaced = "Another tab has changed your page, so it wasn’t replaced."
 
+fn question(tab: BrowserTab) -> List<Text> { tab.texts(css("dialog p")) }
+
+const changes_are_lost = "The changes that you’ve made since it was saved will be lost."
+
+test "an older backup of this page asks first, and names the episode that it would withdraw" {
+  tab = empty_page()
+  add_episode(tab, "Soup")
+  backup = backup_of(tab)
+  add_block(tab, "Episode", "Rice")
+  add_block(tab, "Link", "Shop")
+  saved = tab.stored(:unsent, "plan")
+  open_file(tab, backup)
+  expect question(tab) == ["{changes_are_lost} It will withdraw 1 episode: “#2 Rice”."]
+  tab.click("Cancel")
+  expect top_spots(tab) == ["Shop", "Rice", "Soup"] and tab.stored(:unsent, "plan") == saved
+
+  open_file(tab, backup)
+  tab.click("Open the backup")
+  expect top_spots(tab) == ["Soup"]
+  begin_block(tab, "Episode", "Pie")
+  expect tab.value("Number") == "3"
+  tab.click("Cancel")
+
+  open_file(tab, backup)
+  expect question(tab) == [] and tab.is_visible("Opened the backup. It changed nothing.")
+  tab.click("Undo")
+  expect top_spots(tab) == ["Shop", "Rice", "Soup"]
+}
+
+test "the question names the five highest episodes, and none that's already withdrawn" {
+  tab = empty_page()
+  backup = backup_of(tab)
+  for number in [9, 100, 3, 20, 1, 11, 2] { add_block(tab, "Episode", "Pie", number: number) }
+  for label in ["Edit #20 Pie", "Withdraw"] { tab.click(label) }
+  open_file(tab, backup)
+  names = "“#100 Pie”, “#11 Pie”, “#9 Pie”, “#3 Pie”, “#2 Pie”, and 1 more"
+  expect question(tab) == ["{changes_are_lost} It will withdraw 6 episodes: {names}."]
+}
+
+test "a backup of this page is refused if another tab changes the page while it's asking" {
+  (tab, other) = (empty_page(), open_tab("/", browser: "other"))
+  backup = backup_of(tab)
+  add_episode(tab, "Soup")
+  other.store(:unsent, "plan", tab.stored(:unsent, "plan"))
+  open_file(tab, backup)
+  add_block(other, "Link", "Shop")
+  tab.store(:unsent, "plan", other.stored(:unsent, "plan"), is_heard: each(true, false))
+  tab.click("Open the backup")
+  expect tab.is_visible(not_replaced) and top_spots(tab) == ["Shop", "Soup"]
+}
+
+test "a backup asks before it drops what another tab saved while this one slept" {
+  (tab, other) = (empty_page(), open_tab("/", browser: "other"))
+  backup = backup_of(tab)
+  open_file(other, backup)
+  add_episode(other, "Soup")
+  sleep_through(tab, other)
+  open_file(tab, backup)
+  expect question(tab) == ["{changes_are_lost} It will withdraw 1 episode: “#1 Soup”."]
+}
+
 test "an old backup doesn't free numbers that were given out while this tab slept" {
   (tab, other) = (open_tab("/"), open_tab("/", browser: "other"))
   other.click("start your own page")
@@ -140,7 +201,7 @@ test "a backup that gives a number to a different episode is refused" {
   expect phone.is_visible(
     "That backup gives number 44 to a different episode, so it wasn’t opened."
   )
-  expect phone.is_visible("Edit #44 Jam")
+  expect phone.is_visible("Edit #44 Jam") and question(phone) == []
 }
 
 test "a file that isn't a backup changes nothing" {
