@@ -24,6 +24,9 @@ claim before store.switch_to(_, seen) {
   dialog.confirm returned true or store.has_work(seen) returned false
 }
 
+// Going back to a backup of this page drops the changes since, so that always needs a yes.
+claim before store.restore(_) { dialog.confirm returned true }
+
 type Command = undo | redo
 
 const commands = [

@@ -72,3 +72,26 @@ pub fn timing_of(tab: BrowserTab, name: Str) -> (Text, Text, Text) {
   tab.click("Cancel")
   timing
 }
+
+// One change of each kind to the sample.
+pub type Edit = priority | delete | reorder | add | name | emoji | colors | spots
+
+pub fn make_edit(tab: BrowserTab, kind: Edit) {
+  if kind is :name | :emoji | :colors | :spots { open_part(tab, "Profile") }
+  match kind {
+    :priority => for label in ["Edit Supper club pop-up", "Low", "Save"] { tab.click(label) }
+    :delete => for label in ["Edit Recipes by email", "Delete"] { tab.click(label) }
+    :reorder => for key in ["space", "up", "space"] { tab.press_in("Move Recipes by email", key) }
+    :add => {
+      begin_block(tab, "Episode", "Toast")
+      tab.click("Save")
+    }
+    :name => tab.type("Name", "Sam")
+    :emoji => {
+      tab.type("Emoji", "🍲")
+      tab.press("enter")
+    }
+    :colors => tab.click("Midnight")
+    :spots => tab.click("1 top spot")
+  }
+}

@@ -1,5 +1,5 @@
 import test_tabs { BrowserTab, css, open_blank_tab, open_tab }
-import ./helpers { add_block, begin_block, empty_page, top_spots }
+import ./helpers { Edit, add_block, begin_block, empty_page, make_edit, top_spots }
 
 with test_tabs
 
@@ -99,6 +99,20 @@ test "an older backup of this page asks first, and names the episode that it wou
   expect question(tab) == [] and tab.is_visible("Opened the backup. It changed nothing.")
   tab.click("Undo")
   expect top_spots(tab) == ["Shop", "Rice", "Soup"]
+}
+
+test "whatever has changed since a backup, it's kept until there's a yes" {
+  set_time_limit(120s)
+  tab = open_tab("/")
+  backup = backup_of(tab)
+  make_edit(tab, each(Edit.priority, :delete, :reorder, :add, :name, :emoji, :colors, :spots))
+  edited = backup_of(tab)
+  open_file(tab, backup)
+  expect tab.stored(:unsent, "plan") == edited
+  expect tab.has_text(css("dialog"), changes_are_lost)
+  tab.click("Open the backup")
+  (was, now) = (json.decode<Plan>(backup), json.decode<Plan>(backup_of(tab)))
+  expect (now.profile, now.spots, now.stack.blocks) == (was.profile, was.spots, was.stack.blocks)
 }
 
 test "the question names the five highest episodes, and none that's already withdrawn" {

@@ -1,6 +1,6 @@
 import json
-import test_tabs { BrowserTab, css, open_blank_tab, open_tab }
-import ./helpers { begin_block, open_part, top_spots }
+import test_tabs { css, open_blank_tab, open_tab }
+import ./helpers { Edit, begin_block, make_edit, top_spots }
 
 with test_tabs
 
@@ -49,28 +49,6 @@ test "Undo can't erase a change that this tab slept through" {
   tab.store(:unsent, "plan", text.replace(`"One"`, `"Two"`), is_heard: false)
   tab.click("Undo")
   expect tab.is_visible("Edit Two") and tab.is_disabled("Redo")
-}
-
-type Edit = priority | delete | reorder | add | name | emoji | colors | spots
-
-fn make_edit(tab: BrowserTab, kind: Edit) {
-  if kind is :name | :emoji | :colors | :spots { open_part(tab, "Profile") }
-  match kind {
-    :priority => for label in ["Edit Supper club pop-up", "Low", "Save"] { tab.click(label) }
-    :delete => for label in ["Edit Recipes by email", "Delete"] { tab.click(label) }
-    :reorder => for key in ["space", "up", "space"] { tab.press_in("Move Recipes by email", key) }
-    :add => {
-      begin_block(tab, "Episode", "Toast")
-      tab.click("Save")
-    }
-    :name => tab.type("Name", "Sam")
-    :emoji => {
-      tab.type("Emoji", "🍲")
-      tab.press("enter")
-    }
-    :colors => tab.click("Midnight")
-    :spots => tab.click("1 top spot")
-  }
 }
 
 test "every edit has the same result whether or not the tab heard of another's work" {
