@@ -15,12 +15,10 @@ The brief doesn't settle these. Each says what happens today, and then the alter
    The page could keep a "no longer available" entry for each.
 2. **May an episode be archived before its turn?** One that's still waiting at its end is archived
    then, even if the launch that it waits for is later. Otherwise it might never be found.
-3. **Should opening a backup of the same page ask first?** It drops the links and edits made since,
-   and only Undo, until the next reload, brings them back.
-4. **May changing one block reveal another?** Removing a block can bring back the countdown that it
+3. **May changing one block reveal another?** Removing a block can bring back the countdown that it
    cut short. A replacement with a start also brings forward any block that waits for the same one.
    The builder could warn of both.
-5. **Is a replacement late if one of the two never gets its turn?** The wait is reported if that's
+4. **Is a replacement late if one of the two never gets its turn?** The wait is reported if that's
    the earlier block, and not if it's the later one. Where such a block is involved, **Extend it**
    may not close the gap. The builder could follow the chain to the next block that does show.
 
@@ -73,6 +71,9 @@ Where the brief is silent, I decided as follows.
   that record. It asks first if there's any work to lose, and is refused if another tab has changed
   the page meanwhile. Each copy of the sample is a different page, except that those saved by the
   earliest builds all count as one.
+- A backup of this page asks first if it would change anything. It says that the changes since will
+  be lost, and names the episodes that it would withdraw. It's refused if another tab changes the
+  page meanwhile, and one with a clash of numbers is refused without a question. Undo takes it back.
 - If another tab changes a block while its form is open, Save brings those changes into the form,
   and has to be pressed again. Where both changed a field, the form keeps its own.
 - Dates are typed in your time zone, and take effect at the same instant for every visitor.
@@ -127,6 +128,10 @@ have a path. No claim covers what a view draws, or which values it passes to a r
   in a dialog, unless `has_work` found nothing to lose (site/src/app.stet). It finds nothing
   only if the blocks and numbers are the sample's, or there are none. The rest of those three short
   functions is only tested, and so is telling a backup of this page from a backup of another.
+- `store.restore`, which goes back to a backup of this page, is only called after a yes in a dialog
+  (site/src/app.stet). The episodes that are gathered for that question are just those on the page
+  that the backup's page lacks (stack.stet). Its wording, noticing that a backup changes nothing,
+  and the refusal after another tab's change are only tested.
 - The block that a form makes has the form's start, end, number, priority and Replaces. A form is
   refused just when its title is blank, its address is refused or a link has none, an episode has no
   number, a countdown has no end, or its end isn't after its start. Opening a block gives a form

@@ -25,7 +25,7 @@ claim before store.switch_to(_, seen) {
 }
 
 // Going back to a backup of this page drops the changes since, so that always needs a yes.
-claim before store.restore(_) { dialog.confirm returned true }
+claim before store.restore(_, _) { dialog.confirm returned true }
 
 type Command = undo | redo
 

@@ -6,9 +6,13 @@ import widgets/dialog
 import widgets/menus
 import widgets/toasts
 import ./playhead
+import ./rules/block { Block }
 import ./rules/plan { Plan }
 import ./sample { new_sample_id }
 import ./store
+import ./wording { short_list }
+
+const changed_elsewhere = "Another tab has changed your page, so it wasn’t replaced."
 
 var chosen_files: List<File> = []
 
@@ -66,7 +70,14 @@ fn open_backup(file: File) {
   backup = json.try_decode<Plan>(text else "")
     else return toasts.show("That file isn’t a Marquee backup, or it’s damaged.", kind: :error)
 
-  is_restored = store.restore(backup) catch clash {
+  store.catch_up()
+  if backup.id == store.plan.id { await go_back_to(backup) } else { await switch_to(backup) }
+}
+
+fn go_back_to(backup: Plan) {
+  seen = copy store.plan
+  var restored = copy seen
+  restored.change_to(backup) catch clash {
     return toasts.show(
       "That backup gives number {clash.number} to a different episode, so it wasn’t opened.",
       kind: :error,
@@ -74,8 +85,25 @@ fn open_backup(file: File) {
     )
   }
 
-  if not is_restored { return await switch_to(backup) }
+  if restored == seen { return toasts.show("Opened the backup. It changed nothing.") }
+  if not await confirm_going_back(seen.stack.episodes_missing_from(backup.stack)) { return }
+  if not store.restore(backup, seen) { return toasts.show(changed_elsewhere, kind: :error) }
   toasts.show("Opened the backup. Undo takes you back.", kind: :success)
+}
+
+fn confirm_going_back(withdrawn: [Block]) -> Bool {
+  var detail = "The changes that you’ve made since it was saved will be lost."
+  if not withdrawn.is_empty() {
+    count = withdrawn.size.with_noun("episode", "episodes")
+    detail += " It will withdraw {count}: {short_list(withdrawn)}."
+  }
+
+  await dialog.confirm(
+    "Go back to this backup?",
+    detail: detail,
+    accept: "Open the backup",
+    is_destructive: true,
+  )
 }
 
 pub action start_new_page() {
@@ -94,10 +122,7 @@ fn switch_to(other: Plan) {
   menus.close_popover()
   seen = copy store.plan
   if store.has_work(seen) and not await confirm_replacing() { return }
-  if not store.switch_to(other, seen) {
-    return toasts.show("Another tab has changed your page, so it wasn’t replaced.", kind: :error)
-  }
-
+  if not store.switch_to(other, seen) { return toasts.show(changed_elsewhere, kind: :error) }
   playhead.go_to_now()
 }
 

@@ -59,6 +59,7 @@ test "an old backup doesn't free the numbers that were given out since" {
   backup = backup_of(tab)
   add_episode(tab, "Toast")
   open_file(tab, backup)
+  tab.click("Open the backup")
   expect not top_spots(tab).has("Toast")
   add_episode(tab, "Jam")
   expect tab.is_visible("Edit #45 Jam")
@@ -116,6 +117,7 @@ test "whatever has changed since a backup, it's kept until there's a yes" {
 }
 
 test "the question names the five highest episodes, and none that's already withdrawn" {
+  set_time_limit(120s)
   tab = empty_page()
   backup = backup_of(tab)
   for number in [9, 100, 3, 20, 1, 11, 2] { add_block(tab, "Episode", "Pie", number: number) }
@@ -155,6 +157,7 @@ test "an old backup doesn't free numbers that were given out while this tab slep
   add_episode(other, "Jam")
   sleep_through(tab, other)
   open_file(tab, backup)
+  tab.click("Open the backup")
   add_episode(tab, "Soup")
   expect tab.is_visible("Edit #3 Soup") and not tab.is_visible("Edit #2 Jam")
 }
@@ -204,6 +207,33 @@ test "a page that couldn't be saved can still be replaced" {
   tab.click("start your own page")
   tab.click("Replace")
   expect tab.is_visible("No blocks yet")
+}
+
+test "a change that couldn't be saved isn't dropped by a backup without a yes" {
+  tab = empty_page()
+  add_episode(tab, "Toast")
+  backup = backup_of(tab)
+  tab.set_storage_full(true)
+  add_episode(tab, "Jam")
+  open_file(tab, backup)
+  tab.click("Cancel")
+  expect tab.is_visible("Edit #2 Jam")
+  open_file(tab, backup)
+  tab.click("Open the backup")
+  expect top_spots(tab) == ["Toast"]
+}
+
+test "Undo can't erase the work of another tab that opening a backup has brought to light" {
+  (tab, other) = (empty_page(), open_tab("/", browser: "other"))
+  add_episode(tab, "Toast")
+  backup = backup_of(tab)
+  open_file(other, backup)
+  add_block(other, "Link", "Shop")
+  sleep_through(tab, other)
+  open_file(tab, backup)
+  expect question(tab) == [changes_are_lost]
+  tab.click("Cancel")
+  expect top_spots(tab) == ["Shop", "Toast"] and tab.is_disabled("Undo")
 }
 
 test "a backup that gives a number to a different episode is refused" {

@@ -15,6 +15,17 @@ pub fn episode_names(episodes: [Block]) -> List<Text> {
   episodes.sorted_by(episode => -(episode.number else 0)).map(episode => "“{episode.name()}”")
 }
 
+// Names the five highest episodes, and counts the rest.
+pub fn short_list(episodes: [Block]) -> Text {
+  var names = episode_names(episodes)
+  names.truncate(5)
+  if names.size < episodes.size {
+    names.push("and {(episodes.size - names.size).with_commas()} more")
+  }
+
+  names.join(", ")
+}
+
 // What a countdown shows. It rounds up, so it never reads zero while there's still time.
 pub fn time_left(left: Duration) -> Text {
   seconds = left.ms().ceil_div(1000)

@@ -236,6 +236,18 @@ proof fn all_but_ignores(blocks: [Block], position: Size) {
   claim all_but(blocks, blocks[position].id) == blocks.without(position)
 }
 
+// The episodes on the page that changing to another version would withdraw.
+pub fn Stack.episodes_missing_from(self, version: Stack) -> List<Block> {
+  claim every block: Block {
+    result.has(block)
+      == (@blocks.has(block)
+        and block.kind == :episode
+        and every other in version.blocks { other.id != block.id })
+  }
+
+  @blocks.filter(block => block.kind == :episode and version.find(block.id) is none)
+}
+
 // Takes the blocks of another version of this page, as Undo and opening a backup do. The numbers of
 // both stay on record, so going back never frees one.
 pub fn Stack.change_to(edit self, version: Stack) {
