@@ -1,5 +1,5 @@
-import test_tabs { css, open_tab }
-import ./helpers { begin_block }
+import test_tabs { BrowserTab, css, open_tab }
+import ./helpers { add_block, backup_of, begin_block, empty_page, open_file, open_part }
 
 with test_tabs
 
@@ -26,4 +26,49 @@ test "a block that can never show is pointed out, in its row and before exportin
   expect tab.texts(css(".standing"))[0] == "Never gets its turn"
   tab.click("Export")
   expect tab.is_visible("“Stuck” never gets its turn.")
+}
+
+fn withdrawal_warnings(tab: BrowserTab) -> List<Text> {
+  tab.click("Export")
+  warnings = tab.texts(css("dialog .alert")).filter(text => text.contains("withdrawn"))
+  tab.click("Download index.html")
+  warnings
+}
+
+fn put_back(tab: BrowserTab, name: Str) {
+  open_part(tab, "Episodes")
+  for label in ["Put back {name}", "Save"] { tab.click(label) }
+  open_part(tab, "Blocks")
+}
+
+test "Export warns of an episode that a backup withdrew, until it's put back" {
+  tab = empty_page()
+  add_block(tab, "Episode", "Soup")
+  backup = backup_of(tab)
+  add_block(tab, "Episode", "Rice")
+  add_block(tab, "Link", "Shop")
+  open_file(tab, backup)
+  tab.click("Open the backup")
+  expect withdrawal_warnings(tab)
+    == ["1 episode is withdrawn, so visitors can’t find it: “#2 Rice”."]
+  expect tab.downloads().last()?.name == "index.html"
+  put_back(tab, "#2 Rice")
+  expect withdrawal_warnings(tab) == []
+}
+
+test "Export names the five highest withdrawn episodes, and counts the rest" {
+  set_time_limit(120s)
+  tab = empty_page()
+  var warnings = List<List<Text>>()
+  for number in [4, 7, 1, 6, 3, 2, 5] {
+    add_block(tab, "Episode", "Pie", number: number)
+    for label in ["Edit #{number} Pie", "Withdraw"] { tab.click(label) }
+    if number is 3 | 5 { warnings.push(withdrawal_warnings(tab)) }
+  }
+
+  cannot_find = "episodes are withdrawn, so visitors can’t find them"
+  expect warnings == [
+    ["5 {cannot_find}: “#7 Pie”, “#6 Pie”, “#4 Pie”, “#3 Pie”, “#1 Pie”."],
+    ["7 {cannot_find}: “#7 Pie”, “#6 Pie”, “#5 Pie”, “#4 Pie”, “#3 Pie”, and 2 more."],
+  ]
 }

@@ -95,3 +95,15 @@ pub fn make_edit(tab: BrowserTab, kind: Edit) {
     :spots => tab.click("1 top spot")
   }
 }
+
+pub fn backup_of(tab: BrowserTab) -> Text {
+  tab.click("Backups and more")
+  tab.click("Save a backup")
+  (tab.downloads().last() else panic("nothing was downloaded")).text()
+}
+
+pub fn open_file(tab: BrowserTab, text: Str) {
+  tab.add_file("backup.json", "application/json", text)
+  tab.click("Backups and more")
+  tab.type("Open a backup", "backup.json")
+}

@@ -1,23 +1,11 @@
 import test_tabs { BrowserTab, css, open_blank_tab, open_tab }
-import ./helpers { Edit, add_block, begin_block, empty_page, make_edit, top_spots }
+import ./helpers { Edit, add_block, backup_of, begin_block, empty_page, make_edit, open_file, top_spots }
 
 with test_tabs
 
 fn add_episode(tab: BrowserTab, title: Str) {
   begin_block(tab, "Episode", title)
   tab.click("Save")
-}
-
-fn backup_of(tab: BrowserTab) -> Text {
-  tab.click("Backups and more")
-  tab.click("Save a backup")
-  (tab.downloads().last() else panic("nothing was downloaded")).text()
-}
-
-fn open_file(tab: BrowserTab, text: Str) {
-  tab.add_file("backup.json", "application/json", text)
-  tab.click("Backups and more")
-  tab.type("Open a backup", "backup.json")
 }
 
 test "a new page is empty, and its first episode may carry on from any number" {
