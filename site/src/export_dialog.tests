@@ -1,3 +1,4 @@
+import random
 import test_tabs { BrowserTab, css, open_tab }
 import ./helpers { add_block, backup_of, begin_block, empty_page, open_file, open_part }
 
@@ -71,4 +72,44 @@ test "Export names the five highest withdrawn episodes, and counts the rest" {
     ["5 {cannot_find}: “#7 Pie”, “#6 Pie”, “#4 Pie”, “#3 Pie”, “#1 Pie”."],
     ["7 {cannot_find}: “#7 Pie”, “#6 Pie”, “#5 Pie”, “#4 Pie”, “#3 Pie”, and 2 more."],
   ]
+}
+
+test "however an episode leaves the page, it's either in the export or in the warning" {
+  set_time_limit(120s)
+  var dice = random.new(each(1..=3))
+  tab = empty_page()
+  var backup = backup_of(tab), titles = List<Text>()
+  for step in 0..10 {
+    // There are never more than five episodes, so the warning names every one that it counts.
+    if step % 2 == 0 {
+      titles.push("Dish {titles.size + 1}")
+      add_block(tab, "Episode", titles[titles.size - 1], number: titles.size)
+    }
+
+    number = dice.below(titles.size) + 1
+    name = "#{number} Dish {number}"
+    match dice.below(6) {
+      0 => if tab.is_enabled("Undo") { tab.click("Undo") }
+      1 => if tab.is_enabled("Redo") { tab.click("Redo") }
+      2 => backup = backup_of(tab)
+      3 => {
+        open_file(tab, backup)
+        if tab.is_visible("Open the backup") { tab.click("Open the backup") }
+      }
+      else => if tab.is_visible("Edit {name}") {
+        for label in ["Edit {name}", "Withdraw"] { tab.click(label) }
+      } else {
+        put_back(tab, name)
+      }
+    }
+
+    warnings = withdrawal_warnings(tab)
+    page = (tab.downloads().last() else panic("nothing was downloaded")).text()
+    missing = titles.filter(title => not page.contains(title))
+    expect warnings.size == min(missing.size, 1)
+    for warning in warnings {
+      expect warning.starts_with("{missing.size} ")
+      expect titles.filter(title => warning.contains(title)) == missing
+    }
+  }
 }
