@@ -10,8 +10,7 @@ It's written in Stet, whose pages are experimental. It has only been tried in Ch
 
 The brief doesn't settle these. Each says what happens today, and then the alternative.
 
-1. **Should an old video's number always lead somewhere?** A withdrawn episode can't be found. Undo
-   and opening an older backup also withdraw the newer episodes, and Export doesn't warn of that.
+1. **Should an old video's number always lead somewhere?** A withdrawn episode can't be found.
    The page could keep a "no longer available" entry for each.
 2. **May an episode be archived before its turn?** One that's still waiting at its end is archived
    then, even if the launch that it waits for is later. Otherwise it might never be found.
@@ -74,6 +73,8 @@ Where the brief is silent, I decided as follows.
 - A backup of this page asks first if it would change anything. It says that the changes since will
   be lost, and names the episodes that it would withdraw. It's refused if another tab changes the
   page meanwhile, and one with a clash of numbers is refused without a question. Undo takes it back.
+- Export warns of how many episodes are withdrawn, but still downloads. That warning and a backup's
+  question name the five with the highest numbers, and say how many more there are.
 - If another tab changes a block while its form is open, Save brings those changes into the form,
   and has to be pressed again. Where both changed a field, the form keeps its own.
 - Dates are typed in your time zone, and take effect at the same instant for every visitor.
@@ -161,6 +162,7 @@ episodes share a number, a number isn't the one on record, or a block ends befor
   preview of each is compared at one moment. The sample is checked at each of its changes, and
   there are two pages of 1,100 episodes. On one, they all wait for a countdown that's used again.
 - The lineup and the timetable are also compared with a plain model, on generated pages.
+- Export's warning of withdrawn episodes is compared with the exported file, after drawn steps.
 - Example tests cover late replacements among the gaps, the editor's forecast, and escaping.
 - Page tests read back what the builder draws, and try its main uses. They include dates that are
   typed across a change of the clocks, two tabs at once, and a tab that has missed another's work.

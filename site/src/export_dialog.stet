@@ -6,7 +6,7 @@ import ./coverage
 import ./playhead
 import ./standalone { standalone_page }
 import ./store
-import ./wording { when }
+import ./wording { short_list, when }
 
 pub view ExportDialog(on.close) {
   fn download() {
@@ -45,6 +45,13 @@ pub view ExportDialog(on.close) {
 
 fn worries() -> List<Text> {
   var found = List<Text>()
+  withdrawn = store.plan.stack.withdrawn.values()
+  if not withdrawn.is_empty() {
+    count = withdrawn.size.with_noun("episode is", "episodes are")
+    them = if withdrawn.size == 1 { "it" } else { "them" }
+    found.push("{count} withdrawn, so visitors can’t find {them}: {short_list(withdrawn)}.")
+  }
+
   if coverage.ahead.first() is some(gap) {
     found.push("There’s a gap in coverage from {when(gap.span.from, playhead.today)}.")
   }

@@ -1,5 +1,5 @@
 import random
-import test_tabs { BrowserTab, css, open_tab }
+import test_tabs { BrowserTab, css, open_tab, wait }
 import ./helpers { add_block, backup_of, begin_block, empty_page, open_file, open_part }
 
 with test_tabs
@@ -103,6 +103,8 @@ test "however an episode leaves the page, it's either in the export or in the wa
       }
     }
 
+    // Chromium drops the eleventh download in one second.
+    wait(1s)
     warnings = withdrawal_warnings(tab)
     page = (tab.downloads().last() else panic("nothing was downloaded")).text()
     missing = titles.filter(title => not page.contains(title))
