@@ -1,5 +1,5 @@
-import test_tabs { css, in_row, open_tab }
-import ./helpers { bars, open_part, shown_time, top_spots }
+import test_tabs { BrowserTab, css, in_row, open_tab }
+import ./helpers { add_block, bars, empty_page, evening, open_part, shown_time, top_spots }
 
 with test_tabs
 
@@ -58,4 +58,25 @@ test "a block that fills a gap ends when the gap does" {
   tab.click(css(".gaps li:first-child button", text: "Add an episode"))
   expect tab.value("Starts (optional)") == "2027-03-12T18:00"
   expect tab.value("Ends (optional)") == "2027-03-15T18:00"
+}
+
+fn late_replacements(tab: BrowserTab) -> List<Text> {
+  open_part(tab, "Gaps")
+  late = tab.texts(css(".gaps li > div")).filter(text => text.contains("leaves before"))
+  open_part(tab, "Blocks")
+  late
+}
+
+test "a block that never gets its turn isn't said to leave" {
+  tab = empty_page()
+  add_block(tab, "Countdown", "Launch", ends: "03-20")
+  add_block(tab, "Link", "Early", ends: "03-10", replaces: "Launch")
+  add_block(tab, "Link", "Shop", starts: "03-15", replaces: "Early")
+  expect late_replacements(tab) == []
+  tab.click("Edit Early")
+  tab.type("Starts (optional)", evening("03-05"))
+  tab.click("Save")
+  expect late_replacements(tab) == [
+    "“Early” leaves before “Shop” starts For 5d, from Wed, Mar 10, 6:00 PM until Mon, Mar 15, 6:00 PM",
+  ]
 }
