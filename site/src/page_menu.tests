@@ -1,5 +1,7 @@
 import test_tabs { BrowserTab, css, open_blank_tab, open_tab }
-import ./helpers { Edit, add_block, backup_of, begin_block, empty_page, make_edit, open_file, top_spots }
+import ./helpers {
+  Edit, add_block, backup_of, begin_block, empty_page, make_edit, open_file, top_spots,
+}
 
 with test_tabs
 

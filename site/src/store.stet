@@ -50,14 +50,17 @@ pub fn move(id: Id, before: Id?) { change(plan => plan.stack.move(id, before)) }
 // Takes in what other tabs have saved, in case this one was asleep.
 pub fn catch_up() { @saved.read_again() }
 
-// Goes back to a backup of `seen`, which is the page as the maker agreed to change it. Returns false
-// if another tab has saved something else since.
+// Goes back to a backup of `seen`, which is the page as the maker agreed to change it. Returns
+// false if another tab has saved something else since.
 pub fn restore(backup: Plan, seen: Plan) -> Bool {
   require backup.id == seen.id
 
   change(plan => {
     if plan != seen { return false }
-    plan.change_to(backup) catch _ { panic("a backup that clashes is refused before it's offered") }
+    plan.change_to(backup) catch _ {
+      panic("a backup that clashes is refused before it's offered")
+    }
+
     true
   })
 }
