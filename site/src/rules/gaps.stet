@@ -1,4 +1,5 @@
 // Finds the times when followers would arrive and find something missing.
+import ./schedule { Schedule }
 import ./span { Span }
 import ./timeline { Timeline }
 
@@ -23,6 +24,10 @@ pub fn find_gaps(timeline: Timeline) -> List<Gap> {
   claim every at: Moment {
     reports_no_episode(result, at) == has_no_episode(timeline, at)
   }
+
+  // A late replacement is reported only between two blocks that both get a turn, at moments when
+  // one has left and the other hasn't come.
+  claim every gap in result { is_truly_late(gap, timeline.schedule) }
 
   gaps = open_spots(timeline) + no_episode(timeline) + late_handovers(timeline)
   gaps.sorted_by(gap => gap.span.from)
@@ -55,6 +60,24 @@ spec fn has_no_episode(timeline: Timeline, at: Moment) -> Bool {
     and every position, block in blocks {
       block.kind != :episode or not timeline.schedule.runs[position].has(at)
     }
+}
+
+spec fn is_truly_late(gap: Gap, schedule: Schedule) -> Bool {
+  if gap.shortage is :late_handover(replaced, replacement) {
+    hands_over(schedule, replaced, replacement)
+      and schedule.runs[replaced].until <= gap.span.from
+      and gap.span.until <= schedule.runs[replacement].from
+  } else {
+    true
+  }
+}
+
+spec fn hands_over(schedule: Schedule, replaced: Size, replacement: Size) -> Bool {
+  replaced < schedule.blocks.size
+    and replacement < schedule.blocks.size
+    and schedule.blocks[replacement].replaces == schedule.blocks[replaced].id
+    and not schedule.runs[replaced].is_empty()
+    and not schedule.runs[replacement].is_empty()
 }
 
 fn open_spots(timeline: Timeline) -> List<Gap> {
@@ -90,7 +113,9 @@ fn no_episode(timeline: Timeline) -> List<Gap> {
 
 // The waits between a block's leaving and its replacement's start.
 fn late_handovers(timeline: Timeline) -> List<Gap> {
-  claim every gap in result { gap.shortage is :late_handover(_, _) }
+  claim every gap in result {
+    gap.shortage is :late_handover(_, _) and is_truly_late(gap, timeline.schedule)
+  }
 
   schedule = timeline.schedule
   var gaps = List<Gap>()

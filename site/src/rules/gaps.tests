@@ -1,6 +1,6 @@
 import ./block { Block }
-import ./helpers { days, episode, link }
-import ./schedule { Schedule, Spots }
+import ./helpers { SmallPage, day, days, episode, link, sketched }
+import ./schedule { Spots }
 
 fn gaps_in_march(blocks: [Block], spots: Spots) -> List<(Span, Shortage)> {
   find_gaps(Timeline(Schedule(blocks, spots), days(1, 32))).map(gap => (gap.span, gap.shortage))
@@ -31,6 +31,26 @@ test "the wait for a replacement lasts until the first one starts" {
     link(3, starts: 6, replaces: 1),
   ]
   expect gaps_in_march(blocks, 1) == [(days(4, 6), :late_handover(1, 3))]
+}
+
+test "a block is waited on just when it has shown and left, and its replacements are yet to show" (
+  sketches: SmallPage,
+) {
+  blocks = sketched(sketches)
+  schedule = Schedule(blocks, 1)
+  shown = List.filled_by(14, number => schedule.active(day(number)))
+  gaps = gaps_in_march(blocks, 1)
+  for position, block in blocks {
+    for today in 1..14 {
+      has_left = shown[..today].any(it => it.has(position)) and not shown[today].has(position)
+      first_replaced = shown.find_where(active => active.any(it => blocks[it].replaces == block.id))
+      is_reported = gaps.any(((span, shortage)) => {
+        span.has(day(today)) and shortage is :late_handover(replaced, _) and replaced == position
+      })
+
+      expect is_reported == (has_left and first_replaced is some(first) and today < first)
+    }
+  }
 }
 
 test "a gap that's over isn't reported" {

@@ -41,6 +41,7 @@ pub fn episode(number: Int, starts: Int? = none, ends: Int? = none, replaces: Id
 // common.
 pub data Sketch { starts: Few?, length: Few?, priority: Priority, replaces: Few? }
 pub type Few = Int where 1 <= it <= 6
+pub type SmallPage = List<Sketch> where it.size <= 6
 
 // Makes links whose ids count from 1.
 pub fn sketched(sketches: [Sketch]) -> List<Block> {

@@ -1,4 +1,4 @@
-import ./helpers { Few, Sketch, day, episode, link, sketched, with_episodes }
+import ./helpers { Few, Sketch, SmallPage, day, episode, link, sketched, with_episodes }
 import ./schedule { Schedule }
 
 fn stack_of(blocks: [Block]) -> Stack {
@@ -164,8 +164,6 @@ fn after_saving(before: Stack, saved: Block, today: Int) -> List<Block> {
     Block { ..block, starts: day(came_out), replaces: none }
   })
 }
-
-type SmallPage = List<Sketch> where it.size <= 6
 
 test "a save rewrites just the episodes that it would take away" (
   sketches: SmallPage,
