@@ -17,9 +17,6 @@ The brief doesn't settle these. Each says what happens today, and then the alter
 3. **May changing one block reveal another?** Removing a block can bring back the countdown that it
    cut short. A replacement with a start also brings forward any block that waits for the same one.
    The builder could warn of both.
-4. **Is a replacement late if one of the two never gets its turn?** The wait is reported if that's
-   the earlier block, and not if it's the later one. Where such a block is involved, **Extend it**
-   may not close the gap. The builder could follow the chain to the next block that does show.
 
 ## Using it
 
@@ -77,6 +74,10 @@ Where the brief is silent, I decided as follows.
   question name the five with the highest numbers, and say how many more there are.
 - If another tab changes a block while its form is open, Save brings those changes into the form,
   and has to be pressed again. Where both changed a field, the form keeps its own.
+- A replacement is reported as late only if both blocks get a turn. Chains aren't followed any
+  further, so if B replaces A and never shows, and C replaces B, a wait between A and C isn't
+  reported as one. Where a block that never shows cuts another short, **Extend it** may not close
+  the gap.
 - Dates are typed in your time zone, and take effect at the same instant for every visitor.
 - The export holds blocks that haven't started. They're hidden but not secret, and a visitor whose
   clock is wrong sees the page for the wrong time.
@@ -149,6 +150,8 @@ have a path. No claim covers what a view draws, or which values it passes to a r
 
 - Open top spots are reported at just the moments when there are some, with the right count. On a
   page that has episodes, so are the moments when none is current (gaps.stet).
+- A late replacement is reported only between two blocks that both get a turn, after one has left
+  and before the other starts (gaps.stet). That every such wait is reported is only tested.
 
 **Checked as it runs**
 
@@ -161,9 +164,10 @@ episodes share a number, a number isn't the one on record, or a block ends befor
   number are compared with a plain model, at each date and a millisecond before. The builder's
   preview of each is compared at one moment. The sample is checked at each of its changes, and
   there are two pages of 1,100 episodes. On one, they all wait for a countdown that's used again.
-- The lineup and the timetable are also compared with a plain model, on generated pages.
+- The lineup, the timetable, late replacements and what a save rewrites are also compared with plain
+  models, on generated pages.
 - Export's warning of withdrawn episodes is compared with the exported file, after drawn steps.
-- Example tests cover late replacements among the gaps, the editor's forecast, and escaping.
+- Example tests cover the editor's forecast, and escaping.
 - Page tests read back what the builder draws, and try its main uses. They include dates that are
   typed across a change of the clocks, two tabs at once, and a tab that has missed another's work.
   A browser has no lock on its storage, so if two tabs save within milliseconds, one change may be

@@ -111,7 +111,7 @@ fn no_episode(timeline: Timeline) -> List<Gap> {
   spans.map(span => Gap { span, shortage: :no_episode })
 }
 
-// The waits between a block's leaving and its replacement's start.
+// The waits between a block's leaving and its replacement's start, where both get a turn.
 fn late_handovers(timeline: Timeline) -> List<Gap> {
   claim every gap in result {
     gap.shortage is :late_handover(_, _) and is_truly_late(gap, timeline.schedule)
@@ -120,6 +120,7 @@ fn late_handovers(timeline: Timeline) -> List<Gap> {
   schedule = timeline.schedule
   var gaps = List<Gap>()
   for replaced, block in schedule.blocks {
+    if schedule.runs[replaced].is_empty() { continue }
     replacements = schedule.positions().filter(
       other => schedule.blocks[other].replaces == block.id and not schedule.runs[other].is_empty()
     )
