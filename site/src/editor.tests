@@ -1,7 +1,7 @@
 import json
 import test_tabs { css, open_blank_tab, open_tab, role }
 import time
-import ./helpers { begin_block, preview_at, top_spots }
+import ./helpers { add_block, begin_block, empty_page, preview_at, top_spots }
 import ./rules/plan { Plan }
 
 with test_tabs
@@ -205,4 +205,16 @@ test "the browser asks before a reload throws away a half-filled form, and only 
   begin_block(tab, "Announcement", "Half a thought")
   tab.reload()
   expect tab.browser_messages() == ["Leave site?"]
+}
+
+test "Escape asks before it throws away an emoji that's still being typed" {
+  tab = empty_page()
+  add_block(tab, "Link", "Shop")
+  tab.click("Edit Shop")
+  tab.type("Emoji", "🍲")
+  tab.press("escape")
+  expect tab.is_visible("Discard your changes?")
+  tab.click("Keep editing")
+  tab.click("Save")
+  expect tab.texts(css(".blocks .emoji")) == ["🍲"]
 }
