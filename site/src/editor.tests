@@ -218,3 +218,33 @@ test "Escape asks before it throws away an emoji that's still being typed" {
   tab.click("Save")
   expect tab.texts(css(".blocks .emoji")) == ["🍲"]
 }
+
+test "Escape and a reload ask about a change in any field, while the cursor is still in it" {
+  set_time_limit(120s)
+  entries = [
+    ("Emoji", "🍲"),
+    ("Title", "Toast"),
+    ("Number", "70"),
+    ("Web address (optional)", "example.com"),
+    ("Second line (optional)", "Buttered"),
+    ("Starts (optional)", "2027-03-02T08:00"),
+    ("Ends (optional)", "2027-03-09T08:00"),
+    ("Replaces", "Recipes by email"),
+  ]
+  is_reload = each(false, true)
+  tab = open_tab("/")
+  for done, (label, text) in entries {
+    for button in ["Add a block", "Episode"] { tab.click(button) }
+
+    // A field that's added to the form has to be added above too.
+    expect tab.count(css(".editor :is(input, select, textarea)")) == entries.size
+    tab.type(label, text)
+    if is_reload {
+      tab.reload()
+      expect tab.browser_messages().size == done + 1
+    } else {
+      tab.press("escape")
+      tab.click("Discard")
+    }
+  }
+}

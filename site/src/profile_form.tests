@@ -86,3 +86,18 @@ test "choosing colors doesn't erase a name that this tab slept through" {
   tab.click("Midnight")
   expect tab.value("Name") == "Noor’s Huge Kitchen"
 }
+
+test "what's typed in any field outlasts a reload, while the cursor is still in it" {
+  labels = ["Name", "One line about you", "Emoji"]
+  tab = open_tab("/")
+  open_part(tab, "Profile")
+
+  // A field that's added to the form has to be added above too.
+  expect tab.count(css(".profile :is(input:not([type=file]), select, textarea)")) == labels.size
+  for label in labels {
+    tab.type(label, "🍲")
+    tab.reload()
+    open_part(tab, "Profile")
+    expect tab.value(label) == "🍲"
+  }
+}
