@@ -72,6 +72,8 @@ Where the brief is silent, I decided as follows.
   page meanwhile, and one with a clash of numbers is refused without a question. Undo takes it back.
 - Export warns of how many episodes are withdrawn, but still downloads. That warning and a backup's
   question name the five with the highest numbers, and say how many more there are.
+- Escape and a reload ask before they throw away a change to a block's form, even if the cursor is
+  still in that field. The profile is saved at each key.
 - If another tab changes a block while its form is open, Save brings those changes into the form,
   and has to be pressed again. Where both changed a field, the form keeps its own.
 - A replacement is reported as late only if both blocks get a turn. Chains aren't followed any

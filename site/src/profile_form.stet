@@ -63,7 +63,8 @@ view PortraitPicker() {
     if @profile.photo is none {
       <EmojiField
         emoji={@profile.emoji}
-        on.pick={store.change_profile(it => it.emoji = copy value)}
+        on.pick={store.retype_profile(it => it.emoji = copy value)}
+        on.finish={store.finish_typing()}
       />
     }
     <uploads.FileButton

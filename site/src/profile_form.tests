@@ -27,6 +27,20 @@ test "all the typing in one field is one step for Undo" {
   expect tab.value("Name") == "Noor’s Tiny Kitchen" and tab.is_disabled("Undo")
 }
 
+test "an emoji that takes several keys is tidied once it's finished, and is one step for Undo" {
+  tab = open_tab("/")
+  open_part(tab, "Profile")
+  tab.type("Emoji", "🍜🚴‍♀️ and more")
+  expect tab.value("Emoji") == "🍜🚴‍♀️ and more" and tab.texts(css(".portrait")) == ["🚴‍♀️"]
+  tab.press("enter")
+  expect tab.value("Emoji") == "🚴‍♀️"
+  tab.type("Emoji", "🍲")
+  tab.click("Undo")
+  expect tab.value("Emoji") == "🚴‍♀️"
+  tab.click("Undo")
+  expect tab.value("Emoji") == "🍜" and tab.is_disabled("Undo")
+}
+
 test "typing is a step for Undo of its own, whatever it's typed over" {
   (before, after) = each(("S", "Sam"), ("Sam", "S"), ("Jo", "Sam"))
   tab = open_tab("/")
