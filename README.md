@@ -6,18 +6,6 @@ found by its number. It runs in the browser, with no server.
 
 It's written in Stet, whose pages are experimental. It has only been tried in Chromium.
 
-## Open questions for the owner
-
-The brief doesn't settle these. Each says what happens today, and then the alternative.
-
-1. **Should an old video's number always lead somewhere?** A withdrawn episode can't be found.
-   The page could keep a "no longer available" entry for each.
-2. **May an episode be archived before its turn?** One that's still waiting at its end is archived
-   then, even if the launch that it waits for is later. Otherwise it might never be found.
-3. **May changing one block reveal another?** Removing a block can bring back the countdown that it
-   cut short. A replacement with a start also brings forward any block that waits for the same one.
-   The builder could warn of both.
-
 ## Using it
 
 1. It opens with a sample. Drag the slider, or press Play, and the phone shows what followers will
@@ -39,19 +27,21 @@ These come from the brief.
 - The top spots go to the active blocks with the highest priority, and page order settles a tie.
 - An episode keeps its number forever. Once it has ended, it's in the archive.
 
-Where the brief is silent, I decided as follows.
+Where the brief is silent, these apply.
 
 - Active blocks that miss the top spots are listed below them, in page order. A new block goes at
   the top of that order.
 - If a replacement has a start, the block that it replaces leaves then at the latest. If it has
   none, it waits for that block to leave. It competes by its own priority.
 - An episode that's still waiting when it ends, or when its own replacement starts, goes straight to
-  the archive then.
+  the archive then, even if what it waits for is later.
+- Changing or removing one block may reveal another, with no warning.
 - In the form for a new episode, Replaces follows Starts and Number until you choose something there
   yourself, even Nothing. It names the highest-numbered episode that's active at that start and has
   a lower number, or else Nothing. With Starts empty, it goes by the previewed time, or by now if
-  that's later. While Number isn't a whole number from 1 to 999,999, every active episode counts.
-  Save keeps what Replaces shows, and it follows nothing after that.
+  that's later. While Number isn't usable, every active episode counts. A usable number is a whole
+  number from 1 to 999,999, taken or not. Save keeps what Replaces shows, and it follows nothing
+  after that.
 - Saving a block never takes away another episode that visitors can find now, by the real clock.
   Where it would, that episode gets the moment that it came onto the page as its own start, its
   Replaces becomes Nothing, and a message names it. One Undo takes back the whole save. No other
@@ -62,11 +52,12 @@ Where the brief is silent, I decided as follows.
   - A countdown that it cut short runs to its end again, unless another block took over then.
   - A block that it kept from ever showing may now show.
 - An episode's number is chosen once. An episode can be withdrawn and put back, but its number
-  never goes to another, even after Undo or opening an older backup. While it's withdrawn, visitors
-  can't find it. Starting a new page, opening the sample or opening a different page replaces all of
-  that record. It asks first if there's any work to lose, and is refused if another tab has changed
-  the page meanwhile. Each copy of the sample is a different page, except that those saved by the
-  earliest builds all count as one.
+  never goes to another, even after Undo or opening an older backup. While it's withdrawn, it has no
+  entry on the followers' page, and visitors can't find it.
+- Starting a new page, opening the sample or opening a different page erases that record of numbers.
+  It asks first if there's any work to lose, and is refused if another tab has changed the page
+  meanwhile. Each copy of the sample is a different page, except that those saved by the earliest
+  builds all count as one.
 - A backup of this page asks first if it would change anything. It says that the changes since will
   be lost, and names the episodes that it would withdraw. It's refused if another tab changes the
   page meanwhile, and one with a clash of numbers is refused without a question. Undo takes it back.
