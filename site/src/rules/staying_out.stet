@@ -32,9 +32,6 @@ pub fn keep_episodes_out(before: [Block], edited: [Block], saved: Id, now: Momen
         prove after.find_where(other => other.id == id) == j
         prove run_of(block, edited).from == run_of(edited[j], edited).until
         prove run_of(block, after).from == run_of(after[j], after).until
-        prove run_of(after[j], after).until == run_of(edited[j], after).until
-      } else {
-        prove every other in after { other.id != id }
       }
     }
   }
@@ -53,15 +50,11 @@ pub proof fn adding_delays_no_episode(
 
   claim findable_from(episode, after) <= findable_from(episode, before)
 
-  prove every block in before { after.has(block) }
-  prove run_of(episode, after).until <= run_of(episode, before).until
-
   if episode.starts is none and episode.replaces is some(id) {
     if before.find_where(other => other.id == id) is some(j) {
       prove after.find_where(other => other.id == id) == j + 1
       prove run_of(episode, before).from == run_of(before[j], before).until
       prove run_of(episode, after).from == run_of(before[j], after).until
-      prove run_of(before[j], after).until <= run_of(before[j], before).until
     }
   }
 }
