@@ -57,10 +57,7 @@ pub fn restore(backup: Plan, seen: Plan) -> Bool {
 
   change(plan => {
     if plan != seen { return false }
-    plan.change_to(backup) catch _ {
-      panic("a backup that clashes is refused before it's offered")
-    }
-
+    plan.change_to(backup) catch _ { panic("a backup that clashes is never offered") }
     true
   })
 }

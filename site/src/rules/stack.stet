@@ -3,7 +3,7 @@ import json { Json }
 import ./block { Block, EpisodeNumber, Id }
 import ./removal { handovers_resume, is_retimed, keeps_times, remaining, standing_alone }
 import ./runs { findable_from, has_unique_ids, run_of }
-import ./staying_out { adding_delays_no_episode, is_kept_out, keep_episodes_out, would_vanish }
+import ./staying_out { adding_delays_no_episode, is_given_its_start, keep_on_page, would_vanish }
 
 pub type Stack {
   pub readonly blocks: List<Block> = [],
@@ -104,7 +104,7 @@ pub fn Stack.put(edit self, block: Block, now: Moment) -> ignorable List<Block> 
       edited = (old @blocks).with_item_at(position, block)
       @blocks.size == edited.size and every i, it in edited {
         if i != position and would_vanish(it, old @blocks, edited, now) {
-          is_kept_out(@blocks[i], it, old @blocks)
+          is_given_its_start(@blocks[i], it, old @blocks)
         } else {
           @blocks[i] == it
         }
@@ -112,6 +112,7 @@ pub fn Stack.put(edit self, block: Block, now: Moment) -> ignorable List<Block> 
     }
   }
 
+  // It returns every block that it rewrote, so that she can be told.
   claim if succeeds {
     every it: Block {
       result.has(it) == (@blocks.has(it) and it != block and not (old @blocks).has(it))
@@ -149,7 +150,7 @@ pub fn Stack.put(edit self, block: Block, now: Moment) -> ignorable List<Block> 
 
   var edited = copy @blocks
   edited[position] = block
-  @blocks = keep_episodes_out(@blocks, edited, block.id, now)
+  @blocks = keep_on_page(@blocks, edited, block.id, now)
   @blocks.filter(other => not edited.has(other))
 }
 

@@ -5,12 +5,12 @@ import ./runs { findable_from, has_unique_ids, run_of }
 
 // Gives a start of its own to each episode that's out now on `before`, and wouldn't be on `edited`.
 // The block that was saved is left as its form had it.
-pub fn keep_episodes_out(before: [Block], edited: [Block], saved: Id, now: Moment) -> List<Block> {
+pub fn keep_on_page(before: [Block], edited: [Block], saved: Id, now: Moment) -> List<Block> {
   proved require has_unique_ids(edited)
   claim result.size == edited.size
   claim every i, block in edited {
     if block.id != saved and would_vanish(block, before, edited, now) {
-      is_kept_out(result[i], block, before)
+      is_given_its_start(result[i], block, before)
     } else {
       result[i] == block
     }
@@ -18,13 +18,20 @@ pub fn keep_episodes_out(before: [Block], edited: [Block], saved: Id, now: Momen
 
   // Giving one episode a start does nothing to the times of any other block.
   claim every block in edited { run_of(block, result) == run_of(block, edited) }
+
+  // So each one that could be found still can.
   claim every i, block in edited {
     if block.kind == :episode and block.id != saved and findable_from(block, before) <= now {
       findable_from(result[i], result) <= now
     }
   }
 
-  after = edited.map(it => if it.id == saved { it } else { keep_out(it, before, edited, now) })
+  after = edited.map(it => if it.id == saved {
+    it
+  } else {
+    with_start_if_needed(it, before, edited, now)
+  })
+
   prove every block in edited { run_of(block, after).until == run_of(block, edited).until }
   prove every block in edited { run_of(block, after).from == run_of(block, edited).from } by {
     if block.starts is none and block.replaces is some(id) {
@@ -64,16 +71,16 @@ pub spec fn would_vanish(block: Block, before: [Block], edited: [Block], now: Mo
 }
 
 // It starts when it came onto the page, it replaces nothing, and the rest of it is the same.
-pub spec fn is_kept_out(kept: Block, episode: Block, before: [Block]) -> Bool {
+pub spec fn is_given_its_start(kept: Block, episode: Block, before: [Block]) -> Bool {
   kept.starts == findable_from(episode, before)
     and kept.replaces is none
     and kept.ends == episode.ends
     and is_retimed(kept, episode)
 }
 
-fn keep_out(block: Block, before: [Block], edited: [Block], now: Moment) -> Block {
+fn with_start_if_needed(block: Block, before: [Block], edited: [Block], now: Moment) -> Block {
   claim if would_vanish(block, before, edited, now) {
-    is_kept_out(result, block, before)
+    is_given_its_start(result, block, before)
   } else {
     result == block
   }
