@@ -1,5 +1,6 @@
 #!/usr/bin/env node
-// Opens a page with three years of daily episodes in the built site, and edits and exports it.
+// Opens a page with three years of daily episodes in the built site, edits and exports it, and then
+// goes back to a backup that has none of them.
 import assert from "node:assert/strict";
 import { exportPage, openBackup, setStart, until, withBrowser } from "./support/browser.mjs";
 
@@ -56,4 +57,15 @@ await withBrowser(async ({ open, folder, site }) => {
   const file = await timed("export", () => exportPage(builder, folder));
   const visitor = await timed("visit", () => open(file, { now: now + 10 * day }));
   assert.deepEqual(await summary(visitor), ["Dish 1090", 1089]);
+  await visitor.close();
+
+  const notice = () => builder.run(() => document.querySelector("dialog[open]")?.textContent ?? "");
+  await timed("ask", async () => {
+    await openBackup(builder, folder, { ...plan, stack: {} });
+    await until("the question", notice);
+  });
+  assert.match(await notice(), /withdraw 1,100 episodes: “#1100 Dish 1100”.*“#1096 Dish 1096”, and 1,095 more/);
+  await timed("go back", () => builder.click("Open the backup"));
+  await timed("warn", () => builder.click("Export"));
+  assert.match(await notice(), /1,100 episodes are withdrawn.*“#1096 Dish 1096”, and 1,095 more/);
 });
