@@ -11,7 +11,8 @@ It's written in Stet, whose pages are experimental. It has only been tried in Ch
 1. It opens with a sample. Drag the slider, or press Play, and the phone shows what followers will
    see at that moment. Choose **start your own page** when you're ready.
 2. Add links, countdowns, announcements and episodes. Each can have a start, an end, a priority and
-   a block that it replaces. Drag the rows to set the page order.
+   a block that it replaces. Drag the rows to set the page order. **Paste episodes** takes many at
+   once from a spreadsheet.
 3. Look under **Gaps** for the times when a top spot is open, no episode is current, or a
    replacement starts late. Each has a button that begins the fix.
 4. **Export** gives one HTML file to put on any host. It follows each visitor's clock, and adding
@@ -74,6 +75,47 @@ Where the brief is silent, these apply.
 - Dates are typed in your time zone, and take effect at the same instant for every visitor.
 - The export holds blocks that haven't started. They're hidden but not secret, and a visitor whose
   clock is wrong sees the page for the wrong time.
+- In Blocks, a replaced episode is named by its number, and any other block by its emoji.
+
+### Pasting episodes
+
+- A paste is saved whole, as shown, or not at all, in one step for Undo. Pasting the same rows again
+  changes nothing. It never takes an episode off the page, or shows one before its own start.
+- It has up to 2,000 rows under a heading row. Cells are split by tabs if the heading has one, and
+  else by commas, with a spreadsheet's quoting. Blank rows and outer spaces are ignored. Number and
+  Title are needed, and Address and Starts are optional, in any order and any capitals. Other columns
+  are named as ignored.
+- A number is 12 or #12. A start is 2027-03-08 18:00, or 2027-03-08 for midnight, in your time zone.
+  Otherwise a row follows the form's rules. A number that's in two rows makes both wrong. Wrong rows
+  are listed first, and nothing can be saved while there is one.
+- A row whose number is taken needs that episode's title, apart from capitals. An episode on the page
+  takes the row's address, unless that's blank, and nothing else. A withdrawn one is skipped, unless
+  you tick **Put back withdrawn episodes**. Then it takes the address likewise, keeps its words,
+  emoji and priority, and is placed and timed as a new one.
+- New episodes are added in number order, each at the top. For those with no start, you choose
+  **Archive them**, or **Release them** from a first start, every 1 to 365 days, at the same local
+  time. Each that has a start replaces what its form would suggest as it's added.
+- Once all are added, one that's still active when a higher-numbered episode comes onto the page
+  after its start gets the first such moment as its end.
+- If another tab changes the page, the outcome is worked out again. If Save is the first to find that
+  out, it shows the new outcome and has to be pressed again. Escape and a reload ask before they
+  discard what you've pasted. Cancel doesn't, as in a block's form.
+
+The ticket left these open, so I decided them.
+
+- **Archive them** gives an episode no start, and an end one minute into 1970, where the calendar
+  begins. Its form shows that end, and Previous change doesn't stop there.
+- Row numbers match the spreadsheet's. The heading is 1, and a blank row below it has a number,
+  though it doesn't count toward the 2,000.
+- A row with more cells than there are headings is wrong, since a comma has probably cut its title.
+  A heading that's needed or optional can't be there twice, and a broken quote refuses the whole
+  paste. A line break in a cell becomes a space.
+- A start that the clocks skip moves forward, and one that they repeat is taken the first time.
+- A row is checked in full even if it's skipped, or its start won't be used.
+- An episode comes onto the page when visitors can first find it, even if that's in the archive. The
+  ends are all worked out together, from the page as it is before any of them is given.
+- A block on the page that still names a withdrawn episode under Replaces is left alone. So it can
+  cut that episode short once it's put back.
 
 ## What's proved, and what's only tested
 
