@@ -36,7 +36,11 @@ button.name:hover { color: var(--primary-text); text-decoration: underline; }
   font-size: 17px;
 }
 .choice { padding-block: 6px; }
-.handover { position: relative; margin-inline-start: 0.3em; }
+
+/* The replaced episode's number comes last, so it goes on a second line before it's cut off. */
+.about small:has(.handover) { white-space: normal; }
+.standing { margin-inline-end: 0.3em; }
+.handover { position: relative; display: inline-block; }
 .featured { color: var(--kind-text); font-weight: 700; }
 
 .first-block {

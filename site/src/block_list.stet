@@ -65,7 +65,7 @@ view BlockRow(position: Size, block: Block) {
         if block.replaces is some(id) and store.plan.stack.find(id) is some(replaced) {
           words = "Replaces {replaced.name()}"
           <span class="handover" role="img" aria-label={words} data-tip={words}>
-            "· replaces {replaced.emoji}"
+            "· replaces {short_name(replaced)}"
           </span>
         }
       </small>
@@ -78,6 +78,11 @@ view BlockRow(position: Size, block: Block) {
       }
     </Track>
   </div>
+}
+
+// Episodes tend to share one emoji, so that wouldn't tell them apart.
+fn short_name(block: Block) -> Text {
+  if block.number is some(number) { "#{number}" } else { block.emoji }
 }
 
 view Legend() {

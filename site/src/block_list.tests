@@ -45,3 +45,15 @@ test "a row names the block that it replaces" {
   tab = open_tab("/")
   expect tab.name_of(css(".blocks > li:nth-child(3) .handover")) == "Replaces My cookbook is coming"
 }
+
+test "a replaced episode is named by its number, and any other block by its emoji" {
+  tab = open_tab("/")
+  expect tab.texts(css(".handover"))
+    == ["· replaces ⏳", "· replaces #42", "· replaces #41", "· replaces #40", "· replaces #39"]
+}
+
+test "the replaced episode's number isn't cut off" {
+  tab = open_tab("/")
+  tab.resize(each(360, 1024), 800)
+  expect not tab.overflows_horizontally(css(".blocks > li:nth-child(4) small"))
+}
