@@ -50,6 +50,18 @@ fn departure(block: Block, blocks: [Block]) -> Moment {
   earliest
 }
 
+// What a block's run becomes when another is added to the page.
+pub fn run_beside(block: Block, run: Span, added: Block, added_run: Span) -> Span {
+  handover: Moment = added.starts else forever
+  until = if added.replaces == block.id { min(run.until, handover) } else { run.until }
+  if block.starts is none and block.replaces is some(awaited) {
+    if awaited == added.id { return Span { from: added_run.until, until } }
+    if added.replaces == awaited { return Span { from: min(run.from, handover), until } }
+  }
+
+  Span { from: run.from, until }
+}
+
 // When an episode joins the archive. That waits for a start of its own, but not for its turn, which
 // may never come.
 pub fn archived_from(episode: Block, run: Span) -> Moment {

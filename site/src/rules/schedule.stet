@@ -1,6 +1,6 @@
 // Decides what followers see at a moment. Blocks are named here by their positions in page order.
 import ./block { Block }
-import ./runs { archived_from, findable_from, run_of }
+import ./runs { archived_from, findable_from, run_beside, run_of }
 import ./span { Span }
 
 pub const max_spots = 5
@@ -19,6 +19,18 @@ pub fn Schedule.new(blocks: [Block], spots: Spots) -> Schedule {
   claim result.blocks == blocks and result.spots == spots
 
   Schedule { blocks, runs: blocks.map(block => run_of(block, blocks)), spots }
+}
+
+// Adds a block at the top. This takes one pass, where a new Schedule takes one for each block.
+pub fn Schedule.add(edit self, added: Block) {
+  proved require added.replaces is none or @blocks.any(block => added.replaces == block.id)
+  claim @blocks == [added] + old @blocks
+
+  @blocks.insert(0, added)
+  @runs.insert(0, run_of(added, @blocks))
+  for position in 1..@blocks.size {
+    @runs[position] = run_beside(@blocks[position], @runs[position], added, @runs[0])
+  }
 }
 
 // The three parts of the followers' page.

@@ -1,4 +1,4 @@
-import ./helpers { day, episode, link }
+import ./helpers { SmallPage, day, episode, link, sketched }
 
 test "a block is there at its start, and gone at its end" {
   schedule = Schedule([link(1, starts: 2, ends: 4)], 1)
@@ -31,4 +31,13 @@ test "an episode that's replaced before its start isn't archived until then" {
 
 test "an empty page has nothing to show" {
   expect Schedule([], 3).lineup(day(1)) == Lineup { top: [], more: [], archive: [] }
+}
+
+test "adding a block gives the same runs as starting afresh" (sketches: SmallPage) {
+  blocks = sketched(sketches)
+  added = blocks.first() else return
+  if added.replaces is some(id) and id > blocks.size { return }
+  var schedule = Schedule(blocks[1..], 1)
+  schedule.add(added)
+  expect schedule == Schedule(blocks, 1)
 }
