@@ -1,0 +1,58 @@
+// What one pasted row comes to, going by who has its number.
+import unicode
+import ./block { Block, Id, Kind }
+import ./sheet { Entry, Reading }
+import ./stack { Stack }
+
+// An episode that's to be added has only the row's start so far, and no end or Replaces.
+pub type Outcome =
+  | wrong(reason: Text)
+  | new(Block)
+  | put_back(Block)
+  | new_address(Block)
+  | unchanged
+  | skipped
+
+// A new episode's id is `id_base` plus its number.
+pub fn outcome_of(reading: Reading, stack: Stack, puts_back: Bool, id_base: Id) -> Outcome {
+  entry = match reading {
+    :fine(it) => it
+    :mistaken(reason) => return :wrong(reason)
+  }
+
+  Entry { number, title, address, starts } = entry
+  if stack.blocks.first_where(block => block.number == number) is some(owner) {
+    if not has_title(owner, title) { return belongs_to(owner) }
+    updated = with_address(owner, address)
+    return if updated == owner { :unchanged } else { :new_address(updated) }
+  }
+
+  for id, taken in stack.numbers {
+    if taken != number { continue }
+
+    // The earliest builds kept a withdrawn episode's number, and nothing else of it.
+    owner = stack.withdrawn.get(id) else return :wrong("Number {number} is taken for good.")
+    if not has_title(owner, title) { return belongs_to(owner) }
+    if not puts_back { return :skipped }
+    return :put_back(Block { ..with_address(owner, address), starts, ends: none, replaces: none })
+  }
+
+  emoji = Kind.episode.emoji
+  :new(Block { id: id_base + number, kind: :episode, number, title, emoji, address, starts })
+}
+
+pub fn Outcome.added(self) -> Block? {
+  if self is :new(episode) | :put_back(episode) { episode } else { none }
+}
+
+fn has_title(episode: Block, title: Str) -> Bool {
+  unicode.fold_full(episode.title) == unicode.fold_full(title)
+}
+
+fn belongs_to(owner: Block) -> Outcome {
+  :wrong("Number {owner.number else 0} belongs to “{owner.title}”.")
+}
+
+fn with_address(episode: Block, address: Str) -> Block {
+  if address.is_empty() { episode } else { Block { ..episode, address } }
+}
