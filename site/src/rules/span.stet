@@ -6,6 +6,9 @@
 pub const long_ago = Moment.epoch()
 pub const forever = Moment.from_seconds(253_402_300_800)
 
+// The earliest end that a form can hold. An episode that has it goes straight to the archive.
+pub const dawn = Moment.from_seconds(60)
+
 pub data Span { from: Moment, until: Moment }
 
 pub const all_time = Span { from: long_ago, until: forever }

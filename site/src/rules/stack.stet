@@ -154,6 +154,17 @@ pub fn Stack.put(edit self, block: Block, now: Moment) -> ignorable List<Block> 
   @blocks.filter(other => not edited.has(other))
 }
 
+// Gives some blocks new addresses, which does nothing to any block's times.
+pub fn Stack.set_addresses(edit self, addresses: Map<Id, Text>) {
+  claim identical(self, Stack { ..old self, blocks: @blocks })
+  claim @blocks.size == old @blocks.size
+  claim every position, block in old @blocks {
+    @blocks[position] == Block { ..block, address: addresses.get(block.id) else block.address }
+  }
+
+  @blocks = @blocks.map(it => Block { ..it, address: addresses.get(it.id) else it.address })
+}
+
 // Takes a block off the page. The blocks that it handed over to and from are given the dates that
 // they had in effect, so that tidying up neither reveals one early nor brings an old one back.
 pub fn Stack.remove(edit self, id: Id) {
