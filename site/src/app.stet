@@ -7,6 +7,7 @@ import widgets/tooltips
 import ./board { Board }
 import ./editing
 import ./editor { Editor }
+import ./paste_dialog { PasteDialog }
 import ./playhead
 import ./preview { Preview }
 import ./store
@@ -75,6 +76,7 @@ view Page() {
       </button>
     </div>
     if editing.opened is some(opened) { <Editor key={opened.id} opened={opened}/> }
+    if editing.is_pasting { <PasteDialog/> }
     <dialog.ConfirmDialog/>
     <toasts.ToastList/>
     <tooltips.Tooltips/>

@@ -103,6 +103,13 @@ pub view AddMenu() {
         <Choice kind={kind}/>
       </menus.MenuItem>
     }
+    <menus.MenuItem aria-label="Paste episodes" on.click={editing.open_paste()}>
+      <span class="about choice kind-episode">
+        <span class="emoji" aria-hidden="true">"📋"</span>
+        <span class="name">"Paste episodes"</span>
+        <small>"Many at once, from a spreadsheet"</small>
+      </span>
+    </menus.MenuItem>
   </menus.Menu>
 }
 

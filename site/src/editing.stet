@@ -1,4 +1,4 @@
-// Which block is open in the editor, and the ways to open one.
+// Which block is open in the editor, the ways to open one, and whether episodes are being pasted.
 import ./playhead
 import ./rules/block { Block, Date, Kind }
 import ./rules/form { Form }
@@ -11,6 +11,12 @@ pub var opened: Form? = none
 pub fn open(block: Block) { @opened = Form.of(block) }
 
 pub fn close() { @opened = none }
+
+pub var is_pasting = false
+
+pub fn open_paste() { @is_pasting = true }
+
+pub fn close_paste() { @is_pasting = false }
 
 // The previewed moment, or now if that's later.
 pub live default_start = max(playhead.moment, playhead.now)

@@ -1,5 +1,6 @@
 // A table of every episode that has ever had a number, and where a search for it leads.
 import fields
+import icons { Icon }
 import extra/data_table
 import ./editing
 import ./playhead
@@ -29,6 +30,9 @@ pub view EpisodeTable() {
         "A number is never changed or reused, so old videos still point to the right place."
       </p>
       <data_table.Search class="end" table={@table} label="Search episodes"/>
+      <button on.click={editing.open_paste()}>
+        <Icon name={icons.clipboard_paste}/>"Paste episodes"
+      </button>
     </div>
     <data_table.Table
       table={@table}

@@ -2,6 +2,7 @@
 import storage
 import extra/undo
 import ./rules/block { Block, Id }
+import ./rules/paste { Paste }
 import ./rules/plan { Plan, Profile }
 import ./rules/schedule { Spots }
 import ./sample { began_as_sample, new_sample_id, sample_plan }
@@ -42,6 +43,9 @@ pub fn put(block: Block, seen: Block?) -> List<Block> {
     plan.stack.put(block, now)
   })
 }
+
+// Returns false if another tab has changed the blocks since the paste was worked out.
+pub fn paste(shown: Paste) -> Bool { change(plan => shown.save_to(edit plan.stack)) }
 
 pub fn remove(id: Id) { change(plan => plan.stack.remove(id)) }
 

@@ -1,0 +1,221 @@
+import test_tabs { BrowserTab, css, open_blank_tab }
+import ./helpers { add_block, open_block, open_part, preview_at, timing_of, top_spots }
+
+with test_tabs
+
+const rows_field = "Rows from your spreadsheet"
+const season = "Number\tTitle\n52\tPie\n51\tStew\n53\tBuns"
+
+// It's the morning of March 1, 2027, and the clocks change on the 14th.
+fn new_york() -> BrowserTab {
+  tab = open_blank_tab()
+  tab.set_time_zone("America/New_York")
+  tab.visit("/")
+  tab
+}
+
+fn shop_and_noodles() -> BrowserTab {
+  tab = new_york()
+  tab.click("start your own page")
+  add_block(tab, "Link", "Shop")
+  add_block(tab, "Episode", "Noodles", number: 50, starts: "02-22")
+  tab
+}
+
+fn paste_rows(tab: BrowserTab, rows: Str) {
+  for label in ["Add a block", "Paste episodes"] { tab.click(label) }
+  tab.type(rows_field, rows)
+}
+
+fn release(tab: BrowserTab, first: Str, step: Int) {
+  tab.click("Release them")
+  tab.type("First start", first)
+  tab.type("Days apart", "{step}")
+}
+
+fn after_the_season() -> BrowserTab {
+  tab = shop_and_noodles()
+  paste_rows(tab, season)
+  release(tab, "2027-03-08T18:00", 7)
+  tab.click("Save")
+  tab
+}
+
+fn report(tab: BrowserTab) -> List<Text> { tab.texts(css(".paste .lines > li")) }
+
+fn summary(tab: BrowserTab) -> List<Text> { tab.texts(css(".paste .summary > *")) }
+
+fn obstacle(tab: BrowserTab) -> Text {
+  expect tab.is_disabled("Save")
+  tab.texts(css(".obstacle"))[0]
+}
+
+fn archive(tab: BrowserTab) -> List<Text> { tab.texts(css(".archive strong")) }
+
+fn current_at(tab: BrowserTab, local_time: Str) -> List<Text> {
+  preview_at(tab, local_time)
+  tab.texts(css(":is(.top-spots, .more-links) .tile-episode strong"))
+}
+
+fn offered_number(tab: BrowserTab) -> Text {
+  for label in ["Add a block", "Episode"] { tab.click(label) }
+  number = tab.value("Number")
+  tab.click("Cancel")
+  number
+}
+
+test "a back catalogue goes to the archive, and leaves today's episode alone" {
+  tab = shop_and_noodles()
+  open_part(tab, "Episodes")
+  tab.click("Paste episodes")
+  rows = """
+    Title,number,Starts,Views,Address
+    "Rice, fried",#2,2026-05-08,900,example.com/2
+    Soup,1,2026-05-01,120,example.com/1
+    Tacos,3,2026-05-08,75,
+    """
+  tab.type(rows_field, rows)
+  expect summary(tab)
+    == ["3 rows: 3 new.", "Ignored column: Views.", "1 episode will be current now: “#50 Noodles”."]
+  expect report(tab) == [
+    "#2 Rice, fried Row 2 new Starts Fri, May 8, 2026, 12:00 AM. Goes straight to the archive then. Replaces #1 Soup. Leads to example.com/2",
+    "#1 Soup Row 3 new Starts Fri, May 1, 2026, 12:00 AM. Replaces nothing. Leads to example.com/1",
+    "#3 Tacos Row 4 new Starts Fri, May 8, 2026, 12:00 AM. Ends Mon, Feb 22, 2027, 6:00 PM. Replaces #2 Rice, fried. No address yet.",
+  ]
+  tab.click("Save")
+  tab.reload()
+  expect top_spots(tab) == ["Noodles", "Shop"] and archive(tab) == ["Tacos", "Rice, fried", "Soup"]
+  expect timing_of(tab, "#1 Soup") == ("2026-05-01T00:00", "", "Nothing")
+  expect timing_of(tab, "#2 Rice, fried") == ("2026-05-08T00:00", "", "#1 Soup")
+  expect timing_of(tab, "#3 Tacos") == ("2026-05-08T00:00", "2027-02-22T18:00", "#2 Rice, fried")
+}
+
+test "a season is released in number order, at the same local time when the clocks change" {
+  tab = shop_and_noodles()
+  paste_rows(tab, season)
+  expect obstacle(tab) == "Choose what happens to the episodes with no start."
+  expect summary(tab) == ["3 rows: 3 new."]
+  release(tab, "2027-03-08T18:00", 7)
+  expect report(tab) == [
+    "#52 Pie Row 2 new Starts Mon, Mar 15, 2027, 6:00 PM. Replaces #51 Stew. No address yet.",
+    "#51 Stew Row 3 new Starts Mon, Mar 8, 2027, 6:00 PM. Replaces #50 Noodles. No address yet.",
+    "#53 Buns Row 4 new Starts Mon, Mar 22, 2027, 6:00 PM. Replaces #52 Pie. No address yet.",
+  ]
+  tab.click("Save")
+  expect tab.texts(css(".blocks .name"))
+    == ["#53 Buns", "#52 Pie", "#51 Stew", "#50 Noodles", "Shop"]
+  expect current_at(tab, "2027-03-15T17:59") == ["Stew"]
+  expect current_at(tab, "2027-03-15T18:00") == ["Pie"]
+}
+
+test "a first start that the clocks skip doesn't move the later ones" {
+  tab = shop_and_noodles()
+  paste_rows(tab, "Number,Title\n51,Stew\n52,Pie")
+  release(tab, "2027-03-14T02:30", 1)
+  expect tab.texts(css(".lines p > :first-child"))
+    == ["Starts Sun, Mar 14, 2027, 3:30 AM.", "Starts Mon, Mar 15, 2027, 2:30 AM."]
+}
+
+test "a release needs a first start and a step of 1 to 365 days" {
+  tab = shop_and_noodles()
+  paste_rows(tab, season)
+  for (first, step) in [
+    ("", 7), ("0027-03-08T18:00", 7), ("2027-03-08T18:00", 0), ("2027-03-08T18:00", 366),
+  ] {
+    release(tab, first, step)
+    expect obstacle(tab) == "Give a first start from 1970 to 9999, and 1 to 365 days apart."
+  }
+
+  release(tab, "9998-03-08T18:00", 365)
+  expect obstacle(tab) == "Some would start after the year 9999."
+  release(tab, "2027-03-08T18:00", 365)
+  expect tab.is_enabled("Save")
+}
+
+test "archived episodes aren't active in past years, even after a change in their form" {
+  tab = shop_and_noodles()
+  paste_rows(tab, "Number,Title\n1,Soup\n2,Rice")
+  tab.click("Archive them")
+  expect report(tab)[0] == "#1 Soup Row 2 new Goes straight to the archive. No address yet."
+  tab.click("Save")
+  expect archive(tab) == ["Rice", "Soup"] and top_spots(tab) == ["Noodles", "Shop"]
+  expect current_at(tab, "2020-03-01T09:00") == [] and archive(tab) == ["Rice", "Soup"]
+  open_block(tab, "#1 Soup")
+  tab.type("Title", "Broth")
+  tab.click("Save")
+  expect top_spots(tab) == ["Shop"] and archive(tab) == ["Rice", "Broth"]
+  expect current_at(tab, "2027-03-01T09:00") == ["Noodles"] and archive(tab) == ["Rice", "Broth"]
+}
+
+test "an episode that's pasted between two others takes its turn between them" {
+  tab = new_york()
+  tab.click("start your own page")
+  add_block(tab, "Episode", "Soup", number: 12, starts: "02-22")
+  add_block(tab, "Episode", "Pie", number: 14, starts: "03-15", replaces: "#12 Soup")
+  paste_rows(tab, "Number,Title,Starts\n13,Rice,2027-03-08 18:00")
+  tab.click("Save")
+  expect timing_of(tab, "#13 Rice") == ("2027-03-08T18:00", "2027-03-15T18:00", "#12 Soup")
+  expect tab.texts(css(".blocks > li:nth-child(1) .handover")) == ["· replaces #12"]
+  expect current_at(tab, "2027-03-07T12:00") == ["Soup"]
+  expect current_at(tab, "2027-03-10T12:00") == ["Rice"]
+  expect current_at(tab, "2027-03-16T12:00") == ["Pie"]
+}
+
+test "episodes on the page only take addresses, and a second paste changes nothing" {
+  tab = after_the_season()
+  rows = """
+    Number,Title,Address,Starts
+    51,STEW,example.com/51,2027-04-01
+    52,Pie,,
+    54,Flan,,2027-03-29 18:00
+    """
+  paste_rows(tab, rows)
+  expect not tab.is_visible("Archive them")
+  expect summary(tab)[0] == "3 rows: 1 new address, 1 unchanged, 1 new."
+  expect report(tab) == [
+    "#51 STEW Row 2 new address Leads to example.com/51",
+    "#52 Pie Row 3 unchanged",
+    "#54 Flan Row 4 new Starts Mon, Mar 29, 2027, 6:00 PM. Replaces #53 Buns. No address yet.",
+  ]
+  tab.click("Save")
+  expect timing_of(tab, "#51 Stew") == ("2027-03-08T18:00", "", "#50 Noodles")
+  expect current_at(tab, "2027-03-09T12:00") == ["Stew"]
+  expect tab.attribute(css(".top-spots .tile-episode"), "href") == "https://example.com/51"
+  paste_rows(tab, rows)
+  expect summary(tab) == ["3 rows: 3 unchanged.", "1 episode will be current now: “#50 Noodles”."]
+  expect obstacle(tab) == "There’s nothing to save."
+}
+
+test "one Undo takes a paste back, and its episodes can be put back with new starts" {
+  tab = after_the_season()
+  tab.click("Undo")
+  expect tab.texts(css(".blocks .name")) == ["#50 Noodles", "Shop"] and offered_number(tab) == "54"
+  paste_rows(tab, season)
+  expect summary(tab)[0] == "3 rows: 3 skipped." and obstacle(tab) == "There’s nothing to save."
+  tab.click("Put back withdrawn episodes")
+  release(tab, "2027-03-09T18:00", 1)
+  expect summary(tab)[0] == "3 rows: 3 put back."
+  tab.click("Save")
+  expect timing_of(tab, "#51 Stew") == ("2027-03-09T18:00", "", "#50 Noodles")
+  expect timing_of(tab, "#52 Pie") == ("2027-03-10T18:00", "", "#51 Stew")
+  expect timing_of(tab, "#53 Buns") == ("2027-03-11T18:00", "", "#52 Pie")
+  tab.click("Export")
+  expect tab.is_visible("Export your page") and not tab.has_text(css("dialog"), "withdrawn")
+}
+
+test "wrong rows come first, even from a later page of the table" {
+  tab = shop_and_noodles()
+  paste_rows(tab, "Number,Title\n" + List.filled_by(50, it => "{it + 1},Dish\n").join(""))
+  expect summary(tab) == ["50 rows: 1 wrong, 49 new."]
+  expect report(tab)[..2] == [
+    "#50 Dish Row 51 wrong Number 50 belongs to “Noodles”.",
+    "#1 Dish Row 2 new It has no start yet.",
+  ]
+}
+
+test "rows that can't be read are refused, with the reason" {
+  tab = shop_and_noodles()
+  paste_rows(tab, "1,Soup\n2,Rice")
+  expect tab.texts(css(".paste .alert")) == ["The first row needs the headings Number and Title."]
+  expect tab.is_disabled("Save")
+}
