@@ -12,6 +12,8 @@ import ./rules/succession { with_suggestion }
 import ./store { Outdated }
 import ./wording { episode_names }
 
+const discard_question = "Discard your changes?"
+
 pub view Editor(opened: Form) {
   var draft = opened
   var problem: Problem? = none
@@ -26,7 +28,7 @@ pub view Editor(opened: Form) {
   task guard_the_draft {
     run while @draft != opened
 
-    await router.ask_before_leaving("Discard your changes?")
+    await router.ask_before_leaving(discard_question)
   }
 
   fn save() {
@@ -57,7 +59,7 @@ pub view Editor(opened: Form) {
   action leave() {
     skip if running
 
-    if @draft == opened or await confirm_discard() { editing.close() }
+    if @draft == opened or await confirm_discard(discard_question) { editing.close() }
   }
 
   <dialog.AlertDialog
@@ -111,13 +113,8 @@ fn outdated_words(latest: Block?) -> Text {
   }
 }
 
-fn confirm_discard() -> Bool {
-  await dialog.confirm(
-    "Discard your changes?",
-    accept: "Discard",
-    decline: "Keep editing",
-    is_destructive: true,
-  )
+pub fn confirm_discard(question: Str) -> Bool {
+  await dialog.confirm(question, accept: "Discard", decline: "Keep editing", is_destructive: true)
 }
 
 view RemoveButton(opened: Form) {

@@ -22,5 +22,6 @@ footer {
   border-top: 1px solid var(--border);
   background: var(--popover);
 }
+footer .alert { flex: 1 1 100%; font-size: 0.9rem; }
 .obstacle { flex: 1 1 16rem; font-size: 0.9rem; }
 .obstacle:empty { display: none; }

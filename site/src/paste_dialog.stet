@@ -1,11 +1,15 @@
 // The dialog for pasting many episodes from a spreadsheet.
+import router
 import widgets/dialog
 import ./editing
+import ./editor { confirm_discard }
 import ./paste_report { PasteReport }
 import ./rules/local_time { LocalTime }
 import ./rules/paste { Choices, Obstacle, Paste, Step, Undated }
 import ./rules/sheet { Sheet, max_rows, read_sheet }
 import ./store
+
+const discard_question = "Discard what you’ve pasted?"
 
 type Reading = blank | refused(message: Text) | read(Sheet)
 
@@ -29,16 +33,27 @@ pub view PasteDialog() {
     none
   }
 
-  fn save(shown: Paste) {
-    if store.paste(shown) { editing.close_paste() }
+  // The blocks as they were when she began, to tell her if they change under her.
+  var began_with = store.plan.stack
+  var was_outdated = false
+
+  task guard_the_rows {
+    run while not @pasted.is_blank()
+
+    await router.ask_before_leaving(discard_question)
   }
 
-  <dialog.AlertDialog
-    class="paste"
-    role="dialog"
-    aria-labelledby="paste-title"
-    on.close={editing.close_paste()}
-  >
+  fn save(shown: Paste) {
+    if store.paste(shown) { editing.close_paste() } else { @was_outdated = true }
+  }
+
+  action leave() {
+    skip if running
+
+    if @pasted.is_blank() or await confirm_discard(discard_question) { editing.close_paste() }
+  }
+
+  <dialog.AlertDialog class="paste" role="dialog" aria-labelledby="paste-title" on.close={leave()}>
     <h2 id="paste-title">"Paste episodes"</h2>
     <div class="stack">
       <label>
@@ -69,7 +84,11 @@ pub view PasteDialog() {
         <PasteReport sheet={sheet} paste={paste}/>
       }
     </div>
-    <Footer paste={@paste} way={@timing.way} on.save={save(value)}/>
+    <Footer paste={@paste} way={@timing.way} on.save={save(value)}>
+      if @paste is not none and (@was_outdated or store.plan.stack != @began_with) {
+        <p class="alert warning" role="alert">{outdated_words(@was_outdated)}</p>
+      }
+    </Footer>
   </dialog.AlertDialog>
 }
 
@@ -113,8 +132,9 @@ view TimingFields(edit timing: Timing, count: Int) {
 }
 
 // A view's parameters hold what was last drawn, so Save can only send what she has been shown.
-view Footer(paste: Paste?, way: Way?, on.save: Paste) {
+view Footer(paste: Paste?, way: Way?, children: view(), on.save: Paste) {
   <footer>
+    children()
     <p class="obstacle" role="status">
       if paste?.obstacle is some(obstacle) { {obstacle_words(obstacle, way)} }
     </p>
@@ -127,6 +147,14 @@ view Footer(paste: Paste?, way: Way?, on.save: Paste) {
       "Save"
     </button>
   </footer>
+}
+
+fn outdated_words(was_refused: Bool) -> Str {
+  if was_refused {
+    "Nothing was saved, since another tab had changed your page. Check the new outcome, and save again."
+  } else {
+    "Your page has changed, so the outcome has been worked out again."
+  }
 }
 
 table obstacle_words(obstacle: Obstacle, way: Way?) -> Str {

@@ -203,6 +203,104 @@ test "one Undo takes a paste back, and its episodes can be put back with new sta
   expect tab.is_visible("Export your page") and not tab.has_text(css("dialog"), "withdrawn")
 }
 
+test "nothing can be saved while a row is wrong, and Escape asks before it discards them" {
+  tab = shop_and_noodles()
+  rows = """
+    Number,Title,Starts
+    50,Ramen,
+    7,Soup,2026-05-01
+    7,Rice,2026-05-08
+    0,Pie,2026-05-15
+    8,,2026-05-22
+    9,Stew,3/8/2027
+    10,Buns,2027-02-30
+    60,Flan,2027-03-08
+    """
+  paste_rows(tab, rows)
+  expect report(tab) == [
+    "#50 Ramen Row 2 wrong Number 50 belongs to “Noodles”.",
+    "#7 Soup Row 3 wrong Number 7 is also in row 4.",
+    "#7 Rice Row 4 wrong Number 7 is also in row 3.",
+    "0 Pie Row 5 wrong Use a whole number from 1 to 999,999, written as 12 or #12.",
+    "#8 Row 6 wrong Give it a title.",
+    "#9 Stew Row 7 wrong Use a real date, written as 2027-03-08 18:00 or 2027-03-08.",
+    "#10 Buns Row 8 wrong Use a real date, written as 2027-03-08 18:00 or 2027-03-08.",
+    "#60 Flan Row 9 new Starts Mon, Mar 8, 2027, 12:00 AM. Replaces #50 Noodles. No address yet.",
+  ]
+  expect obstacle(tab) == "Nothing can be saved while a row is wrong."
+  tab.press("escape")
+  tab.click("Keep editing")
+  expect tab.value(rows_field) == rows
+  tab.press("escape")
+  tab.click("Discard")
+  expect offered_number(tab) == "51"
+}
+
+test "Escape and a reload only ask while there are rows to lose" {
+  tab = new_york()
+  paste_rows(tab, " ")
+  tab.press("escape")
+  paste_rows(tab, "Number,Title,Starts\n1,Soup,2026-05-01")
+  tab.click("Save")
+  tab.reload()
+  expect tab.browser_messages() == []
+  paste_rows(tab, "Not even a heading")
+  tab.reload()
+  expect tab.browser_messages() == ["Leave site?"]
+}
+
+test "the outcome is worked out again when another tab changes the page" {
+  tab = shop_and_noodles()
+  paste_rows(tab, "Number,Title,Starts\n52,Pie,2027-03-15")
+  expect tab.has_text(css(".lines"), "Replaces #50 Noodles.")
+    and tab.count(css(".paste .alert")) == 0
+  add_block(new_york(), "Episode", "Stew", starts: "03-08", replaces: "#50 Noodles")
+  expect tab.has_text(css(".lines"), "Replaces #51 Stew.")
+  expect tab.is_visible("Your page has changed, so the outcome has been worked out again.")
+  tab.click("Save")
+  expect timing_of(tab, "#52 Pie") == ("2027-03-15T00:00", "", "#51 Stew")
+}
+
+test "two tabs that paste the same rows add them once" {
+  tabs = [shop_and_noodles(), new_york()]
+  for tab in tabs { paste_rows(tab, "Number,Title,Starts\n52,Pie,2027-03-15") }
+  tabs[0].click("Save")
+  expect report(tabs[1]) == ["#52 Pie Row 2 unchanged"]
+  expect obstacle(tabs[1]) == "There’s nothing to save."
+}
+
+test "a change that this tab slept through is shown before anything is saved" {
+  tab = shop_and_noodles()
+  paste_rows(tab, "Number,Title,Starts\n52,Pie,2027-03-15")
+  text = tab.stored(:unsent, "plan") else panic("nothing was saved")
+  postponed = text.replace("2027-02-22", "2027-04-22")
+  tab.store(:unsent, "plan", postponed, is_heard: false)
+  tab.click("Save")
+  expect tab.stored(:unsent, "plan") == postponed
+  expect tab.has_text(css(".paste .alert"), "Nothing was saved, since another tab had changed")
+  expect tab.has_text(css(".lines"), "Replaces nothing.")
+  tab.click("Save")
+  expect timing_of(tab, "#52 Pie") == ("2027-03-15T00:00", "", "Nothing")
+}
+
+test "if the browser has no room, none of a paste is stored" {
+  tab = shop_and_noodles()
+  before = tab.stored(:unsent, "plan")
+  paste_rows(tab, "Number,Title,Address\n1,Soup\n50,Noodles,example.com/50")
+  tab.click("Archive them")
+  tab.set_storage_full(true)
+  tab.click("Save")
+  expect tab.stored(:unsent, "plan") == before
+}
+
+test "it all fits on a phone, even with a long title and address" {
+  tab = new_york()
+  tab.resize(360, 740)
+  paste_rows(tab, "Number,Title,Address,{"v".repeat(90)}\n1,{"w".repeat(90)},a.b/{"x".repeat(90)}")
+  release(tab, "2027-02-08T18:00", 7)
+  expect not tab.overflows_horizontally(css(".paste")) and tab.is_enabled("Save")
+}
+
 test "wrong rows come first, even from a later page of the table" {
   tab = shop_and_noodles()
   paste_rows(tab, "Number,Title\n" + List.filled_by(50, it => "{it + 1},Dish\n").join(""))
