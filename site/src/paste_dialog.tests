@@ -141,6 +141,7 @@ test "archived episodes aren't active in past years, even after a change in thei
   expect archive(tab) == ["Rice", "Soup"] and top_spots(tab) == ["Noodles", "Shop"]
   expect current_at(tab, "2020-03-01T09:00") == [] and archive(tab) == ["Rice", "Soup"]
   open_block(tab, "#1 Soup")
+  expect tab.has_text(css(".outlook"), "It’s always in the archive")
   tab.type("Title", "Broth")
   tab.click("Save")
   expect top_spots(tab) == ["Shop"] and archive(tab) == ["Rice", "Broth"]

@@ -2,7 +2,7 @@
 // chart, the search for gaps and the exported page are all read from these.
 import ./runs { archived_from }
 import ./schedule { Lineup, Place, Schedule, stands_still }
-import ./span { Span, add_joined, covers, forever, long_ago }
+import ./span { Span, add_joined, covers, dawn, forever }
 
 pub data Scene { span: Span, lineup: Lineup } where span.from < span.until
 
@@ -80,11 +80,12 @@ fn next_change(schedule: Schedule, after: Moment) -> Moment? {
   edges(schedule.runs).filter(edge => edge > after).min()
 }
 
-// The moments at which a block comes, goes or joins the archive, in order.
+// The moments at which a block comes, goes or joins the archive, in order. An episode that was
+// put straight in the archive has always been there, as far as anyone can tell.
 pub fn changes(schedule: Schedule) -> List<Moment> {
   runs = schedule.runs.filter(run => not run.is_empty())
   archivals = schedule.episodes().map(it => archived_from(schedule.blocks[it], schedule.runs[it]))
-  (edges(runs) + archivals).filter(edge => long_ago < edge < forever).sorted()
+  (edges(runs) + archivals).filter(edge => dawn < edge < forever).sorted()
 }
 
 fn edges(runs: [Span]) -> List<Moment> { runs.map(run => run.from) + runs.map(run => run.until) }

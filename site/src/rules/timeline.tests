@@ -1,5 +1,6 @@
+import ./block { Block }
 import ./helpers { Sketch, day, days, episode, link, sketched, with_episodes }
-import ./span { all_time }
+import ./span { all_time, dawn }
 
 test "an episode is pushed down by an urgent block, comes back, and is then archived" {
   blocks = [episode(1, starts: 2, ends: 9), link(2, starts: 4, ends: 6, priority: :urgent)]
@@ -29,6 +30,10 @@ test "the changes leave out open ends, and blocks that never run" {
 test "an episode that goes straight to the archive is a change" {
   blocks = [episode(1, starts: 5), link(2, starts: 3, replaces: 1)]
   expect changes(Schedule(blocks, 1)) == [day(3), day(5)]
+}
+
+test "an episode that was put straight in the archive isn't a change" {
+  expect changes(Schedule([Block { ..episode(1), ends: dawn }, link(2, ends: 3)], 1)) == [day(3)]
 }
 
 test "the changes are just the moments when the followers' page changes" (sketches: List<Sketch>) {
