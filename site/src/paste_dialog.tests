@@ -284,7 +284,7 @@ test "a change that this tab slept through is shown before anything is saved" {
   expect timing_of(tab, "#52 Pie") == ("2027-03-15T00:00", "", "Nothing")
 }
 
-test "if the browser has no room, none of a paste is stored" {
+test "if the browser has no room, none of a paste is stored, and she's told" {
   tab = shop_and_noodles()
   before = tab.stored(:unsent, "plan")
   paste_rows(tab, "Number,Title,Address\n1,Soup\n50,Noodles,example.com/50")
@@ -292,6 +292,12 @@ test "if the browser has no room, none of a paste is stored" {
   tab.set_storage_full(true)
   tab.click("Save")
   expect tab.stored(:unsent, "plan") == before
+  expect tab.has_text(css("body"), "This browser couldn’t store your latest change")
+  tab.set_storage_full(false)
+  add_block(tab, "Link", "Tips")
+  expect not tab.has_text(css("body"), "This browser couldn’t store your latest change")
+  tab.reload()
+  expect archive(tab) == ["Soup"]
 }
 
 test "it all fits on a phone, even with a long title and address" {
