@@ -18,7 +18,10 @@ pub view Outlook(draft: Form) {
 
   <p class="outlook" class.warning={@expected is some(it) and is_worrying(it)} role="status">
     match @expected {
-      some(it) if draft.kind == :episode and it.run.until <= dawn => "It’s always in the archive, since it ends where the calendar begins."
+      some(it)
+        if draft.kind == :episode
+          and it.run.until
+            <= dawn => "It’s always in the archive, since it ends where the calendar begins."
       some(it) => "{run_words(it, playhead.today)} {handover_words(draft)}"
       none => "Once the form is in order, this will say when the block shows."
     }

@@ -83,7 +83,9 @@ view ReportLine(line: Line, after: Stack) {
     >
       {label(line.outcome)}
     </span>
-    <p>for i, detail in details(line.outcome, after) key i { <span>{detail}</span> }</p>
+    <p>
+      for i, detail in details(line.outcome, after) key i { <span>{detail}</span> }
+    </p>
   </li>
 }
 
@@ -110,7 +112,9 @@ fn timing_words(episode: Block, after: Stack) -> List<Text> {
 }
 
 // A back catalogue spans years, so every date has its year.
-fn in_full(at: Moment) -> Text { "{locale.moment_date(at, :short_weekday)}, {locale.date_time(at)}" }
+fn in_full(at: Moment) -> Text {
+  "{locale.moment_date(at, :short_weekday)}, {locale.date_time(at)}"
+}
 
 fn address_words(episode: Block) -> Text {
   if episode.address.is_empty() { return "No address yet." }

@@ -62,6 +62,22 @@ pub fn run_beside(block: Block, run: Span, added: Block, added_run: Span) -> Spa
   Span { from: run.from, until }
 }
 
+pub proof fn run_beside_is_right(before: [Block], added: Block, after: [Block], block: Block) {
+  require after == [added] + before
+  require added.replaces is none or before.any(other => added.replaces == other.id)
+
+  claim run_of(block, after)
+    == run_beside(block, run_of(block, before), added, run_of(added, after))
+
+  if block.starts is none and block.replaces is some(id) and id != added.id {
+    if before.find_where(other => other.id == id) is some(j) {
+      prove after.find_where(other => other.id == id) == j + 1
+      prove run_of(block, before).from == run_of(before[j], before).until
+      prove run_of(block, after).from == run_of(before[j], after).until
+    }
+  }
+}
+
 // When an episode joins the archive. That waits for a start of its own, but not for its turn, which
 // may never come.
 pub fn archived_from(episode: Block, run: Span) -> Moment {

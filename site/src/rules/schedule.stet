@@ -1,6 +1,6 @@
 // Decides what followers see at a moment. Blocks are named here by their positions in page order.
 import ./block { Block }
-import ./runs { archived_from, findable_from, run_beside, run_of }
+import ./runs { archived_from, findable_from, run_beside, run_beside_is_right, run_of }
 import ./span { Span }
 
 pub const max_spots = 5
@@ -26,11 +26,17 @@ pub fn Schedule.add(edit self, added: Block) {
   proved require added.replaces is none or @blocks.any(block => added.replaces == block.id)
   claim @blocks == [added] + old @blocks
 
+  spec before = @blocks
   @blocks.insert(0, added)
-  @runs.insert(0, run_of(added, @blocks))
-  for position in 1..@blocks.size {
-    @runs[position] = run_beside(@blocks[position], @runs[position], added, @runs[0])
+  run = run_of(added, @blocks)
+  prove every block in before {
+    run_of(block, @blocks) == run_beside(block, run_of(block, before), added, run)
+  } by {
+    run_beside_is_right(before, added, @blocks, block)
   }
+
+  others = List.filled_by(@runs.size, it => run_beside(@blocks[it + 1], @runs[it], added, run))
+  @runs = [run] + others
 }
 
 // The three parts of the followers' page.

@@ -49,6 +49,19 @@ spec fn is_candidate(block: Block, blocks: [Block], form: Form, at: Moment) -> B
     and (form.number is none or (block.number else 0) < (form.number else 0))
 }
 
+// It replaces the highest-numbered candidate at its own start, and nothing only if there is none.
+pub spec fn replaces_its_predecessor(added: Block, blocks: [Block]) -> Bool {
+  at = added.starts else return added.replaces is none
+  form = Form.of(added)
+  id = added.replaces
+    else return every block in blocks { not is_candidate(block, blocks, form, at) }
+  any named in blocks {
+    named.id == id and is_candidate(named, blocks, form, at) and every other in blocks {
+      if is_candidate(other, blocks, form, at) { (other.number else 0) <= (named.number else 0) }
+    }
+  }
+}
+
 // The block is what Save makes of a new episode's form, with Replaces left alone.
 spec fn is_suggested(added: Block, schedule: Schedule, previewed: Moment) -> Bool {
   form = Form { ..Form.of(added), wants_suggestion: true }
