@@ -15,6 +15,9 @@ pub type Outcome =
 
 // A new episode's id is `id_base` plus its number.
 pub fn outcome_of(reading: Reading, stack: Stack, puts_back: Bool, id_base: Id) -> Outcome {
+  claim if reading is :mistaken(_) { result is :wrong(_) }
+  claim if reading is :fine(it) { is_right_for(result, it, stack, puts_back) }
+
   entry = match reading {
     :fine(it) => it
     :mistaken(reason) => return :wrong(reason)
@@ -39,6 +42,36 @@ pub fn outcome_of(reading: Reading, stack: Stack, puts_back: Bool, id_base: Id) 
 
   emoji = Kind.episode.emoji
   :new(Block { id: id_base + number, kind: :episode, number, title, emoji, address, starts })
+}
+
+spec fn is_right_for(outcome: Outcome, entry: Entry, stack: Stack, puts_back: Bool) -> Bool {
+  is_on_page = stack.blocks.any(block => block.number == entry.number)
+  match outcome {
+    :wrong(_) => stack.numbers.any((_, taken) => taken == entry.number)
+      and not stack.blocks.any(block => is_named_by(block, entry))
+    :new(episode) => stack.numbers.all((_, taken) => taken != entry.number)
+      and (episode.number, episode.starts) == (some(entry.number), entry.starts)
+      and (episode.title, episode.address) == (entry.title, entry.address)
+    :put_back(episode) => puts_back
+      and not is_on_page
+      and stack.withdrawn.get(episode.id) is some(kept)
+      and is_named_by(kept, entry)
+      and (episode.number, episode.title, episode.starts) == (kept.number, kept.title, entry.starts)
+    :new_address(episode) => not entry.address.is_empty()
+      and stack.blocks.any(
+        it => is_named_by(it, entry) and episode == Block { ..it, address: entry.address }
+      )
+    :unchanged => stack.blocks.any(
+      it => is_named_by(it, entry) and (entry.address.is_empty() or it.address == entry.address)
+    )
+    :skipped => not puts_back
+      and not is_on_page
+      and any _, kept in stack.withdrawn { is_named_by(kept, entry) }
+  }
+}
+
+spec fn is_named_by(episode: Block, entry: Entry) -> Bool {
+  episode.number == entry.number and has_title(episode, entry.title)
 }
 
 pub fn Outcome.added(self) -> Block? {
