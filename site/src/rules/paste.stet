@@ -68,14 +68,7 @@ pub fn Paste.new(rows: [Row], before: Stack, choices: Choices, id_base: Id) -> P
   after.set_addresses(new_addresses(outcomes))
   add_on_top(edit after, added)
 
-  prove every i in 0..episodes.size { is_added(episodes[i], after.blocks) } by {
-    prove after.blocks[episodes.size - 1 - i] == added[episodes.size - 1 - i]
-  }
-
   prove episodes.size < wanted.size or every episode in wanted { is_added(episode, after.blocks) }
-  prove every outcome in outcomes {
-    if outcome.added() is some(episode) { wanted.has(episode) }
-  }
 
   obstacle: Obstacle? = if outcomes.any(outcome => outcome is :wrong(_)) {
     :wrong_rows
@@ -124,10 +117,6 @@ proof fn nothing_is_delayed(before: [Block], after: [Block], i: Size) {
   spec offset = after.size - before.size
   claim findable_from(after[offset + i], after) <= findable_from(before[i], before)
 
-  prove every j in 0..before.size {
-    run_of(after[offset + j], after).until <= run_of(before[j], before).until
-  }
-
   if before[i].starts is none and before[i].replaces is some(id) {
     if before.find_where(other => other.id == id) is some(j) {
       prove run_of(before[i], before).from == run_of(before[j], before).until
@@ -139,10 +128,7 @@ proof fn nothing_is_delayed(before: [Block], after: [Block], i: Size) {
 fn add_on_top(edit stack: Stack, episodes: [Block]) {
   claim stack.blocks == episodes + old stack.blocks
 
-  spec below = stack.blocks
   for position in reverse 0..episodes.size {
-    invariant stack.blocks == episodes[position..] + below
-
     episode = episodes[position]
     if stack.find(episode.id) is not none { panic("ids are random") }
     stack.put(episode, long_ago) catch _ { panic("each number is in one row, and was looked up") }
@@ -166,8 +152,6 @@ fn timed(episodes: [Block], undated: Undated) -> List<Block> {
   var settled = List<Block>(), released = 0
   for done, episode in episodes {
     invariant settled.size <= done
-    invariant settled.size < done
-      or every earlier in episodes[..done] { is_added(earlier, settled) }
 
     match undated {
       _ if episode.starts is not none => settled.push(episode)

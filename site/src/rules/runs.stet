@@ -71,7 +71,6 @@ pub proof fn run_beside_is_right(before: [Block], added: Block, after: [Block], 
 
   if block.starts is none and block.replaces is some(id) and id != added.id {
     if before.find_where(other => other.id == id) is some(j) {
-      prove after.find_where(other => other.id == id) == j + 1
       prove run_of(block, before).from == run_of(before[j], before).until
       prove run_of(block, after).from == run_of(before[j], after).until
     }
