@@ -81,7 +81,9 @@ pub view PasteDialog() {
         }
         undated = paste.outcomes.count(it => it.added() is some(episode) and episode.starts is none)
         if undated > 0 { <TimingFields timing={edit @timing} count={undated}/> }
-        <PasteReport sheet={sheet} paste={paste}/>
+
+        // The key turns back to the first page when a row becomes wrong, since that's where it is.
+        <PasteReport key={paste.obstacle == :wrong_rows} sheet={sheet} paste={paste}/>
       }
     </div>
     <Footer paste={@paste} way={@timing.way} on.save={save(value)}>

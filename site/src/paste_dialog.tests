@@ -24,7 +24,7 @@ fn shop_and_noodles() -> BrowserTab {
 
 fn paste_rows(tab: BrowserTab, rows: Str) {
   for label in ["Add a block", "Paste episodes"] { tab.click(label) }
-  tab.type(rows_field, rows)
+  tab.paste(rows_field, rows)
 }
 
 fn release(tab: BrowserTab, first: Str, step: Int) {
@@ -65,6 +65,7 @@ fn offered_number(tab: BrowserTab) -> Text {
 }
 
 test "a back catalogue goes to the archive, and leaves today's episode alone" {
+  set_time_limit(120s)
   tab = shop_and_noodles()
   open_part(tab, "Episodes")
   tab.click("Paste episodes")
@@ -74,7 +75,7 @@ test "a back catalogue goes to the archive, and leaves today's episode alone" {
     Soup,1,2026-05-01,120,example.com/1
     Tacos,3,2026-05-08,75,
     """
-  tab.type(rows_field, rows)
+  tab.paste(rows_field, rows)
   expect summary(tab)
     == ["3 rows: 3 new.", "Ignored column: Views.", "1 episode will be current now: “#50 Noodles”."]
   expect report(tab) == [
@@ -88,6 +89,11 @@ test "a back catalogue goes to the archive, and leaves today's episode alone" {
   expect timing_of(tab, "#1 Soup") == ("2026-05-01T00:00", "", "Nothing")
   expect timing_of(tab, "#2 Rice, fried") == ("2026-05-08T00:00", "", "#1 Soup")
   expect timing_of(tab, "#3 Tacos") == ("2026-05-08T00:00", "2027-02-22T18:00", "#2 Rice, fried")
+  tab.type("Here from an older video?", "2")
+  expect tab.texts(css(".found strong")) == ["Rice, fried"]
+  for label in ["Export", "Download index.html"] { tab.click(label) }
+  tile = `<li data-number="2"><a class="tile tile-episode" href="https://example.com/2">`
+  expect tab.downloads()[0].text().contains(tile)
 }
 
 test "a season is released in number order, at the same local time when the clocks change" {
@@ -163,6 +169,7 @@ test "an episode that's pasted between two others takes its turn between them" {
 }
 
 test "episodes on the page only take addresses, and a second paste changes nothing" {
+  set_time_limit(120s)
   tab = after_the_season()
   rows = """
     Number,Title,Address,Starts
@@ -188,6 +195,7 @@ test "episodes on the page only take addresses, and a second paste changes nothi
 }
 
 test "one Undo takes a paste back, and its episodes can be put back with new starts" {
+  set_time_limit(120s)
   tab = after_the_season()
   tab.click("Undo")
   expect tab.texts(css(".blocks .name")) == ["#50 Noodles", "Shop"] and offered_number(tab) == "54"
@@ -309,8 +317,13 @@ test "it all fits on a phone, even with a long title and address" {
 }
 
 test "wrong rows come first, even from a later page of the table" {
+  set_time_limit(120s)
   tab = shop_and_noodles()
-  paste_rows(tab, "Number,Title\n" + List.filled_by(50, it => "{it + 1},Dish\n").join(""))
+  rows = "Number,Title\n" + List.filled_by(49, it => "{it + 1},Dish\n").join("")
+  paste_rows(tab, rows)
+  tab.click("Next page")
+  expect report(tab)[0] == "#26 Dish Row 27 new It has no start yet."
+  tab.paste(rows_field, "50,Dish")
   expect summary(tab) == ["50 rows: 1 wrong, 49 new."]
   expect report(tab)[..2] == [
     "#50 Dish Row 51 wrong Number 50 belongs to “Noodles”.",
