@@ -29,10 +29,10 @@ pub view EpisodeTable() {
       <p class="muted">
         "A number is never changed or reused, so old videos still point to the right place."
       </p>
-      <data_table.Search class="end" table={@table} label="Search episodes"/>
       <button on.click={editing.open_paste()}>
         <Icon name={icons.clipboard_paste}/>"Paste episodes"
       </button>
+      <data_table.Search class="end" table={@table} label="Search episodes"/>
     </div>
     <data_table.Table
       table={@table}

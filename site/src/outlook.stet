@@ -8,6 +8,8 @@ import ./rules/span { dawn }
 import ./store
 import ./wording { span_words }
 
+const always_archived = "It’s always in the archive, since it ends where the calendar begins."
+
 pub view Outlook(draft: Form) {
   live outline = outline_of(draft)
   live expected = if @outline is some(block) {
@@ -18,10 +20,7 @@ pub view Outlook(draft: Form) {
 
   <p class="outlook" class.warning={@expected is some(it) and is_worrying(it)} role="status">
     match @expected {
-      some(it)
-        if draft.kind == :episode
-          and it.run.until
-            <= dawn => "It’s always in the archive, since it ends where the calendar begins."
+      some(_) if draft.kind == :episode and draft.ends == dawn => "{always_archived}"
       some(it) => "{run_words(it, playhead.today)} {handover_words(draft)}"
       none => "Once the form is in order, this will say when the block shows."
     }
