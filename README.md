@@ -75,6 +75,8 @@ Where the brief is silent, these apply.
 - Dates are typed in your time zone, and take effect at the same instant for every visitor.
 - The export holds blocks that haven't started. They're hidden but not secret, and a visitor whose
   clock is wrong sees the page for the wrong time.
+- If the browser has no room for a change, it stays in that tab alone, and a warning says to save a
+  backup.
 - In Blocks, a replaced episode is named by its number, and any other block by its emoji.
 
 ### Pasting episodes
@@ -116,6 +118,8 @@ The ticket left these open, so I decided them.
   ends are all worked out together, from the page as it is before any of them is given.
 - A block on the page that still names a withdrawn episode under Replaces is left alone. So it can
   cut that episode short once it's put back.
+- Replaces is settled before the ends are. So a new season that's pasted with a back catalogue can
+  replace an old episode that's then given an earlier end, and Gaps reports that wait.
 
 ## What's proved, and what's only tested
 
@@ -181,6 +185,26 @@ have a path. No claim covers what a view draws, or which values it passes to a r
   have starts (succession.stet). That the editor notices a choice, supplies the right time for an
   empty start, and shows and saves the form with the suggestion in it is only tested.
 
+**Pasting**
+
+- A paste that has been worked out is saved whole or not at all. It's saved just when nothing stands
+  in its way, such as a wrong row, and the page's blocks and numbers are those that it was worked out
+  for (paste.stet). That the dialog shows that same paste, and that it's one step for Undo, are only
+  tested.
+- It keeps every block that was there, in order, and changes only their addresses. Every episode can
+  be found whenever it could before (paste.stet). Which addresses change is only tested.
+- Each row that's new or put back gets onto the page with its number and title, and with the row's
+  start if it has one (outcome.stet, paste.stet). The rules above then keep it hidden until that
+  start, and keep its number forever. That its id and number are still free is checked as it's added.
+- A row that was read without a mistake is only wrong if its number is taken, and only new if it's
+  free. It's only unchanged, given an address, skipped or put back if that's the rule's outcome for
+  it (outcome.stet). Comparing titles apart from capitals is only tested.
+- As each episode is added, it replaces the highest-numbered lower one that's active at its start. It
+  ends when the first higher episode comes onto the page while it's active, as the rule says, and
+  otherwise is given no end (placing.stet). That they're added in number order is only tested.
+- Reading the rows, the dates that Archive them and Release them give, and that pasting again changes
+  nothing are only tested.
+
 **Gaps**
 
 - Open top spots are reported at just the moments when there are some, with the right count. On a
@@ -199,8 +223,10 @@ episodes share a number, a number isn't the one on record, or a block ends befor
   number are compared with a plain model, at each date and a millisecond before. The builder's
   preview of each is compared at one moment. The sample is checked at each of its changes, and
   there are two pages of 1,100 episodes. On one, they all wait for a countdown that's used again.
-- The lineup, the timetable, late replacements and what a save rewrites are also compared with plain
-  models, on generated pages.
+- A script pastes 2,000 rows with starts, archived and released. On a desktop, the outcome takes
+  about a quarter of a second, and Save at most two. It hasn't been timed on a phone.
+- The lineup, the timetable, late replacements, what a save rewrites and the placing of pasted
+  episodes are also compared with plain models, on generated pages.
 - Export's warning of withdrawn episodes is compared with the exported file, after drawn steps.
 - Example tests cover the editor's forecast, and escaping.
 - Page tests read back what the builder draws, and try its main uses. They include dates that are
@@ -228,6 +254,9 @@ tooltips, shortcuts and zoomable's cropper. I left these parts out.
 
 - **combobox,** for "Replaces". A plain select can't be left half typed, and it opens a phone's own
   picker.
+- **data_table's own rows,** in a paste's outcome. Its cards gave the dates half a phone's width, so
+  that's a list, with data_table's paging. Its `clipboard_text` only splits by tabs, so `csv` reads
+  the rows.
 - **range_slider** has two thumbs, and the time slider needs one.
 - **panes,** since the preview has to stay as wide as a phone.
 - **avatar,** since the portrait has to look the same in the export, which has none of Stet's code.
