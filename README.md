@@ -193,15 +193,17 @@ have a path. No claim covers what a view draws, or which values it passes to a r
   tested.
 - It keeps every block that was there, in order, and changes only their addresses. Every episode can
   be found whenever it could before (paste.stet). Which addresses change is only tested.
-- Each row that's new or put back gets onto the page with its number and title, and with the row's
-  start if it has one (outcome.stet, paste.stet). The rules above then keep it hidden until that
-  start, and keep its number forever. That its id and number are still free is checked as it's added.
+- If it's saved, each row that's new or put back is on the page with its number and title, and with
+  the row's start if it has one (outcome.stet, paste.stet). The rules above then keep it hidden
+  until that start, and keep its number forever. That its id and number are still free is checked as
+  it's added.
 - A row that was read without a mistake is only wrong if its number is taken, and only new if it's
   free. It's only unchanged, given an address, skipped or put back if that's the rule's outcome for
   it (outcome.stet). Comparing titles apart from capitals is only tested.
 - As each episode is added, it replaces the highest-numbered lower one that's active at its start. It
   ends when the first higher episode comes onto the page while it's active, as the rule says, and
-  otherwise is given no end (placing.stet). That they're added in number order is only tested.
+  otherwise is given no end (placing.stet). That a paste adds them in number order, and keeps what
+  that gives them, is only tested.
 - Reading the rows, the dates that Archive them and Release them give, and that pasting again changes
   nothing are only tested.
 
