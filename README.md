@@ -2,7 +2,7 @@
 
 Marquee builds the page behind a "link in my profile", for someone whose old videos keep being
 watched. Its blocks appear, expire and replace one another on time, and an episode can always be
-found by its number. It runs in the browser, with no server.
+found by its number or its title. It runs in the browser, with no server.
 
 It's written in Stet, whose pages are experimental. It has only been tried in Chromium.
 
@@ -78,6 +78,31 @@ Where the brief is silent, these apply.
 - If the browser has no room for a change, it stays in that tab alone, and a warning says to save a
   backup.
 - In Blocks, a replaced episode is named by its number, and any other block by its emoji.
+
+### Finding an episode
+
+The box under "Here from an older video?" takes a number or words, and answers as the visitor types.
+
+- The preview and the export give the same answer to the same search at the same moment.
+- A number alone, such as 12, #12 or 012, finds just that episode, and never another.
+- Anything else is split into words at spaces. An episode matches if every word is somewhere in its
+  title, in any order, even inside a longer word. Second lines and other blocks aren't searched.
+- Capitals and accents don't matter, and ’ is the same as '. Every other character stands for itself.
+- Matches are listed from the highest number down. Ten are shown at most, and the rest are counted.
+- If nothing is found, it says so, and offers the highest-numbered episode under "Try the newest
+  one", set apart from where matches go. A box that's empty, or has only spaces, shows nothing.
+- The top spots, the list below them and the archive don't change as someone types.
+
+The ticket left these open, so I decided them.
+
+- It searches "all my episodes", but no block shows before its start. So an episode that isn't on
+  the page yet is never matched, counted or offered, and nor is a withdrawn one.
+- A number is the digits 0 to 9, with or without one # before them, however many there are. So 2027
+  doesn't find "Best of 2027", though "of 2027" does. +12 and 12. are words.
+- Accents are the marks on Latin, Greek and Cyrillic letters, and the strokes in đ, ħ, ł, ø and ŧ.
+  The marks of other scripts, such as Thai or Japanese, have to match. So do æ, œ, dashes and other
+  quotes. Letters with the same capitals are the same, so ß is ss and ı is i.
+- Any kind of space splits words, including a no-break space.
 
 ### Pasting episodes
 
