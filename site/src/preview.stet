@@ -2,8 +2,10 @@
 import ./rules/address { link_to }
 import ./rules/block { Block }
 import ./rules/plan { Profile }
+import ./rules/query { read_query }
 import ./rules/schedule { Lineup, Schedule }
-import ./wording { kicker, time_left }
+import ./rules/search { Index }
+import ./wording { kicker, search_hint, search_remark, time_left }
 
 pub view Preview(profile: Profile, schedule: Schedule, lineup: Lineup, at: Moment) {
   <div class="followers theme-{profile.theme.name}">
@@ -22,7 +24,7 @@ pub view Preview(profile: Profile, schedule: Schedule, lineup: Lineup, at: Momen
     }
     <Tiles class="more-links" positions={lineup.more} schedule={schedule} at={at}/>
     if schedule.episodes().any(position => lineup.shows(position)) {
-      <Finder schedule={schedule} lineup={lineup} at={at}/>
+      <Finder schedule={schedule} at={at}/>
     }
     if not lineup.archive.is_empty() {
       <h3 class="archive-heading">"Episode archive"</h3>
@@ -43,21 +45,25 @@ view Photo(jpeg: List<u8>) {
   if @file is some(loaded) { <img class="portrait" alt="" file={loaded}/> }
 }
 
-// Looks an episode up by the number that a video gave, wherever on the page it is by now.
-view Finder(schedule: Schedule, lineup: Lineup, at: Moment) {
+// Looks an episode up by its number or its title, wherever on the page it is by now.
+view Finder(schedule: Schedule, at: Moment) {
   var typed = ""
-  live wanted = @typed.trim().trim_prefix("#").to_int()
-  live found = schedule.episodes()
-    .filter(position => schedule.blocks[position].number == @wanted and lineup.shows(position))
+  live index = Index(schedule)
+  live query = read_query(@typed)
+  live answer = @index.search(@query, at)
 
   <div class="finder">
     <label>
       "Here from an older video?"
-      <input inputmode="numeric" placeholder="Episode #" value={edit @typed}/>
+      <input placeholder={search_hint} value={edit @typed}/>
     </label>
-    <Tiles class="found" positions={@found} schedule={schedule} at={at}/>
-    if @found.is_empty() and not @typed.is_blank() {
-      <p class="aside" role="status">"There’s no episode with that number here."</p>
+    <Tiles class="found" positions={@answer.listed} schedule={schedule} at={at}/>
+    <p class="aside" role="status">{search_remark(@query, @answer)}</p>
+    if @answer.offer is some(newest) {
+      <div class="offer">
+        <h3>"Try the newest one"</h3>
+        <Tiles positions={[newest]} schedule={schedule} at={at}/>
+      </div>
     }
   </div>
 }

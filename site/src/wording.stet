@@ -2,12 +2,24 @@
 import locale
 import time
 import ./rules/block { Block }
+import ./rules/query { Query }
 import ./rules/schedule { Lineup, Place, Schedule }
+import ./rules/search { Answer }
 import ./rules/span { Span, forever, long_ago }
 
 // The line above a block's title on the followers' page.
 pub fn kicker(block: Block) -> Text {
   if block.number is some(number) { "Episode {number}" } else { "" }
+}
+
+pub const search_hint = "Episode # or words in its title"
+
+// The line under a search's matches. `remark` in exported/follow_clock.js has the same words.
+pub fn search_remark(query: Query, answer: Answer) -> Text {
+  if answer.more > 0 { return "And {answer.more.with_commas()} more. Add a word to narrow it down." }
+  if query is :blank or not answer.listed.is_empty() { return "" }
+  sought = if query is :number(_) { "that number" } else { "those words" }
+  "There’s no episode with {sought} here."
 }
 
 // Each episode's number and title, from the highest number down.

@@ -131,22 +131,14 @@
 .finder {
   display: grid;
   gap: 8px;
-  padding: 10px 10px 10px 14px;
+  padding: 10px;
   border: 1.5px dashed color-mix(in srgb, var(--soft) 45%, transparent);
   border-radius: 14px;
 }
-.finder label {
-  display: flex;
-  align-items: center;
-  justify-content: space-between;
-  gap: 8px;
-  font-size: 13px;
-  font-weight: 600;
-}
+.finder label { display: grid; gap: 6px; font-size: 13px; font-weight: 600; text-align: center; }
 .finder input {
-  flex: none;
-  width: 100px;
-  padding: 6px 10px;
+  width: 100%;
+  padding: 9px 12px;
   border: 0;
   border-radius: 9px;
   background: var(--tile);
@@ -155,6 +147,15 @@
 }
 .finder input::placeholder { color: var(--soft); font-size: 14px; }
 .found .tile { background: var(--tile); }
+.found .tile strong { font-size: 15px; }
+
+/* A match is a filled card, so the episode that's only offered is a plain line below a rule. */
+.offer {
+  padding-top: 10px;
+  border-top: 1px solid color-mix(in srgb, var(--soft) 30%, transparent);
+}
+.offer :is(h2, h3) { font-size: 13px; font-weight: 600; text-align: center; }
+.offer .tile { background: none; }
 .archive-heading {
   margin-bottom: -6px;
   color: var(--soft);
@@ -165,6 +166,6 @@
 }
 
 @media (prefers-reduced-motion: no-preference) {
-  :is(.top-spots, .more-links, .found) li { animation: tile-arrives 0.3s ease-out; }
+  :is(.top-spots, .more-links) li { animation: tile-arrives 0.3s ease-out; }
 }
 @keyframes tile-arrives { from { opacity: 0; scale: 0.95; } }
