@@ -1,5 +1,6 @@
 // Writes the followers' page as one HTML file, which loads nothing else.
 import codec
+import json
 import markup
 import ./rules/address { link_to }
 import ./rules/block { Block }
@@ -7,8 +8,9 @@ import ./rules/plan { Plan, Profile }
 import ./rules/rows { milliseconds, timetable_json }
 import ./rules/runs { findable_from, run_of }
 import ./rules/schedule { Schedule }
+import ./rules/search { Index }
 import ./rules/span { forever }
-import ./wording { kicker }
+import ./wording { kicker, search_hint }
 
 const style: Str = embed "exported/followers.css"
 const script: Str = embed "exported/follow_clock.js"
@@ -55,15 +57,17 @@ fn body(profile: Profile, schedule: Schedule, now: Moment) -> Html {
       <p class="aside nothing-new" hidden>Nothing new right now. Check back soon!</p>
       <ul class="more-links">{lasting(schedule, now).map(tile)}</ul>
       <div class="finder" hidden>
-        <label>Here from an older video? <input inputmode="numeric" placeholder="Episode #"></label>
+        <label>Here from an older video? <input placeholder="{search_hint}"></label>
         <ul class="found"></ul>
-        <p class="aside" role="status" hidden>There’s no episode with that number here.</p>
+        <p class="aside" role="status"></p>
+        <div class="offer" hidden><h2>Try the newest one</h2><ul></ul></div>
       </div>
       <h2 class="archive-heading" hidden>Episode archive</h2>
       <ul class="archive"></ul>
     </main>
     <template id="tiles">{schedule.blocks.map(tile)}</template>
     {markup.json_script("timetable", timetable_json(schedule))}
+    {markup.json_script("index", json.encode(Index(schedule).entries))}
     """
 }
 

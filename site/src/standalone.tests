@@ -21,6 +21,12 @@ test "the timetable has each stay, in milliseconds" {
     ].join("")
 }
 
+test "the index has each episode's folded title, from the highest number down" {
+  page = page_of([Block { ..episode(7), title: "Phở </script>" }, link(1), episode(12, starts: 9)])
+  expect between(page, `id="index">`, "</script>")
+    == `[{"position":2,"title":"episode 12"},{"position":0,"title":"pho \u003c/script\u003e"}]`
+}
+
 test "without scripts, only what has started and will never leave is offered" {
   blocks = [
     link(1),

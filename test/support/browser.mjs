@@ -143,3 +143,17 @@ export const setDate = (tab, selector, value) => tab.run(async (selector, value)
 }, selector, value);
 
 export const setStart = (tab, value) => setDate(tab, ".editor [type=datetime-local]", value);
+
+// Types in the followers' search box, and returns the lines that show under it. A match is its number,
+// and the episode that's offered is its title.
+export const searchFor = (tab, typed) => tab.run(async (typed) => {
+  const field = document.querySelector(".finder input");
+  field.value = typed;
+  field.dispatchEvent(new Event("input", { bubbles: true }));
+
+  // The builder draws in a later frame, and the exported page at once.
+  if (field.closest(".builder")) await new Promise((resolve) => requestAnimationFrame(() => setTimeout(resolve)));
+  return [...document.querySelectorAll(".found small, .finder p, .offer :is(h2, h3, strong)")]
+    .filter((line) => line.checkVisibility())
+    .map((line) => (line.closest(".found") ? line.textContent.replace("Episode ", "#") : line.textContent));
+}, typed);

@@ -1,9 +1,12 @@
 // This runs in the exported page. The builder has already applied the rules, and left a timetable
 // of when each tile is in each list. A span has its first millisecond, and not its last.
 const timetable = JSON.parse(document.getElementById("timetable").textContent);
+const index = JSON.parse(document.getElementById("index").textContent);
 const tiles = [...document.getElementById("tiles").content.children];
 const find = (selector) => document.querySelector(selector);
 const field = find(".finder input");
+const maxListed = 10;
+const plain = { "’": "'", đ: "d", ħ: "h", ł: "l", ø: "o", ŧ: "t", ς: "σ" };
 
 function showing(listings, now) {
   return listings
@@ -24,14 +27,52 @@ function timeLeft(milliseconds) {
   return `${Math.floor(seconds / 86400)}d ${count(3600, 24)}h ${count(60, 60)}m ${count(1, 60)}s`;
 }
 
+// These four do what the builder's functions do, in query.stet, search.stet and wording.stet.
+function fold(text) {
+  const small = text.toLowerCase().toUpperCase().toLowerCase();
+  const bare = small.normalize("NFD").replace(/[\u0300-\u0337\u0339-\u036f]/g, "");
+  return [...bare].map((char) => plain[char] ?? char).join("").normalize("NFC");
+}
+
+// A blank query is null. Unicode counts U+0085 as a space, though \s doesn't.
+function readQuery(typed) {
+  const digits = typed.match(/^[\s\x85]*#?(\d+)[\s\x85]*$/)?.[1];
+  if (digits) return { number: digits.replace(/^0+/, "") };
+  const words = fold(typed).match(/[^\s\x85]+/g);
+  return words && { words };
+}
+
+// The episodes come from the index, so they're in order and their titles are already folded.
+function search(query, episodes) {
+  if (!query) return { listed: [], more: 0, offer: [] };
+  const isMatch = ({ position, title }) => (query.words
+    ? query.words.every((word) => title.includes(word))
+    : tiles[position].dataset.number === query.number);
+  const matches = episodes.filter(isMatch);
+  const listed = matches.slice(0, maxListed);
+  const offer = matches.length === 0 ? episodes.slice(0, 1) : [];
+  return { listed, more: matches.length - listed.length, offer };
+}
+
+function remark(query, { listed, more }) {
+  if (more > 0) return `And ${more.toLocaleString("en-US")} more. Add a word to narrow it down.`;
+  if (!query || listed.length > 0) return "";
+  return `There’s no episode with ${query.words ? "those words" : "that number"} here.`;
+}
+
 function drawFinder(shown) {
-  const episodes = shown.filter((position) => tiles[position].dataset.number);
-  const typed = field.value.trim();
-  const wanted = typed.replace(/^#?0*/, "");
-  const found = episodes.filter((position) => tiles[position].dataset.number === wanted);
-  fill(find(".found"), found);
+  const episodes = index.filter(({ position }) => shown.has(position));
+  const query = readQuery(field.value);
+  const answer = search(query, episodes);
+  fill(find(".found"), answer.listed.map(({ position }) => position));
+  fill(find(".offer ul"), answer.offer.map(({ position }) => position));
   find(".finder").hidden = episodes.length === 0;
-  find(".finder .aside").hidden = typed === "" || found.length > 0;
+  find(".offer").hidden = answer.offer.length === 0;
+
+  // A screen reader would read this out again at every tick if it were always written.
+  const status = find(".finder .aside");
+  const words = remark(query, answer);
+  if (status.textContent !== words) status.textContent = words;
 }
 
 function draw() {
@@ -44,7 +85,7 @@ function draw() {
   fill(find(".archive"), archive);
   find(".nothing-new").hidden = top.length > 0;
   find(".archive-heading").hidden = archive.length === 0;
-  drawFinder([...top, ...more, ...archive]);
+  drawFinder(new Set([...top, ...more, ...archive]));
   for (const clock of document.querySelectorAll(".tile-clock")) {
     clock.textContent = timeLeft(clock.dataset.ends - now);
   }

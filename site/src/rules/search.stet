@@ -1,4 +1,5 @@
 // Answers a visitor's search. `search` in exported/follow_clock.js has to do the same.
+import json { Json }
 import ./query { Query, fold }
 import ./runs { archived_from }
 import ./schedule { Schedule }
@@ -8,7 +9,7 @@ const max_listed = 10
 // The episodes, from the highest number down. Their titles are folded once, and not at each key.
 pub type Index { pub readonly schedule: Schedule, pub readonly entries: List<Entry> }
 
-pub data Entry { position: Size, title: Text }
+pub data Entry is Json { position: Size, title: Text }
 
 pub fn Index.new(schedule: Schedule) -> Index {
   entries = schedule.episodes()
