@@ -146,8 +146,8 @@
   font: 16px system-ui, sans-serif;
 }
 .finder input::placeholder { color: var(--soft); font-size: 14px; }
+.finder .aside { text-wrap: balance; }
 .found .tile { background: var(--tile); }
-.found .tile strong { font-size: 15px; }
 
 /* A match is a filled card, so the episode that's only offered is a plain line below a rule. */
 .offer {
