@@ -23,7 +23,8 @@ pub fn standalone_page(plan: Plan, now: Moment) -> Text {
     <head>
     {head(plan.profile).text()}
     <style>
-    body \{ display: grid; min-height: 100vh; margin: 0; }
+    body \{ margin: 0; }
+    body > .followers \{ min-height: 100vh; }
     {style}</style>
     </head>
     <body>

@@ -156,6 +156,10 @@
 }
 .offer :is(h2, h3) { font-size: 13px; font-weight: 600; text-align: center; }
 .offer .tile { background: none; }
+
+/* Each key of a search moves the archive, and this saves drawing all of it again. The padding leaves
+   room for a tile's focus ring. */
+.followers .archive { contain: content; margin: -6px; padding: 6px; }
 .archive-heading {
   margin-bottom: -6px;
   color: var(--soft);
