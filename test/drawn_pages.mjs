@@ -2,7 +2,7 @@
 // Draws pages at random, exports each from the built site, and opens the file in Chromium. What a
 // visitor sees is compared with a plain model of the README's rules, around every date on the page.
 import assert from "node:assert/strict";
-import { exportPage, openBackup, until, withBrowser } from "./support/browser.mjs";
+import { exportPage, openBackup, searchFor, until, withBrowser } from "./support/browser.mjs";
 
 const pageCount = 24;
 const priorities = ["urgent", "high", "normal", "low"];
@@ -16,6 +16,9 @@ const moments = dates.flatMap((date) => [date - 1, date]);
 
 // Some of these begin with others, and sort differently as text.
 const numbers = [1, 2, 9, 10, 11, 12, 100, 101, 120, 999_999];
+
+// Each title has the word Block and its id, so these match all, some or none of the episodes.
+const searches = ["block", "1 BLÖ", "<li>", "k 2", "block2"];
 
 // The same pages are drawn on every run.
 let seed = 2027;
@@ -71,7 +74,14 @@ function model({ blocks, spots }, now) {
   const isOut = (block) => hasCome(block) || (block.starts === null && hasLeft(block));
   const episodes = blocks.filter((block) => block.number && isOut(block)).sort((a, b) => b.number - a.number);
   const tiles = (list) => list.map(({ title, address }) => [title, address]);
+  const answer = (typed) => {
+    const words = typed.toLowerCase().replace("ö", "o").split(" ");
+    const matches = episodes.filter(({ title }) => words.every((word) => title.toLowerCase().includes(word)));
+    if (matches.length > 0 || episodes.length === 0) return matches.map(({ number }) => `#${number}`);
+    return ["There’s no episode with those words here.", "Try the newest one", episodes[0].title];
+  };
   return {
+    answers: searches.map(answer),
     parts: [top, more, episodes.filter(hasLeft)].map(tiles),
     found: numbers.map((number) => tiles(episodes.filter((episode) => episode.number === number))),
   };
@@ -98,6 +108,14 @@ const seen = (tab) => tab.run(async (numbers) => {
   return { parts, found };
 }, numbers);
 
+// The preview has no box while there's no episode to find.
+async function answersIn(tab) {
+  const hasBox = await tab.run(() => !!document.querySelector(".finder input"));
+  const answers = [];
+  for (const typed of searches) answers.push(hasBox ? await searchFor(tab, typed) : []);
+  return answers;
+}
+
 // The builder asks before it replaces the page before this one.
 const showsPage = (builder, name) => builder.run((name) => {
   [...document.querySelectorAll("dialog[open] button")].find((button) => button.textContent === "Replace")?.click();
@@ -114,7 +132,7 @@ await withBrowser(async ({ open, folder, site }) => {
     await openBackup(builder, folder, plan);
     await until(plan.profile.name, () => showsPage(builder, plan.profile.name));
     const check = async (tab, at, what) => {
-      const [actual, expected] = [await seen(tab), model(page, at)];
+      const [actual, expected] = [{ ...await seen(tab), answers: await answersIn(tab) }, model(page, at)];
       const details = JSON.stringify({ actual, expected, plan });
       assert.deepEqual(actual, expected, `${what} at ${new Date(at).toISOString()}: ${details}`);
       expected.parts.forEach((part, place) => { filled[place] += part.length > 1; });
