@@ -16,7 +16,10 @@ pub const search_hint = "Episode # or words in its title"
 
 // The line under a search's matches. `remark` in exported/follow_clock.js has the same words.
 pub fn search_remark(query: Query, answer: Answer) -> Text {
-  if answer.more > 0 { return "And {answer.more.with_commas()} more. Add a word to narrow it down." }
+  if answer.more > 0 {
+    return "And {answer.more.with_commas()} more. Add a word to narrow it down."
+  }
+
   if query is :blank or not answer.listed.is_empty() { return "" }
   sought = if query is :number(_) { "that number" } else { "those words" }
   "There’s no episode with {sought} here."

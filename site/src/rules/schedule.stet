@@ -132,6 +132,9 @@ pub fn Schedule.episodes(self) -> List<Size> {
   claim every position in result { position < @blocks.size }
   claim every position, block in @blocks { result.has(position) == (block.kind == :episode) }
   claim has_no_repeats(result)
+  claim every i in 1..result.size {
+    (@blocks[result[i - 1]].number else 0) >= (@blocks[result[i]].number else 0)
+  }
 
   episodes = @positions().filter(position => @blocks[position].kind == :episode)
   episodes.sorted_by(position => -(@blocks[position].number else 0))
