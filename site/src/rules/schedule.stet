@@ -132,8 +132,10 @@ pub fn Schedule.episodes(self) -> List<Size> {
   claim every position in result { position < @blocks.size }
   claim every position, block in @blocks { result.has(position) == (block.kind == :episode) }
   claim has_no_repeats(result)
-  claim every i in 1..result.size {
-    (@blocks[result[i - 1]].number else 0) >= (@blocks[result[i]].number else 0)
+  claim every later in 0..result.size {
+    every earlier in 0..later {
+      (@blocks[result[earlier]].number else 0) >= (@blocks[result[later]].number else 0)
+    }
   }
 
   episodes = @positions().filter(position => @blocks[position].kind == :episode)
