@@ -40,21 +40,9 @@ pub fn Index.search(self, query: Query, at: Moment) -> Answer {
   }
 
   if query is :blank { return Answer {} }
+  proof finds_what_is_wanted(self, query, at)
   findable = @entries.filter(entry => @is_out(entry.position, at))
   matches = findable.filter(entry => @is_match(entry, query)).map(entry => entry.position)
-  spec shown = on_the_page(@schedule, at)
-  proof filter_same(
-    @entries,
-    entry => @is_out(entry.position, at),
-    entry => shown.has(entry.position),
-  )
-  proof filter_same(@schedule.episodes(), it => @schedule.lineup(at).shows(it), it => shown.has(it))
-  proof same_choice(@entries, shown)
-  prove findable.map(entry => entry.position) == shown
-  proof filter_same(findable, entry => @is_match(entry, query), entry => wanted.has(entry.position))
-  proof filter_same(shown, it => is_wanted(@schedule.blocks[it], query), it => wanted.has(it))
-  proof same_choice(findable, wanted)
-  prove matches == wanted
   if matches.is_empty() { return Answer { offer: findable.first()?.position } }
   count = min(matches.size, max_listed)
   Answer { listed: matches[..count], more: matches.size - count }
@@ -84,6 +72,25 @@ spec fn on_the_page(schedule: Schedule, at: Moment) -> [Size] {
 spec fn is_wanted(episode: Block, query: Query) -> Bool {
   (query is :number(some(number)) and episode.number == number)
     or (query is :words(words) and every word in words { fold(episode.title).contains(word) })
+}
+
+// Going through the entries gives the same episodes as going through the page and its titles.
+proof fn finds_what_is_wanted(index: Index, query: Query, at: Moment) {
+  spec schedule = index.schedule
+  spec shown = on_the_page(schedule, at)
+  spec wanted = shown.filter(it => is_wanted(schedule.blocks[it], query))
+  spec findable = index.entries.filter(entry => index.is_out(entry.position, at))
+  claim findable.map(entry => entry.position) == shown
+  claim findable.filter(entry => index.is_match(entry, query)).map(entry => entry.position)
+    == wanted
+
+  filter_same(index.entries, it => index.is_out(it.position, at), it => shown.has(it.position))
+  filter_same(schedule.episodes(), it => schedule.lineup(at).shows(it), it => shown.has(it))
+  same_choice(index.entries, shown)
+  prove findable.map(entry => entry.position) == shown
+  filter_same(findable, it => index.is_match(it, query), it => wanted.has(it.position))
+  filter_same(shown, it => is_wanted(schedule.blocks[it], query), it => wanted.has(it))
+  same_choice(findable, wanted)
 }
 
 // Choosing among entries comes to the same as choosing among their positions.
