@@ -35,4 +35,7 @@ await withBrowser(async ({ open, folder, site }) => {
       assert.deepEqual(await searchFor(visitor, typed), await searchFor(builder, typed), encodeURI(typed));
     }
   }
+
+  // A keyboard that deletes badly can leave half of an emoji.
+  assert.deepEqual(await searchFor(visitor, "\ud83c"), await searchFor(builder, "\ud83c"));
 });

@@ -38,7 +38,9 @@ function fold(text) {
 function readQuery(typed) {
   const digits = typed.match(/^[\s\x85]*#?(\d+)[\s\x85]*$/)?.[1];
   if (digits) return { number: digits.replace(/^0+/, "") };
-  const words = fold(typed).match(/[^\s\x85]+/g);
+
+  // Half of an emoji would match the whole one here. The builder reads it as U+FFFD.
+  const words = fold(typed.replace(/[\ud800-\udfff]/gu, "\ufffd")).match(/[^\s\x85]+/g);
   return words && { words };
 }
 
