@@ -169,6 +169,19 @@ have a path. No claim covers what a view draws, or which values it passes to a r
 - A browser with no scripts is offered only blocks that had started by the export, and that are
   episodes or never leave (site/src/standalone.stet). That it's offered them all is only tested.
 
+**Finding an episode**
+
+These are proved of the preview's search (search.stet). The export has a script of its own, and that
+it gives the same answers is only tested.
+
+- It lists the ten highest-numbered episodes on the page that match, or all of them if there are
+  fewer, and counts the rest exactly. An episode matches if it has the number, or if its title has
+  every word. Splitting the words, and leaving out capitals and accents, are only tested.
+- Digits alone, with or without a #, never list an episode that has another number.
+- An episode is offered just when a search that isn't blank matches none, and it's the
+  highest-numbered one on the page. Telling that a box is blank, and the messages, are only tested.
+- It never lists or offers an episode before its start, or any other kind of block.
+
 **Changing the page**
 
 - A new block goes at the top, and an edited one stays in its place. A block that's moved lands just
@@ -247,13 +260,19 @@ episodes share a number, a number isn't the one on record, or a block ends befor
 **Only tested**
 
 - The exported file is opened in Chromium. On 24 drawn pages, its three lists and its search by
-  number are compared with a plain model, at each date and a millisecond before. The builder's
-  preview of each is compared at one moment. The sample is checked at each of its changes, and
-  there are two pages of 1,100 episodes. On one, they all wait for a countdown that's used again.
+  number and by words are compared with a plain model, at each date and a millisecond before. The
+  builder's preview of each is compared at one moment. The sample is checked at each of its changes,
+  and there are two pages of 1,100 episodes. On one, they all wait for a countdown that's used again.
+- The same searches are tried in the preview and the export, including on 2,000 episodes. There a key
+  takes about 20 ms on a desktop, and about 30 ms at most with the export slowed to a quarter of its
+  speed. It hasn't been tried on a phone.
+- The export reads capitals and accents by the visitor's browser. In Chromium, that agrees with the
+  preview on every character but ideographs and private ones, which aren't tried. An older browser
+  may not know the capitals of letters that were added to Unicode since.
 - A script pastes 2,000 rows with starts, archived and released. On a desktop, the outcome takes
   about a quarter of a second, and Save at most two. It hasn't been timed on a phone.
-- The lineup, the timetable, late replacements, what a save rewrites and the placing of pasted
-  episodes are also compared with plain models, on generated pages.
+- The lineup, the timetable, late replacements, what a save rewrites, the placing of pasted episodes
+  and the search are also compared with plain models, on generated pages.
 - Export's warning of withdrawn episodes is compared with the exported file, after drawn steps.
 - Example tests cover the editor's forecast, and escaping.
 - Page tests read back what the builder draws, and try its main uses. They include dates that are
@@ -280,7 +299,9 @@ It uses Stet's look, icons, sortable, data_table, undo, uploads, dialog, menus, 
 tooltips, shortcuts and zoomable's cropper. I left these parts out.
 
 - **combobox,** for "Replaces". A plain select can't be left half typed, and it opens a phone's own
-  picker.
+  picker. The followers' search box can't use it either, since the export has none of Stet's code.
+- **text_search,** for that box. It also merges dashes, quotes and digits, which have to stand for
+  themselves.
 - **data_table's own rows,** in a paste's outcome. Its cards gave the dates half a phone's width, so
   that's a list, with data_table's paging. Its `clipboard_text` only splits by tabs, so `csv` reads
   the rows.
