@@ -176,7 +176,8 @@ it gives the same answers is only tested.
 
 - It lists the ten highest-numbered episodes on the page that match, or all of them if there are
   fewer, and counts the rest exactly. An episode matches if it has the number, or if its title has
-  every word. Splitting the words, and leaving out capitals and accents, are only tested.
+  every word. Reading what's typed as a number or as words, and leaving out capitals and accents,
+  are only tested, apart from the next line.
 - Digits alone, with or without a #, never list an episode that has another number.
 - An episode is offered just when a search that isn't blank matches none, and it's the
   highest-numbered one on the page. Telling that a box is blank, and the messages, are only tested.
