@@ -148,8 +148,9 @@ The ticket left these open, so I decided them.
 
 ## What's proved, and what's only tested
 
-These are proved for every page and every moment. The files are in site/src/rules/, unless they
-have a path. No claim covers what a view draws, or which values it passes to a rule.
+These are proved for every page and every moment. The proofs are about the rules. What the screen
+shows, and that each button and field passes the right values to a rule, are only tested. The files
+are in site/src/rules/, unless they have a path.
 
 **What followers see**
 
@@ -163,24 +164,24 @@ have a path. No claim covers what a view draws, or which values it passes to a r
   an episode off the page (schedule.stet).
 - A block and its replacement are never active together, and one that waits can take over at the
   very moment (runs.stet).
-- The JSON that's written for the export gives each part of the page just the blocks that those
-  rules do, in the same order, at every millisecond from 1970 to 9999 (timetable.stet, rows.stet).
-  The proof stops at that text. The HTML around it and the script that reads it are only tested.
+- The timetable that's written into the export gives each part of the page just the blocks that
+  those rules do, in the same order, at every millisecond from 1970 to 9999 (timetable.stet,
+  rows.stet). The rest of the exported file, including the script that reads it, is only tested.
 - A browser with no scripts is offered only blocks that had started by the export, and that are
   episodes or never leave (site/src/standalone.stet). That it's offered them all is only tested.
 
 **Finding an episode**
 
-These are proved of the preview's search (search.stet). The export has a script of its own, and that
-it gives the same answers is only tested.
+These are proved of the preview's search (search.stet). The export has a script of its own, so its
+answers, and #12 at the end of its address, are only tested. So are reading what's typed as a number,
+words or a blank, leaving out capitals and accents, and the messages.
 
 - It lists the ten highest-numbered episodes on the page that match, or all of them if there are
   fewer, and counts the rest exactly. An episode matches if it has the number, or if its title has
-  every word. Reading what's typed as a number or as words, and leaving out capitals and accents,
-  are only tested, apart from the next line.
+  every word.
 - Digits alone, with or without a #, never list an episode that has another number.
 - An episode is offered just when a search that isn't blank matches none, and it's the
-  highest-numbered one on the page. Telling that a box is blank, and the messages, are only tested.
+  highest-numbered one on the page.
 - It never lists or offers an episode before its start, or any other kind of block.
 
 **Changing the page**
@@ -195,45 +196,45 @@ it gives the same answers is only tested.
   times too, apart from the two exceptions, and every other episode can be found at just the times
   that it could before (stack.stet, removal.stet). How far a block runs on under an exception is
   only tested.
-- A withdrawn episode is kept with its number and words, and the page accepts it back. If it's put
-  back unchanged after Withdraw, with nothing else changed meanwhile, it has the same times. Undo,
-  Redo and a backup bring back their withdrawn episodes as they were (stack.stet). That the form
+- Withdraw keeps an episode's number and words, and the page accepts it back. If it's put back
+  unchanged, with nothing else changed meanwhile, it has the same times (stack.stet). That the form
   accepts its words again is only tested.
-- No change to a page's blocks alters an episode's number, gives it to another, or loses the
-  episode. A new block with a free number is accepted, and so are an edit that keeps the number and
-  an earlier version whose blocks and numbers agree with the record (stack.stet).
-- The same rule is proved of each change that a button passes to `store.save`, including Undo, Redo
-  and opening a backup of this page (plan.stet). The compiler checks that the only other way to
-  write to storage is `store.switch_to`, which replaces the page. That's proved to come after a yes
-  in a dialog, unless `has_work` found nothing to lose (site/src/app.stet). It finds nothing
-  only if the blocks and numbers are the sample's, or there are none. The rest of those three short
-  functions is only tested, and so is telling a backup of this page from a backup of another.
-- `store.restore`, which goes back to a backup of this page, is only called after a yes in a dialog
-  (site/src/app.stet). The episodes that are gathered for that question are just those on the page
-  that the backup's page lacks (stack.stet). Its wording, noticing that a backup changes nothing,
-  and the refusal after another tab's change are only tested.
+- Undo, Redo and a backup bring back a version's blocks and withdrawn episodes as they were. An
+  episode that the version doesn't have is kept as withdrawn, with its number (stack.stet). That it
+  keeps its words and address isn't proved, though a test checks its title.
+- No change to a page alters an episode's number, gives it to another, or loses the episode. That
+  includes Undo, Redo and opening a backup of this page. The only exception is replacing the whole
+  page with another (stack.stet, plan.stet, site/src/app.stet).
+- A new block with a free number is accepted, and so is an edit that keeps the number. So is an
+  earlier version whose blocks and numbers agree with the record (stack.stet).
+- A page is only replaced after a yes, unless its blocks and numbers are the sample's, or it has none
+  (site/src/app.stet, site/src/store.stet). Asking when only the profile has changed, and telling a
+  backup of this page from a backup of another, are only tested.
+- Going back to a backup of this page needs a yes too. The episodes that are gathered for that
+  question are just those on the page that the backup's page lacks (site/src/app.stet, stack.stet).
+  Noticing that a backup changes nothing is only tested. For both questions, so are the wording and
+  the refusal after another tab's change.
 - The block that a form makes has the form's start, end, number, priority and Replaces. A form is
   refused just when its title is blank, its address is refused or a link has none, an episode has no
   number, a countdown has no end, or its end isn't after its start. Opening a block gives a form
-  with the same values (form.stet). Which addresses are refused, and that the fields show the form,
-  are only tested.
-- The episode that's suggested under Replaces is the one that the rule above names, a suggestion
-  never overrides a choice, and the form's block keeps it. Adding an episode with it never cuts
-  short one with a higher number. If episodes were current one at a time, they still are after
-  adding one with a higher number than theirs and a start that's no earlier, provided that they all
-  have starts (succession.stet). That the editor notices a choice, supplies the right time for an
-  empty start, and shows and saves the form with the suggestion in it is only tested.
+  with the same values (form.stet). Which addresses are refused is only tested.
+- The episode that's suggested under Replaces is the one that the rule above names, and a suggestion
+  never overrides a choice (succession.stet). Noticing that you've chosen, and which time stands in
+  for an empty start, are only tested.
+- Adding an episode with that suggestion never cuts short one with a higher number. If episodes all
+  have starts and are current one at a time, they still are after adding one with a higher number
+  than theirs and a start that's no earlier (succession.stet).
 
 **Pasting**
 
-- A paste that has been worked out is saved whole or not at all. It's saved just when nothing stands
-  in its way, such as a wrong row, and the page's blocks and numbers are those that it was worked out
-  for (paste.stet). That the dialog shows that same paste, and that it's one step for Undo, are only
-  tested.
+- A paste is saved whole or not at all. It's never saved with a wrong row, or if the page's blocks or
+  numbers have changed since it was worked out (paste.stet). That a good paste is accepted, and that
+  it's one step for Undo, are only tested.
 - It keeps every block that was there, in order, and changes only their addresses. Every episode can
-  be found whenever it could before (paste.stet). Which addresses change is only tested.
-- If it's saved, each row that's new or put back is on the page with its number and title, and with
-  the row's start if it has one (outcome.stet, paste.stet). The rules above then keep it hidden
+  be found whenever it could before (paste.stet). Which addresses change, and that it adds nothing
+  else, such as a skipped episode, are only tested.
+- If it's saved, each row that's new or put back is among the blocks, with its number and title, and
+  with the row's start if it has one (outcome.stet, paste.stet). The rules above then keep it hidden
   until that start, and keep its number forever. That its id and number are still free is checked as
   it's added.
 - A row that was read without a mistake is only wrong if its number is taken, and only new if it's
@@ -248,10 +249,11 @@ it gives the same answers is only tested.
 
 **Gaps**
 
-- Open top spots are reported at just the moments when there are some, with the right count. On a
-  page that has episodes, so are the moments when none is current (gaps.stet).
+- Open top spots are reported at just the moments ahead when there are some, with the right count.
+  On a page that has episodes, so are the moments when none is current (gaps.stet).
 - A late replacement is reported only between two blocks that both get a turn, after one has left
-  and before the other starts (gaps.stet). That every such wait is reported is only tested.
+  and before the other starts (gaps.stet). That none is missed is only tested. Where a block has
+  several replacements, only the wait for the first one counts.
 
 **Checked as it runs**
 
