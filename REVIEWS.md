@@ -64,3 +64,76 @@ I saw each of these, but don't count them as bugs. Those that could hurt most co
    filled the site's storage to the last byte from outside the builder, waited seven seconds and
    freed it. Then I saved D, and killed Chromium four seconds later. It came back with only A.
    Nothing was lost in any crash where storage hadn't been filled.
+
+## 9 January 2027, a second review, at c8e4c8c
+
+The code is as it was for the review above, so its bug is still open. I looked where that one didn't,
+with the built site and its export in Chromium. It's 1 March 2027, 9:00, in New York, and the page is
+the sample, unless an entry says otherwise. "A phone" is Chromium's imitation of one, at 390 by 750.
+I didn't try a real phone or another browser.
+
+- **The proved rules.** On 40 drawn pages, all 174 gaps agreed with my own model, and so did the top
+  spots at each stop of Next change. Going back to a backup, forward again and Undo lost nothing.
+- **The photo.** Turned, huge, tiny, very wide, cut short and misnamed pictures. A crop came through
+  Undo, a reload, a backup and the export.
+- **Input.** Over 40 odd addresses, 16 odd numbers, quoted titles in a paste, markup in the profile,
+  joined emoji and composed text. Six other languages and time zones.
+- **Hands.** Double clicks, Undo's keys inside dialogs, moving rows by mouse and by keys, touch, long
+  words at 320 px, and a browser that refuses storage.
+- **The export.** Left open as a countdown ends, at the `#301` that it hands over to; Back from a
+  match; and no scripts.
+- **Size.** With 2,000 episodes, typing, Play and Undo kept up. With 6,000, Export took six seconds.
+
+### Bugs
+
+**2. The warning that a change wasn't stored can be out of sight, and the change is then lost.**
+
+- **Input.** Block sites from saving data in Chromium's settings, and open the builder on a phone.
+  Scroll down to "What’s in my kitchen", change its title, save, and reload.
+- **Right answer.** She sees the warning to save a backup, which README.md promises. It's all that
+  stands between her and losing the work.
+- **What it did.** The form closes and the row has its new title, as after any save. The warning is
+  540 px above the top of the screen. The reload asks nothing, and the old title is back. It's the
+  same when storage is full, and on a desktop: with 20 more episodes to come, at 1280 by 800, the
+  warning was 800 px above the screen. For that I filled the storage from outside the builder.
+
+**3. On a phone, scrolling the list of blocks changes the previewed time, and so a new block's start.**
+
+- **Input.** Put a finger on the strip under "Supper club pop-up", at 270 across and 521 down, and
+  swipe straight up to scroll. Add a link with only a title and an address. Save, and export.
+- **Right answer.** Scrolling only scrolls. The preview stays at "Right now", so the link has no
+  start and is on the page at once.
+- **What it did.** The list scrolls, and the preview jumps to 16 March, 7:00. The new link's Starts is
+  filled in with that, so unless she notices, visitors don't get the link for 15 days. It happened at
+  each speed of swipe that I tried, and the strips are a third of the list's height.
+
+**4. On a small screen, Save seems to do nothing after another tab's change, and a second press
+overrides that change.**
+
+- **Input.** Choose other colors under Profile, so that the sample is saved. On a phone, open #41 and
+  change its title. In another tab, withdraw #41. Press Save in the first tab, and then again.
+- **Right answer.** After the first press, she sees "Another tab has taken this block off the page.
+  Save again to put it back." README.md has her press twice so that she can check, and at 1280 by 800
+  she does see it.
+- **What it did.** The form stays open with no message in sight, since that's about 190 px below the
+  top of the buttons, in the part that has to be scrolled to. The second press puts the withdrawn
+  episode back in a top spot, with no message. It's hidden at 390 by 844 too, and in a laptop's
+  window of 1366 by 650.
+
+### For the owner to decide
+
+I saw each of these, but don't count them as bugs. Those that could hurt most come first.
+
+1. **Replacing a countdown can give away its launch,** as README.md warns. Add the announcement "Book
+   delayed", starting now and replacing "My cookbook is coming". "Order the cookbook" takes the first
+   top spot nine days early, above that announcement. Neither the form nor Save mentions it.
+2. **Two devices can't share a page once both have used a number.** Open one backup in two browsers,
+   and add #44 Tacos in each. The second then refuses the first one's backup, even after Undo. The
+   message doesn't say that she can start a new page and open the backup there.
+3. **On a phone, a new link's form hides Replaces and its forecast** until she scrolls it, while Save
+   is always in sight. The forecast is where the form says that a block would never show.
+4. **On a phone, a message covers Save and Cancel.** Withdraw an episode and open another. For about
+   six seconds, a press on Save lands on the message.
+5. **Two pasted episodes with the same date leave a lasting warning.** Paste #1 and #2, both starting
+   2026-05-01. Both can be found, but Export says that #1 "never gets its turn", and Blocks doesn't
+   put it away as finished.
