@@ -1,5 +1,5 @@
 // Steps and questions that several page tests share.
-import test_tabs { BrowserTab, css, open_tab }
+import test_tabs { BrowserTab, css, open_blank_tab, open_tab }
 
 pub fn shown_time(tab: BrowserTab) -> Text { tab.texts(css(".moment"))[0] }
 
@@ -106,4 +106,35 @@ pub fn open_file(tab: BrowserTab, text: Str) {
   tab.add_file("backup.json", "application/json", text)
   tab.click("Backups and more")
   tab.type("Open a backup", "backup.json")
+}
+
+// The windows in which a warning has to be read without scrolling.
+pub table Screen | width: Int | height: Int {
+  phone          | 390        | 750
+  laptop         | 1366       | 650
+  desktop        | 1280       | 800
+}
+
+pub fn every_screen() -> Screen { each(Screen.phone, :laptop, :desktop) }
+
+// Opens the sample in New York.
+pub fn open_on(screen: Screen) -> BrowserTab {
+  tab = open_blank_tab()
+  tab.set_time_zone("America/New_York")
+  if screen == :phone { tab.add_touch_screen() }
+  tab.resize(screen.width, screen.height)
+  tab.visit("/")
+  tab
+}
+
+// `is_visible` only says that something is on the page. This says that all of it is in the window,
+// with nothing over it.
+pub fn expect_in_sight(tab: BrowserTab, screen: Screen, target: Str) {
+  box = tab.bounding_box(target)
+  expect box.x >= 0.0 and box.x + box.width <= F64(screen.width)
+  expect box.y >= 0.0 and box.y + box.height <= F64(screen.height)
+
+  // Pointing fails if something else is there, or else scrolls to what's cut off.
+  for y in [1.0, box.height - 1.0] { tab.point_at(target, box.width / 2.0, y) }
+  expect tab.bounding_box(target) == box
 }
