@@ -1,5 +1,5 @@
 import test_tabs { BrowserTab, css }
-import ./helpers { every_screen, expect_in_sight, open_on }
+import ./helpers { Edit, Screen, every_screen, expect_in_sight, make_edit, open_on }
 
 with test_tabs
 
@@ -41,4 +41,56 @@ test "a reload asks before it loses a change that wasn't stored" {
   retitle(tab, "What’s in my kitchen", "My pans")
   tab.reload()
   expect tab.browser_messages() == ["Leave site?"]
+}
+
+test "whatever the change, she's warned and asked just if it wasn't stored" {
+  set_time_limit(120s)
+  kind = each(Edit.priority, :delete, :reorder, :add, :name, :emoji, :colors, :spots)
+  is_full = each(true, false)
+  tab = open_on(:phone)
+  tab.set_storage_full(is_full)
+  make_edit(tab, kind)
+  scroll_page(tab, 9000.0)
+  expect (tab.stored(:unsent, "plan") is none) == is_full
+  if is_full { expect_in_sight(tab, :phone, warning()) } else { expect tab.count(warning()) == 0 }
+  tab.reload()
+  expect tab.browser_messages().size == if is_full { 1 } else { 0 }
+}
+
+fn with_unstored_change(screen: Screen) -> BrowserTab {
+  tab = open_on(screen)
+  tab.set_storage_full(true)
+  make_edit(tab, :delete)
+  tab
+}
+
+test "the warning and a dialog's buttons are in sight together, whichever dialog it is" {
+  set_time_limit(120s)
+  screen = every_screen()
+  tab = with_unstored_change(screen)
+  dialogs: List<(List<Text>, List<Text>)> = [
+    (["Edit #42 One-pan gnocchi"], ["Withdraw", "Cancel", "Save"]),
+    (["Add a block", "Paste episodes"], ["Cancel", "Save"]),
+    (["Export"], ["Cancel", "Download index.html"]),
+    (["start your own page"], ["Cancel", "Replace"]),
+  ]
+  for (openers, buttons) in dialogs {
+    for label in openers { tab.click(label) }
+    expect_in_sight(tab, screen, warning())
+    expect not tab.bounding_box(warning()).overlaps(tab.bounding_box(css("dialog")))
+    for label in buttons { expect_in_sight(tab, screen, label) }
+    tab.click("Cancel")
+  }
+}
+
+test "the warning covers neither the way to a backup nor what stays put as the page scrolls" {
+  set_time_limit(120s)
+  screen = every_screen()
+  tab = with_unstored_change(screen)
+  scroll_page(tab, -9000.0)
+  expect_in_sight(tab, screen, "Backups and more")
+  scroll_page(tab, 9000.0)
+  expect_in_sight(tab, screen, warning())
+  expect_in_sight(tab, screen, css(".time-bar"))
+  expect_in_sight(tab, screen, css(if screen == :phone { ".side-switch" } else { ".phone" }))
 }

@@ -94,9 +94,11 @@ function startChromium(folder) {
 }
 
 // Runs a test with the site being served. Downloads go to `folder`. `crash` kills the browser, and
-// starts it again with the same profile.
-export async function withBrowser(test) {
+// starts it again with the same profile. `preferences` are Chromium's own settings.
+export async function withBrowser(test, preferences = {}) {
   const folder = fs.mkdtempSync(path.join(os.tmpdir(), "marquee-"));
+  fs.mkdirSync(`${folder}/profile/Default`, { recursive: true });
+  fs.writeFileSync(`${folder}/profile/Default/Preferences`, JSON.stringify(preferences));
   let chromium = startChromium(folder);
   const server = await serveSite();
   try {
@@ -130,6 +132,25 @@ export async function exportPage(builder, folder) {
   await builder.click("Download index.html");
   await until("the download", () => fs.existsSync(`${folder}/index.html`));
   return `file://${folder}/index.html`;
+}
+
+// Reloads, and stays if the browser asks first. Returns whether it asked, which it only does once
+// the page has been used.
+export async function asksBeforeReload(tab) {
+  await tab.call("Runtime.evaluate", { expression: "isOldPage = true", userGesture: true });
+  const reloading = tab.call("Page.reload");
+  const isNewPage = () => tab.run(() => !window.isOldPage && !!document.querySelector(".followers"));
+  let hasAsked = false;
+  let hasLoaded = false;
+
+  // The page answers nothing while the browser is asking, so this mustn't wait for it.
+  await until("a question or a new page", async () => {
+    isNewPage().then((is) => (hasLoaded ||= is), () => {});
+    hasAsked = await tab.call("Page.handleJavaScriptDialog", { accept: false }).then(() => true, () => false);
+    return hasAsked || hasLoaded;
+  });
+  await reloading;
+  return hasAsked;
 }
 
 // Enters a date in the editor, and returns what Replaces then shows.
