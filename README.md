@@ -75,8 +75,9 @@ Where the brief is silent, these apply.
 - Dates are typed in your time zone, and take effect at the same instant for every visitor.
 - The export holds blocks that haven't started. They're hidden but not secret, and a visitor whose
   clock is wrong sees the page for the wrong time.
-- If the browser has no room for a change, it stays in that tab alone, and a warning says to save a
-  backup.
+- If the browser has no room for a change, or blocks storage, the change stays in that tab alone. A
+  warning along the top of the window says to save a backup, and a reload asks first. Both last until
+  that tab stores a later change, even if you save a backup. Dialogs open below the warning.
 - In Blocks, a replaced episode is named by its number, and any other block by its emoji.
 
 ### Finding an episode
@@ -282,6 +283,8 @@ episodes share a number, a number isn't the one on record, or a block ends befor
   typed across a change of the clocks, two tabs at once, and a tab that has missed another's work.
   A browser has no lock on its storage, so if two tabs save within milliseconds, one change may be
   lost.
+- Warnings are checked to be in sight, which means wholly in the window with nothing over them, at
+  390 by 750, 1366 by 650 and 1280 by 800. A script tries storage that's really full, or blocked.
 - A script kills Chromium three seconds after a save, and finds the episode there afterward.
 - The moments that Next change stops at are compared with the lineup, on generated pages.
 - A new episode's Replaces is tried in the form itself, on drawn pages and entries. A script picks
@@ -308,6 +311,8 @@ tooltips, shortcuts and zoomable's cropper. I left these parts out.
 - **data_table's own rows,** in a paste's outcome. Its cards gave the dates half a phone's width, so
   that's a list, with data_table's paging. Its `clipboard_text` only splits by tabs, so `csv` reads
   the rows.
+- **toasts,** for the warning of a change that wasn't stored. A toast can be dismissed, and on a phone
+  it covers a dialog's buttons.
 - **range_slider** has two thumbs, and the time slider needs one.
 - **panes,** since the preview has to stay as wide as a phone.
 - **avatar,** since the portrait has to look the same in the export, which has none of Stet's code.

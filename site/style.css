@@ -23,6 +23,13 @@ body { background: #f5f2ee; }
   .kind-link, .kind-countdown, .kind-announcement, .kind-episode { --kind-text: var(--kind); }
 }
 
+/* The warning of a change that wasn't stored takes the top of the window. */
+.builder { padding-top: var(--warning-height); }
+.builder:has(.unstored) dialog {
+  top: var(--warning-height);
+  max-height: calc(100% - var(--warning-height) - 24px);
+}
+
 .builder > main {
   display: grid;
   grid-template-columns: minmax(0, 1fr) clamp(310px, 26vw, 400px);
@@ -60,7 +67,12 @@ body { background: #f5f2ee; }
 }
 .overlaid { position: relative; }
 
-.stage { position: sticky; top: 16px; display: grid; height: min(100dvh - 72px, 860px); }
+.stage {
+  position: sticky;
+  top: calc(var(--warning-height) + 16px);
+  display: grid;
+  height: min(100dvh - var(--warning-height) - 72px, 860px);
+}
 .phone {
   overflow: hidden auto;
   border: 8px solid #2a2433;

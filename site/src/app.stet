@@ -12,6 +12,7 @@ import ./playhead
 import ./preview { Preview }
 import ./store
 import ./top_bar { TopBar }
+import ./unstored { UnstoredWarning }
 
 // This lets the site be served from any folder.
 const config = site.Config { base: "./" }
@@ -47,12 +48,15 @@ view Page() {
 
   // A narrow screen has room for the schedule or the preview, but not both.
   var shows_preview = false
+  var warning_height = 0.0
 
   <div
     class="builder"
     class.previewing={@shows_preview}
+    style.--warning-height="{if store.is_unsaved { @warning_height } else { 0.0 }}px"
     on.keydown={if @listener.press(event, commands) is some(command) { run(command) }}
   >
+    if store.is_unsaved { <UnstoredWarning height={edit @warning_height}/> }
     <TopBar/>
     <main>
       <Board/>

@@ -1,6 +1,6 @@
 .time-bar {
   position: sticky;
-  top: 0;
+  top: var(--warning-height);
   z-index: 3;
   padding: 12px var(--inset) 0;
   border-radius: 16px 16px 0 0;

@@ -48,10 +48,5 @@ pub view TopBar() {
       "The page that was saved here can’t be read, so this is the sample. If you have a backup, open it."
     </p>
   }
-  if store.is_unsaved {
-    <p class="alert danger" role="alert">
-      "This browser couldn’t store your latest change, so a reload would lose it. Save a backup to keep it."
-    </p>
-  }
   if @is_exporting { <ExportDialog on.close={@is_exporting = false}/> }
 }

@@ -1,5 +1,5 @@
 import test_tabs { BrowserTab, css }
-import ./helpers { Edit, Screen, every_screen, expect_in_sight, make_edit, open_on }
+import ./helpers { Edit, Screen, backup_of, every_screen, expect_in_sight, make_edit, open_on }
 
 with test_tabs
 
@@ -35,10 +35,11 @@ test "a change that wasn't stored is warned of in sight, until a later one is st
   expect tab.browser_messages() == [] and tab.is_visible("Edit My pots")
 }
 
-test "a reload asks before it loses a change that wasn't stored" {
+test "a reload asks before it loses a change that wasn't stored, and a backup has that change" {
   tab = open_on(:desktop)
   tab.set_storage_full(true)
   retitle(tab, "What’s in my kitchen", "My pans")
+  expect backup_of(tab).contains("My pans") and tab.browser_messages() == []
   tab.reload()
   expect tab.browser_messages() == ["Leave site?"]
 }
@@ -60,7 +61,7 @@ test "whatever the change, she's warned and asked just if it wasn't stored" {
 fn with_unstored_change(screen: Screen) -> BrowserTab {
   tab = open_on(screen)
   tab.set_storage_full(true)
-  make_edit(tab, :delete)
+  make_edit(tab, :priority)
   tab
 }
 
@@ -76,6 +77,10 @@ test "the warning and a dialog's buttons are in sight together, whichever dialog
   ]
   for (openers, buttons) in dialogs {
     for label in openers { tab.click(label) }
+    if openers.has("Paste episodes") {
+      tab.paste(css("textarea"), "Number,Title,Starts\n50,Stew,2027-04-01")
+    }
+
     expect_in_sight(tab, screen, warning())
     expect not tab.bounding_box(warning()).overlaps(tab.bounding_box(css("dialog")))
     for label in buttons { expect_in_sight(tab, screen, label) }
