@@ -1,5 +1,5 @@
 import test_tabs { BrowserTab, css, open_tab }
-import ./helpers { bars, preview_at, shown_time }
+import ./helpers { bars, begin_block, open_on, preview_at, shown_time, top_spots }
 
 with test_tabs
 
@@ -42,4 +42,37 @@ test "dragging along a lane moves the playhead, until the button is let go" {
   tab.pointer_up()
   tab.point_at(lane, 10.0, 5.0)
   expect shown_time(tab) == "Wed, Mar 24, 11:00 PM"
+}
+
+const supper_club = ".blocks > li:first-child .track"
+
+// How far along a strip it's noon on a day of March. The chart has 28 days, from February 25.
+fn march(tab: BrowserTab, strip: Str, day: Int) -> F64 {
+  tab.bounding_box(strip).width * (F64(day) + 3.5) / 28.0
+}
+
+// Puts a finger on March 16, takes it to each of these offsets from there, and lifts it.
+fn swipe(tab: BrowserTab, strip: Str, path: [(F64, F64)]) {
+  (x, top) = (march(tab, strip, 16), tab.bounding_box(strip).y)
+  tab.finger_down(strip, x, 13.0)
+  for (across, down) in path {
+    scrolled = top - tab.bounding_box(strip).y
+    tab.finger_move(strip, x + across, 13.0 + down + scrolled)
+  }
+
+  tab.finger_up()
+}
+
+fn page_top(tab: BrowserTab) -> F64 { tab.bounding_box(css(".top-bar")).y }
+
+test "a swipe that scrolls leaves the time alone, so a new link has no start" {
+  set_time_limit(120s)
+  tab = open_on(:phone)
+  swipe(tab, css(each(supper_club, ".spot-1 .track")), [(0.0, -150.0)])
+  expect page_top(tab) < -100.0 and tab.is_visible("Right now")
+  begin_block(tab, "Link", "Pans")
+  expect tab.value("Starts (optional)") == ""
+  tab.type("Web address", "example.com/pans")
+  for label in ["Save", "Followers’ view"] { tab.click(label) }
+  expect top_spots(tab)[1] == "Pans"
 }
