@@ -1,3 +1,4 @@
+import random
 import test_tabs { BrowserTab, css, open_tab }
 import ./helpers { bars, begin_block, open_on, preview_at, shown_time, top_spots }
 
@@ -75,4 +76,67 @@ test "a swipe that scrolls leaves the time alone, so a new link has no start" {
   tab.type("Web address", "example.com/pans")
   for label in ["Save", "Followers’ view"] { tab.click(label) }
   expect top_spots(tab)[1] == "Pans"
+}
+
+// All that can be pressed to choose a time.
+fn every_strip() -> Text {
+  css(each(".axis", ".spot-1 .track", ".gap-lane .track", supper_club))
+}
+
+test "wherever a swipe begins and however it wanders, it never both scrolls and changes the time" {
+  set_time_limit(120s)
+  strip = every_strip()
+  tab = open_on(:phone)
+  var dice = random.new(1), scrolls = 0
+  for _ in 0..12 {
+    wobble = (F64(dice.below(25) - 12), F64(dice.below(9) - 4))
+    bend = (F64(dice.below(121) - 60), F64(-dice.below(60)))
+    swipe(tab, strip, [wobble, bend, (bend.0, -110.0)])
+    if page_top(tab) < 0.0 {
+      expect tab.is_visible("Right now")
+      scrolls += 1
+      tab.scroll_by(css(".time-bar"), 0.0, -9000.0)
+    } else {
+      tab.click("Back to now")
+    }
+  }
+
+  expect 0 < scrolls < 12
+}
+
+test "a tap, a sideways drag and the mouse all move the time, on any strip" {
+  set_time_limit(120s)
+  strip = every_strip()
+  tab = open_on(:phone)
+  swipe(tab, strip, [])
+  expect shown_time(tab).starts_with("Tue, Mar 16,")
+
+  // The time follows the finger before it's lifted, even back to where it began.
+  tab.finger_down(strip, march(tab, strip, 8), 13.0)
+  for day in [12, 8, 16] {
+    tab.finger_move(strip, march(tab, strip, day), 10.0)
+    expect shown_time(tab).contains("Mar {day},")
+  }
+
+  tab.finger_up()
+  expect shown_time(tab).starts_with("Tue, Mar 16,") and page_top(tab) == 0.0
+
+  // A mouse can't scroll by dragging, so it may go any way.
+  tab.point_at(strip, march(tab, strip, 4), 13.0)
+  tab.pointer_down()
+  tab.point_at(strip, march(tab, strip, 5), -40.0)
+  expect shown_time(tab).starts_with("Fri, Mar 5,")
+  tab.pointer_up()
+  expect shown_time(tab).starts_with("Fri, Mar 5,")
+}
+
+test "pressing the slider moves it at once, and leaves it ready for the arrow keys" {
+  tab = open_on(:desktop)
+  axis = css(".axis")
+  tab.point_at(axis, march(tab, axis, 8), 13.0)
+  tab.pointer_down()
+  expect shown_time(tab) == "Mon, Mar 8, 12:00 PM"
+  tab.pointer_up()
+  tab.press("right")
+  expect shown_time(tab) == "Mon, Mar 8, 1:00 PM"
 }
