@@ -78,6 +78,8 @@ Where the brief is silent, these apply.
 - If the browser has no room for a change, or blocks storage, the change stays in that tab alone. A
   warning along the top of the window says to save a backup, and a reload asks first. Both last until
   that tab stores a later change, even if you save a backup. Dialogs open below the warning.
+- Scrolling never changes the previewed time, even if the swipe begins on a strip or on the slider.
+  Nor does a touch that stops a scroll. A tap, a sideways drag and the mouse move it.
 - In Blocks, a replaced episode is named by its number, and any other block by its emoji.
 
 ### Finding an episode
@@ -285,6 +287,8 @@ episodes share a number, a number isn't the one on record, or a block ends befor
   lost.
 - Warnings are checked to be in sight, which means wholly in the window with nothing over them, at
   390 by 750, 1366 by 650 and 1280 by 800. A script tries storage that's really full, or blocked.
+- Drawn swipes, taps and drags are tried on each kind of strip and on the slider, with Chromium's
+  imitation of a finger. A touch that stops a scroll was only tried by hand, and a real phone wasn't.
 - A script kills Chromium three seconds after a save, and finds the episode there afterward.
 - The moments that Next change stops at are compared with the lineup, on generated pages.
 - A new episode's Replaces is tried in the form itself, on drawn pages and entries. A script picks

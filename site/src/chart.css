@@ -7,9 +7,6 @@
   height: 26px;
   border-radius: 6px;
   background: color-mix(in srgb, var(--foreground) 4%, transparent);
-  cursor: ew-resize;
-  touch-action: pan-y;
-  user-select: none;
 }
 .bar {
   container-type: inline-size;

@@ -4,6 +4,7 @@ import ./playhead
 import ./rules/block { Block }
 import ./rules/span { Span }
 import ./rules/timeline { Timeline }
+import ./scrubber { Scrubber }
 import ./store
 import ./wording { when }
 
@@ -50,25 +51,7 @@ fn holders(timeline: Timeline, spot: Size) -> List<(Span, Block)> {
 
 // One row's stretch of time. Pressing or dragging along it moves the playhead.
 pub view Track(children: view()) {
-  var is_scrubbing = false
-
-  fn scrub(fraction: F64) {
-    step = (fraction * F64(playhead.last_step + 1)).round().to_int_clamped(0, playhead.last_step)
-    playhead.go_to(playhead.moment_of(step))
-  }
-
-  <div
-    class="track"
-    on.pointerdown={@is_scrubbing = true}
-    on.pointermove={if @is_scrubbing { scrub(event.x / event.width) }}
-    on.pointerup={
-      if @is_scrubbing { scrub(event.x / event.width) }
-      @is_scrubbing = false
-    }
-    on.pointercancel={@is_scrubbing = false}
-  >
-    children()
-  </div>
+  <Scrubber class="track">children()</Scrubber>
 }
 
 pub view Bar(span: Span, label: Str, children: view(), ...div) {

@@ -59,7 +59,8 @@
 .mark small { color: var(--muted-foreground); font-size: 9px; }
 .mark.monday { border-color: var(--muted-foreground); font-weight: 700; }
 
-/* The real slider is unseen and covers the axis. The knob is drawn at the exact moment, which may
+/* The real slider is unseen, and is there for keys and screen readers. It takes no presses, since it
+   would jump to a finger that's about to scroll. The knob is drawn at the exact moment, which may
    fall between two of the slider's steps. */
 .axis input {
   position: absolute;
@@ -69,7 +70,7 @@
   height: 100%;
   margin: 0;
   opacity: 0;
-  cursor: ew-resize;
+  pointer-events: none;
 }
 .knob {
   position: absolute;

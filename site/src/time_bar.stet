@@ -6,6 +6,7 @@ import widgets/menus
 import ./days { Zoom, percent_through }
 import ./playhead
 import ./rules/block { Date }
+import ./scrubber { Scrubber }
 import ./wording { distance, local_day, local_midnight, when }
 
 pub view TimeBar() {
@@ -121,10 +122,14 @@ view Pager() {
 }
 
 view Slider() {
-  <div class="axis zoom-{playhead.days.zoom.name}">
+  <Scrubber
+    class="axis zoom-{playhead.days.zoom.name}"
+    on.mousedown.prevent={Window.focus("time-slider")}
+  >
     <Marks/>
     <span class="knob" style.left="{percent_through(playhead.span, playhead.moment)}%"></span>
     <input
+      id="time-slider"
       type="range"
       aria-label="Time"
       aria-valuetext={when(playhead.moment, playhead.today)}
@@ -133,7 +138,7 @@ view Slider() {
       value={playhead.step}
       on.input={playhead.go_to(playhead.moment_of(value))}
     />
-  </div>
+  </Scrubber>
 }
 
 view Marks() {

@@ -1,0 +1,1 @@
+.scrubber { cursor: ew-resize; touch-action: pan-y; user-select: none; }
