@@ -1,6 +1,9 @@
 import random
 import test_tabs { BrowserTab, css, open_tab, wait }
-import ./helpers { add_block, backup_of, begin_block, empty_page, open_file, open_part }
+import ./helpers {
+  Screen, add_block, backup_of, begin_block, empty_page, every_screen, expect_in_sight, open_block,
+  open_file, open_on, open_part, paste_rows,
+}
 
 with test_tabs
 
@@ -114,4 +117,44 @@ test "however an episode leaves the page, it's either in the export or in the wa
       expect titles.filter(title => warning.contains(title)) == missing
     }
   }
+}
+
+// A new page, with these episodes. Those that have no start are archived.
+fn with_pasted(screen: Screen, rows: Str) -> BrowserTab {
+  tab = open_on(screen)
+  tab.click("start your own page")
+  paste_rows(tab, rows)
+  for label in ["Archive them", "Save"] { tab.click(label) }
+  tab
+}
+
+fn withdraw(tab: BrowserTab, name: Str) {
+  open_block(tab, name)
+  tab.click("Withdraw")
+}
+
+fn address_warnings(tab: BrowserTab) -> List<Text> {
+  tab.texts(css("dialog .alert", showing: "web address"))
+}
+
+test "300 episodes with no address share one warning, and don't hide that one is withdrawn" {
+  set_time_limit(120s)
+  screen = every_screen()
+  rows = List.filled_by(300, it => "{it + 1},Soup {it + 1}").join("\n")
+  tab = with_pasted(screen, "Number,Title\n{rows}")
+  withdraw(tab, "#299 Soup 299")
+  tab.click("Dismiss")
+  tab.click("Export")
+  expect_in_sight(tab, screen, css("dialog .alert", showing: "1 episode is withdrawn"))
+  expect_in_sight(tab, screen, "Download index.html")
+  expect address_warnings(tab) == [
+    "299 episodes have no web address yet: “#300 Soup 300”, “#298 Soup 298”, “#297 Soup 297”, “#296 Soup 296”, “#295 Soup 295”, and 294 more.",
+  ]
+}
+
+test "the warning about addresses counts only the episodes that have none" {
+  tab = with_pasted(:desktop, "Number,Title,Address\n1,Soup\n2,Rice\n3,Pie,example.com/3")
+  begin_block(tab, "Announcement", "No address")
+  for label in ["Save", "Export"] { tab.click(label) }
+  expect address_warnings(tab) == ["2 episodes have no web address yet: “#2 Rice”, “#1 Soup”."]
 }

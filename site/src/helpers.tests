@@ -58,6 +58,11 @@ pub fn add_block(
   tab.click("Save")
 }
 
+pub fn paste_rows(tab: BrowserTab, rows: Str) {
+  for label in ["Add a block", "Paste episodes"] { tab.click(label) }
+  tab.paste("Rows from your spreadsheet", rows)
+}
+
 // Opens a block's form, even if it's folded away among the finished ones.
 pub fn open_block(tab: BrowserTab, name: Str) {
   if not tab.is_visible("Edit {name}") { tab.click(css("[role=switch]")) }

@@ -1,5 +1,5 @@
 import test_tabs { BrowserTab, css, open_blank_tab }
-import ./helpers { add_block, open_block, open_part, preview_at, timing_of, top_spots }
+import ./helpers { add_block, open_block, open_part, paste_rows, preview_at, timing_of, top_spots }
 
 with test_tabs
 
@@ -20,11 +20,6 @@ fn shop_and_noodles() -> BrowserTab {
   add_block(tab, "Link", "Shop")
   add_block(tab, "Episode", "Noodles", number: 50, starts: "02-22")
   tab
-}
-
-fn paste_rows(tab: BrowserTab, rows: Str) {
-  for label in ["Add a block", "Paste episodes"] { tab.click(label) }
-  tab.paste(rows_field, rows)
 }
 
 fn release(tab: BrowserTab, first: Str, step: Int) {
