@@ -158,3 +158,20 @@ test "the warning about addresses counts only the episodes that have none" {
   for label in ["Save", "Export"] { tab.click(label) }
   expect address_warnings(tab) == ["2 episodes have no web address yet: “#2 Rice”, “#1 Soup”."]
 }
+
+// Of episodes that start together, only the last gets its turn, and each of the others has a line.
+test "however much else Export has to say, it opens with the withdrawn episodes and Download in sight" {
+  set_time_limit(120s)
+  screen = every_screen()
+  (count, title) = each((2, "Pie"), (7, "Very slow stew ".repeat(6)), (40, "w".repeat(60)))
+  gone = List.filled_by(count, it => "{it + 1},{title}").join("\n")
+  tab = with_pasted(screen, "Number,Title\n{gone}")
+  tab.click("Undo")
+  crowded = List.filled_by(count, it => "{it + 101},{title},2027-04-01").join("\n")
+  paste_rows(tab, "Number,Title,Starts\n{crowded}")
+  for label in ["Save", "Export"] { tab.click(label) }
+  expect tab.count(css("dialog .alert", showing: "never gets its turn")) == count - 1
+  expect_in_sight(tab, screen, css("dialog .alert", showing: "{count} episodes are withdrawn"))
+  expect_in_sight(tab, screen, "Download index.html")
+  expect tab.is_focused("Download index.html") and not tab.overflows_horizontally(css("dialog"))
+}
