@@ -62,8 +62,10 @@ Where the brief is silent, these apply.
 - A backup of this page asks first if it would change anything. It says that the changes since will
   be lost, and names the episodes that it would withdraw. It's refused if another tab changes the
   page meanwhile, and one with a clash of numbers is refused without a question. Undo takes it back.
-- Export warns of how many episodes are withdrawn, but still downloads. That warning and a backup's
-  question name the five with the highest numbers, and say how many more there are.
+- Export warns of how many episodes are withdrawn, but still downloads. That's the first thing in its
+  dialog, and Download stays in sight, so passing messages are hidden meanwhile. Episodes with no
+  address share one warning, which counts them. Those warnings and a backup's question name the five
+  with the highest numbers, and say how many more there are.
 - Escape and a reload ask before they throw away a change to a block's form, even if the cursor is
   still in that field. The profile is saved at each key.
 - If another tab changes a block while its form is open, Save brings those changes into the form,

@@ -89,6 +89,19 @@ body { background: #f5f2ee; }
     center / 100% 3px no-repeat;
 }
 
+/* A dialog's buttons stay in reach when it has to scroll. */
+.pinned {
+  position: sticky;
+  bottom: -24px;
+  margin-bottom: -24px;
+  padding-block: 14px 24px;
+  border-top: 1px solid var(--border);
+  background: var(--popover);
+}
+
+/* On a phone, the toast of an episode that was just withdrawn would cover Download. */
+body:has(#export-title) .toasts { visibility: hidden; }
+
 .page-menu { --popover-width: 17rem; padding: 8px; }
 .page-menu p { margin: 4px 10px 6px; font-size: 0.82rem; }
 .page-menu button { display: flex; justify-content: start; width: 100%; margin: 0; }

@@ -15,12 +15,4 @@ input, select { width: 100%; min-width: 0; }
 .priority .segmented { display: flex; }
 .priority button { flex: 1; padding-inline: 0; }
 .remove { margin-inline-end: auto; }
-
-/* Save stays in reach when the dialog has to scroll. */
-footer {
-  position: sticky;
-  bottom: -24px;
-  margin-block: 0 -24px;
-  padding-block: 14px 24px;
-  background: var(--popover);
-}
+footer { margin-top: 0; }

@@ -80,7 +80,7 @@ pub view Editor(opened: Form) {
       if @was_outdated {
         <p class="alert warning" role="alert">{outdated_words(@seen)}</p>
       }
-      <footer>
+      <footer class="pinned">
         if @is_on_page { <RemoveButton opened={opened}/> }
         <button type="button" on.click={editing.close()}>"Cancel"</button>
         <button class="primary">"Save"</button>

@@ -1,5 +1,6 @@
 .stack { --gap: 10px; }
 p, ul { margin: 0; }
+.alert { overflow-wrap: anywhere; }
 ul {
   padding-inline-start: 1.2em;
   color: var(--muted-foreground);

@@ -19,6 +19,8 @@ pub view ExportDialog(on.close) {
   <dialog.Dialog aria-labelledby="export-title" on.close={on.close()}>
     <h2 id="export-title">"Export your page"</h2>
     <div class="stack">
+      // This comes first, so that nothing can push it out of sight.
+      if withdrawal_warning() is some(words) { <p class="alert warning">{words}</p> }
       <p>
         "You get one file, which follows each visitor’s clock. Put it on any web host, and link to it from your profile."
       </p>
@@ -34,7 +36,7 @@ pub view ExportDialog(on.close) {
       </ul>
       for worry in worries() { <p class="alert warning">{worry}</p> }
     </div>
-    <footer>
+    <footer class="pinned">
       <button on.click={on.close()}>"Cancel"</button>
       <button class="primary" autofocus on.click={download()}>
         <Icon name={icons.download}/>"Download index.html"
@@ -43,26 +45,29 @@ pub view ExportDialog(on.close) {
   </dialog.Dialog>
 }
 
+fn withdrawal_warning() -> Text? {
+  withdrawn = store.plan.stack.withdrawn.values()
+  if withdrawn.is_empty() { return none }
+  count = withdrawn.size.with_noun("episode is", "episodes are")
+  them = if withdrawn.size == 1 { "it" } else { "them" }
+  "{count} withdrawn, so visitors can’t find {them}: {short_list(withdrawn)}."
+}
+
 fn worries() -> List<Text> {
   var found = List<Text>()
-  withdrawn = store.plan.stack.withdrawn.values()
-  if not withdrawn.is_empty() {
-    count = withdrawn.size.with_noun("episode is", "episodes are")
-    them = if withdrawn.size == 1 { "it" } else { "them" }
-    found.push("{count} withdrawn, so visitors can’t find {them}: {short_list(withdrawn)}.")
-  }
-
   if coverage.ahead.first() is some(gap) {
     found.push("There’s a gap in coverage from {when(gap.span.from, playhead.today)}.")
+  }
+
+  unaddressed = store.schedule.blocks.filter(it => it.kind == :episode and it.address.is_empty())
+  if not unaddressed.is_empty() {
+    count = unaddressed.size.with_noun("episode has", "episodes have")
+    found.push("{count} no web address yet: {short_list(unaddressed)}.")
   }
 
   for position, block in store.schedule.blocks {
     if store.schedule.runs[position].is_empty() {
       found.push("“{block.name()}” never gets its turn.")
-    }
-
-    if block.kind == :episode and block.address.is_empty() {
-      found.push("“{block.name()}” has no web address yet.")
     }
   }
 

@@ -15,7 +15,7 @@ test "Export points out what's amiss, and downloads the page as it is now" {
   tab.click("Export")
   expect tab.texts(css("dialog .alert")) == [
     "There’s a gap in coverage from Thu, Mar 4, 9:00 AM.",
-    "“#44 Toast” has no web address yet.",
+    "1 episode has no web address yet: “#44 Toast”.",
   ]
   tab.click("Download index.html")
   expect tab.downloads().map(file => file.name) == ["index.html"]
@@ -143,7 +143,6 @@ test "300 episodes with no address share one warning, and don't hide that one is
   rows = List.filled_by(300, it => "{it + 1},Soup {it + 1}").join("\n")
   tab = with_pasted(screen, "Number,Title\n{rows}")
   withdraw(tab, "#299 Soup 299")
-  tab.click("Dismiss")
   tab.click("Export")
   expect_in_sight(tab, screen, css("dialog .alert", showing: "1 episode is withdrawn"))
   expect_in_sight(tab, screen, "Download index.html")

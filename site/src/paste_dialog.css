@@ -11,17 +11,7 @@ fieldset .row { column-gap: 24px; }
 .release { display: flex; flex-wrap: wrap; gap: 12px; }
 .release input[inputmode] { width: 6rem; }
 
-/* Save stays in reach when the dialog has to scroll. */
-footer {
-  position: sticky;
-  bottom: -24px;
-  flex-wrap: wrap;
-  align-items: center;
-  margin-block: 12px -24px;
-  padding-block: 14px 24px;
-  border-top: 1px solid var(--border);
-  background: var(--popover);
-}
+footer { align-items: center; margin-top: 12px; }
 footer .alert { flex: 1 1 100%; font-size: 0.9rem; }
 .obstacle { flex: 1 1 16rem; font-size: 0.9rem; }
 .obstacle:empty { display: none; }

@@ -135,7 +135,7 @@ view TimingFields(edit timing: Timing, count: Int) {
 
 // A view's parameters hold what was last drawn, so Save can only send what she has been shown.
 view Footer(paste: Paste?, way: Way?, children: view(), on.save: Paste) {
-  <footer>
+  <footer class="pinned">
     children()
     <p class="obstacle" role="status">
       if paste?.obstacle is some(obstacle) { {obstacle_words(obstacle, way)} }
