@@ -163,6 +163,42 @@ test "an episode that's pasted between two others takes its turn between them" {
   expect current_at(tab, "2027-03-16T12:00") == ["Pie"]
 }
 
+const catalogue_and_season = """
+  Number,Title,Starts
+  2,Rice,2026-05-01
+  3,Tacos,2026-05-08
+  51,Stew,2027-03-08 18:00
+  52,Pie,2027-03-15 18:00
+  """
+
+test "a new season doesn't replace an old episode that the same paste ends" {
+  set_time_limit(120s)
+  (noodles_end, stew_replaces) = each(("03-05", "Nothing"), ("", "#50 Noodles"))
+  tab = new_york()
+  tab.click("start your own page")
+  add_block(tab, "Episode", "Noodles", number: 50, starts: "02-22", ends: noodles_end)
+  paste_rows(tab, catalogue_and_season)
+  expect tab.texts(css(".lines span", showing: "Replaces")) == [
+    "Replaces nothing.",
+    "Replaces #2 Rice.",
+    "Replaces {stew_replaces.replace("Nothing", "nothing")}.",
+    "Replaces #51 Stew.",
+  ]
+  tab.click("Save")
+  expect timing_of(tab, "#2 Rice") == ("2026-05-01T00:00", "", "Nothing")
+  expect timing_of(tab, "#3 Tacos") == ("2026-05-08T00:00", "2027-02-22T18:00", "#2 Rice")
+  expect timing_of(tab, "#51 Stew") == ("2027-03-08T18:00", "", stew_replaces)
+  expect timing_of(tab, "#52 Pie") == ("2027-03-15T18:00", "", "#51 Stew")
+  open_part(tab, "Gaps")
+  expect not tab.is_visible("Extend it")
+  expect tab.texts(css(".gaps li > div", showing: "No episode"))
+    == if noodles_end == "" {
+      []
+    } else {
+      ["No episode is current For 3 days, from Fri, Mar 5, 6:00 PM until Mon, Mar 8, 6:00 PM"]
+    }
+}
+
 test "episodes on the page only take addresses, and a second paste changes nothing" {
   set_time_limit(120s)
   tab = after_the_season()
