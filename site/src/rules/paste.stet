@@ -29,6 +29,17 @@ pub type Paste {
 }
   claim only_adds_and_readdresses(@before.blocks, @after.blocks)
   claim (@obstacle == :wrong_rows) == @outcomes.any(outcome => outcome is :wrong(_))
+  // Gaps would offer to extend the one that has ended, and so feature an old episode again.
+  claim none_replaces_one_that_ends(@after.blocks, @after.blocks.size - @before.blocks.size)
+
+// The added episodes are the first `count` blocks. Any end that one has came from the paste.
+spec fn none_replaces_one_that_ends(blocks: [Block], count: Int) -> Bool {
+  every i, later in blocks {
+    every j, earlier in blocks {
+      if i < count and j < count and later.replaces == earlier.id { earlier.ends is none }
+    }
+  }
+}
 
 // The blocks that were there are now at the bottom, in order, and only their addresses can differ.
 spec fn only_adds_and_readdresses(before: [Block], after: [Block]) -> Bool {

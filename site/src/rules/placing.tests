@@ -64,6 +64,18 @@ fn plainly_placed(page: [Block], episodes: [Block]) -> List<Block> {
   })
 }
 
+// If an episode is given an end, each pasted one that would have replaced it replaces Nothing.
+fn plainly_unlinked(pasted: [Block]) -> List<Block> {
+  var blocks: List<Block> = copy pasted
+  for ended in pasted.filter(it => it.ends is not none) {
+    for edit block in blocks {
+      if block.replaces == ended.id { block.replaces = none }
+    }
+  }
+
+  blocks
+}
+
 // Blocks on the page can name an episode that's added, as they can one that's put back.
 test "episodes are placed as a plain model places them" (
   sketches: SmallPage,
@@ -83,5 +95,9 @@ test "episodes are placed as a plain model places them" (
     Block { ..dated, id: if i == 1 { withdrawn } else { 100 + i } }
   })
 
-  expect placed_on(page, added) == plainly_placed(page, added)
+  (result, plain) = (placed_on(page, added), plainly_placed(page, added))
+  expect result == plainly_unlinked(plain)
+
+  // Replacing Nothing instead lets no block stay any longer, or come any sooner.
+  expect Schedule(result + page, 1).runs == Schedule(plain + page, 1).runs
 }
