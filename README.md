@@ -128,7 +128,9 @@ The ticket left these open, so I decided them.
   **Archive them**, or **Release them** from a first start, every 1 to 365 days, at the same local
   time. Each that has a start replaces what its form would suggest as it's added.
 - Once all are added, one that's still active when a higher-numbered episode comes onto the page
-  after its start gets the first such moment as its end.
+  after its start gets the first such moment as its end. Each pasted episode that would have replaced
+  it then replaces Nothing, and not some other episode. Pages that were saved before this rule aren't
+  rewritten.
 - If another tab changes the page, the outcome is worked out again. If Save is the first to find that
   out, it shows the new outcome and has to be pressed again. Escape and a reload ask before they
   discard what you've pasted. Cancel doesn't, as in a block's form.
@@ -148,8 +150,8 @@ The ticket left these open, so I decided them.
   ends are all worked out together, from the page as it is before any of them is given.
 - A block on the page that still names a withdrawn episode under Replaces is left alone. So it can
   cut that episode short once it's put back.
-- Replaces is settled before the ends are. So a new season that's pasted with a back catalogue can
-  replace an old episode that's then given an earlier end, and Gaps reports that wait.
+- A paste ends an episode when it gives it an end. If #51 and #52 both replace #50, and #52 starts
+  first, then #50 leaves before #51 starts. It has no end, though, so #51 still replaces it.
 
 ## What's proved, and what's only tested
 
@@ -247,8 +249,11 @@ words or a blank, leaving out capitals and accents, and the messages.
   it (outcome.stet). Comparing titles apart from capitals is only tested.
 - As each episode is added, it replaces the highest-numbered lower one that's active at its start. It
   ends when the first higher episode comes onto the page while it's active, as the rule says, and
-  otherwise is given no end (placing.stet). That a paste adds them in number order, and keeps what
-  that gives them, is only tested.
+  otherwise is given no end. Just those that would replace a pasted episode that has an end replace
+  Nothing instead (placing.stet). That a paste adds them in number order, and keeps what that gives
+  them, is only tested. So is that replacing Nothing changes no block's times.
+- In what a paste shows and saves, no episode that it adds replaces one that it gives an end
+  (paste.stet).
 - Reading the rows, the dates that Archive them and Release them give, and that pasting again changes
   nothing are only tested.
 

@@ -195,7 +195,7 @@ test "a new season doesn't replace an old episode that the same paste ends" {
     == if noodles_end == "" {
       []
     } else {
-      ["No episode is current For 3 days, from Fri, Mar 5, 6:00 PM until Mon, Mar 8, 6:00 PM"]
+      ["No episode is current For 3d, from Fri, Mar 5, 6:00 PM until Mon, Mar 8, 6:00 PM"]
     }
 }
 

@@ -17,9 +17,24 @@ pub fn placed(episodes: [Block], before: Schedule) -> List<Block> {
   spec added = with_handovers(episodes, before).blocks
   claim every position, block in result { ends_if_overtaken(block, added[position], added) }
 
+  // Each replaces what it did as it was added, unless that's one of these and has an end.
+  claim every position, block in result {
+    suggested = added[position].replaces
+    is_ended = result.any(other => suggested == other.id and other.ends is not none)
+    if is_ended { block.replaces is none } else { block.replaces == suggested }
+  }
+
   page = with_handovers(episodes, before)
   debuts = debuts_on(page)
-  List.filled_by(episodes.size, position => with_end(page, position, debuts))
+  without_late_handovers(List.filled_by(episodes.size, it => with_end(page, it, debuts)))
+}
+
+// An episode that was given an end leaves before its replacement comes, so it hands over to none.
+fn without_late_handovers(episodes: [Block]) -> List<Block> {
+  episodes.map(episode => {
+    is_late = episodes.any(other => episode.replaces == other.id and other.ends is not none)
+    if is_late { Block { ..episode, replaces: none } } else { episode }
+  })
 }
 
 pub spec fn is_placing_of(added: Block, episode: Block) -> Bool {
@@ -86,6 +101,7 @@ fn debuts_on(page: Schedule) -> List<Debut> {
 fn with_end(page: Schedule, position: Size, debuts: [Debut]) -> Block {
   proved require position < page.blocks.size and are_debuts(debuts, page.blocks)
   claim ends_if_overtaken(result, page.blocks[position], page.blocks)
+  claim result.replaces == page.blocks[position].replaces
 
   (episode, run) = (page.blocks[position], page.runs[position])
   (some(number), some(start)) = (episode.number, episode.starts) else return episode
@@ -95,11 +111,11 @@ fn with_end(page: Schedule, position: Size, debuts: [Debut]) -> Block {
   Block { ..episode, ends: first.at }
 }
 
-// It ends as the first higher episode overtakes it, and if none does it's left as it was.
+// It ends as the first higher episode overtakes it, and if none does it keeps the end it had.
 spec fn ends_if_overtaken(ended: Block, was: Block, blocks: [Block]) -> Bool {
   is_retimed(ended, was)
-    and (ended.starts, ended.replaces) == (was.starts, was.replaces)
-    and (ended == was
+    and ended.starts == was.starts
+    and (ended.ends == was.ends
       or blocks.any(it => overtakes(it, was, blocks) and ended.ends == findable_from(it, blocks)))
     and every other in blocks {
       if overtakes(other, was, blocks) { (ended.ends else forever) <= findable_from(other, blocks) }
