@@ -1,5 +1,8 @@
-import test_tabs { css, open_tab }
-import ./helpers { add_block, every_screen, expect_in_sight, open_on, top_spots }
+import test_tabs { BrowserTab, css, open_tab }
+import ./helpers {
+  Screen, add_block, begin_block, every_screen, expect_in_sight, make_edit, open_on, paste_rows,
+  top_spots,
+}
 
 with test_tabs
 
@@ -19,4 +22,98 @@ test "Save says in sight that another tab withdrew the episode, and a second pre
   expect top_spots(second) == []
   first.click("Save")
   expect top_spots(second) == ["Ramen"]
+}
+
+// The warning of a change that wasn't stored leaves a dialog the least room.
+fn cramped(screen: Screen) -> BrowserTab {
+  tab = open_on(screen)
+  tab.set_storage_full(true)
+  make_edit(tab, :priority)
+  tab
+}
+
+// Presses Save with the form scrolled to each of its ends, and then presses Enter in the field.
+fn expect_refused(tab: BrowserTab, screen: Screen, field: Str, reason: Str) {
+  for down in [-9000.0, 9000.0] {
+    tab.scroll_by(css(".editor footer"), 0.0, down)
+    tab.click("Save")
+    expect_in_sight(tab, screen, css(".field-error", showing: reason))
+  }
+
+  tab.scroll_by(css(".editor footer"), 0.0, -9000.0)
+  tab.press("enter")
+  expect_in_sight(tab, screen, css(".field-error", showing: reason))
+  expect tab.is_focused(field)
+}
+
+test "whatever is wrong in a form, and wherever it's scrolled to, Save shows why" {
+  set_time_limit(120s)
+  screen = every_screen()
+  tab = cramped(screen)
+  mistakes = [
+    ("Title", " ", "Give it a title."),
+    ("Number", "", "Give it a number."),
+    ("Number", "41", "Number 41 is taken for good."),
+    ("Number", "0", "Use a whole number from 1 to 999,999."),
+    ("Web address (optional)", "no such place", "Enter a web address"),
+    ("Ends (optional)", "2027-02-01T10:00", "It has to end after it starts."),
+    ("Starts (optional)", "0027-03-09T10:00", "Use a date from 1970 to 9999."),
+  ]
+  begin_block(tab, "Episode", "Toast")
+  for (field, text, reason) in mistakes {
+    before = tab.value(field)
+    tab.type(field, text)
+    expect_refused(tab, screen, field, reason)
+    tab.type(field, before)
+  }
+
+  tab.press_in("Ends (optional)", "3")
+  expect_refused(tab, screen, "Ends (optional)", "incomplete")
+}
+
+test "another tab's change is shown in sight, and so is a mistake that it brings into the form" {
+  set_time_limit(120s)
+  screen = every_screen()
+  (first, second) = (open_on(screen), open_tab("/"))
+  for tab in [first, second] { tab.click("Edit Recipes by email") }
+  first.type("Ends (optional)", "2027-03-10T10:00")
+  second.type("Starts (optional)", "2027-03-20T10:00")
+  for tab in [second, first] { tab.click("Save") }
+  changed = css(".alert", showing: "Another tab has changed this block.")
+  expect_in_sight(first, screen, changed)
+  expect_refused(first, screen, "Ends (optional)", "It has to end after it starts.")
+  expect_in_sight(first, screen, changed)
+}
+
+test "whatever keeps a paste from being saved, the reason is in sight" {
+  set_time_limit(120s)
+  screen = every_screen()
+  tab = cramped(screen)
+  many = "Number,Title\n" + List.filled_by(30, it => "{it + 1},Dish\n").join("")
+  pastes: List<(Text, Text)> = [
+    (" ", "There’s nothing to save."),
+    ("1,Soup\n2,Rice", "The first row needs the headings Number and Title."),
+    (many, "Choose what happens to the episodes with no start."),
+    (many + "41,Dish", "Nothing can be saved while a row is wrong."),
+    ("Number,Title\n40,Freezer dumplings", "There’s nothing to save."),
+  ]
+  for (rows, reason) in pastes {
+    paste_rows(tab, rows)
+    expect tab.is_disabled("Save")
+    expect_in_sight(tab, screen, css(".paste p", text: reason))
+    tab.click("Cancel")
+  }
+}
+
+test "a paste that Save finds to be out of date says so in sight" {
+  set_time_limit(120s)
+  screen = every_screen()
+  tab = open_on(screen)
+  make_edit(tab, :priority)
+  paste_rows(tab, "Number,Title\n" + List.filled_by(30, it => "{it + 1},Dish\n").join(""))
+  tab.click("Archive them")
+  text = tab.stored(:unsent, "plan") else panic("nothing was saved")
+  tab.store(:unsent, "plan", text.replace("Forty seats", "Fifty seats"), is_heard: false)
+  tab.click("Save")
+  expect_in_sight(tab, screen, css(".alert", showing: "Nothing was saved"))
 }
