@@ -70,6 +70,8 @@ Where the brief is silent, these apply.
   still in that field. The profile is saved at each key.
 - If another tab changes a block while its form is open, Save brings those changes into the form,
   and has to be pressed again. Where both changed a field, the form keeps its own.
+- Whenever Save doesn't save, in a form or a paste, the reason is in sight. A form scrolls to the
+  field that's wrong, and another tab's change is told of just above the buttons.
 - A replacement is reported as late only if both blocks get a turn. Chains aren't followed any
   further, so if B replaces A and never shows, and C replaces B, a wait between A and C isn't
   reported as one. Where a block that never shows cuts another short, **Extend it** may not close

@@ -98,6 +98,7 @@ body { background: #f5f2ee; }
   border-top: 1px solid var(--border);
   background: var(--popover);
 }
+.pinned .alert { flex: 1 1 100%; margin: 0; font-size: 0.9rem; }
 
 /* On a phone, the toast of an episode that was just withdrawn would cover Download. */
 body:has(#export-title) .toasts { visibility: hidden; }

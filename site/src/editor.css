@@ -3,7 +3,7 @@ form { max-width: none; }
 .title-row { display: flex; align-items: start; gap: 12px; }
 .title-row .labeled { flex: 1; }
 .title-row .labeled + .labeled { flex: 0 0 104px; }
-.labeled { display: grid; gap: 4px; min-width: 0; }
+.labeled { display: grid; gap: 4px; min-width: 0; scroll-margin-top: 64px; }
 input, select { width: 100%; min-width: 0; }
 .pair {
   display: grid;

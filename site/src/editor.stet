@@ -1,4 +1,5 @@
 // The dialog for adding or changing a block.
+import browser
 import router
 import widgets/dialog
 import widgets/toasts
@@ -39,13 +40,27 @@ pub view Editor(opened: Form) {
         Outdated(it) => return catch_up(it.latest)
       }
 
-      Window.focus("field-{found.field.name}")
-      @problem = found
-      return
+      return refuse(found)
     }
 
     editing.close()
     if not kept.is_empty() { toasts.show(kept_words(kept), duration: 15s) }
+  }
+
+  fn refuse(found: Problem) {
+    @problem = found
+    Window.focus("field-{found.field.name}")
+
+    // The focus alone may leave the message behind the buttons, or not scroll at all.
+    Window.scroll_to("labeled-{found.field.name}")
+  }
+
+  // The browser stops Save for text that isn't a number or a date, with a bubble that soon fades.
+  fn refuse_unreadable(event: Event) {
+    input = event.target?.as<HTMLInputElement>() else return
+    field = Field.from_name(input.id.trim_prefix("field-")) else return
+    event.prevent_default()
+    refuse(Problem { field, message: unreadable_words(field, input.validity.bad_input) })
   }
 
   fn catch_up(latest: Block?) {
@@ -69,7 +84,11 @@ pub view Editor(opened: Form) {
     on.close={leave()}
   >
     <h2 id="editor-title">{heading(opened, @is_new)}</h2>
-    <form on.submit={save()} on.input={@problem = none}>
+    <form
+      on.mount={element.on_invalid(event => refuse_unreadable(event), capture: true)}
+      on.submit={save()}
+      on.input={@problem = none}
+    >
       <Words
         draft={edit @draft}
         problem={@problem}
@@ -77,10 +96,10 @@ pub view Editor(opened: Form) {
       />
       <Timing draft={edit @draft} replaces={@shown.replaces} problem={@problem}/>
       <Outlook draft={@shown}/>
-      if @was_outdated {
-        <p class="alert warning" role="alert">{outdated_words(@seen)}</p>
-      }
       <footer class="pinned">
+        if @was_outdated {
+          <p class="alert warning" role="alert">{outdated_words(@seen)}</p>
+        }
         if @is_on_page { <RemoveButton opened={opened}/> }
         <button type="button" on.click={editing.close()}>"Cancel"</button>
         <button class="primary">"Save"</button>
@@ -95,6 +114,12 @@ fn heading(opened: Form, is_new: Bool) -> Text {
 }
 
 fn clash_words(clash: NumberClash) -> Text { "Number {clash.number} is taken for good." }
+
+table unreadable_words(field: Field, is_incomplete: Bool) -> Str {
+  :number | _     => "Use a whole number from 1 to 999,999."
+  _       | true  => "This date is incomplete, or doesn’t exist."
+  _       | false => "Use a date from 1970 to 9999."
+}
 
 fn kept_words(episodes: [Block]) -> Text {
   names = episode_names(episodes).join(", ")
@@ -162,7 +187,9 @@ view Words(edit draft: Form, problem: Problem?, asks_for_number: Bool) {
 
 view Timing(edit draft: Form, replaces: Id?, problem: Problem?) {
   <div class="pair">
-    <label>"Starts (optional)" <input type="datetime-local" value={edit @draft.starts}/></label>
+    <Labeled label="Starts (optional)" field={:starts} problem={problem}>
+      <input id="field-starts" type="datetime-local" value={edit @draft.starts}/>
+    </Labeled>
     <Labeled
       label={if @draft.kind == :countdown { "Counts down to" } else { "Ends (optional)" }}
       field={:ends}
@@ -215,7 +242,7 @@ view ReplacesField(id: Id, replaces: Id?, is_suggestion: Bool, on.choose: Id?) {
 }
 
 view Labeled(label: Str, field: Field, problem: Problem?, children: view()) {
-  <div class="labeled">
+  <div id="labeled-{field.name}" class="labeled">
     <label>{label} children()</label>
     if problem is some(found) and found.field == field {
       <small class="field-error" role="alert">{found.message}</small>

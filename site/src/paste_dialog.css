@@ -12,6 +12,5 @@ fieldset .row { column-gap: 24px; }
 .release input[inputmode] { width: 6rem; }
 
 footer { align-items: center; margin-top: 12px; }
-footer .alert { flex: 1 1 100%; font-size: 0.9rem; }
 .obstacle { flex: 1 1 16rem; font-size: 0.9rem; }
 .obstacle:empty { display: none; }

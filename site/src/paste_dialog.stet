@@ -33,6 +33,8 @@ pub view PasteDialog() {
     none
   }
 
+  live obstacle: Obstacle? = if @reading is :blank { :no_change } else { @paste?.obstacle }
+
   // The blocks as they were when she began, to tell her if they change under her.
   var began_with = store.plan.stack
   var was_outdated = false
@@ -86,7 +88,7 @@ pub view PasteDialog() {
         <PasteReport key={paste.obstacle == :wrong_rows} sheet={sheet} paste={paste}/>
       }
     </div>
-    <Footer paste={@paste} way={@timing.way} on.save={save(value)}>
+    <Footer paste={@paste} obstacle={@obstacle} way={@timing.way} on.save={save(value)}>
       if @paste is not none and (@was_outdated or store.plan.stack != @began_with) {
         <p class="alert warning" role="alert">{outdated_words(@was_outdated)}</p>
       }
@@ -134,16 +136,16 @@ view TimingFields(edit timing: Timing, count: Int) {
 }
 
 // A view's parameters hold what was last drawn, so Save can only send what she has been shown.
-view Footer(paste: Paste?, way: Way?, children: view(), on.save: Paste) {
+view Footer(paste: Paste?, obstacle: Obstacle?, way: Way?, children: view(), on.save: Paste) {
   <footer class="pinned">
     children()
     <p class="obstacle" role="status">
-      if paste?.obstacle is some(obstacle) { {obstacle_words(obstacle, way)} }
+      if obstacle is some(it) { {obstacle_words(it, way)} }
     </p>
     <button on.click={editing.close_paste()}>"Cancel"</button>
     <button
       class="primary"
-      disabled={paste is none or paste?.obstacle is not none}
+      disabled={paste is none or obstacle is not none}
       on.click={if paste is some(shown) { on.save(shown) }}
     >
       "Save"

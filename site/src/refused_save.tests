@@ -1,7 +1,6 @@
 import test_tabs { BrowserTab, css, open_tab }
 import ./helpers {
   Screen, add_block, begin_block, every_screen, expect_in_sight, make_edit, open_on, paste_rows,
-  top_spots,
 }
 
 with test_tabs
@@ -19,9 +18,9 @@ test "Save says in sight that another tab withdrew the episode, and a second pre
   first.click("Save")
   reason = css(".alert", showing: "Another tab has taken this block off the page")
   expect_in_sight(first, screen, reason)
-  expect top_spots(second) == []
+  expect second.is_visible("No blocks yet")
   first.click("Save")
-  expect top_spots(second) == ["Ramen"]
+  expect second.is_visible("Edit #50 Ramen") and second.texts(css(".standing")) == ["Top spot 1"]
 }
 
 // The warning of a change that wasn't stored leaves a dialog the least room.

@@ -20,7 +20,7 @@ pub data Form {
   wants_suggestion: Bool = false,
 }
 
-pub type Field = number | title | address | ends
+pub type Field = number | title | address | starts | ends
 pub data Problem { field: Field, message: Text }
 
 pub fn Form.of(block: Block) -> Form {
