@@ -1,5 +1,5 @@
 import json
-import test_tabs { css, open_blank_tab, open_tab, role }
+import test_tabs { BrowserTab, css, open_blank_tab, open_tab, role }
 import time
 import ./helpers { add_block, begin_block, empty_page, preview_at, top_spots }
 import ./rules/plan { Plan }
@@ -247,4 +247,38 @@ test "Escape and a reload ask about a change in any field, while the cursor is s
       tab.click("Discard")
     }
   }
+}
+
+fn press_keys(tab: BrowserTab, field: Str, keys: Str) {
+  tab.focus(field)
+  for key in keys.split(' ') { tab.press(key) }
+}
+
+test "Escape and a reload ask about a date that has only a month and a day" {
+  set_time_limit(120s)
+  field = each("Starts (optional)", "Ends (optional)")
+  tab = open_tab("/")
+  tab.click("Edit Recipes by email")
+  press_keys(tab, field, "0 3 0 8 escape")
+  expect tab.is_visible("Discard your changes?")
+  tab.click("Keep editing")
+
+  // A field has no value until it's whole, so the rest is typed to see what it had kept.
+  tab.focus("Title")
+  press_keys(tab, field, "right right 2 0 2 7 right 0 6 0 0 p")
+  expect tab.value(field) == "2027-03-08T18:00"
+
+  for label in ["Cancel", "Edit Recipes by email"] { tab.click(label) }
+  press_keys(tab, field, "0 3 0 8")
+  tab.reload()
+  expect tab.browser_messages() == ["Leave site?"]
+}
+
+test "moving the cursor through the dates isn't a change" {
+  tab = open_tab("/")
+  tab.click("Edit Recipes by email")
+  press_keys(tab, "Starts (optional)", "right left tab tab tab tab tab tab tab tab")
+  expect tab.is_focused("Ends (optional)")
+  tab.press("escape")
+  expect tab.count(css("dialog")) == 0
 }
