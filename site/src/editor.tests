@@ -282,3 +282,33 @@ test "moving the cursor through the dates isn't a change" {
   tab.press("escape")
   expect tab.count(css("dialog")) == 0
 }
+
+test "whatever is typed in an empty date, Escape and a reload ask just if some of it is still there" {
+  set_time_limit(120s)
+  (kind, field) = each(("Link", "Starts (optional)"), ("Countdown", "Counts down to"))
+  is_reload = each(false, true)
+  entries = [
+    ("up", true),
+    ("right right 2 0 2 7", true),
+    ("right right right 0 6 tab tab tab tab", true),
+    ("0 2 3 0 2 0 2 7 right 0 6 0 0 p", true),
+    ("0 3 0 8 1 9 6 0 right 0 6 0 0 p", true),
+    ("0 3 0 8 2 0 2 7 right 0 6 0 0 p", true),
+    ("0 3 left backspace", false),
+    ("x", false),
+  ]
+  tab = open_tab("/")
+  for (keys, is_change) in entries {
+    for button in ["Add a block", kind] { tab.click(button) }
+    press_keys(tab, field, keys)
+    if is_reload {
+      asked = tab.browser_messages().size
+      tab.reload()
+      expect (tab.browser_messages().size > asked) == is_change
+    } else {
+      tab.press("escape")
+      if is_change { tab.click("Discard") }
+      expect tab.count(css("dialog")) == 0
+    }
+  }
+}
