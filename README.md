@@ -67,7 +67,7 @@ Where the brief is silent, these apply.
   address share one warning, which counts them. Those warnings and a backup's question name the five
   with the highest numbers, and say how many more there are.
 - Escape and a reload ask before they throw away a change to a block's form, even if the cursor is
-  still in that field. The profile is saved at each key.
+  still in that field. A partly typed date is a change. The profile is saved at each key.
 - If another tab changes a block while its form is open, Save brings those changes into the form,
   and has to be pressed again. Where both changed a field, the form keeps its own.
 - Whenever Save doesn't save, in a form or a paste, the reason is in sight. A form scrolls to the

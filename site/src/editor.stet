@@ -1,5 +1,6 @@
 // The dialog for adding or changing a block.
 import browser
+import page
 import router
 import widgets/dialog
 import widgets/toasts
@@ -26,8 +27,15 @@ pub view Editor(opened: Form) {
   live is_on_page = store.plan.stack.find(opened.id) is not none
   live is_new = not @is_on_page and not store.plan.stack.numbers.has(opened.id)
 
+  // Text that isn't a usable date never reaches the draft, and a browser sends no `input` for a
+  // date until it's whole. So the fields are looked at after each key too.
+  var has_unreadable_text = false
+  live is_changed = @draft != opened or @has_unreadable_text
+
+  fn look_at_fields() { @has_unreadable_text = page.exists(".editor input:invalid") }
+
   task guard_the_draft {
-    run while @draft != opened
+    run while @is_changed
 
     await router.ask_before_leaving(discard_question)
   }
@@ -74,7 +82,8 @@ pub view Editor(opened: Form) {
   action leave() {
     skip if running
 
-    if @draft == opened or await confirm_discard(discard_question) { editing.close() }
+    look_at_fields()
+    if not @is_changed or await confirm_discard(discard_question) { editing.close() }
   }
 
   <dialog.AlertDialog
@@ -87,7 +96,11 @@ pub view Editor(opened: Form) {
     <form
       on.mount={element.on_invalid(event => refuse_unreadable(event), capture: true)}
       on.submit={save()}
-      on.input={@problem = none}
+      on.input={
+        @problem = none
+        look_at_fields()
+      }
+      on.keyup={look_at_fields()}
     >
       <Words
         draft={edit @draft}
