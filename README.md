@@ -81,7 +81,8 @@ Where the brief is silent, these apply.
   clock is wrong sees the page for the wrong time.
 - If the browser has no room for a change, or blocks storage, the change stays in that tab alone. A
   warning along the top of the window says to save a backup, and a reload asks first. Both last until
-  that tab stores a later change, even if you save a backup. Dialogs open below the warning.
+  that tab stores a later change, even if you save a backup. Dialogs open below the warning. If
+  another tab stores a change meanwhile, this one stores no more until it's reloaded.
 - Scrolling never changes the previewed time, even if the swipe begins on a strip or on the slider.
   Nor does a touch that stops a scroll. A tap, a sideways drag and the mouse move it.
 - In Blocks, a replaced episode is named by its number, and any other block by its emoji.

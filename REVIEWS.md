@@ -1,5 +1,8 @@
 # Reviews
 
+Bugs 1 to 4 below have since been fixed, and so has the first review's point about Extend it
+featuring an old episode. The owner has left the other points as they are for now.
+
 ## 9 January 2027, at f0ee65a
 
 I drove the built site and its export in Chromium. Unless an entry says otherwise, it's 1 March 2027,
