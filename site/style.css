@@ -25,7 +25,7 @@ body { background: #f5f2ee; }
 
 /* The warning of a change that wasn't stored takes the top of the window. */
 .builder { padding-top: var(--warning-height); }
-.builder:has(.unstored) dialog {
+.warned dialog {
   top: var(--warning-height);
   max-height: calc(100% - var(--warning-height) - 24px);
 }
@@ -99,9 +99,6 @@ body { background: #f5f2ee; }
   background: var(--popover);
 }
 .pinned .alert { flex: 1 1 100%; margin: 0; font-size: 0.9rem; }
-
-/* On a phone, the toast of an episode that was just withdrawn would cover Download. */
-body:has(#export-title) .toasts { visibility: hidden; }
 
 .page-menu { --popover-width: 17rem; padding: 8px; }
 .page-menu p { margin: 4px 10px 6px; font-size: 0.82rem; }

@@ -53,6 +53,7 @@ view Page() {
   <div
     class="builder"
     class.previewing={@shows_preview}
+    class.warned={store.is_unsaved}
     style.--warning-height="{if store.is_unsaved { @warning_height } else { 0.0 }}px"
     on.keydown={if @listener.press(event, commands) is some(command) { run(command) }}
   >

@@ -7,3 +7,6 @@ ul {
   font-size: 0.92rem;
   list-style: disc;
 }
+
+/* On a phone, the toast of an episode that was just withdrawn would cover Download. */
+.export :global(.toasts) { visibility: hidden; }

@@ -16,7 +16,7 @@ pub view ExportDialog(on.close) {
     on.close()
   }
 
-  <dialog.Dialog aria-labelledby="export-title" on.close={on.close()}>
+  <dialog.Dialog class="export" aria-labelledby="export-title" on.close={on.close()}>
     <h2 id="export-title">"Export your page"</h2>
     <div class="stack">
       // This comes first, so that nothing can push it out of sight.
