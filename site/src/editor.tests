@@ -1,7 +1,7 @@
 import json
 import test_tabs { BrowserTab, css, open_blank_tab, open_tab, role }
 import time
-import ./helpers { add_block, begin_block, empty_page, preview_at, top_spots }
+import ./helpers { add_block, begin_block, empty_page, open_in_new_york, preview_at, top_spots }
 import ./rules/plan { Plan }
 
 with test_tabs
@@ -76,6 +76,21 @@ test "deleting a countdown doesn't give away what was to follow it" {
   expect tab.texts(css(".standing"))[1] == "Starts Mar 10"
 }
 
+test "a block that waits for a deleted one stays hidden, until it replaces Nothing" {
+  tab = open_in_new_york(at: 9h)
+  tab.click("start your own page")
+  add_block(tab, "Link", "Shop")
+  add_block(tab, "Link", "Sale", replaces: "Shop")
+  for label in ["Edit Shop", "Delete"] { tab.click(label) }
+  expect tab.is_visible("Deleted “Shop”.") and tab.count(css(".followers .tile")) == 0
+  expect tab.texts(css(".standing")) == ["Never gets its turn"]
+  tab.click("Edit Sale")
+  expect tab.texts(css(".editor option:checked")) == ["A block that’s gone"]
+  tab.type("Replaces", "Nothing")
+  tab.click("Save")
+  expect top_spots(tab) == ["Sale"]
+}
+
 test "a form with a mistake stays open, and points to the mistake" {
   tab = open_tab("/")
   begin_block(tab, "Link", " ")
@@ -141,6 +156,15 @@ test "the editor says what the dates will come to, as they're typed" {
   expect tab.has_text(css(".outlook.warning"), "With these dates, it never gets its turn.")
 }
 
+test "the forecast waits for the form to be in order, and says when a block is already over" {
+  tab = open_in_new_york(at: 9h)
+  begin_block(tab, "Countdown", "Soon")
+  expect tab.texts(css(".outlook"))
+    == ["Once the form is in order, this will say when the block shows."]
+  tab.type("Counts down to", "2027-02-20T10:00")
+  expect tab.texts(css(".outlook")) == ["Active until Sat, Feb 20, 10:00 AM. That’s already over."]
+}
+
 test "a date that's out of range isn't saved as no date at all" {
   tab = open_tab("/")
   begin_block(tab, "Announcement", "Secret")
@@ -179,6 +203,21 @@ test "saving a form doesn't erase what another tab has saved in that block" {
   expect first.has_text(css(".editor .alert"), "Another tab") and first.value("Title") == "30% off"
   first.click("Save")
   expect top_spots(second)[0] == "30% off"
+}
+
+test "where both tabs changed a field, the form keeps its own, and takes the other changes" {
+  (first, second) = (open_in_new_york(at: 9h), open_in_new_york())
+  first.click("Edit 20% off my skillet")
+  first.type("Title", "30% off")
+  second.click("Edit 20% off my skillet")
+  second.type("Title", "Half price")
+  for label in ["Urgent", "Save"] { second.click(label) }
+  first.click("Save")
+  expect first.value("Title") == "30% off"
+  expect first.texts(css(".editor .priority [aria-pressed=true]")) == ["Urgent"]
+  expect top_spots(first)[0] == "Half price"
+  first.click("Save")
+  expect top_spots(first)[0] == "30% off" and top_spots(second)[0] == "30% off"
 }
 
 test "saving a form doesn't quietly put back an episode that another tab withdrew" {

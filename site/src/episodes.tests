@@ -1,5 +1,5 @@
 import test_tabs { css, open_tab }
-import ./helpers { begin_block, open_part, preview_at }
+import ./helpers { begin_block, open_in_new_york, open_part, preview_at }
 
 with test_tabs
 
@@ -28,6 +28,15 @@ test "a withdrawn episode leaves the archive, and comes back with the same numbe
   expect tab.is_visible("Edit episode 40") and not tab.is_visible("Number")
   tab.click("Save")
   expect tab.texts(css(".archive small")) == ["Episode 40", "Episode 39"]
+}
+
+test "a withdrawn episode is said to keep its number, and can be searched for in the table" {
+  tab = open_in_new_york(at: 9h)
+  for label in ["Edit #40 Freezer dumplings", "Withdraw"] { tab.click(label) }
+  expect tab.is_visible("Episode 40 is off the page. It keeps its number.")
+  open_part(tab, "Episodes")
+  tab.type("Search episodes", "dump")
+  expect tab.texts(css("tbody tr")) == ["40 Freezer dumplings Put back Withdrawn example.com/40"]
 }
 
 test "withdrawing an episode leaves the one that waited for it in the archive" {

@@ -1,5 +1,5 @@
 // Steps and questions that several page tests share.
-import test_tabs { BrowserTab, css, open_blank_tab, open_tab }
+import test_tabs { BrowserTab, css, open_blank_tab, open_tab, wait }
 
 pub fn shown_time(tab: BrowserTab) -> Text { tab.texts(css(".moment"))[0] }
 
@@ -122,10 +122,23 @@ pub table Screen | width: Int | height: Int {
 
 pub fn every_screen() -> Screen { each(Screen.phone, :laptop, :desktop) }
 
-// Opens the sample in New York.
-pub fn open_on(screen: Screen) -> BrowserTab {
+fn blank_tab_in_new_york() -> BrowserTab {
   tab = open_blank_tab()
   tab.set_time_zone("America/New_York")
+  tab
+}
+
+// A test begins at 4:00 AM there, on March 1, 2027. The clocks go forward on the 14th.
+pub fn open_in_new_york(at: Duration = 4h) -> BrowserTab {
+  tab = blank_tab_in_new_york()
+  wait(at - 4h)
+  tab.visit("/")
+  tab
+}
+
+// Opens the sample in New York.
+pub fn open_on(screen: Screen) -> BrowserTab {
+  tab = blank_tab_in_new_york()
   if screen == :phone { tab.add_touch_screen() }
   tab.resize(screen.width, screen.height)
   tab.visit("/")

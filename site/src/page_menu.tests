@@ -1,6 +1,7 @@
 import test_tabs { BrowserTab, css, open_blank_tab, open_tab }
 import ./helpers {
-  Edit, add_block, backup_of, begin_block, empty_page, make_edit, open_file, top_spots,
+  Edit, add_block, backup_of, begin_block, empty_page, make_edit, open_file, open_in_new_york,
+  shown_time, top_spots,
 }
 
 with test_tabs
@@ -42,6 +43,13 @@ test "a backup carries a page to another browser" {
   add_episode(laptop, "Toast")
   open_file(phone, backup_of(laptop))
   expect top_spots(phone) == ["Toast"]
+}
+
+test "a backup is named for the maker's own day, even when it's tomorrow in UTC" {
+  tab = open_in_new_york(at: 23h + 30m)
+  expect shown_time(tab) == "Mon, Mar 1, 11:30 PM"
+  _ = backup_of(tab)
+  expect tab.downloads().map(file => file.name) == ["marquee-2027-03-01.json"]
 }
 
 test "an old backup doesn't free the numbers that were given out since" {

@@ -1,5 +1,7 @@
 import test_tabs { BrowserTab, css, open_blank_tab }
-import ./helpers { add_block, open_block, open_part, paste_rows, preview_at, timing_of, top_spots }
+import ./helpers {
+  add_block, open_block, open_in_new_york, open_part, paste_rows, preview_at, timing_of, top_spots,
+}
 
 with test_tabs
 
@@ -197,6 +199,22 @@ test "a new season doesn't replace an old episode that the same paste ends" {
     } else {
       ["No episode is current For 3d, from Fri, Mar 5, 6:00 PM until Mon, Mar 8, 6:00 PM"]
     }
+}
+
+test "an episode that's cut short without being given an end is replaced by both that follow it" {
+  set_time_limit(120s)
+  tab = open_in_new_york(at: 9h)
+  tab.click("start your own page")
+  add_block(tab, "Episode", "Noodles", number: 50, starts: "02-22")
+  paste_rows(tab, "Number,Title,Starts\n51,Stew,2027-03-15 18:00\n52,Pie,2027-03-08 18:00")
+  tab.click("Save")
+  expect timing_of(tab, "#50 Noodles") == ("2027-02-22T18:00", "", "Nothing")
+  expect timing_of(tab, "#51 Stew") == ("2027-03-15T18:00", "", "#50 Noodles")
+  expect timing_of(tab, "#52 Pie") == ("2027-03-08T18:00", "", "#50 Noodles")
+  preview_at(tab, "2027-03-09T12:00")
+  expect top_spots(tab) == ["Pie"] and archive(tab) == ["Noodles"]
+  preview_at(tab, "2027-03-16T12:00")
+  expect top_spots(tab) == ["Pie", "Stew"] and archive(tab) == ["Noodles"]
 }
 
 test "episodes on the page only take addresses, and a second paste changes nothing" {

@@ -1,5 +1,5 @@
 import test_tabs { BrowserTab, css, open_blank_tab, open_tab, wait }
-import ./helpers { begin_block, preview_at, shown_time, top_spots }
+import ./helpers { begin_block, open_in_new_york, preview_at, shown_time, top_spots }
 
 with test_tabs
 
@@ -46,6 +46,23 @@ test "zooming and turning change the days on the axis" {
   tab.click("Earlier")
   tab.click("Earlier")
   expect shown_time(tab) == "Mon, Feb 22, 9:00 AM"
+}
+
+test "a season is 91 days in steps of six hours, and the readout counts calendar days" {
+  tab = open_in_new_york(at: 9h)
+  expect shown_time(tab) == "Mon, Mar 1, 9:00 AM"
+  tab.click("Season")
+  expect tab.texts(css(".days-shown")) == ["Feb 16 to May 17, 2027"]
+  for (local_time, distance) in [
+    ("2027-03-02T00:00", "Tomorrow"), ("2027-02-28T23:59", "Yesterday"),
+    ("2027-02-26T12:00", "3 days ago"),
+  ] {
+    preview_at(tab, local_time)
+    expect tab.texts(css(".readout small")) == ["{distance} · Back to now"]
+  }
+
+  tab.press_in("Time", "right")
+  expect shown_time(tab) == "Fri, Feb 26, 6:00 PM"
 }
 
 test "playing stops when the slider is grabbed, and at the chart's end" {
