@@ -1,11 +1,11 @@
 // The dialog for adding or changing a block.
 import browser
 import page
-import router
 import widgets/dialog
 import widgets/toasts
 import ./editing
 import ./emoji_field { EmojiField }
+import ./leaving { discard_guard }
 import ./outlook { Outlook }
 import ./rules/block { Block, Id, Priority }
 import ./rules/form { Field, Form, Problem }
@@ -13,8 +13,6 @@ import ./rules/stack { NumberClash }
 import ./rules/succession { with_suggestion }
 import ./store { Outdated }
 import ./wording { episode_names }
-
-const discard_question = "Discard your changes?"
 
 pub view Editor(opened: Form) {
   var draft = opened
@@ -30,15 +28,13 @@ pub view Editor(opened: Form) {
   // Text that isn't a usable date never reaches the draft, and a browser sends no `input` for a
   // date until it's whole. So the fields are looked at after each key too.
   var has_unreadable_text = false
-  live is_changed = @draft != opened or @has_unreadable_text
+  live guard = discard_guard(
+    "Discard your changes?",
+    () => @draft != opened or @has_unreadable_text,
+    on.close: editing.close(),
+  )
 
   fn look_at_fields() { @has_unreadable_text = page.exists(".editor input:invalid") }
-
-  task guard_the_draft {
-    run while @is_changed
-
-    await router.ask_before_leaving(discard_question)
-  }
 
   fn save() {
     kept = store.put(@shown.to_block(), @seen) catch e {
@@ -79,11 +75,9 @@ pub view Editor(opened: Form) {
     @was_outdated = true
   }
 
-  action leave() {
-    skip if running
-
+  fn leave() {
     look_at_fields()
-    if not @is_changed or await confirm_discard(discard_question) { editing.close() }
+    @guard.close()
   }
 
   <dialog.AlertDialog
@@ -149,10 +143,6 @@ fn outdated_words(latest: Block?) -> Text {
   } else {
     "Another tab has changed this block. The form now has those changes and yours, so check it and save again."
   }
-}
-
-pub fn confirm_discard(question: Str) -> Bool {
-  await dialog.confirm(question, accept: "Discard", decline: "Keep editing", is_destructive: true)
 }
 
 view RemoveButton(opened: Form) {

@@ -313,6 +313,15 @@ test "Escape and a reload ask about a date that has only a month and a day" {
   expect tab.browser_messages() == ["Leave site?"]
 }
 
+test "Escape asks about a date even if the key that began it is still down" {
+  tab = open_tab("/")
+  tab.click("Edit Recipes by email")
+  tab.focus("Starts (optional)")
+  tab.key_down("3")
+  tab.press("escape")
+  expect tab.is_visible("Discard your changes?")
+}
+
 test "moving the cursor through the dates isn't a change" {
   tab = open_tab("/")
   tab.click("Edit Recipes by email")

@@ -1,15 +1,12 @@
 // The dialog for pasting many episodes from a spreadsheet.
-import router
 import widgets/dialog
 import ./editing
-import ./editor { confirm_discard }
+import ./leaving { discard_guard }
 import ./paste_report { PasteReport }
 import ./rules/local_time { LocalTime }
 import ./rules/paste { Choices, Obstacle, Paste, Step, Undated }
 import ./rules/sheet { Sheet, max_rows, read_sheet }
 import ./store
-
-const discard_question = "Discard what you’ve pasted?"
 
 type Reading = blank | refused(message: Text) | read(Sheet)
 
@@ -38,24 +35,22 @@ pub view PasteDialog() {
   // The blocks as they were when she began, to tell her if they change under her.
   var began_with = store.plan.stack
   var was_outdated = false
-
-  task guard_the_rows {
-    run while not @pasted.is_blank()
-
-    await router.ask_before_leaving(discard_question)
-  }
+  live guard = discard_guard(
+    "Discard what you’ve pasted?",
+    () => not @pasted.is_blank(),
+    on.close: editing.close_paste(),
+  )
 
   fn save(shown: Paste) {
     if store.paste(shown) { editing.close_paste() } else { @was_outdated = true }
   }
 
-  action leave() {
-    skip if running
-
-    if @pasted.is_blank() or await confirm_discard(discard_question) { editing.close_paste() }
-  }
-
-  <dialog.AlertDialog class="paste" role="dialog" aria-labelledby="paste-title" on.close={leave()}>
+  <dialog.AlertDialog
+    class="paste"
+    role="dialog"
+    aria-labelledby="paste-title"
+    on.close={@guard.close()}
+  >
     <h2 id="paste-title">"Paste episodes"</h2>
     <div class="stack">
       <label>
