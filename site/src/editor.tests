@@ -2,6 +2,7 @@ import json
 import test_tabs { BrowserTab, css, open_blank_tab, open_tab, role }
 import time
 import ./helpers { add_block, begin_block, empty_page, open_in_new_york, preview_at, top_spots }
+import ./rules/block { Priority }
 import ./rules/plan { Plan }
 
 with test_tabs

@@ -6,6 +6,15 @@ pub type Id = Int
 pub type EpisodeNumber = Int where 1 <= it <= 999_999, "Use a whole number from 1 to 999,999."
 pub type Date = Moment where long_ago < it < forever, "Use a date from 1970 to 9999."
 
+// A `where` can't take its message from a constant, so these take theirs from it, at build time.
+pub const number_advice = message_for<EpisodeNumber>(json.encode(0))
+pub const date_advice = message_for<Date>(json.encode(long_ago))
+
+fn message_for<T: Json + Owned>(out_of_range: Str) -> Text {
+  _ = json.decode<T>(out_of_range) catch e { return "{e.reason}" }
+  panic("that value is in range")
+}
+
 pub table Kind | label: Str     | emoji: Str | purpose: Str {
   link         | "Link"         | "🔗"       | "A shop, a sponsor or a sign-up"
   countdown    | "Countdown"    | "⏳"       | "Ticks toward a launch, and then leaves"

@@ -1,7 +1,7 @@
 // Reads the rows that were copied from a spreadsheet. Nothing here depends on the page.
 import csv
 import unicode
-import ./block { Date, EpisodeNumber }
+import ./block { Date, EpisodeNumber, date_advice }
 import ./form { Form }
 import ./local_time { LocalTime }
 
@@ -169,5 +169,5 @@ fn read_start(cell: Str) -> Date? {
   if cell.is_empty() { return none }
   local = LocalTime.read(cell)
     else fail Mistake { reason: "Use a real date, written as 2027-03-08 18:00 or 2027-03-08." }
-  local.to_date() else fail Mistake { reason: "Use a date from 1970 to 9999." }
+  local.to_date() else fail Mistake { reason: date_advice }
 }
