@@ -7,6 +7,7 @@ import ./field_checks { field_checks }
 import ./leaving { discard_guard }
 import ./outlook { Outlook }
 import ./rules/block { Block }
+import ./rules/draft { Draft }
 import ./rules/form { Form, Problem }
 import ./rules/stack { NumberClash }
 import ./rules/succession { with_suggestion }
@@ -14,43 +15,28 @@ import ./store { Outdated }
 import ./wording { episode_names }
 
 pub view Editor(opened: Form) {
-  var draft = opened
-
-  // The saved block that the draft is a change to.
-  var seen: Block? = store.plan.stack.find(opened.id)
-  var was_outdated = false
-  live shown = with_suggestion(@draft, store.schedule, editing.default_start)
+  var draft = Draft(opened, store.plan.stack)
+  live shown = with_suggestion(@draft.form, store.schedule, editing.default_start)
   live is_on_page = store.plan.stack.find(opened.id) is not none
   live is_new = not @is_on_page and not store.plan.stack.numbers.has(opened.id)
-
   live checks = field_checks()
   live guard = discard_guard(
     "Discard your changes?",
-    () => @draft != opened or @checks.has_unreadable_text,
+    () => @draft.is_changed() or @checks.has_unreadable_text,
     on.close: editing.close(),
   )
 
   fn save() {
-    kept = store.put(@shown.to_block(), @seen) catch e {
-      found = match e {
-        Problem(it) => it
-        NumberClash(it) => Problem { field: :number, message: clash_words(it) }
-        Outdated(it) => return catch_up(it.latest)
+    kept = store.put(@shown.to_block(), @draft.seen) catch e {
+      return match e {
+        Problem(it) => @checks.refuse(it)
+        NumberClash(it) => @checks.refuse(number_is_taken(it))
+        Outdated(it) => @draft.merge(it.latest, store.plan.stack)
       }
-
-      return @checks.refuse(found)
     }
 
     editing.close()
     if not kept.is_empty() { toasts.show(kept_words(kept), duration: 15s) }
-  }
-
-  fn catch_up(latest: Block?) {
-    base = if @seen is some(block) { Form.of(block) } else { opened }
-    kept = if latest is none { store.plan.stack.withdrawn.get(opened.id) } else { latest }
-    if kept is some(block) { @draft = @draft.rebased(base, Form.of(block)) }
-    @seen = latest
-    @was_outdated = true
   }
 
   fn leave() {
@@ -67,15 +53,15 @@ pub view Editor(opened: Form) {
     <h2 id="editor-title">{heading(opened, @is_new)}</h2>
     <form on.submit={save()} on.input={@checks.note_change()} on.keyup={@checks.look_again()}>
       <WordFields
-        form={edit @draft}
+        form={edit @draft.form}
         checks={@checks}
         asks_for_number={@is_new and opened.kind == :episode}
       />
-      <ScheduleFields form={edit @draft} checks={@checks} replaces={@shown.replaces}/>
-      <Outlook draft={@shown}/>
+      <ScheduleFields form={edit @draft.form} checks={@checks} replaces={@shown.replaces}/>
+      <Outlook form={@shown}/>
       <footer class="pinned">
-        if @was_outdated {
-          <p class="alert warning" role="alert">{outdated_words(@seen)}</p>
+        if @draft.was_outdated {
+          <p class="alert warning" role="alert">{outdated_words(@draft.seen)}</p>
         }
         if @is_on_page { <RemoveButton opened={opened}/> }
         <button type="button" on.click={editing.close()}>"Cancel"</button>
@@ -90,7 +76,9 @@ fn heading(opened: Form, is_new: Bool) -> Text {
   if opened.number is some(number) { "Edit episode {number}" } else { "Edit {opened.kind.name}" }
 }
 
-fn clash_words(clash: NumberClash) -> Text { "Number {clash.number} is taken for good." }
+fn number_is_taken(clash: NumberClash) -> Problem {
+  Problem { field: :number, message: "Number {clash.number} is taken for good." }
+}
 
 fn kept_words(episodes: [Block]) -> Text {
   names = episode_names(episodes).join(", ")

@@ -10,8 +10,8 @@ import ./wording { span_words }
 
 const always_archived = "It’s always in the archive, since it ends where the calendar begins."
 
-pub view Outlook(draft: Form) {
-  live outline = outline_of(draft)
+pub view Outlook(form: Form) {
+  live outline = outline_of(form)
   live expected = if @outline is some(block) {
     forecast(store.plan, block, playhead.minute)
   } else {
@@ -20,15 +20,15 @@ pub view Outlook(draft: Form) {
 
   <p class="outlook" class.warning={@expected is some(it) and is_worrying(it)} role="status">
     match @expected {
-      some(_) if draft.kind == :episode and draft.ends == dawn => "{always_archived}"
-      some(it) => "{run_words(it, playhead.today)} {handover_words(draft)}"
+      some(_) if form.kind == :episode and form.ends == dawn => "{always_archived}"
+      some(it) => "{run_words(it, playhead.today)} {handover_words(form)}"
       none => "Once the form is in order, this will say when the block shows."
     }
   </p>
 }
 
-fn outline_of(draft: Form) -> Block? {
-  draft.outline() catch _ { none }
+fn outline_of(form: Form) -> Block? {
+  form.outline() catch _ { none }
 }
 
 fn is_worrying(expected: Forecast) -> Bool { expected.share is :already_over | :crowded_out }
@@ -45,9 +45,9 @@ table share_words(share: Share) -> Str {
   :already_over => "That’s already over."
 }
 
-fn handover_words(draft: Form) -> Text {
-  replaced = store.plan.stack.find(draft.replaces else return "") else return ""
-  if draft.starts is none {
+fn handover_words(form: Form) -> Text {
+  replaced = store.plan.stack.find(form.replaces else return "") else return ""
+  if form.starts is none {
     "It has no start, so it waits for “{replaced.name()}” to leave."
   } else {
     "“{replaced.name()}” is gone by the time it starts."
