@@ -2,7 +2,7 @@
 import ./block { Block, EpisodeNumber, Id }
 import ./form { Form }
 import ./removal { is_retimed }
-import ./runs { archived_from, findable_from, run_of }
+import ./runs { debut, findable_from, run_of }
 import ./schedule { Schedule }
 import ./span { forever }
 import ./succession { replaces_its_predecessor, with_suggestion }
@@ -92,8 +92,8 @@ fn debuts_on(page: Schedule) -> List<Debut> {
   claim are_debuts(result, page.blocks)
 
   List.filled_by(page.blocks.size, position => {
-    (block, run) = (page.blocks[position], page.runs[position])
-    Debut { number: block.number, at: min(run.from, archived_from(block, run)) }
+    block = page.blocks[position]
+    Debut { number: block.number, at: debut(block, page.runs[position]) }
   })
 }
 
@@ -105,9 +105,8 @@ fn with_end(page: Schedule, position: Size, debuts: [Debut]) -> Block {
 
   (episode, run) = (page.blocks[position], page.runs[position])
   (some(number), some(start)) = (episode.number, episode.starts) else return episode
-  overtaking =
-    debuts.filter(debut => (debut.number else 0) > number and start < debut.at < run.until)
-  first = overtaking.min_by(debut => debut.at) else return episode
+  overtaking = debuts.filter(it => (it.number else 0) > number and start < it.at < run.until)
+  first = overtaking.min_by(it => it.at) else return episode
   Block { ..episode, ends: first.at }
 }
 
@@ -124,10 +123,10 @@ spec fn ends_if_overtaken(ended: Block, was: Block, blocks: [Block]) -> Bool {
 
 // A higher-numbered episode comes onto the page after this one's start, while it's still active.
 spec fn overtakes(higher: Block, episode: Block, blocks: [Block]) -> Bool {
-  debut = findable_from(higher, blocks)
+  came_out = findable_from(higher, blocks)
   episode.number is some(number)
     and (higher.number else 0) > number
     and episode.starts is some(start)
-    and start < debut
-    and run_of(episode, blocks).has(debut)
+    and start < came_out
+    and run_of(episode, blocks).has(came_out)
 }

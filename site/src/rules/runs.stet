@@ -83,7 +83,18 @@ pub fn archived_from(episode: Block, run: Span) -> Moment {
   if episode.starts is none { run.until } else { max(run.from, run.until) }
 }
 
-// From this moment on, an episode is somewhere on the page.
+// When an episode comes onto the page. With no start, that's when it gets its turn, or when it's
+// archived without one.
+pub fn debut(episode: Block, run: Span) -> Moment {
+  claim every blocks: List<Block> {
+    if run == run_of(episode, blocks) { result == findable_from(episode, blocks) }
+  }
+
+  episode.starts else min(run.from, run.until)
+}
+
+// From this moment on, an episode is somewhere on the page. This checks `debut`, so it mustn't
+// call it.
 pub spec fn findable_from(episode: Block, blocks: [Block]) -> Moment {
   run = run_of(episode, blocks)
   min(run.from, archived_from(episode, run))

@@ -3,7 +3,7 @@ import json { Json }
 import unicode
 import ./block { Block }
 import ./query { Query, fold, read_query }
-import ./runs { archived_from }
+import ./runs { debut }
 import ./schedule { Schedule }
 
 const max_listed = 10
@@ -52,8 +52,7 @@ pub fn Index.search(self, query: Query, at: Moment) -> Answer {
 fn Index.is_out(self, position: Size, at: Moment) -> Bool {
   claim if @schedule.episodes().has(position) { result == @schedule.lineup(at).shows(position) }
 
-  run = @schedule.runs[position]
-  run.has(at) or archived_from(@schedule.blocks[position], run) <= at
+  debut(@schedule.blocks[position], @schedule.runs[position]) <= at
 }
 
 fn Index.is_match(self, entry: Entry, query: Query) -> Bool {

@@ -1,7 +1,7 @@
 // Keeps an episode on the page when a change to another block would send it back to waiting.
 import ./block { Block, Date, Id }
 import ./removal { is_retimed }
-import ./runs { findable_from, has_unique_ids, run_of }
+import ./runs { debut, findable_from, has_unique_ids, run_of }
 
 // Gives a start of its own to each episode that's out now on `before`, and wouldn't be on `edited`.
 // The block that was saved is left as its form had it.
@@ -86,13 +86,7 @@ fn with_start_if_needed(block: Block, before: [Block], edited: [Block], now: Mom
   }
 
   if block.kind != :episode or block.starts is not none { return block }
-  came_out = end_of_wait(block, before)
-  if now < came_out or end_of_wait(block, edited) <= now { return block }
+  came_out = debut(block, run_of(block, before))
+  if now < came_out or debut(block, run_of(block, edited)) <= now { return block }
   Block { ..block, starts: Date.of(came_out), replaces: none }
-}
-
-// An episode with no start comes out when it gets its turn, or when it's archived without one.
-fn end_of_wait(episode: Block, blocks: [Block]) -> Moment {
-  run = run_of(episode, blocks)
-  min(run.from, run.until)
 }
