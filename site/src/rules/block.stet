@@ -56,3 +56,12 @@ pub Block is Json
 pub fn Block.name(self) -> Text {
   if @number is some(number) { "#{number} {@title}" } else { @title }
 }
+
+// Only its start, its end and what it replaces can differ, and they needn't.
+pub spec fn is_same_but_for_timing(block: Block, original: Block) -> Bool {
+  block.id == original.id
+    and (block.kind, block.number, block.priority)
+      == (original.kind, original.number, original.priority)
+    and (block.title, block.note, block.emoji, block.address)
+      == (original.title, original.note, original.emoji, original.address)
+}

@@ -1,9 +1,8 @@
 // All that a paste would do to a page, worked out before it's saved.
-import ./block { Block, Date, Id }
+import ./block { Block, Date, Id, is_same_but_for_timing }
 import ./local_time { LocalTime }
 import ./outcome { Outcome, outcome_of }
 import ./placing { placed }
-import ./removal { is_retimed }
 import ./runs { findable_from, handovers_are_clean, has_unique_ids, run_of }
 import ./schedule { Schedule }
 import ./sheet { Row }
@@ -52,7 +51,8 @@ spec fn only_adds_and_readdresses(before: [Block], after: [Block]) -> Bool {
 // It's on the page with its words, and with its own start if it had one.
 spec fn is_added(episode: Block, blocks: [Block]) -> Bool {
   blocks.any(
-    it => is_retimed(it, episode) and (episode.starts is none or it.starts == episode.starts)
+    it => is_same_but_for_timing(it, episode)
+      and (episode.starts is none or it.starts == episode.starts)
   )
 }
 

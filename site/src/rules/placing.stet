@@ -1,7 +1,6 @@
 // What each of many episodes replaces, and when it ends, if they're added together.
-import ./block { Block, EpisodeNumber, Id }
+import ./block { Block, EpisodeNumber, Id, is_same_but_for_timing }
 import ./form { Form }
-import ./removal { is_retimed }
 import ./runs { debut, findable_from, run_of }
 import ./schedule { Schedule }
 import ./span { forever }
@@ -38,7 +37,7 @@ fn without_late_handovers(episodes: [Block]) -> List<Block> {
 }
 
 pub spec fn is_placing_of(added: Block, episode: Block) -> Bool {
-  is_retimed(added, episode)
+  is_same_but_for_timing(added, episode)
     and added.starts == episode.starts
     and (episode.starts is not none or added.ends == episode.ends and added.replaces is none)
 }
@@ -112,7 +111,7 @@ fn with_end(page: Schedule, position: Size, debuts: [Debut]) -> Block {
 
 // It ends as the first higher episode overtakes it, and if none does it keeps the end it had.
 spec fn ends_if_overtaken(ended: Block, was: Block, blocks: [Block]) -> Bool {
-  is_retimed(ended, was)
+  is_same_but_for_timing(ended, was)
     and ended.starts == was.starts
     and (ended.ends == was.ends
       or blocks.any(it => overtakes(it, was, blocks) and ended.ends == findable_from(it, blocks)))

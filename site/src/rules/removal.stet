@@ -1,5 +1,5 @@
 // What becomes of the handovers that a block had, when it's taken off the page.
-import ./block { Block, Date, Id }
+import ./block { Block, Date, Id, is_same_but_for_timing }
 import ./runs { findable_from, handovers_are_clean, has_unique_ids, run_of }
 import ./span { Span, forever, long_ago }
 
@@ -9,7 +9,7 @@ pub fn remaining(before: [Block], position: Size) -> List<Block> {
 
   spec others = before.without(position)
   claim result.size == others.size
-  claim every i, block in result { is_retimed(block, others[i]) }
+  claim every i, block in result { is_same_but_for_timing(block, others[i]) }
   claim every i, block in result {
     keeps_times(others[i], run_of(others[i], before), run_of(block, result), before[position])
   }
@@ -68,17 +68,9 @@ spec fn ends_in_time(block: Block, was: Span, now: Span, removed: Block) -> Bool
   if may_run_on { now.until >= was.until } else { now.until == was.until }
 }
 
-pub spec fn is_retimed(block: Block, original: Block) -> Bool {
-  block.id == original.id
-    and (block.kind, block.number, block.priority)
-      == (original.kind, original.number, original.priority)
-    and (block.title, block.note, block.emoji, block.address)
-      == (original.title, original.note, original.emoji, original.address)
-}
-
 // A withdrawn episode keeps the dates that its handovers gave it, in case it's put back.
 pub fn standing_alone(block: Block, run: Span) -> Block {
-  claim is_retimed(result, block)
+  claim is_same_but_for_timing(result, block)
 
   if run.is_empty() { return block }
   Block { ..block, starts: Date.of(run.from), ends: Date.of(run.until), replaces: none }
@@ -86,7 +78,7 @@ pub fn standing_alone(block: Block, run: Span) -> Block {
 
 // A block that would never have had its turn goes on waiting.
 fn keep_start(block: Block, before: [Block], after: [Block]) -> Block {
-  claim is_retimed(result, block)
+  claim is_same_but_for_timing(result, block)
 
   run = run_of(block, before)
   if run.is_empty() or run.from == run_of(block, after).from { return block }
@@ -100,7 +92,7 @@ fn needs_its_handovers(removed: Block, before: [Block]) -> Bool {
 }
 
 fn let_go(block: Block, removed: Block, before: [Block]) -> Block {
-  claim is_retimed(result, block)
+  claim is_same_but_for_timing(result, block)
 
   if block.replaces == removed.id
       and block.starts is not none
@@ -113,7 +105,7 @@ fn let_go(block: Block, removed: Block, before: [Block]) -> Block {
 
 // A countdown is left alone, since its end is also what it counts down to.
 fn keep_end(block: Block, removed: Block) -> Block {
-  claim is_retimed(result, block)
+  claim is_same_but_for_timing(result, block)
 
   if removed.replaces != block.id or block.kind == :countdown { return block }
   end = removed.starts else return block

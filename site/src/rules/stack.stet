@@ -1,7 +1,7 @@
 // The blocks in page order, and the record of every episode number that has been given out.
 import json { Json }
-import ./block { Block, EpisodeNumber, Id }
-import ./removal { handovers_resume, is_retimed, keeps_times, remaining, standing_alone }
+import ./block { Block, EpisodeNumber, Id, is_same_but_for_timing }
+import ./removal { handovers_resume, keeps_times, remaining, standing_alone }
 import ./runs { findable_from, has_unique_ids, run_of }
 import ./staying_out { adding_delays_no_episode, is_given_its_start, keep_on_page, would_vanish }
 
@@ -174,12 +174,12 @@ pub fn Stack.remove(edit self, id: Id) {
   // The others stay, in the same order, and only their dates and Replaces can change.
   spec others = all_but(old @blocks, id)
   claim @blocks.size == others.size
-  claim every position, block in @blocks { is_retimed(block, others[position]) }
+  claim every position, block in @blocks { is_same_but_for_timing(block, others[position]) }
 
   // An episode is kept, with its number and its words, so that it can be put back.
   claim every block in old @blocks {
     if block.id == id and block.kind == :episode {
-      @withdrawn.get(id) is some(kept) and is_retimed(kept, block)
+      @withdrawn.get(id) is some(kept) and is_same_but_for_timing(kept, block)
     }
   }
 

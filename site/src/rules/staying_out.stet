@@ -1,6 +1,5 @@
 // Keeps an episode on the page when a change to another block would send it back to waiting.
-import ./block { Block, Date, Id }
-import ./removal { is_retimed }
+import ./block { Block, Date, Id, is_same_but_for_timing }
 import ./runs { debut, findable_from, has_unique_ids, run_of }
 
 // Gives a start of its own to each episode that's out now on `before`, and wouldn't be on `edited`.
@@ -75,7 +74,7 @@ pub spec fn is_given_its_start(kept: Block, episode: Block, before: [Block]) -> 
   kept.starts == findable_from(episode, before)
     and kept.replaces is none
     and kept.ends == episode.ends
-    and is_retimed(kept, episode)
+    and is_same_but_for_timing(kept, episode)
 }
 
 fn with_start_if_needed(block: Block, before: [Block], edited: [Block], now: Moment) -> Block {
