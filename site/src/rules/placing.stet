@@ -1,10 +1,9 @@
 // What each of many episodes replaces, and when it ends, if they're added together.
-import ./block { Block, EpisodeNumber, Id, is_same_but_for_timing }
-import ./form { Form }
+import ./block { Block, EpisodeNumber, is_same_but_for_timing }
 import ./runs { debut, findable_from, run_of }
 import ./schedule { Schedule }
 import ./span { forever }
-import ./succession { replaces_its_predecessor, with_suggestion }
+import ./succession { replaces_its_predecessor, with_predecessor }
 
 // Adds each episode at the top in turn, and returns them in page order.
 pub fn placed(episodes: [Block], before: Schedule) -> List<Block> {
@@ -67,15 +66,10 @@ fn with_handovers(episodes: [Block], before: Schedule) -> Schedule {
       replaces_its_predecessor(page.blocks[position], page.blocks[position + 1..])
     }
 
-    page.add(Block { ..episode, replaces: suggestion(episode, page) })
+    page.add(with_predecessor(episode, page))
   }
 
   page
-}
-
-fn suggestion(episode: Block, page: Schedule) -> Id? {
-  form = Form { ..Form.of(episode), wants_suggestion: true }
-  with_suggestion(form, page, try episode.starts).replaces
 }
 
 // When a block comes onto the page, even if that's straight into the archive.

@@ -16,19 +16,30 @@ pub fn with_suggestion(form: Form, schedule: Schedule, previewed: Moment) -> For
   spec at = form.starts else previewed
   spec blocks = schedule.blocks
   claim if form.wants_suggestion and result.replaces is none {
-    every block in blocks { not is_candidate(block, blocks, form, at) }
+    every block in blocks { not is_candidate(block, blocks, form.number, at) }
   }
 
   claim if form.wants_suggestion and result.replaces is some(id) {
     any named in blocks {
-      named.id == id and is_candidate(named, blocks, form, at) and every other in blocks {
-        if is_candidate(other, blocks, form, at) { (other.number else 0) <= (named.number else 0) }
+      named.id == id and is_candidate(named, blocks, form.number, at) and every other in blocks {
+        if is_candidate(other, blocks, form.number, at) {
+          (other.number else 0) <= (named.number else 0)
+        }
       }
     }
   }
 
   if not form.wants_suggestion { return form }
   Form { ..form, replaces: predecessor(schedule, form.number, form.starts else previewed) }
+}
+
+// The same suggestion, for an episode that has no form. One with no start replaces nothing.
+pub fn with_predecessor(episode: Block, schedule: Schedule) -> Block {
+  claim result == Block { ..episode, replaces: result.replaces }
+  claim replaces_its_predecessor(result, schedule.blocks)
+
+  start = episode.starts else return Block { ..episode, replaces: none }
+  Block { ..episode, replaces: predecessor(schedule, episode.number, start) }
 }
 
 // The highest-numbered episode that's active at a moment, and below `number` if there is one.
@@ -43,21 +54,22 @@ fn comes_before(block: Block, number: EpisodeNumber?) -> Bool {
   if number is some(limit) { own < limit } else { true }
 }
 
-spec fn is_candidate(block: Block, blocks: [Block], form: Form, at: Moment) -> Bool {
+spec fn is_candidate(block: Block, blocks: [Block], number: EpisodeNumber?, at: Moment) -> Bool {
   block.kind == :episode
     and run_of(block, blocks).has(at)
-    and (form.number is none or (block.number else 0) < (form.number else 0))
+    and (number is none or (block.number else 0) < (number else 0))
 }
 
 // It replaces the highest-numbered candidate at its own start, and nothing only if there is none.
 pub spec fn replaces_its_predecessor(added: Block, blocks: [Block]) -> Bool {
   at = added.starts else return added.replaces is none
-  form = Form.of(added)
   id = added.replaces
-    else return every block in blocks { not is_candidate(block, blocks, form, at) }
+    else return every block in blocks { not is_candidate(block, blocks, added.number, at) }
   any named in blocks {
-    named.id == id and is_candidate(named, blocks, form, at) and every other in blocks {
-      if is_candidate(other, blocks, form, at) { (other.number else 0) <= (named.number else 0) }
+    named.id == id and is_candidate(named, blocks, added.number, at) and every other in blocks {
+      if is_candidate(other, blocks, added.number, at) {
+        (other.number else 0) <= (named.number else 0)
+      }
     }
   }
 }
