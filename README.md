@@ -176,7 +176,7 @@ are in site/src/rules/, unless they have a path.
   very moment (runs.stet).
 - The timetable that's written into the export gives each part of the page just the blocks that
   those rules do, in the same order, at every millisecond from 1970 to 9999 (timetable.stet,
-  rows.stet). The rest of the exported file, including the script that reads it, is only tested.
+  exported_timetable.stet). The rest of the exported file, including the script that reads it, is only tested.
 - A browser with no scripts is offered only blocks that had started by the export, and that are
   episodes or never leave (site/src/standalone.stet). That it's offered them all is only tested.
 

@@ -10,12 +10,12 @@ import ./rules/schedule { Place }
 import ./store
 import ./wording { place_name, standing }
 
-data Row { position: Size, block: Block }
+data ListedBlock { position: Size, block: Block }
 
 pub view BlockList() {
   var shows_finished = false
   live rows = store.schedule.positions()
-    .map(position => Row { position, block: store.schedule.blocks[position] })
+    .map(position => ListedBlock { position, block: store.schedule.blocks[position] })
   live unfinished = @rows.filter(row => not is_finished(row))
 
   <div class="overlaid">
@@ -44,7 +44,7 @@ pub view BlockList() {
 }
 
 // Whether a block had left before the chart's first day, and before today.
-fn is_finished(row: Row) -> Bool {
+fn is_finished(row: ListedBlock) -> Bool {
   run = store.schedule.runs[row.position]
   not run.is_empty() and run.until <= playhead.span.from and run.until <= playhead.now
 }

@@ -8,8 +8,8 @@ import ./rules/block { Block }
 import ./store
 import ./wording { standing }
 
-data Entry { number: Int, title: Text, standing: Text, address: Text }
-Entry is fields.Fields
+data EpisodeSummary { number: Int, title: Text, standing: Text, address: Text }
+EpisodeSummary is fields.Fields
 
 live columns = [
   data_table.column("number", "No.", numeric: true),
@@ -19,10 +19,10 @@ live columns = [
 ]
 
 pub view EpisodeTable() {
-  live entries =
-    listed() + store.plan.stack.withdrawn.values().map(block => entry_for(block, "Withdrawn"))
+  live summaries =
+    listed() + store.plan.stack.withdrawn.values().map(block => summary_of(block, "Withdrawn"))
   live table =
-    data_table.table(@entries, entry => "{entry.number}", @columns, default_sort: "-number")
+    data_table.table(@summaries, episode => "{episode.number}", @columns, default_sort: "-number")
 
   <div class="stack">
     <div class="row">
@@ -40,19 +40,19 @@ pub view EpisodeTable() {
       class="in-pane"
       empty="There are no episodes yet."
     >
-      view cell(entry, field) {
+      view cell(episode, field) {
         match field {
-          "title" => <Title entry={entry}/>
+          "title" => <Title episode={episode}/>
           "address" => <span class="address">
             {
-              if entry.address.is_empty() {
+              if episode.address.is_empty() {
                 "No address yet"
               } else {
-                entry.address.trim_prefix("https://")
+                episode.address.trim_prefix("https://")
               }
             }
           </span>
-          else => "{@table.cell_text(entry, field)}"
+          else => "{@table.cell_text(episode, field)}"
         }
       }
     </data_table.Table>
@@ -60,17 +60,17 @@ pub view EpisodeTable() {
   </div>
 }
 
-fn listed() -> List<Entry> {
+fn listed() -> List<EpisodeSummary> {
   store.schedule.episodes().map(
-    position => entry_for(
+    position => summary_of(
       store.schedule.blocks[position],
       standing(store.schedule, playhead.lineup, position, playhead.moment),
     )
   )
 }
 
-fn entry_for(block: Block, standing_words: Str) -> Entry {
-  Entry {
+fn summary_of(block: Block, standing_words: Str) -> EpisodeSummary {
+  EpisodeSummary {
     number: block.number else panic("an episode has a number"),
     title: block.title,
     standing: standing_words,
@@ -78,14 +78,14 @@ fn entry_for(block: Block, standing_words: Str) -> Entry {
   }
 }
 
-view Title(entry: Entry) {
+view Title(episode: EpisodeSummary) {
   stack = store.plan.stack
 
-  if stack.blocks.first_where(block => block.number == entry.number) is some(block) {
-    <button class="link" on.click={editing.open(block)}>{entry.title}</button>
-  } else if stack.withdrawn.values().first_where(block => block.number == entry.number)
+  if stack.blocks.first_where(block => block.number == episode.number) is some(block) {
+    <button class="link" on.click={editing.open(block)}>{episode.title}</button>
+  } else if stack.withdrawn.values().first_where(block => block.number == episode.number)
       is some(block) {
-    <del>{entry.title}</del>
+    <del>{episode.title}</del>
     " "
     <button class="small" aria-label="Put back {block.name()}" on.click={editing.open(block)}>
       "Put back"

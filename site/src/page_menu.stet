@@ -70,7 +70,7 @@ fn open_backup(file: File) {
   backup = json.try_decode<Plan>(text else "")
     else return toasts.show("That file isn’t a Marquee backup, or it’s damaged.", kind: :error)
 
-  store.catch_up()
+  store.read_again()
   if backup.id == store.plan.id { await go_back_to(backup) } else { await switch_to(backup) }
 }
 

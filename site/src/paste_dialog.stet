@@ -8,7 +8,7 @@ import ./rules/paste { Choices, Obstacle, Paste, Step, Undated }
 import ./rules/sheet { Sheet, max_rows, read_sheet }
 import ./store
 
-type Reading = blank | refused(message: Text) | read(Sheet)
+type Contents = blank | refused(message: Text) | read(Sheet)
 
 // The fields for the episodes that have no start. The first start is kept as it's typed, since as a
 // moment it would lose its time of day if the clocks skipped that.
@@ -22,15 +22,15 @@ pub view PasteDialog() {
 
   // Ids are random, as they are in a block's form.
   var id_base = Random.below(1 << 50)
-  live reading = reading_of(@pasted)
+  live contents = contents_of(@pasted)
   live choices = Choices { puts_back: @puts_back, undated: @timing.undated() }
-  live paste = if @reading is :read(sheet) {
+  live paste = if @contents is :read(sheet) {
     Paste(sheet.rows, store.plan.stack, @choices, @id_base)
   } else {
     none
   }
 
-  live obstacle: Obstacle? = if @reading is :blank { :no_change } else { @paste?.obstacle }
+  live obstacle: Obstacle? = if @contents is :blank { :no_change } else { @paste?.obstacle }
 
   // The blocks as they were when she began, to tell her if they change under her.
   var began_with = store.plan.stack
@@ -69,8 +69,8 @@ pub view PasteDialog() {
         "Up to {max_rows.with_commas()} rows, under the headings Number and Title. Address and Starts are optional. A start is "
         <code>"2027-03-08 18:00"</code> ", or " <code>"2027-03-08"</code> " for midnight."
       </small>
-      if @reading is :refused(message) { <p class="alert danger" role="alert">{message}</p> }
-      if @reading is :read(sheet) and @paste is some(paste) {
+      if @contents is :refused(message) { <p class="alert danger" role="alert">{message}</p> }
+      if @contents is :read(sheet) and @paste is some(paste) {
         if paste.outcomes.any(outcome => outcome is :skipped | :put_back(_)) {
           <label>
             <input type="checkbox" checked={edit @puts_back}/>"Put back withdrawn episodes"
@@ -91,9 +91,9 @@ pub view PasteDialog() {
   </dialog.AlertDialog>
 }
 
-fn reading_of(pasted: Str) -> Reading {
+fn contents_of(pasted: Str) -> Contents {
   if pasted.is_blank() { return :blank }
-  Reading.read(read_sheet(pasted)) catch e { Reading.refused(e.message) }
+  Contents.read(read_sheet(pasted)) catch e { Contents.refused(e.message) }
 }
 
 fn Timing.undated(self) -> Undated {

@@ -5,7 +5,7 @@ import markup
 import ./rules/address { link_to }
 import ./rules/block { Block }
 import ./rules/plan { Plan, Profile }
-import ./rules/rows { milliseconds, timetable_json }
+import ./rules/exported_timetable { milliseconds, timetable_json }
 import ./rules/runs { findable_from, run_of }
 import ./rules/schedule { Schedule }
 import ./rules/search { Index }

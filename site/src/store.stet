@@ -54,7 +54,7 @@ pub fn remove(id: Id) { change(plan => plan.stack.remove(id)) }
 pub fn move(id: Id, before: Id?) { change(plan => plan.stack.move(id, before)) }
 
 // Takes in what other tabs have saved, in case this one was asleep.
-pub fn catch_up() { @saved.read_again() }
+pub fn read_again() { @saved.read_again() }
 
 // Goes back to a backup of `seen`, which is the page as the maker agreed to change it. Returns
 // false if another tab has saved something else since.

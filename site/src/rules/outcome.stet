@@ -1,7 +1,7 @@
 // What one pasted row comes to, going by who has its number.
 import unicode
 import ./block { Block, Id, Kind }
-import ./sheet { Entry, Reading }
+import ./sheet { PastedEpisode, Reading }
 import ./stack { Stack }
 
 // An episode that's to be added has only the row's start so far, and no end or Replaces.
@@ -18,12 +18,12 @@ pub fn outcome_of(reading: Reading, stack: Stack, puts_back: Bool, id_base: Id) 
   claim if reading is :mistaken(_) { result is :wrong(_) }
   claim if reading is :fine(it) { is_right_for(result, it, stack, puts_back) }
 
-  entry = match reading {
+  pasted = match reading {
     :fine(it) => it
     :mistaken(reason) => return :wrong(reason)
   }
 
-  Entry { number, title, address, starts } = entry
+  PastedEpisode { number, title, address, starts } = pasted
   if stack.blocks.first_where(block => block.number == number) is some(owner) {
     if not has_title(owner, title) { return belongs_to(owner) }
     updated = with_address(owner, address)
@@ -44,34 +44,40 @@ pub fn outcome_of(reading: Reading, stack: Stack, puts_back: Bool, id_base: Id) 
   :new(Block { id: id_base + number, kind: :episode, number, title, emoji, address, starts })
 }
 
-spec fn is_right_for(outcome: Outcome, entry: Entry, stack: Stack, puts_back: Bool) -> Bool {
-  is_on_page = stack.blocks.any(block => block.number == entry.number)
+spec fn is_right_for(
+  outcome: Outcome,
+  pasted: PastedEpisode,
+  stack: Stack,
+  puts_back: Bool,
+) -> Bool {
+  is_on_page = stack.blocks.any(block => block.number == pasted.number)
   match outcome {
-    :wrong(_) => stack.numbers.any((_, taken) => taken == entry.number)
-      and not stack.blocks.any(block => is_named_by(block, entry))
-    :new(episode) => stack.numbers.all((_, taken) => taken != entry.number)
-      and (episode.number, episode.starts) == (some(entry.number), entry.starts)
-      and (episode.title, episode.address) == (entry.title, entry.address)
+    :wrong(_) => stack.numbers.any((_, taken) => taken == pasted.number)
+      and not stack.blocks.any(block => is_named_by(block, pasted))
+    :new(episode) => stack.numbers.all((_, taken) => taken != pasted.number)
+      and (episode.number, episode.starts) == (some(pasted.number), pasted.starts)
+      and (episode.title, episode.address) == (pasted.title, pasted.address)
     :put_back(episode) => puts_back
       and not is_on_page
       and stack.withdrawn.get(episode.id) is some(kept)
-      and is_named_by(kept, entry)
-      and (episode.number, episode.title, episode.starts) == (kept.number, kept.title, entry.starts)
-    :new_address(episode) => not entry.address.is_empty()
+      and is_named_by(kept, pasted)
+      and (episode.number, episode.title, episode.starts)
+        == (kept.number, kept.title, pasted.starts)
+    :new_address(episode) => not pasted.address.is_empty()
       and stack.blocks.any(
-        it => is_named_by(it, entry) and episode == Block { ..it, address: entry.address }
+        it => is_named_by(it, pasted) and episode == Block { ..it, address: pasted.address }
       )
     :unchanged => stack.blocks.any(
-      it => is_named_by(it, entry) and (entry.address.is_empty() or it.address == entry.address)
+      it => is_named_by(it, pasted) and (pasted.address.is_empty() or it.address == pasted.address)
     )
     :skipped => not puts_back
       and not is_on_page
-      and any _, kept in stack.withdrawn { is_named_by(kept, entry) }
+      and any _, kept in stack.withdrawn { is_named_by(kept, pasted) }
   }
 }
 
-spec fn is_named_by(episode: Block, entry: Entry) -> Bool {
-  episode.number == entry.number and has_title(episode, entry.title)
+spec fn is_named_by(episode: Block, pasted: PastedEpisode) -> Bool {
+  episode.number == pasted.number and has_title(episode, pasted.title)
 }
 
 pub fn Outcome.added(self) -> Block? {

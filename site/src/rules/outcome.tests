@@ -7,7 +7,7 @@ fn judged(number: Int, title: Str, address: Str = "", puts_back: Bool = false) -
   stack.put(Block { ..episode(1, starts: 1), title: "Crème Straße" }, day(1))
   stack.put(Block { ..episode(2, starts: 2, ends: 3), emoji: "🍲", priority: :high }, day(1))
   stack.remove(2)
-  outcome_of(:fine(Entry { number, title, address, starts: day(9) }), stack, puts_back, 100)
+  outcome_of(:fine(PastedEpisode { number, title, address, starts: day(9) }), stack, puts_back, 100)
 }
 
 test "a free number makes an episode with the form's usual emoji and priority" {
@@ -40,6 +40,6 @@ test "a withdrawn episode is skipped, or comes back with its words and without i
 
 test "a number that's on record without its episode isn't given out again" {
   stack = json.decode<Stack>(`{"numbers":[[9,4]]}`)
-  reading = Reading.fine(Entry { number: 4, title: "Pie", address: "", starts: none })
+  reading = Reading.fine(PastedEpisode { number: 4, title: "Pie", address: "", starts: none })
   expect outcome_of(reading, stack, true, 100) == :wrong("Number 4 is taken for good.")
 }

@@ -9,20 +9,20 @@ import ./schedule { Schedule }
 const max_listed = 10
 
 // The episodes, from the highest number down. Their titles are folded once, and not at each key.
-pub type Index { pub readonly schedule: Schedule, pub readonly entries: List<Entry> }
+pub type Index { pub readonly schedule: Schedule, pub readonly entries: List<IndexEntry> }
   claim @entries.map(entry => entry.position) == @schedule.episodes()
   claim every entry in @entries {
     entry.position < @schedule.blocks.size
       and entry.title == fold(@schedule.blocks[entry.position].title)
   }
 
-pub data Entry is Json { position: Size, title: Text }
+pub data IndexEntry is Json { position: Size, title: Text }
 
 pub fn Index.new(schedule: Schedule) -> Index {
   claim result.schedule == schedule
 
   entries = schedule.episodes()
-    .map(position => Entry { position, title: fold(schedule.blocks[position].title) })
+    .map(position => IndexEntry { position, title: fold(schedule.blocks[position].title) })
   Index { schedule, entries }
 }
 
@@ -55,7 +55,7 @@ fn Index.is_out(self, position: Size, at: Moment) -> Bool {
   debut(@schedule.blocks[position], @schedule.runs[position]) <= at
 }
 
-fn Index.is_match(self, entry: Entry, query: Query) -> Bool {
+fn Index.is_match(self, entry: IndexEntry, query: Query) -> Bool {
   match query {
     :blank => false
     :number(wanted) => @schedule.blocks[entry.position].number == wanted
@@ -93,7 +93,7 @@ proof fn finds_what_is_wanted(index: Index, query: Query, at: Moment) {
 }
 
 // Choosing among entries comes to the same as choosing among their positions.
-proof fn same_choice(entries: [Entry], chosen: [Size]) {
+proof fn same_choice(entries: [IndexEntry], chosen: [Size]) {
   claim entries.filter(entry => chosen.has(entry.position)).map(entry => entry.position)
     == entries.map(entry => entry.position).filter(it => chosen.has(it))
 

@@ -12,8 +12,8 @@ pub data Sheet { rows: List<Row>, ignored: List<Text> }
 
 // `place` is the row's number, counting the heading as 1. `name` is its number and title as typed.
 pub data Row { place: Int, name: Text, reading: Reading }
-pub type Reading = fine(Entry) | mistaken(reason: Text)
-pub data Entry { number: EpisodeNumber, title: Text, address: Text, starts: Date? }
+pub type Reading = fine(PastedEpisode) | mistaken(reason: Text)
+pub data PastedEpisode { number: EpisodeNumber, title: Text, address: Text, starts: Date? }
 
 // Why none of the rows can be used.
 pub data Unreadable { message: Text }
@@ -130,11 +130,18 @@ fn read_number(cell: Str) -> EpisodeNumber? {
 fn read_row(cells: Cells, columns: Columns, places: Map<EpisodeNumber, List<Int>>) -> Row {
   typed = cells.at(columns.number)
   number = if read_number(typed) is some(it) { "#{it}" } else { typed }
-  reading = Reading.fine(read_entry(cells, columns, places)) catch e { Reading.mistaken(e.reason) }
+  reading = Reading.fine(read_episode(cells, columns, places)) catch e {
+    Reading.mistaken(e.reason)
+  }
+
   Row { place: cells.place, name: "{number} {cells.at(columns.title)}".trim(), reading }
 }
 
-fn read_entry(cells: Cells, columns: Columns, places: Map<EpisodeNumber, List<Int>>) -> Entry {
+fn read_episode(
+  cells: Cells,
+  columns: Columns,
+  places: Map<EpisodeNumber, List<Int>>,
+) -> PastedEpisode {
   number = read_number(cells.at(columns.number))
     else fail Mistake { reason: "Use a whole number from 1 to 999,999, written as 12 or #12." }
   if places.get(number)?.first_where(place => place != cells.place) is some(other) {
@@ -157,7 +164,7 @@ fn read_entry(cells: Cells, columns: Columns, places: Map<EpisodeNumber, List<In
   }
 
   block = form.to_block() catch problem { fail Mistake { reason: problem.message } }
-  Entry {
+  PastedEpisode {
     number,
     title: block.title,
     address: block.address,

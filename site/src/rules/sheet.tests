@@ -4,8 +4,8 @@ import ./helpers { day }
 // The maker is five hours behind UTC.
 with Intl = messages.English { offset: -5h }
 
-fn entry(number: EpisodeNumber, title: Str, address: Str = "", starts: Date? = none) -> Reading {
-  :fine(Entry { number, title, address, starts })
+fn fine(number: EpisodeNumber, title: Str, address: Str = "", starts: Date? = none) -> Reading {
+  :fine(PastedEpisode { number, title, address, starts })
 }
 
 fn readings(pasted: Str) -> List<Reading> { read_sheet(pasted).rows.map(row => row.reading) }
@@ -27,22 +27,22 @@ test "columns are found in any order and capitals, and the others are named" {
     """
   expect read_sheet(pasted).ignored == ["Views", "column 7"]
   expect readings(pasted) == [
-    entry(2, "Rice, fried", address: "https://example.com/2", starts: day(8) + 23h),
-    entry(1, "Soup", starts: day(1) + 5h),
+    fine(2, "Rice, fried", address: "https://example.com/2", starts: day(8) + 23h),
+    fine(1, "Soup", starts: day(1) + 5h),
   ]
 }
 
 test "the heading alone decides between tabs and commas" {
-  expect readings("Number\tTitle\n1\tRice, fried") == [entry(1, "Rice, fried")]
-  expect readings("\t\nNumber,Title\n1,Rice\tfried") == [entry(1, "Rice\tfried")]
-  expect readings("\"Views\nso far\"\tNumber\tTitle\n9\t1\tSoup") == [entry(1, "Soup")]
-  expect readings("\u{feff}\"Number\",\"Title\"\r\n\"1\",\"Soup\"\r\n") == [entry(1, "Soup")]
+  expect readings("Number\tTitle\n1\tRice, fried") == [fine(1, "Rice, fried")]
+  expect readings("\t\nNumber,Title\n1,Rice\tfried") == [fine(1, "Rice\tfried")]
+  expect readings("\"Views\nso far\"\tNumber\tTitle\n9\t1\tSoup") == [fine(1, "Soup")]
+  expect readings("\u{feff}\"Number\",\"Title\"\r\n\"1\",\"Soup\"\r\n") == [fine(1, "Soup")]
 }
 
 test "quotes are read as a spreadsheet writes them" {
   pasted = "Number\tTitle\n1\t12\" pizza\n2\t\"Chef\" knife\n3\t \"A \"\"b\"\"\r\nc\" "
   expect readings(pasted)
-    == [entry(1, "12\" pizza"), entry(2, "\"Chef\" knife"), entry(3, "A \"b\" c")]
+    == [fine(1, "12\" pizza"), fine(2, "\"Chef\" knife"), fine(3, "A \"b\" c")]
 }
 
 test "blank rows and outer spaces are ignored, and rows keep the spreadsheet's numbers" {
@@ -54,7 +54,7 @@ test "a number is only read as 12 or #12" {
   typed = each("", "0", "1000000", "+12", "-1", "1.0", "1 2", "##12", "# 12", "12a", "9".repeat(30))
   expect reasons("Number,Title\n{typed},Soup")
     == ["Use a whole number from 1 to 999,999, written as 12 or #12."]
-  expect readings("Number,Title\n#999999,Soup") == [entry(999_999, "Soup")]
+  expect readings("Number,Title\n#999999,Soup") == [fine(999_999, "Soup")]
 }
 
 test "a row follows the form's rules" {
@@ -106,6 +106,6 @@ test "any titles that a spreadsheet writes read back" (titles: List<Text>, has_t
   writer.write_row(["Soup", "999"])
   for i, title in titles { writer.write_row(["({title})", "{1000 + i}"]) }
   expect readings(writer.take_text())[1..] == List.filled_by(titles.size, i => {
-    entry(1000 + i, "({titles[i].replace("\r\n", " ").replace("\n", " ")})")
+    fine(1000 + i, "({titles[i].replace("\r\n", " ").replace("\n", " ")})")
   })
 }
