@@ -1,6 +1,6 @@
 // Which block is open in the editor, the ways to open one, and whether episodes are being pasted.
 import ./playhead
-import ./rules/block { Block, Date, Kind }
+import ./rules/block { Block, CalendarMoment, Kind }
 import ./rules/form { Form }
 import ./rules/span { Span }
 import ./store
@@ -25,17 +25,21 @@ pub live default_start = max(playhead.moment, playhead.now)
 // offered a start.
 pub fn add(kind: Kind) {
   has_start = kind == :episode or playhead.moment > playhead.now
-  starts = if has_start { Date.of(@default_start.round_down(1m)) } else { none }
+  starts = if has_start { CalendarMoment.of(@default_start.round_down(1m)) } else { none }
   @opened = Form { ..blank(kind), starts }
 }
 
 // Opens a new block whose dates are those of a gap.
 pub fn fill(kind: Kind, gap: Span) {
-  @opened = Form { ..blank(kind), starts: Date.of(gap.from), ends: Date.of(gap.until) }
+  @opened = Form {
+    ..blank(kind),
+    starts: CalendarMoment.of(gap.from),
+    ends: CalendarMoment.of(gap.until),
+  }
 }
 
 pub fn extend(block: Block, until: Moment) {
-  @opened = Form { ..Form.of(block), ends: Date.of(until) }
+  @opened = Form { ..Form.of(block), ends: CalendarMoment.of(until) }
 }
 
 // Ids are random, so that blocks that are made in two tabs or on two devices stay distinct.

@@ -99,7 +99,7 @@ fn contents_of(pasted: Str) -> Contents {
 fn Timing.undated(self) -> Undated {
   match (@way, LocalTime.read(@first.replace("T", " ")), @step) {
     (some(:archive), _, _) => :archive
-    (some(:release), some(first), some(step)) if first.to_date() is not none =>
+    (some(:release), some(first), some(step)) if first.to_moment() is not none =>
       :release(first, step)
     else => :undecided
   }

@@ -5,7 +5,7 @@ import time
 import widgets/menus
 import ./days { Zoom, percent_through }
 import ./playhead
-import ./rules/block { Date }
+import ./rules/block { CalendarMoment }
 import ./scrubber { Scrubber }
 import ./wording { distance, local_day, local_midnight, when }
 
@@ -76,7 +76,7 @@ view Readout() {
 }
 
 view ExactTime() {
-  var typed: Date? = Date.of(playhead.moment.round_down(1m))
+  var typed: CalendarMoment? = CalendarMoment.of(playhead.moment.round_down(1m))
 
   fn go() {
     playhead.go_to(@typed else return)

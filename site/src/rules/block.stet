@@ -4,11 +4,13 @@ import ./span { forever, long_ago }
 
 pub type Id = Int
 pub type EpisodeNumber = Int where 1 <= it <= 999_999, "Use a whole number from 1 to 999,999."
-pub type Date = Moment where long_ago < it < forever, "Use a date from 1970 to 9999."
+
+// A moment that a block can start or end at.
+pub type CalendarMoment = Moment where long_ago < it < forever, "Use a date from 1970 to 9999."
 
 // A `where` can't take its message from a constant, so these take theirs from it, at build time.
 pub const number_advice = message_for<EpisodeNumber>(json.encode(0))
-pub const date_advice = message_for<Date>(json.encode(long_ago))
+pub const date_advice = message_for<CalendarMoment>(json.encode(long_ago))
 
 fn message_for<T: Json + Owned>(out_of_range: Str) -> Text {
   _ = json.decode<T>(out_of_range) catch e { return "{e.reason}" }
@@ -40,8 +42,8 @@ pub data Block {
   note: Text = "",
   emoji: Text = "",
   address: Text = "",
-  starts: Date? = none,
-  ends: Date? = none,
+  starts: CalendarMoment? = none,
+  ends: CalendarMoment? = none,
   priority: Priority = :normal,
   replaces: Id? = none,
 }

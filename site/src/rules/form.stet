@@ -1,7 +1,7 @@
 // A block as it's being filled in, which may not make a block yet.
 import unicode
 import ./address { read_address }
-import ./block { Block, Date, EpisodeNumber, Id, Kind, Priority }
+import ./block { Block, CalendarMoment, EpisodeNumber, Id, Kind, Priority }
 import ./span { forever, long_ago }
 
 pub data Form {
@@ -12,8 +12,8 @@ pub data Form {
   note: Text = "",
   emoji: Text = "",
   address: Text = "",
-  starts: Date? = none,
-  ends: Date? = none,
+  starts: CalendarMoment? = none,
+  ends: CalendarMoment? = none,
   priority: Priority = :normal,
   replaces: Id? = none,
   // True of a new episode until its maker chooses what it replaces. See succession.stet.

@@ -1,7 +1,7 @@
 // A day and a time as the maker's own clock shows them.
 import locale
 import time { TimeOfDay }
-import ./block { Date }
+import ./block { CalendarMoment }
 
 pub data LocalTime { day: time.Date, of_day: TimeOfDay }
 
@@ -14,8 +14,8 @@ pub fn LocalTime.read(text: Str) -> LocalTime? {
 }
 
 // This time of day, some days later. It's none if that's outside the years that a block can have.
-pub fn LocalTime.to_date(self, days_later: Int = 0) -> Date? {
-  Date.of(try locale.moment_at(try @day.plus_days(days_later), @of_day))
+pub fn LocalTime.to_moment(self, days_later: Int = 0) -> CalendarMoment? {
+  CalendarMoment.of(try locale.moment_at(try @day.plus_days(days_later), @of_day))
 }
 
 expect LocalTime.read("2027-03-08")?.of_day == TimeOfDay.of(0, 0, 0)

@@ -1,5 +1,5 @@
 // All that a paste would do to a page, worked out before it's saved.
-import ./block { Block, Date, Id, is_same_but_for_timing }
+import ./block { Block, CalendarMoment, Id, is_same_but_for_timing }
 import ./local_time { LocalTime }
 import ./outcome { Outcome, outcome_of }
 import ./placing { placed }
@@ -169,7 +169,7 @@ fn timed(episodes: [Block], undated: Undated) -> List<Block> {
       :undecided => continue
       :archive => settled.push(Block { ..episode, ends: dawn })
       :release(first, step) => {
-        start = first.to_date(days_later: released * step) else continue
+        start = first.to_moment(days_later: released * step) else continue
         settled.push(Block { ..episode, starts: start })
         released += 1
       }

@@ -1,5 +1,5 @@
 // What becomes of the handovers that a block had, when it's taken off the page.
-import ./block { Block, Date, Id, is_same_but_for_timing }
+import ./block { Block, CalendarMoment, Id, is_same_but_for_timing }
 import ./runs { findable_from, handovers_are_clean, has_unique_ids, run_of }
 import ./span { Span, forever, long_ago }
 
@@ -73,7 +73,12 @@ pub fn standing_alone(block: Block, run: Span) -> Block {
   claim is_same_but_for_timing(result, block)
 
   if run.is_empty() { return block }
-  Block { ..block, starts: Date.of(run.from), ends: Date.of(run.until), replaces: none }
+  Block {
+    ..block,
+    starts: CalendarMoment.of(run.from),
+    ends: CalendarMoment.of(run.until),
+    replaces: none,
+  }
 }
 
 // A block that would never have had its turn goes on waiting.
@@ -82,7 +87,7 @@ fn keep_start(block: Block, before: [Block], after: [Block]) -> Block {
 
   run = run_of(block, before)
   if run.is_empty() or run.from == run_of(block, after).from { return block }
-  Block { ..block, starts: Date.of(run.from) }
+  Block { ..block, starts: CalendarMoment.of(run.from) }
 }
 
 // An episode that never had a turn has no dates to stand alone on. So its replacement goes on

@@ -1,7 +1,7 @@
 // Reads the rows that were copied from a spreadsheet. Nothing here depends on the page.
 import csv
 import unicode
-import ./block { Date, EpisodeNumber, date_advice }
+import ./block { CalendarMoment, EpisodeNumber, date_advice }
 import ./form { Form }
 import ./local_time { LocalTime }
 
@@ -13,7 +13,13 @@ pub data Sheet { rows: List<Row>, ignored: List<Text> }
 // `place` is the row's number, counting the heading as 1. `name` is its number and title as typed.
 pub data Row { place: Int, name: Text, reading: Reading }
 pub type Reading = fine(PastedEpisode) | mistaken(reason: Text)
-pub data PastedEpisode { number: EpisodeNumber, title: Text, address: Text, starts: Date? }
+
+pub data PastedEpisode {
+  number: EpisodeNumber,
+  title: Text,
+  address: Text,
+  starts: CalendarMoment?,
+}
 
 // Why none of the rows can be used.
 pub data Unreadable { message: Text }
@@ -172,9 +178,9 @@ fn read_episode(
   }
 }
 
-fn read_start(cell: Str) -> Date? {
+fn read_start(cell: Str) -> CalendarMoment? {
   if cell.is_empty() { return none }
   local = LocalTime.read(cell)
     else fail Mistake { reason: "Use a real date, written as 2027-03-08 18:00 or 2027-03-08." }
-  local.to_date() else fail Mistake { reason: date_advice }
+  local.to_moment() else fail Mistake { reason: date_advice }
 }

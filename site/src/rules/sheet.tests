@@ -4,7 +4,12 @@ import ./helpers { day }
 // The maker is five hours behind UTC.
 with Intl = messages.English { offset: -5h }
 
-fn fine(number: EpisodeNumber, title: Str, address: Str = "", starts: Date? = none) -> Reading {
+fn fine(
+  number: EpisodeNumber,
+  title: Str,
+  address: Str = "",
+  starts: CalendarMoment? = none,
+) -> Reading {
   :fine(PastedEpisode { number, title, address, starts })
 }
 

@@ -1,5 +1,5 @@
 // Keeps an episode on the page when a change to another block would send it back to waiting.
-import ./block { Block, Date, Id, is_same_but_for_timing }
+import ./block { Block, CalendarMoment, Id, is_same_but_for_timing }
 import ./runs { debut, findable_from, has_unique_ids, run_of }
 
 // Gives a start of its own to each episode that's out now on `before`, and wouldn't be on `edited`.
@@ -87,5 +87,5 @@ fn with_start_if_needed(block: Block, before: [Block], edited: [Block], now: Mom
   if block.kind != :episode or block.starts is not none { return block }
   came_out = debut(block, run_of(block, before))
   if now < came_out or debut(block, run_of(block, edited)) <= now { return block }
-  Block { ..block, starts: Date.of(came_out), replaces: none }
+  Block { ..block, starts: CalendarMoment.of(came_out), replaces: none }
 }
