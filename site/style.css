@@ -25,7 +25,7 @@ body { background: #f5f2ee; }
 
 /* The warning of a change that wasn't stored takes the top of the window. */
 .builder { padding-top: var(--warning-height); }
-.warned dialog {
+.has-unstored-change dialog {
   top: var(--warning-height);
   max-height: calc(100% - var(--warning-height) - 24px);
 }

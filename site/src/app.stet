@@ -53,11 +53,11 @@ view Page() {
   <div
     class="builder"
     class.previewing={@shows_preview}
-    class.warned={store.is_unsaved}
-    style.--warning-height="{if store.is_unsaved { @warning_height } else { 0.0 }}px"
+    class.has-unstored-change={store.has_unstored_change}
+    style.--warning-height="{if store.has_unstored_change { @warning_height } else { 0.0 }}px"
     on.keydown={if @listener.press(event, commands) is some(command) { run(command) }}
   >
-    if store.is_unsaved { <UnstoredWarning height={edit @warning_height}/> }
+    if store.has_unstored_change { <UnstoredWarning height={edit @warning_height}/> }
     <TopBar/>
     <main>
       <Board/>

@@ -27,7 +27,7 @@ pub live is_sample = began_as_sample(@plan) and @plan.profile.name == @sample.pr
 pub live is_unreadable =
   (@saved.is_unreadable or @spare.is_unreadable) and @saved.found is none and @spare.found is none
 
-pub live is_unsaved = @saved.has_failed
+pub live has_unstored_change = @saved.has_failed
 
 pub live can_undo = @history.can_undo()
 pub live can_redo = @history.can_redo()

@@ -24,14 +24,14 @@ pub fn placed(episodes: [Block], before: Schedule) -> List<Block> {
 
   page = with_handovers(episodes, before)
   debuts = debuts_on(page)
-  without_late_handovers(List.filled_by(episodes.size, it => with_end(page, it, debuts)))
+  without_replacing_ended(List.filled_by(episodes.size, it => with_end(page, it, debuts)))
 }
 
 // An episode that was given an end leaves before its replacement comes, so it hands over to none.
-fn without_late_handovers(episodes: [Block]) -> List<Block> {
+fn without_replacing_ended(episodes: [Block]) -> List<Block> {
   episodes.map(episode => {
-    is_late = episodes.any(other => episode.replaces == other.id and other.ends is not none)
-    if is_late { Block { ..episode, replaces: none } } else { episode }
+    replaces_ended = episodes.any(other => episode.replaces == other.id and other.ends is not none)
+    if replaces_ended { Block { ..episode, replaces: none } } else { episode }
   })
 }
 

@@ -29,7 +29,7 @@ test "a lower episode that comes later doesn't end it, and isn't given an end it
   expect placed_on([episode(1, starts: 5)], [episode(7, starts: 2)]) == [episode(7, starts: 2)]
 }
 
-// The ticket's rules, worked out from what visitors see on each day.
+// What each replaces and when it ends, worked out from what visitors see on each day.
 fn plainly_placed(page: [Block], episodes: [Block]) -> List<Block> {
   var blocks: List<Block> = copy page
   for added in episodes {

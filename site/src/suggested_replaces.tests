@@ -1,8 +1,10 @@
-// What a new episode replaces. The page tests' clock starts at 9:00 AM on March 1, 2027.
+// What a new episode's form suggests under Replaces. The page tests' clock starts at 9:00 AM on
+// March 1, 2027.
 import json
 import random { Rng }
 import test_tabs { BrowserTab, css, open_blank_tab, open_tab, role, wait }
 import ./helpers { begin_block, empty_page, open_part, preview_at, top_spots }
+import ./rules/block { Block }
 import ./rules/helpers as blocks { Few, Sketch, day, sketched }
 import ./rules/plan { Plan }
 import ./rules/schedule { Schedule }
@@ -177,7 +179,7 @@ fn drawn_page(edit dice: Rng) -> BrowserTab {
   tab
 }
 
-// The ticket's rule, the slow way: count down from the new number to an episode that's active.
+// The suggestion, found the slow way: count down from the new number to an episode that's active.
 fn first_active_below(schedule: Schedule, number: Int, at: Moment) -> Block? {
   for lower in reverse 1..number {
     for position, block in schedule.blocks {
