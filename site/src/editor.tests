@@ -1,9 +1,7 @@
-import json
 import test_tabs { BrowserTab, css, open_blank_tab, open_tab, role }
 import time
-import ./helpers { add_block, begin_block, empty_page, open_in_new_york, preview_at, top_spots }
+import ./helpers { add_block, begin_block, empty_page, open_in_new_york, preview_at, store_page, stored_page, stored_plan, top_spots }
 import ./rules/block { Priority }
-import ./rules/plan { Plan }
 
 with test_tabs
 
@@ -37,8 +35,7 @@ test "Save keeps what each field shows, with its dates in the maker's time zone"
   tab.click(priority.label)
   tab.type("Replaces", "Recipes by email")
   tab.click("Save")
-  plan = json.decode<Plan>(tab.stored(:unsent, "plan") else panic("nothing is saved"))
-  saved = plan.stack.blocks[0]
+  saved = stored_plan(tab).stack.blocks[0]
   expect saved.starts == time.parse("2027-03-13T23:05:00Z")
   expect saved.ends == time.parse("2027-03-14T22:10:00Z")
   expect saved.number == 70 and saved.priority == priority and saved.replaces == 5
@@ -226,8 +223,7 @@ test "saving a form doesn't quietly put back an episode that another tab withdre
   first.click("Edit #40 Freezer dumplings")
   second.click("Edit #40 Freezer dumplings")
   second.click("Withdraw")
-  text = second.stored(:unsent, "plan") else panic("nothing was saved")
-  first.store(:unsent, "plan", text, is_heard: each(true, false))
+  store_page(first, stored_page(second), is_heard: each(true, false))
   first.click("Save")
   expect first.texts(css(".archive small")) == ["Episode 39"]
   first.click("Save")

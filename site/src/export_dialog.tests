@@ -1,9 +1,6 @@
 import random
 import test_tabs { BrowserTab, css, open_tab, wait }
-import ./helpers {
-  Screen, add_block, backup_of, begin_block, empty_page, every_screen, expect_in_sight, open_block,
-  open_file, open_on, open_part, paste_rows,
-}
+import ./helpers { Screen, add_block, backup_of, begin_block, empty_page, every_screen, expect_in_sight, open_block, open_file, open_on, open_part, paste_rows }
 
 with test_tabs
 

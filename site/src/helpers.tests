@@ -1,5 +1,7 @@
 // Steps and questions that several page tests share.
+import json
 import test_tabs { BrowserTab, css, open_blank_tab, open_tab, wait }
+import ./rules/plan { Plan }
 
 pub fn shown_time(tab: BrowserTab) -> Text { tab.texts(css(".moment"))[0] }
 
@@ -112,6 +114,23 @@ pub fn open_file(tab: BrowserTab, text: Str) {
   tab.click("Backups and more")
   tab.type("Open a backup", "backup.json")
 }
+
+// This is the copy that the builder goes by. store.stet says why there's a spare in `:local`.
+fn main_copy(tab: BrowserTab) -> Text? { tab.stored(:unsent, "plan") }
+
+pub fn has_stored_page(tab: BrowserTab) -> Bool { main_copy(tab) is not none }
+
+pub fn stored_page(tab: BrowserTab) -> Text { main_copy(tab) else panic("nothing was stored") }
+
+pub fn stored_plan(tab: BrowserTab) -> Plan { json.decode<Plan>(stored_page(tab)) }
+
+// Stores a page as another tab of the same browser would.
+pub fn store_page(tab: BrowserTab, page: Str, is_heard: Bool = true) {
+  tab.store(:unsent, "plan", page, is_heard: is_heard)
+}
+
+// Another tab stores this page while this one is asleep, so it doesn't hear.
+pub fn sleep_through(tab: BrowserTab, page: Str) { store_page(tab, page, is_heard: false) }
 
 // The windows in which a warning has to be read without scrolling.
 pub table Screen | width: Int | height: Int {

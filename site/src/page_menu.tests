@@ -1,8 +1,5 @@
 import test_tabs { BrowserTab, css, open_blank_tab, open_tab }
-import ./helpers {
-  Edit, add_block, backup_of, begin_block, empty_page, make_edit, open_file, open_in_new_york,
-  shown_time, top_spots,
-}
+import ./helpers { Edit, add_block, backup_of, begin_block, empty_page, make_edit, open_file, open_in_new_york, shown_time, sleep_through, store_page, stored_page, top_spots }
 
 with test_tabs
 
@@ -63,12 +60,6 @@ test "an old backup doesn't free the numbers that were given out since" {
   expect tab.is_visible("Edit #45 Jam")
 }
 
-// Gives a tab's browser another's saved page, as if a second tab had made it while this one slept.
-fn sleep_through(tab: BrowserTab, other: BrowserTab) {
-  text = other.stored(:unsent, "plan") else panic("nothing was saved")
-  tab.store(:unsent, "plan", text, is_heard: false)
-}
-
 const not_replaced = "Another tab has changed your page, so it wasn’t replaced."
 
 fn question(tab: BrowserTab) -> List<Text> { tab.texts(css("dialog p")) }
@@ -81,11 +72,11 @@ test "an older backup of this page asks first, and names the episode that it wou
   backup = backup_of(tab)
   add_block(tab, "Episode", "Rice")
   add_block(tab, "Link", "Shop")
-  saved = tab.stored(:unsent, "plan")
+  saved = stored_page(tab)
   open_file(tab, backup)
   expect question(tab) == ["{changes_are_lost} It will withdraw 1 episode: “#2 Rice”."]
   tab.click("Cancel")
-  expect top_spots(tab) == ["Shop", "Rice", "Soup"] and tab.stored(:unsent, "plan") == saved
+  expect top_spots(tab) == ["Shop", "Rice", "Soup"] and stored_page(tab) == saved
 
   open_file(tab, backup)
   tab.click("Open the backup")
@@ -107,7 +98,7 @@ test "whatever has changed since a backup, it's kept until there's a yes" {
   make_edit(tab, each(Edit.priority, :delete, :reorder, :add, :name, :emoji, :colors, :spots))
   edited = backup_of(tab)
   open_file(tab, backup)
-  expect tab.stored(:unsent, "plan") == edited
+  expect stored_page(tab) == edited
   expect tab.has_text(css("dialog"), changes_are_lost)
   tab.click("Open the backup")
   (was, now) = (json.decode<Plan>(backup), json.decode<Plan>(backup_of(tab)))
@@ -129,10 +120,10 @@ test "a backup of this page is refused if another tab changes the page while it'
   (tab, other) = (empty_page(), open_tab("/", browser: "other"))
   backup = backup_of(tab)
   add_episode(tab, "Soup")
-  other.store(:unsent, "plan", tab.stored(:unsent, "plan"))
+  store_page(other, stored_page(tab))
   open_file(tab, backup)
   add_block(other, "Link", "Shop")
-  tab.store(:unsent, "plan", other.stored(:unsent, "plan"), is_heard: each(true, false))
+  store_page(tab, stored_page(other), is_heard: each(true, false))
   tab.click("Open the backup")
   expect tab.is_visible(not_replaced) and top_spots(tab) == ["Shop", "Soup"]
 }
@@ -142,7 +133,7 @@ test "a backup asks before it drops what another tab saved while this one slept"
   backup = backup_of(tab)
   open_file(other, backup)
   add_episode(other, "Soup")
-  sleep_through(tab, other)
+  sleep_through(tab, stored_page(other))
   open_file(tab, backup)
   expect question(tab) == ["{changes_are_lost} It will withdraw 1 episode: “#1 Soup”."]
 }
@@ -153,7 +144,7 @@ test "an old backup doesn't free numbers that were given out while this tab slep
   add_episode(other, "Toast")
   backup = backup_of(other)
   add_episode(other, "Jam")
-  sleep_through(tab, other)
+  sleep_through(tab, stored_page(other))
   open_file(tab, backup)
   tab.click("Open the backup")
   add_episode(tab, "Soup")
@@ -163,7 +154,7 @@ test "an old backup doesn't free numbers that were given out while this tab slep
 test "work that this tab slept through isn't replaced without asking" {
   (tab, other) = (open_tab("/"), open_tab("/", browser: "other"))
   add_episode(other, "Toast")
-  sleep_through(tab, other)
+  sleep_through(tab, stored_page(other))
   tab.click("start your own page")
   expect tab.is_visible(not_replaced)
   tab.click("start your own page")
@@ -178,7 +169,7 @@ test "an old backup doesn't free numbers that another tab gave out while this on
   add_episode(tab, "Toast")
   open_file(tab, backup)
   add_episode(other, "Jam")
-  tab.store(:unsent, "plan", other.stored(:unsent, "plan") else panic("nothing was saved"))
+  store_page(tab, stored_page(other))
   tab.click("Replace")
   expect tab.is_visible(not_replaced)
   add_episode(tab, "Soup")
@@ -190,7 +181,7 @@ test "a backup isn't mixed into another page that was started while this tab sle
   backup = backup_of(tab)
   other.click("start your own page")
   add_episode(other, "Toast")
-  sleep_through(tab, other)
+  sleep_through(tab, stored_page(other))
   open_file(tab, backup)
   tab.click("Cancel")
   expect top_spots(tab) == ["Toast"]
@@ -227,7 +218,7 @@ test "Undo can't erase the work of another tab that opening a backup has brought
   backup = backup_of(tab)
   open_file(other, backup)
   add_block(other, "Link", "Shop")
-  sleep_through(tab, other)
+  sleep_through(tab, stored_page(other))
   open_file(tab, backup)
   expect question(tab) == [changes_are_lost]
   tab.click("Cancel")

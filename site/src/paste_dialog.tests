@@ -1,7 +1,5 @@
 import test_tabs { BrowserTab, css, open_blank_tab }
-import ./helpers {
-  add_block, open_block, open_in_new_york, open_part, paste_rows, preview_at, timing_of, top_spots,
-}
+import ./helpers { add_block, open_block, open_in_new_york, open_part, paste_rows, preview_at, sleep_through, stored_page, timing_of, top_spots }
 
 with test_tabs
 
@@ -330,11 +328,10 @@ test "two tabs that paste the same rows add them once" {
 test "a change that this tab slept through is shown before anything is saved" {
   tab = shop_and_noodles()
   paste_rows(tab, "Number,Title,Starts\n52,Pie,2027-03-15")
-  text = tab.stored(:unsent, "plan") else panic("nothing was saved")
-  postponed = text.replace("2027-02-22", "2027-04-22")
-  tab.store(:unsent, "plan", postponed, is_heard: false)
+  postponed = stored_page(tab).replace("2027-02-22", "2027-04-22")
+  sleep_through(tab, postponed)
   tab.click("Save")
-  expect tab.stored(:unsent, "plan") == postponed
+  expect stored_page(tab) == postponed
   expect tab.has_text(css(".paste .alert"), "Nothing was saved, since another tab had changed")
   expect tab.has_text(css(".lines"), "Replaces nothing.")
   tab.click("Save")
@@ -343,12 +340,12 @@ test "a change that this tab slept through is shown before anything is saved" {
 
 test "if the browser has no room, none of a paste is stored, and she's told" {
   tab = shop_and_noodles()
-  before = tab.stored(:unsent, "plan")
+  before = stored_page(tab)
   paste_rows(tab, "Number,Title,Address\n1,Soup\n50,Noodles,example.com/50")
   tab.click("Archive them")
   tab.set_storage_full(true)
   tab.click("Save")
-  expect tab.stored(:unsent, "plan") == before
+  expect stored_page(tab) == before
   expect tab.has_text(css("body"), "This browser couldn’t store your latest change")
   tab.set_storage_full(false)
   add_block(tab, "Link", "Tips")

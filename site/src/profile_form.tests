@@ -1,6 +1,6 @@
 import codec
 import test_tabs { becomes_true, css, open_tab }
-import ./helpers { open_part, top_spots }
+import ./helpers { open_part, sleep_through, stored_page, top_spots }
 
 with test_tabs
 
@@ -95,8 +95,7 @@ test "choosing colors doesn't erase a name that this tab slept through" {
   tab = open_tab("/")
   open_part(tab, "Profile")
   tab.click("Matcha")
-  text = tab.stored(:unsent, "plan") else panic("nothing was saved")
-  tab.store(:unsent, "plan", text.replace("Tiny", "Huge"), is_heard: false)
+  sleep_through(tab, stored_page(tab).replace("Tiny", "Huge"))
   tab.click("Midnight")
   expect tab.value("Name") == "Noor’s Huge Kitchen"
 }

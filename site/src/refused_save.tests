@@ -1,7 +1,5 @@
 import test_tabs { BrowserTab, css, open_tab }
-import ./helpers {
-  Screen, add_block, begin_block, every_screen, expect_in_sight, make_edit, open_on, paste_rows,
-}
+import ./helpers { Screen, add_block, begin_block, every_screen, expect_in_sight, make_edit, open_on, paste_rows, sleep_through, stored_page }
 
 with test_tabs
 
@@ -111,8 +109,7 @@ test "a paste that Save finds to be out of date says so in sight" {
   make_edit(tab, :priority)
   paste_rows(tab, "Number,Title\n" + List.filled_by(30, it => "{it + 1},Dish\n").join(""))
   tab.click("Archive them")
-  text = tab.stored(:unsent, "plan") else panic("nothing was saved")
-  tab.store(:unsent, "plan", text.replace("Forty seats", "Fifty seats"), is_heard: false)
+  sleep_through(tab, stored_page(tab).replace("Forty seats", "Fifty seats"))
   tab.click("Save")
   expect_in_sight(tab, screen, css(".alert", showing: "Nothing was saved"))
 }

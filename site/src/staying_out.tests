@@ -1,6 +1,6 @@
 // An episode that's out stays out when another block is saved. It's 9:00 AM on March 1, 2027.
 import test_tabs { BrowserTab, css, open_tab }
-import ./helpers { add_block, empty_page, evening, open_block, preview_at, timing_of, top_spots }
+import ./helpers { add_block, empty_page, evening, open_block, preview_at, sleep_through, store_page, stored_page, timing_of, top_spots }
 
 with test_tabs
 
@@ -62,9 +62,9 @@ test "every episode that stays is named, and the form's forecast counts them" {
 test "an episode that another tab added while this one slept stays too" {
   (tab, other) = (empty_page(), open_tab("/", browser: "other"))
   add_block(tab, "Countdown", "Launch", ends: "02-28")
-  other.store(:unsent, "plan", tab.stored(:unsent, "plan"))
+  store_page(other, stored_page(tab))
   add_block(other, "Episode", "Soup", number: 12, replaces: "Launch")
-  tab.store(:unsent, "plan", other.stored(:unsent, "plan"), is_heard: false)
+  sleep_through(tab, stored_page(other))
   set_date(tab, "Launch", "Counts down to", "03-08")
   expect top_spots(tab) == ["Soup", "Launch"] and tab.is_visible(soup_stays)
 }

@@ -1,6 +1,5 @@
-import json
 import test_tabs { css, open_blank_tab, open_tab }
-import ./helpers { Edit, begin_block, make_edit, top_spots }
+import ./helpers { Edit, begin_block, make_edit, sleep_through, store_page, stored_page, stored_plan, top_spots }
 
 with test_tabs
 
@@ -45,8 +44,7 @@ test "Undo can't erase a change that this tab slept through" {
   tab = open_tab("/")
   begin_block(tab, "Announcement", "One")
   tab.click("Save")
-  text = tab.stored(:unsent, "plan") else panic("nothing was saved")
-  tab.store(:unsent, "plan", text.replace(`"One"`, `"Two"`), is_heard: false)
+  sleep_through(tab, stored_page(tab).replace(`"One"`, `"Two"`))
   tab.click("Undo")
   expect tab.is_visible("Edit Two") and tab.is_disabled("Redo")
 }
@@ -58,14 +56,14 @@ test "every edit has the same result whether or not the tab heard of another's w
   for is_heard in [true, false] {
     tab = open_tab("/", browser: "{is_heard}")
     for label in ["Edit 20% off my skillet", "Delete"] { tab.click(label) }
-    text = tab.stored(:unsent, "plan") else panic("nothing was saved")
-    reworded = text.replace("Forty seats", "Fifty seats").replace("two burners", "one burner")
-    tab.store(:unsent, "plan", reworded, is_heard: is_heard)
+    reworded =
+      stored_page(tab).replace("Forty seats", "Fifty seats").replace("two burners", "one burner")
+    store_page(tab, reworded, is_heard: is_heard)
     make_edit(tab, kind)
 
     // A form that was out of date is shown again first.
     if tab.is_visible("Save") { tab.click("Save") }
-    result = json.decode<Plan>(tab.stored(:unsent, "plan") else panic("nothing was saved"))
+    result = stored_plan(tab)
     blocks = result.stack.blocks.map(block => Block { ..block, id: 0 })
     results.push((result.profile, result.spots, blocks))
   }
@@ -78,11 +76,11 @@ test "a page that an earlier build saved is carried over, and that build can sti
   begin_block(earlier, "Episode", "Toast")
   earlier.click("Save")
   tab = open_blank_tab()
-  tab.store(:local, "plan", earlier.stored(:unsent, "plan") else panic("nothing was saved"))
+  tab.store(:local, "plan", stored_page(earlier))
   tab.visit("/")
   begin_block(tab, "Episode", "Jam")
   tab.click("Save")
   tab.reload()
   expect tab.is_visible("Edit #44 Toast") and tab.is_visible("Edit #45 Jam")
-  expect tab.stored(:local, "plan") == tab.stored(:unsent, "plan")
+  expect tab.stored(:local, "plan") == stored_page(tab)
 }

@@ -2,8 +2,10 @@
 // March 1, 2027.
 import json
 import random { Rng }
-import test_tabs { BrowserTab, css, open_blank_tab, open_tab, role, wait }
-import ./helpers { begin_block, empty_page, open_part, preview_at, top_spots }
+import test_tabs { BrowserTab, css, open_tab, role, wait }
+import ./helpers {
+  begin_block, empty_page, open_part, preview_at, store_page, stored_plan, top_spots,
+}
 import ./rules/block { Block }
 import ./rules/helpers as blocks { Few, Sketch, day, sketched }
 import ./rules/plan { Plan }
@@ -155,10 +157,6 @@ fn typed_day(number: Int?) -> Text {
   if number is some(it) { "2027-03-{it.zero_pad(2)}T00:00" } else { "" }
 }
 
-fn saved_schedule(tab: BrowserTab) -> Schedule {
-  json.decode<Plan>(tab.stored(:local, "plan") else panic("nothing is saved")).schedule()
-}
-
 // Episodes 2, 4, 6, 8, 10 and 12, which leaves the odd numbers free.
 fn drawn_page(edit dice: Rng) -> BrowserTab {
   sketches = List.filled_by(6, _ => Sketch {
@@ -173,9 +171,8 @@ fn drawn_page(edit dice: Rng) -> BrowserTab {
     plan.stack.put(Block { ..block, kind: :episode, number: 2 * block.id }, day(1))
   }
 
-  tab = open_blank_tab()
-  tab.store(:local, "plan", json.encode(plan))
-  tab.visit("/")
+  tab = open_tab("/")
+  store_page(tab, json.encode(plan))
   tab
 }
 
@@ -195,7 +192,7 @@ test "Replaces, the sentence and Save agree with the rule, whatever is typed in 
   var dice = random.new(each(1..=4))
   tab = drawn_page(edit dice)
   previewed = few(edit dice)
-  schedule = saved_schedule(tab)
+  schedule = stored_plan(tab).schedule()
   preview_at(tab, "2027-03-0{previewed}T12:00")
   begin_block(tab, "Episode", "New")
   var at = day(previewed) + 12h, number: Int? = 13, has_chosen = false, expected: Block? = none
@@ -230,7 +227,7 @@ test "Replaces, the sentence and Save agree with the rule, whatever is typed in 
 
   if number is none { return }
   tab.click("Save")
-  added = saved_schedule(tab).blocks[0]
+  added = stored_plan(tab).stack.blocks[0]
   expect added.number == number and added.replaces == expected?.id
 }
 
@@ -241,13 +238,13 @@ test "adding an episode never cuts short one with a higher number" {
   for number in [7, 1, 11, 5] {
     starts = few_or_none(edit dice)
     ends = few_or_none(edit dice).map(length => (starts else 0) + length)
-    before = saved_schedule(tab)
+    before = stored_plan(tab).schedule()
     begin_block(tab, "Episode", "New")
     tab.type("Starts (optional)", typed_day(starts))
     tab.type("Ends (optional)", typed_day(ends))
     tab.type("Number", "{number}")
     tab.click("Save")
-    after = saved_schedule(tab)
+    after = stored_plan(tab).schedule()
     expect after.blocks[1..] == before.blocks
     for position, block in before.blocks {
       if (block.number else 0) < number { continue }
@@ -268,7 +265,7 @@ test "episodes that are added in order are current one at a time" {
     tab.click("Save")
   }
 
-  schedule = saved_schedule(tab)
+  schedule = stored_plan(tab).schedule()
   for today in 1..=7 {
     started = starts.count(start => start <= today)
     current = schedule.active(day(today)).filter_map(it => schedule.blocks[it].number)

@@ -1,4 +1,4 @@
-import test_tabs { BrowserTab, css, open_blank_tab, open_tab, wait }
+import test_tabs { css, open_blank_tab, open_tab, wait }
 import ./helpers { begin_block, open_in_new_york, preview_at, shown_time, top_spots }
 
 with test_tabs

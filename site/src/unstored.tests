@@ -1,5 +1,5 @@
 import test_tabs { BrowserTab, css }
-import ./helpers { Edit, Screen, backup_of, every_screen, expect_in_sight, make_edit, open_on }
+import ./helpers { Edit, Screen, backup_of, every_screen, expect_in_sight, has_stored_page, make_edit, open_on }
 
 with test_tabs
 
@@ -52,7 +52,7 @@ test "whatever the change, she's warned and asked just if it wasn't stored" {
   tab.set_storage_full(is_full)
   make_edit(tab, kind)
   scroll_page(tab, 9000.0)
-  expect (tab.stored(:unsent, "plan") is none) == is_full
+  expect has_stored_page(tab) != is_full
   if is_full { expect_in_sight(tab, :phone, warning()) } else { expect tab.count(warning()) == 0 }
   tab.reload()
   expect tab.browser_messages().size == if is_full { 1 } else { 0 }
