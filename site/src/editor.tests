@@ -1,6 +1,9 @@
-import test_tabs { BrowserTab, css, open_blank_tab, open_tab, role }
+import test_tabs { BrowserTab, css, open_tab, role }
 import time
-import ./helpers { add_block, begin_block, empty_page, open_in_new_york, preview_at, store_page, stored_page, stored_plan, top_spots }
+import ./helpers {
+  add_block, begin_block, emptied, empty_page, open_in_new_york, preview_at, shown_replaces,
+  store_page, stored_page, stored_plan, top_spots, withdraw,
+}
 import ./rules/block { Priority }
 
 with test_tabs
@@ -25,9 +28,7 @@ test "a new link shows between its dates, and is still there after a reload" {
 // New York's clocks go forward on March 14, between this start and this end.
 test "Save keeps what each field shows, with its dates in the maker's time zone" {
   priority = each(Priority.low, :normal, :high, :urgent)
-  tab = open_blank_tab()
-  tab.set_time_zone("America/New_York")
-  tab.visit("/")
+  tab = open_in_new_york()
   begin_block(tab, "Episode", "Toast")
   tab.type("Number", "70")
   tab.type("Starts (optional)", "2027-03-13T18:05")
@@ -44,7 +45,7 @@ test "Save keeps what each field shows, with its dates in the maker's time zone"
   expect tab.value("Starts (optional)") == "2027-03-13T18:05"
   expect tab.value("Ends (optional)") == "2027-03-14T18:10"
   expect tab.texts(css(".editor .priority [aria-pressed=true]")) == [priority.label]
-  expect tab.texts(css(".editor option:checked")) == ["Recipes by email"]
+  expect shown_replaces(tab) == "Recipes by email"
 }
 
 test "a new episode gets the next number, and sends the current one to the archive" {
@@ -75,15 +76,14 @@ test "deleting a countdown doesn't give away what was to follow it" {
 }
 
 test "a block that waits for a deleted one stays hidden, until it replaces Nothing" {
-  tab = open_in_new_york(at: 9h)
-  tab.click("start your own page")
+  tab = emptied(open_in_new_york(at: 9h))
   add_block(tab, "Link", "Shop")
   add_block(tab, "Link", "Sale", replaces: "Shop")
   for label in ["Edit Shop", "Delete"] { tab.click(label) }
   expect tab.is_visible("Deleted “Shop”.") and tab.count(css(".followers .tile")) == 0
   expect tab.texts(css(".standing")) == ["Never gets its turn"]
   tab.click("Edit Sale")
-  expect tab.texts(css(".editor option:checked")) == ["A block that’s gone"]
+  expect shown_replaces(tab) == "A block that’s gone"
   tab.type("Replaces", "Nothing")
   tab.click("Save")
   expect top_spots(tab) == ["Sale"]
@@ -107,8 +107,7 @@ test "a form with a mistake stays open, and points to the mistake" {
 
 test "a withdrawn episode's number can't be used again" {
   tab = open_tab("/")
-  tab.click("Edit #43 Crispy rice salad")
-  tab.click("Withdraw")
+  withdraw(tab, "#43 Crispy rice salad")
   begin_block(tab, "Episode", "Toast")
   expect tab.value("Number") == "44"
   tab.type("Number", "43")
@@ -221,8 +220,7 @@ test "where both tabs changed a field, the form keeps its own, and takes the oth
 test "saving a form doesn't quietly put back an episode that another tab withdrew" {
   (first, second) = (open_tab("/"), open_tab("/", browser: "other"))
   first.click("Edit #40 Freezer dumplings")
-  second.click("Edit #40 Freezer dumplings")
-  second.click("Withdraw")
+  withdraw(second, "#40 Freezer dumplings")
   store_page(first, stored_page(second), is_heard: each(true, false))
   first.click("Save")
   expect first.texts(css(".archive small")) == ["Episode 39"]

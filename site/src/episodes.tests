@@ -1,5 +1,8 @@
 import test_tabs { css, open_tab }
-import ./helpers { begin_block, open_in_new_york, open_part, preview_at }
+import ./helpers {
+  add_episode, archive, begin_block, empty_page, open_in_new_york, open_part, preview_at, put_back,
+  withdraw,
+}
 
 with test_tabs
 
@@ -32,7 +35,7 @@ test "a withdrawn episode leaves the archive, and comes back with the same numbe
 
 test "a withdrawn episode is said to keep its number, and can be searched for in the table" {
   tab = open_in_new_york(at: 9h)
-  for label in ["Edit #40 Freezer dumplings", "Withdraw"] { tab.click(label) }
+  withdraw(tab, "#40 Freezer dumplings")
   expect tab.is_visible("Episode 40 is off the page. It keeps its number.")
   open_part(tab, "Episodes")
   tab.type("Search episodes", "dump")
@@ -48,14 +51,12 @@ test "withdrawing an episode leaves the one that waited for it in the archive" {
   tab.type("Replaces", "#40 Freezer dumplings")
   tab.click("Save")
   expect tab.texts(css(".archive small")) == ["Episode 40", "Episode 39", "Episode 12"]
-  tab.click("Edit #40 Freezer dumplings")
-  tab.click("Withdraw")
+  withdraw(tab, "#40 Freezer dumplings")
   expect tab.texts(css(".archive small")) == ["Episode 39", "Episode 12"]
 }
 
 test "an episode stays in the archive when the countdown that it waited for is used again" {
-  tab = open_tab("/")
-  tab.click("start your own page")
+  tab = empty_page()
   begin_block(tab, "Countdown", "Coming soon")
   tab.type("Counts down to", "2027-02-27T10:00")
   tab.click("Save")
@@ -63,39 +64,28 @@ test "an episode stays in the archive when the countdown that it waited for is u
   tab.type("Starts (optional)", "")
   tab.type("Replaces", "Coming soon")
   tab.click("Save")
-  begin_block(tab, "Episode", "Jam")
-  tab.click("Save")
-  expect tab.texts(css(".archive strong")) == ["Toast"]
+  add_episode(tab, "Jam")
+  expect archive(tab) == ["Toast"]
   tab.click("Edit Coming soon")
   tab.type("Counts down to", "2027-06-01T10:00")
   tab.click("Save")
-  expect tab.texts(css(".archive strong")) == ["Toast"]
+  expect archive(tab) == ["Toast"]
 }
 
 test "an episode that Redo withdrew goes back to the archive" {
   tab = open_tab("/")
-  tab.click("Edit #40 Freezer dumplings")
-  tab.click("Withdraw")
+  withdraw(tab, "#40 Freezer dumplings")
   tab.click("Undo")
   tab.click("Redo")
-  open_part(tab, "Episodes")
-  tab.click("Put back #40 Freezer dumplings")
-  tab.click("Save")
+  put_back(tab, "#40 Freezer dumplings")
   expect tab.texts(css(".archive small")) == ["Episode 40", "Episode 39"]
 }
 
 test "an episode that was replaced as it started goes back to the archive" {
-  tab = open_tab("/")
-  tab.click("start your own page")
-  for title in ["Toast", "Jam"] {
-    begin_block(tab, "Episode", title)
-    tab.click("Save")
-  }
+  tab = empty_page()
+  for title in ["Toast", "Jam"] { add_episode(tab, title) }
 
-  tab.click("Edit #1 Toast")
-  tab.click("Withdraw")
-  open_part(tab, "Episodes")
-  tab.click("Put back #1 Toast")
-  tab.click("Save")
-  expect tab.texts(css(".archive strong")) == ["Toast"]
+  withdraw(tab, "#1 Toast")
+  put_back(tab, "#1 Toast")
+  expect archive(tab) == ["Toast"]
 }

@@ -1,6 +1,9 @@
 import random
 import test_tabs { BrowserTab, css, open_tab, wait }
-import ./helpers { Screen, add_block, backup_of, begin_block, empty_page, every_screen, expect_in_sight, open_block, open_file, open_on, open_part, paste_rows }
+import ./helpers {
+  Screen, add_block, backup_of, begin_block, emptied, empty_page, every_screen, expect_in_sight,
+  open_file, open_on, paste_rows, put_back, withdraw,
+}
 
 with test_tabs
 
@@ -36,12 +39,6 @@ fn withdrawal_warnings(tab: BrowserTab) -> List<Text> {
   warnings
 }
 
-fn put_back(tab: BrowserTab, name: Str) {
-  open_part(tab, "Episodes")
-  for label in ["Put back {name}", "Save"] { tab.click(label) }
-  open_part(tab, "Blocks")
-}
-
 test "Export warns of an episode that a backup withdrew, until it's put back" {
   tab = empty_page()
   add_block(tab, "Episode", "Soup")
@@ -63,7 +60,7 @@ test "Export names the five highest withdrawn episodes, and counts the rest" {
   var warnings = List<List<Text>>()
   for number in [4, 7, 1, 6, 3, 2, 5] {
     add_block(tab, "Episode", "Pie", number: number)
-    for label in ["Edit #{number} Pie", "Withdraw"] { tab.click(label) }
+    withdraw(tab, "#{number} Pie")
     if number is 3 | 5 { warnings.push(withdrawal_warnings(tab)) }
   }
 
@@ -96,11 +93,7 @@ test "however an episode leaves the page, it's either in the export or in the wa
         open_file(tab, backup)
         if tab.is_visible("Open the backup") { tab.click("Open the backup") }
       }
-      else => if tab.is_visible("Edit {name}") {
-        for label in ["Edit {name}", "Withdraw"] { tab.click(label) }
-      } else {
-        put_back(tab, name)
-      }
+      else => if tab.is_visible("Edit {name}") { withdraw(tab, name) } else { put_back(tab, name) }
     }
 
     // Chromium drops the eleventh download in one second.
@@ -118,16 +111,10 @@ test "however an episode leaves the page, it's either in the export or in the wa
 
 // A new page, with these episodes. Those that have no start are archived.
 fn with_pasted(screen: Screen, rows: Str) -> BrowserTab {
-  tab = open_on(screen)
-  tab.click("start your own page")
+  tab = emptied(open_on(screen))
   paste_rows(tab, rows)
   for label in ["Archive them", "Save"] { tab.click(label) }
   tab
-}
-
-fn withdraw(tab: BrowserTab, name: Str) {
-  open_block(tab, name)
-  tab.click("Withdraw")
 }
 
 fn address_warnings(tab: BrowserTab) -> List<Text> {

@@ -7,6 +7,8 @@ pub fn shown_time(tab: BrowserTab) -> Text { tab.texts(css(".moment"))[0] }
 
 pub fn top_spots(tab: BrowserTab) -> List<Text> { tab.texts(css(".top-spots strong")) }
 
+pub fn archive(tab: BrowserTab) -> List<Text> { tab.texts(css(".archive strong")) }
+
 pub fn preview_at(tab: BrowserTab, local_time: Str) {
   tab.click(css(".moment"))
   tab.type("Preview at", local_time)
@@ -30,11 +32,13 @@ pub fn begin_block(tab: BrowserTab, kind: Str, title: Str) {
 
 pub fn open_part(tab: BrowserTab, name: Str) { tab.click(css("[role=tab]", showing: name)) }
 
-pub fn empty_page() -> BrowserTab {
-  tab = open_tab("/")
+// Swaps the untouched sample for a new page.
+pub fn emptied(tab: BrowserTab) -> BrowserTab {
   tab.click("start your own page")
   tab
 }
+
+pub fn empty_page(browser: Str = "tab") -> BrowserTab { emptied(open_tab("/", browser: browser)) }
 
 // What a date field holds for 6:00 PM on a day of 2027, such as "03-08".
 pub fn evening(day: Str) -> Text {
@@ -60,6 +64,12 @@ pub fn add_block(
   tab.click("Save")
 }
 
+// Adds an episode with the number, the start and the Replaces that its form suggests.
+pub fn add_episode(tab: BrowserTab, title: Str) {
+  begin_block(tab, "Episode", title)
+  tab.click("Save")
+}
+
 pub fn paste_rows(tab: BrowserTab, rows: Str) {
   for label in ["Add a block", "Paste episodes"] { tab.click(label) }
   tab.paste("Rows from your spreadsheet", rows)
@@ -71,11 +81,25 @@ pub fn open_block(tab: BrowserTab, name: Str) {
   tab.click("Edit {name}")
 }
 
+pub fn withdraw(tab: BrowserTab, name: Str) {
+  open_block(tab, name)
+  tab.click("Withdraw")
+}
+
+// Puts a withdrawn episode back unchanged, and returns to Blocks.
+pub fn put_back(tab: BrowserTab, name: Str) {
+  open_part(tab, "Episodes")
+  for label in ["Put back {name}", "Save"] { tab.click(label) }
+  open_part(tab, "Blocks")
+}
+
+// What the open form shows under Replaces.
+pub fn shown_replaces(tab: BrowserTab) -> Text { tab.texts(css(".editor option:checked"))[0] }
+
 // Opens a block's form to read its Starts, its end and its Replaces.
 pub fn timing_of(tab: BrowserTab, name: Str) -> (Text, Text, Text) {
   open_block(tab, name)
-  replaces = tab.texts(css(".editor option:checked"))[0]
-  timing = (tab.value("Starts (optional)"), tab.value(css("#field-ends")), replaces)
+  timing = (tab.value("Starts (optional)"), tab.value(css("#field-ends")), shown_replaces(tab))
   tab.click("Cancel")
   timing
 }
@@ -83,16 +107,15 @@ pub fn timing_of(tab: BrowserTab, name: Str) -> (Text, Text, Text) {
 // One change of each kind to the sample.
 pub type Edit = priority | delete | reorder | add | name | emoji | colors | spots
 
+pub fn every_edit() -> Edit { Edit.all[each(0..Edit.all.size)] }
+
 pub fn make_edit(tab: BrowserTab, kind: Edit) {
   if kind is :name | :emoji | :colors | :spots { open_part(tab, "Profile") }
   match kind {
     :priority => for label in ["Edit Supper club pop-up", "Low", "Save"] { tab.click(label) }
     :delete => for label in ["Edit Recipes by email", "Delete"] { tab.click(label) }
     :reorder => for key in ["space", "up", "space"] { tab.press_in("Move Recipes by email", key) }
-    :add => {
-      begin_block(tab, "Episode", "Toast")
-      tab.click("Save")
-    }
+    :add => add_episode(tab, "Toast")
     :name => tab.type("Name", "Sam")
     :emoji => {
       tab.type("Emoji", "🍲")
@@ -161,6 +184,14 @@ pub fn open_on(screen: Screen) -> BrowserTab {
   if screen == :phone { tab.add_touch_screen() }
   tab.resize(screen.width, screen.height)
   tab.visit("/")
+  tab
+}
+
+// Its warning is up, which leaves a dialog the least room.
+pub fn with_unstored_change(screen: Screen) -> BrowserTab {
+  tab = open_on(screen)
+  tab.set_storage_full(true)
+  make_edit(tab, :priority)
   tab
 }
 

@@ -1,16 +1,13 @@
 import test_tabs { BrowserTab, css, open_blank_tab, open_tab }
-import ./helpers { Edit, add_block, backup_of, begin_block, empty_page, make_edit, open_file, open_in_new_york, shown_time, sleep_through, store_page, stored_page, top_spots }
+import ./helpers {
+  add_block, add_episode, backup_of, begin_block, empty_page, every_edit, make_edit, open_file,
+  open_in_new_york, shown_time, sleep_through, store_page, stored_page, top_spots, withdraw,
+}
 
 with test_tabs
 
-fn add_episode(tab: BrowserTab, title: Str) {
-  begin_block(tab, "Episode", title)
-  tab.click("Save")
-}
-
 test "a new page is empty, and its first episode may carry on from any number" {
-  tab = open_tab("/")
-  tab.click("start your own page")
+  tab = empty_page()
   expect tab.is_visible("No blocks yet")
     and tab.is_visible("Nothing new right now. Check back soon!")
   expect tab.texts(css(".gap-here")) == ["Nothing is featured"]
@@ -35,8 +32,7 @@ test "work isn't replaced without asking" {
 }
 
 test "a backup carries a page to another browser" {
-  (laptop, phone) = (open_tab("/"), open_tab("/", browser: "phone"))
-  laptop.click("start your own page")
+  (laptop, phone) = (empty_page(), open_tab("/", browser: "phone"))
   add_episode(laptop, "Toast")
   open_file(phone, backup_of(laptop))
   expect top_spots(phone) == ["Toast"]
@@ -95,7 +91,7 @@ test "whatever has changed since a backup, it's kept until there's a yes" {
   set_time_limit(120s)
   tab = open_tab("/")
   backup = backup_of(tab)
-  make_edit(tab, each(Edit.priority, :delete, :reorder, :add, :name, :emoji, :colors, :spots))
+  make_edit(tab, every_edit())
   edited = backup_of(tab)
   open_file(tab, backup)
   expect stored_page(tab) == edited
@@ -110,7 +106,7 @@ test "the question names the five highest episodes, and none that's already with
   tab = empty_page()
   backup = backup_of(tab)
   for number in [9, 100, 3, 20, 1, 11, 2] { add_block(tab, "Episode", "Pie", number: number) }
-  for label in ["Edit #20 Pie", "Withdraw"] { tab.click(label) }
+  withdraw(tab, "#20 Pie")
   open_file(tab, backup)
   names = "“#100 Pie”, “#11 Pie”, “#9 Pie”, “#3 Pie”, “#2 Pie”, and 1 more"
   expect question(tab) == ["{changes_are_lost} It will withdraw 6 episodes: {names}."]
@@ -139,8 +135,7 @@ test "a backup asks before it drops what another tab saved while this one slept"
 }
 
 test "an old backup doesn't free numbers that were given out while this tab slept" {
-  (tab, other) = (open_tab("/"), open_tab("/", browser: "other"))
-  other.click("start your own page")
+  (tab, other) = (open_tab("/"), empty_page(browser: "other"))
   add_episode(other, "Toast")
   backup = backup_of(other)
   add_episode(other, "Jam")
@@ -163,8 +158,7 @@ test "work that this tab slept through isn't replaced without asking" {
 }
 
 test "an old backup doesn't free numbers that another tab gave out while this one was asking" {
-  (tab, other) = (open_tab("/"), open_tab("/", browser: "other"))
-  other.click("start your own page")
+  (tab, other) = (open_tab("/"), empty_page(browser: "other"))
   backup = backup_of(other)
   add_episode(tab, "Toast")
   open_file(tab, backup)
@@ -177,9 +171,8 @@ test "an old backup doesn't free numbers that another tab gave out while this on
 }
 
 test "a backup isn't mixed into another page that was started while this tab slept" {
-  (tab, other) = (open_tab("/"), open_tab("/", browser: "other"))
+  (tab, other) = (open_tab("/"), empty_page(browser: "other"))
   backup = backup_of(tab)
-  other.click("start your own page")
   add_episode(other, "Toast")
   sleep_through(tab, stored_page(other))
   open_file(tab, backup)

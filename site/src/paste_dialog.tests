@@ -1,22 +1,16 @@
-import test_tabs { BrowserTab, css, open_blank_tab }
-import ./helpers { add_block, open_block, open_in_new_york, open_part, paste_rows, preview_at, sleep_through, stored_page, timing_of, top_spots }
+import test_tabs { BrowserTab, css }
+import ./helpers {
+  add_block, archive, emptied, open_block, open_in_new_york, open_part, paste_rows, preview_at,
+  sleep_through, stored_page, timing_of, top_spots,
+}
 
 with test_tabs
 
 const rows_field = "Rows from your spreadsheet"
 const season = "Number\tTitle\n52\tPie\n51\tStew\n53\tBuns"
 
-// It's the morning of March 1, 2027, and the clocks change on the 14th.
-fn new_york() -> BrowserTab {
-  tab = open_blank_tab()
-  tab.set_time_zone("America/New_York")
-  tab.visit("/")
-  tab
-}
-
 fn shop_and_noodles() -> BrowserTab {
-  tab = new_york()
-  tab.click("start your own page")
+  tab = emptied(open_in_new_york())
   add_block(tab, "Link", "Shop")
   add_block(tab, "Episode", "Noodles", number: 50, starts: "02-22")
   tab
@@ -44,8 +38,6 @@ fn obstacle(tab: BrowserTab) -> Text {
   expect tab.is_disabled("Save")
   tab.texts(css(".obstacle"))[0]
 }
-
-fn archive(tab: BrowserTab) -> List<Text> { tab.texts(css(".archive strong")) }
 
 fn current_at(tab: BrowserTab, local_time: Str) -> List<Text> {
   preview_at(tab, local_time)
@@ -150,8 +142,7 @@ test "archived episodes aren't active in past years, even after a change in thei
 }
 
 test "an episode that's pasted between two others takes its turn between them" {
-  tab = new_york()
-  tab.click("start your own page")
+  tab = emptied(open_in_new_york())
   add_block(tab, "Episode", "Soup", number: 12, starts: "02-22")
   add_block(tab, "Episode", "Pie", number: 14, starts: "03-15", replaces: "#12 Soup")
   paste_rows(tab, "Number,Title,Starts\n13,Rice,2027-03-08 18:00")
@@ -174,8 +165,7 @@ const catalogue_and_season = """
 test "a new season doesn't replace an old episode that the same paste ends" {
   set_time_limit(120s)
   (noodles_end, stew_replaces) = each(("03-05", "Nothing"), ("", "#50 Noodles"))
-  tab = new_york()
-  tab.click("start your own page")
+  tab = emptied(open_in_new_york())
   add_block(tab, "Episode", "Noodles", number: 50, starts: "02-22", ends: noodles_end)
   paste_rows(tab, catalogue_and_season)
   expect tab.texts(css(".lines span", showing: "Replaces")) == [
@@ -201,8 +191,7 @@ test "a new season doesn't replace an old episode that the same paste ends" {
 
 test "an episode that's cut short without being given an end is replaced by both that follow it" {
   set_time_limit(120s)
-  tab = open_in_new_york(at: 9h)
-  tab.click("start your own page")
+  tab = emptied(open_in_new_york(at: 9h))
   add_block(tab, "Episode", "Noodles", number: 50, starts: "02-22")
   paste_rows(tab, "Number,Title,Starts\n51,Stew,2027-03-15 18:00\n52,Pie,2027-03-08 18:00")
   tab.click("Save")
@@ -293,7 +282,7 @@ test "nothing can be saved while a row is wrong, and Escape asks before it disca
 }
 
 test "Escape and a reload only ask while there are rows to lose" {
-  tab = new_york()
+  tab = open_in_new_york()
   paste_rows(tab, " ")
   tab.press("escape")
   paste_rows(tab, "Number,Title,Starts\n1,Soup,2026-05-01")
@@ -310,7 +299,7 @@ test "the outcome is worked out again when another tab changes the page" {
   paste_rows(tab, "Number,Title,Starts\n52,Pie,2027-03-15")
   expect tab.has_text(css(".lines"), "Replaces #50 Noodles.")
     and tab.count(css(".paste .alert")) == 0
-  add_block(new_york(), "Episode", "Stew", starts: "03-08", replaces: "#50 Noodles")
+  add_block(open_in_new_york(), "Episode", "Stew", starts: "03-08", replaces: "#50 Noodles")
   expect tab.has_text(css(".lines"), "Replaces #51 Stew.")
   expect tab.is_visible("Your page has changed, so the outcome has been worked out again.")
   tab.click("Save")
@@ -318,7 +307,7 @@ test "the outcome is worked out again when another tab changes the page" {
 }
 
 test "two tabs that paste the same rows add them once" {
-  tabs = [shop_and_noodles(), new_york()]
+  tabs = [shop_and_noodles(), open_in_new_york()]
   for tab in tabs { paste_rows(tab, "Number,Title,Starts\n52,Pie,2027-03-15") }
   tabs[0].click("Save")
   expect report(tabs[1]) == ["#52 Pie Row 2 unchanged"]
@@ -355,7 +344,7 @@ test "if the browser has no room, none of a paste is stored, and she's told" {
 }
 
 test "it all fits on a phone, even with a long title and address" {
-  tab = new_york()
+  tab = open_in_new_york()
   tab.resize(360, 740)
   paste_rows(tab, "Number,Title,Address,{"v".repeat(90)}\n1,{"w".repeat(90)},a.b/{"x".repeat(90)}")
   release(tab, "2027-02-08T18:00", 7)

@@ -1,7 +1,7 @@
 import json
 import test_tabs { BrowserTab, css, open_tab, wait }
-import ./helpers { open_block, open_file, preview_at }
-import ./rules/helpers as rule_helpers { day, episode, link }
+import ./helpers { open_file, preview_at, withdraw }
+import ./rules/helpers as rule_helpers { episode, link, stack_of }
 import ./rules/plan { Plan }
 
 with test_tabs
@@ -24,8 +24,7 @@ test "an episode is found by its number, whether it's current or archived, but n
 }
 
 fn page_with(blocks: [Block]) -> BrowserTab {
-  var plan = Plan.empty(1)
-  for block in blocks { plan.stack.put(block, day(1)) }
+  plan = Plan { ..Plan.empty(1), stack: stack_of(blocks.reversed()) }
   tab = open_tab("/")
   open_file(tab, json.encode(plan))
   tab
@@ -90,8 +89,7 @@ test "a search that finds nothing offers the newest episode, and a blank one sho
   expect answer(tab, "   ") == []
 
   expect answer(tab, "pork") == ["#3"]
-  open_block(tab, "#3 Pork dumplings")
-  tab.click("Withdraw")
+  withdraw(tab, "#3 Pork dumplings")
   expect answer(tab, "pork") == no_words
 }
 

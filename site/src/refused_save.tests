@@ -1,32 +1,26 @@
 import test_tabs { BrowserTab, css, open_tab }
-import ./helpers { Screen, add_block, begin_block, every_screen, expect_in_sight, make_edit, open_on, paste_rows, sleep_through, stored_page }
+import ./helpers {
+  Screen, add_block, begin_block, emptied, every_screen, expect_in_sight, make_edit, open_on,
+  paste_rows, sleep_through, stored_page, with_unstored_change, withdraw,
+}
 
 with test_tabs
 
 test "Save says in sight that another tab withdrew the episode, and a second press puts it back" {
   set_time_limit(120s)
   screen = every_screen()
-  first = open_on(screen)
-  first.click("start your own page")
+  first = emptied(open_on(screen))
   add_block(first, "Episode", "Noodles", number: 50)
   first.click("Edit #50 Noodles")
   first.type("Title", "Ramen")
   second = open_tab("/")
-  for label in ["Edit #50 Noodles", "Withdraw"] { second.click(label) }
+  withdraw(second, "#50 Noodles")
   first.click("Save")
   reason = css(".alert", showing: "Another tab has taken this block off the page")
   expect_in_sight(first, screen, reason)
   expect second.is_visible("No blocks yet")
   first.click("Save")
   expect second.is_visible("Edit #50 Ramen") and second.texts(css(".standing")) == ["Top spot 1"]
-}
-
-// The warning of a change that wasn't stored leaves a dialog the least room.
-fn cramped(screen: Screen) -> BrowserTab {
-  tab = open_on(screen)
-  tab.set_storage_full(true)
-  make_edit(tab, :priority)
-  tab
 }
 
 // Presses Save with the form scrolled to each of its ends, and then presses Enter in the field.
@@ -46,7 +40,7 @@ fn expect_refused(tab: BrowserTab, screen: Screen, field: Str, reason: Str) {
 test "whatever is wrong in a form, and wherever it's scrolled to, Save shows why" {
   set_time_limit(120s)
   screen = every_screen()
-  tab = cramped(screen)
+  tab = with_unstored_change(screen)
   mistakes = [
     ("Title", " ", "Give it a title."),
     ("Number", "", "Give it a number."),
@@ -85,7 +79,7 @@ test "another tab's change is shown in sight, and so is a mistake that it brings
 test "whatever keeps a paste from being saved, the reason is in sight" {
   set_time_limit(120s)
   screen = every_screen()
-  tab = cramped(screen)
+  tab = with_unstored_change(screen)
   many = "Number,Title\n" + List.filled_by(30, it => "{it + 1},Dish\n").join("")
   pastes: List<(Text, Text)> = [
     (" ", "There’s nothing to save."),

@@ -1,9 +1,7 @@
-import ./rules/helpers { day, episode, link }
+import ./rules/helpers { day, episode, link, stack_of }
 
 fn page_of(blocks: [Block], profile: Profile = Profile {}) -> Text {
-  var plan = Plan { ..Plan.empty(1), profile, spots: 1 }
-  for block in reverse blocks { plan.stack.put(block, day(5)) }
-  standalone_page(plan, day(5))
+  standalone_page(Plan { id: 1, profile, spots: 1, stack: stack_of(blocks) }, day(5))
 }
 
 fn between(text: Str, start: Str, end: Str) -> Str {

@@ -1,6 +1,9 @@
 // An episode that's out stays out when another block is saved. It's 9:00 AM on March 1, 2027.
 import test_tabs { BrowserTab, css, open_tab }
-import ./helpers { add_block, empty_page, evening, open_block, preview_at, sleep_through, store_page, stored_page, timing_of, top_spots }
+import ./helpers {
+  add_block, empty_page, evening, open_block, preview_at, sleep_through, store_page, stored_page,
+  timing_of, top_spots,
+}
 
 with test_tabs
 

@@ -1,5 +1,8 @@
 import test_tabs { css, open_blank_tab, open_tab }
-import ./helpers { Edit, begin_block, make_edit, sleep_through, store_page, stored_page, stored_plan, top_spots }
+import ./helpers {
+  add_episode, begin_block, every_edit, make_edit, sleep_through, store_page, stored_page,
+  stored_plan, top_spots,
+}
 
 with test_tabs
 
@@ -21,8 +24,7 @@ test "Undo brings back a deleted block with its handover, and Redo deletes it ag
 
 test "undoing a new episode doesn't free its number" {
   tab = open_tab("/")
-  begin_block(tab, "Episode", "Toast")
-  tab.click("Save")
+  add_episode(tab, "Toast")
   tab.click("Undo")
   expect tab.texts(css(".top-spots small")) == ["Episode 41"]
   tab.reload()
@@ -51,7 +53,7 @@ test "Undo can't erase a change that this tab slept through" {
 
 test "every edit has the same result whether or not the tab heard of another's work" {
   set_time_limit(120s)
-  kind = each(Edit.priority, :delete, :reorder, :add, :name, :emoji, :colors, :spots)
+  kind = every_edit()
   var results = List<(Profile, Spots, List<Block>)>()
   for is_heard in [true, false] {
     tab = open_tab("/", browser: "{is_heard}")
@@ -73,13 +75,11 @@ test "every edit has the same result whether or not the tab heard of another's w
 
 test "a page that an earlier build saved is carried over, and that build can still read it" {
   earlier = open_tab("/", browser: "earlier")
-  begin_block(earlier, "Episode", "Toast")
-  earlier.click("Save")
+  add_episode(earlier, "Toast")
   tab = open_blank_tab()
   tab.store(:local, "plan", stored_page(earlier))
   tab.visit("/")
-  begin_block(tab, "Episode", "Jam")
-  tab.click("Save")
+  add_episode(tab, "Jam")
   tab.reload()
   expect tab.is_visible("Edit #44 Toast") and tab.is_visible("Edit #45 Jam")
   expect tab.stored(:local, "plan") == stored_page(tab)

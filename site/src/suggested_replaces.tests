@@ -4,7 +4,8 @@ import json
 import random { Rng }
 import test_tabs { BrowserTab, css, open_tab, role, wait }
 import ./helpers {
-  begin_block, empty_page, open_part, preview_at, store_page, stored_plan, top_spots,
+  add_episode, archive, begin_block, empty_page, open_part, preview_at, shown_replaces, store_page,
+  stored_plan, top_spots, withdraw,
 }
 import ./rules/block { Block }
 import ./rules/helpers as blocks { Few, Sketch, day, sketched }
@@ -13,23 +14,18 @@ import ./rules/schedule { Schedule }
 
 with test_tabs
 
-fn replaces(tab: BrowserTab) -> Text { tab.texts(css(".editor option:checked"))[0] }
-
-fn archive(tab: BrowserTab) -> List<Text> { tab.texts(css(".archive strong")) }
-
 // A shop, today's episode, and three more that start a week apart.
 fn weekly_page() -> BrowserTab {
   tab = empty_page()
   begin_block(tab, "Link", "Shop")
   tab.type("Web address", "example.com/shop")
   tab.click("Save")
-  begin_block(tab, "Episode", "Soup")
-  tab.click("Save")
+  add_episode(tab, "Soup")
   weeks = [("Rice", "08", "#1 Soup"), ("Tacos", "15", "#2 Rice"), ("Pie", "22", "#3 Tacos")]
   for (title, day, previous) in weeks {
     begin_block(tab, "Episode", title)
     tab.type("Starts (optional)", "2027-03-{day}T18:00")
-    expect replaces(tab) == previous
+    expect shown_replaces(tab) == previous
     tab.click("Save")
   }
 
@@ -53,7 +49,7 @@ test "adding an old episode leaves the current one alone" {
   tab.type("Number", "12")
   tab.type("Starts (optional)", start)
   tab.type("Ends (optional)", "2026-05-08T18:00")
-  expect replaces(tab) == "Nothing"
+  expect shown_replaces(tab) == "Nothing"
   tab.click("Save")
   expect top_spots(tab) == ["Noodles"]
   expect archive(tab) == ["Dumplings"]
@@ -64,13 +60,13 @@ test "Replaces follows a new episode's start, to the minute" {
   begin_block(tab, "Episode", "Stew")
   expect tab.value("Number") == "5"
   tab.type("Starts (optional)", "2027-03-15T17:59")
-  expect replaces(tab) == "#2 Rice"
+  expect shown_replaces(tab) == "#2 Rice"
   tab.type("Starts (optional)", "2027-03-15T18:00")
-  expect replaces(tab) == "#3 Tacos"
+  expect shown_replaces(tab) == "#3 Tacos"
   tab.type("Starts (optional)", "2027-02-01T18:00")
-  expect replaces(tab) == "Nothing"
+  expect shown_replaces(tab) == "Nothing"
   tab.type("Starts (optional)", "")
-  expect replaces(tab) == "#1 Soup"
+  expect shown_replaces(tab) == "#1 Soup"
 }
 
 test "a choice of Nothing stays when a start is typed" {
@@ -78,7 +74,7 @@ test "a choice of Nothing stays when a start is typed" {
   begin_block(tab, "Episode", "Stew")
   tab.type("Replaces", "Nothing")
   tab.type("Starts (optional)", "2027-03-29T18:00")
-  expect replaces(tab) == "Nothing"
+  expect shown_replaces(tab) == "Nothing"
   tab.click("Save")
   preview_at(tab, "2027-03-30T12:00")
   expect top_spots(tab) == ["Stew", "Pie", "Shop"]
@@ -88,7 +84,7 @@ test "a saved episode keeps what it replaces when its start is changed" {
   tab = weekly_page()
   tab.click("Edit #4 Pie")
   tab.type("Starts (optional)", "2027-03-10T18:00")
-  expect replaces(tab) == "#3 Tacos"
+  expect shown_replaces(tab) == "#3 Tacos"
 }
 
 test "while Number isn't usable, every active episode counts" {
@@ -96,9 +92,9 @@ test "while Number isn't usable, every active episode counts" {
   begin_block(tab, "Episode", "Toast")
   for unusable in ["", "0", "1000000", "twelve"] {
     tab.type("Number", "12")
-    expect replaces(tab) == "Nothing"
+    expect shown_replaces(tab) == "Nothing"
     tab.type("Number", unusable)
-    expect replaces(tab) == "#41 Midnight chili noodles"
+    expect shown_replaces(tab) == "#41 Midnight chili noodles"
   }
 }
 
@@ -110,39 +106,38 @@ test "with no start, Replaces goes by the clock if the preview is behind it" {
   preview_at(tab, "2027-02-20T12:00")
   begin_block(tab, "Episode", "Jam")
   tab.type("Starts (optional)", "")
-  expect replaces(tab) == "#41 Midnight chili noodles"
+  expect shown_replaces(tab) == "#41 Midnight chili noodles"
   wait(1m)
-  expect replaces(tab) == "#44 Toast"
+  expect shown_replaces(tab) == "#44 Toast"
 }
 
 test "Replaces follows an episode that's begun from a gap too" {
   tab = open_tab("/")
   open_part(tab, "Gaps")
   tab.click(css(".gaps li:first-child button", text: "Add an episode"))
-  expect replaces(tab) == "Nothing"
+  expect shown_replaces(tab) == "Nothing"
   tab.type("Starts (optional)", "2027-03-11T18:00")
-  expect replaces(tab) == "#42 One-pan gnocchi"
+  expect shown_replaces(tab) == "#42 One-pan gnocchi"
 }
 
 test "Replaces doesn't follow the start of a link, or of an episode that's put back" {
   tab = open_tab("/")
   begin_block(tab, "Link", "Aprons")
   tab.type("Starts (optional)", "2027-03-02T18:00")
-  expect replaces(tab) == "Nothing"
+  expect shown_replaces(tab) == "Nothing"
   tab.click("Cancel")
-  tab.click("Edit #43 Crispy rice salad")
-  tab.click("Withdraw")
+  withdraw(tab, "#43 Crispy rice salad")
   open_part(tab, "Episodes")
   tab.click("Put back #43 Crispy rice salad")
   tab.type("Starts (optional)", "2027-03-02T18:00")
-  expect replaces(tab) == "Nothing"
+  expect shown_replaces(tab) == "Nothing"
 }
 
 test "Escape doesn't ask about a new episode that hasn't been touched" {
   tab = open_tab("/")
   tab.click("Add a block")
   tab.click("Episode")
-  expect replaces(tab) == "#41 Midnight chili noodles"
+  expect shown_replaces(tab) == "#41 Midnight chili noodles"
   tab.press("escape")
   expect tab.count(role(:dialog)) == 0 and not tab.is_visible("Keep editing")
 }
@@ -212,14 +207,14 @@ test "Replaces, the sentence and Save agree with the rule, whatever is typed in 
         expected = schedule.blocks.first_where(block => block.id == drawn)
 
         // `type` can't pick what's already shown, so test/same_choice.mjs tries that.
-        if replaces(tab) == (expected?.name() else "Nothing") { continue }
+        if shown_replaces(tab) == (expected?.name() else "Nothing") { continue }
         tab.type("Replaces", expected?.name() else "Nothing")
         has_chosen = true
       }
     }
 
     if not has_chosen { expected = first_active_below(schedule, number else 99, at) }
-    expect replaces(tab) == (expected?.name() else "Nothing")
+    expect shown_replaces(tab) == (expected?.name() else "Nothing")
     if number is none { continue }
     named = schedule.blocks.filter(block => tab.has_text(css(".outlook"), "“{block.name()}”"))
     expect named.first() == expected and named.size <= 1

@@ -1,4 +1,4 @@
-import test_tabs { css, open_blank_tab, open_tab, wait }
+import test_tabs { css, open_tab, wait }
 import ./helpers { begin_block, open_in_new_york, preview_at, shown_time, top_spots }
 
 with test_tabs
@@ -78,9 +78,7 @@ test "playing stops when the slider is grabbed, and at the chart's end" {
 }
 
 test "times are in the maker's own zone, across a change of the clocks" {
-  tab = open_blank_tab()
-  tab.set_time_zone("America/New_York")
-  tab.visit("/")
+  tab = open_in_new_york()
   expect shown_time(tab) == "Mon, Mar 1, 4:00 AM"
 
   // The clocks go forward on March 14, so 18 days of 24 hours end at 1:00.

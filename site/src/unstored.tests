@@ -1,5 +1,8 @@
 import test_tabs { BrowserTab, css }
-import ./helpers { Edit, Screen, backup_of, every_screen, expect_in_sight, has_stored_page, make_edit, open_on }
+import ./helpers {
+  backup_of, every_edit, every_screen, expect_in_sight, has_stored_page, make_edit, open_on,
+  with_unstored_change,
+}
 
 with test_tabs
 
@@ -46,7 +49,7 @@ test "a reload asks before it loses a change that wasn't stored, and a backup ha
 
 test "whatever the change, she's warned and asked just if it wasn't stored" {
   set_time_limit(120s)
-  kind = each(Edit.priority, :delete, :reorder, :add, :name, :emoji, :colors, :spots)
+  kind = every_edit()
   is_full = each(true, false)
   tab = open_on(:phone)
   tab.set_storage_full(is_full)
@@ -56,13 +59,6 @@ test "whatever the change, she's warned and asked just if it wasn't stored" {
   if is_full { expect_in_sight(tab, :phone, warning()) } else { expect tab.count(warning()) == 0 }
   tab.reload()
   expect tab.browser_messages().size == if is_full { 1 } else { 0 }
-}
-
-fn with_unstored_change(screen: Screen) -> BrowserTab {
-  tab = open_on(screen)
-  tab.set_storage_full(true)
-  make_edit(tab, :priority)
-  tab
 }
 
 test "the warning and a dialog's buttons are in sight together, whichever dialog it is" {

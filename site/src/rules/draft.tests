@@ -1,4 +1,4 @@
-import ./helpers { day, episode, link }
+import ./helpers { day, episode, link, stack_of }
 
 fn retitled(block: Block, stack: Stack) -> Draft {
   var draft = Draft(Form.of(block), stack)
@@ -8,8 +8,7 @@ fn retitled(block: Block, stack: Stack) -> Draft {
 }
 
 test "each merge takes what the other tab has changed since the last one" {
-  var stack = Stack()
-  stack.put(link(1), day(1))
+  stack = stack_of([link(1)])
   var draft = retitled(link(1), stack)
   draft.merge(Block { ..link(1, ends: 5), title: "Theirs" }, stack)
   expect draft.form == Form { ..Form.of(link(1, ends: 5)), title: "Mine" }
@@ -20,8 +19,7 @@ test "each merge takes what the other tab has changed since the last one" {
 
 test "a withdrawn episode's changes are merged too, and a deleted link's form stays as it is" {
   (block, expected) = each((episode(1), episode(1, ends: 5)), (link(1), link(1)))
-  var stack = Stack()
-  stack.put(block, day(1))
+  var stack = stack_of([block])
   var draft = retitled(block, stack)
   stack.put(Block { ..block, ends: day(5) }, day(1))
   stack.remove(1)

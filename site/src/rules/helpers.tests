@@ -1,6 +1,8 @@
 // Short ways to write the blocks and the dates that tests need.
 import ./block { Block, Id, Priority }
+import ./schedule { Schedule }
 import ./span { Span }
+import ./stack { Stack }
 
 // A page test's clock starts at 9:00 on March 1, 2027, so day 1 is that day's midnight.
 pub fn day(number: Int) -> Moment { Moment.from_seconds(1_803_859_200) + 24h * (number - 1) }
@@ -35,6 +37,19 @@ pub fn episode(number: Int, starts: Int? = none, ends: Int? = none, replaces: Id
     number,
     title: "Episode {number}",
   }
+}
+
+// The blocks are in page order.
+pub fn stack_of(blocks: [Block]) -> Stack {
+  var stack = Stack()
+  for block in reverse blocks { stack.put(block, day(1)) }
+  stack
+}
+
+// The ids of the blocks that are anywhere on the followers' page as a day begins, from the lowest.
+pub fn shown_on(stack: Stack, number: Int) -> List<Id> {
+  lineup = Schedule(stack.blocks, 1).lineup(day(number))
+  (lineup.top + lineup.more + lineup.archive).map(position => stack.blocks[position].id).sorted()
 }
 
 // A block to generate. It has few days and ids to choose from, so that ties and handovers are

@@ -1,15 +1,9 @@
 import messages
 import time
-import ./helpers { Few, SmallPage, day, episode, link, sketched, with_episodes }
+import ./helpers { Few, SmallPage, day, episode, link, shown_on, sketched, stack_of, with_episodes }
 import ./sheet { read_sheet }
 
 with Intl = messages.English { offset: 0h }
-
-fn stack_of(blocks: [Block]) -> Stack {
-  var stack = Stack()
-  for block in reverse blocks { stack.put(block, day(1)) }
-  stack
-}
 
 fn pasted(rows: Str, stack: Stack, choices: Choices = Choices {}) -> Paste {
   Paste(read_sheet("Number,Title,Starts,Address\n{rows}").rows, stack, choices, 100)
@@ -57,11 +51,6 @@ test "a paste isn't saved to a page that has changed" {
 
 data Typed { starts: Few?, has_address: Bool }
 
-fn shown_on(stack: Stack, number: Int) -> List<Block> {
-  lineup = Schedule(stack.blocks, 1).lineup(day(number))
-  (lineup.top + lineup.more + lineup.archive).map(position => stack.blocks[position])
-}
-
 // Some of the rows are new, some are on the page, and one may be withdrawn.
 test "a paste harms no episode, and pasting it again changes nothing" (
   sketches: SmallPage,
@@ -85,10 +74,11 @@ test "a paste harms no episode, and pasting it again changes nothing" (
   expect pasted(rows, before, choices: choices).save_to(edit after)
   expect after.numbers.size == 6 and (not puts_back or after.withdrawn.size == 0)
   for number in 0..=13 {
-    shown = shown_on(after, number)
-    expect shown.all(block => (block.starts else long_ago) <= day(number))
-    expect shown_on(before, number)
-      .all(was => was.kind != :episode or shown.any(it => it.id == was.id))
+    (was_shown, shown) = (shown_on(before, number), shown_on(after, number))
+    expect after.blocks.all(it => not shown.has(it.id) or (it.starts else long_ago) <= day(number))
+    expect before.blocks.all(
+      it => it.kind != :episode or not was_shown.has(it.id) or shown.has(it.id)
+    )
   }
 
   expect pasted(rows, after, choices: choices).obstacle == :no_change

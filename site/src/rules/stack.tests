@@ -1,11 +1,7 @@
-import ./helpers { Few, Sketch, SmallPage, day, episode, link, sketched, with_episodes }
-import ./schedule { Schedule }
-
-fn stack_of(blocks: [Block]) -> Stack {
-  var stack = Stack()
-  for block in reverse blocks { stack.put(block, day(1)) }
-  stack
+import ./helpers {
+  Few, Sketch, SmallPage, day, episode, link, shown_on, sketched, stack_of, with_episodes,
 }
+import ./schedule { Schedule }
 
 fn Stack.ids(self) -> List<Id> { @blocks.map(block => block.id) }
 
@@ -118,20 +114,15 @@ test "an episode that ends before its turn isn't featured when what it waited fo
   expect run_of(stack.blocks[0], stack.blocks).is_empty()
 }
 
-fn Stack.shown_on(self, number: Int) -> List<Id> {
-  lineup = Schedule(@blocks, 1).lineup(day(number))
-  (lineup.top + lineup.more + lineup.archive).map(position => @blocks[position].id).sorted()
-}
-
 test "removing a block never takes another episode off the page" (sketches: List<Sketch>) {
   blocks = sketched(sketches).map(block => Block { ..block, kind: :episode, number: block.id })
   before = stack_of(blocks)
-  shown = List.filled_by(13, number => before.shown_on(number))
+  shown = List.filled_by(13, number => shown_on(before, number))
   for removed in blocks {
     var after = copy before
     after.remove(removed.id)
     for number, ids in shown {
-      expect after.shown_on(number) == ids.filter(id => id != removed.id)
+      expect shown_on(after, number) == ids.filter(id => id != removed.id)
     }
   }
 }
@@ -156,11 +147,12 @@ test "an episode that's in the archive anyway isn't rewritten" {
 // What saving a block should leave, worked out from what visitors see on each day.
 fn after_saving(before: Stack, saved: Block, today: Int) -> List<Block> {
   edited = stack_of(before.blocks.map(block => if block.id == saved.id { saved } else { block }))
-  lost = before.shown_on(today).filter(id => id != saved.id and not edited.shown_on(today).has(id))
+  lost =
+    shown_on(before, today).filter(id => id != saved.id and not shown_on(edited, today).has(id))
   edited.blocks.map(block => {
     if block.kind != :episode or not lost.has(block.id) { return block }
     var came_out = today
-    while before.shown_on(came_out - 1).has(block.id) { came_out -= 1 }
+    while shown_on(before, came_out - 1).has(block.id) { came_out -= 1 }
     Block { ..block, starts: day(came_out), replaces: none }
   })
 }
