@@ -2,7 +2,8 @@
 // Draws pages at random, exports each from the built site, and opens the file in Chromium. What a
 // visitor sees is compared with a plain model of the README's rules, around every date on the page.
 import assert from "node:assert/strict";
-import { exportPage, openBackup, searchFor, until, withBrowser } from "./support/browser.mjs";
+import { until, withBrowser } from "./support/browser.mjs";
+import { exportPage, openBackup, planOf, searchBox, searchFor, windClock } from "./support/marquee.mjs";
 
 const pageCount = 24;
 const priorities = ["urgent", "high", "normal", "low"];
@@ -52,13 +53,10 @@ function drawPage(index) {
   return { blocks: shuffled(blocks), spots: 1 + (index % 5) };
 }
 
-function planOf({ blocks, spots }, id) {
+function backupOf({ blocks, spots }, id) {
   const text = (date) => (date === null ? null : new Date(date).toISOString());
-  const stack = {
-    blocks: blocks.map((block) => ({ ...block, starts: text(block.starts), ends: text(block.ends) })),
-    numbers: blocks.filter(({ number }) => number).map((block) => [block.id, block.number]),
-  };
-  return { id, profile: { name: `Page ${id}` }, spots, stack };
+  const written = blocks.map((block) => ({ ...block, starts: text(block.starts), ends: text(block.ends) }));
+  return planOf(written, { id, profile: { name: `Page ${id}` }, spots });
 }
 
 function model({ blocks, spots }, now) {
@@ -88,29 +86,22 @@ function model({ blocks, spots }, now) {
 }
 
 // Reads the three parts of the page, and looks up every number.
-const seen = (tab) => tab.run(async (numbers) => {
+const seen = (tab) => tab.run(async (searchBox, numbers) => {
   const tiles = (list) => [...document.querySelectorAll(`.followers ${list} a`)]
     .filter((link) => link.checkVisibility())
     .map((link) => [link.querySelector("strong").textContent, link.href]);
   const parts = [".top-spots", ".more-links", ".archive"].map(tiles);
-  const field = document.querySelector(".finder input");
   const found = [];
   for (const number of numbers) {
-    if (field) {
-      field.value = number;
-      field.dispatchEvent(new Event("input", { bubbles: true }));
-
-      // The builder draws in a later frame, and the exported page at once.
-      if (field.closest(".builder")) await new Promise((resolve) => requestAnimationFrame(() => setTimeout(resolve)));
-    }
+    if (steps.has(searchBox)) await steps.fill(searchBox, number);
     found.push(tiles(".found"));
   }
   return { parts, found };
-}, numbers);
+}, searchBox, numbers);
 
 // The preview has no box while there's no episode to find.
 async function answersIn(tab) {
-  const hasBox = await tab.run(() => !!document.querySelector(".finder input"));
+  const hasBox = await tab.has(searchBox);
   const answers = [];
   for (const typed of searches) answers.push(hasBox ? await searchFor(tab, typed) : []);
   return answers;
@@ -128,7 +119,7 @@ await withBrowser(async ({ open, folder, site }) => {
   const filled = [0, 0, 0];
   for (let index = 0; index < pageCount; index += 1) {
     const page = drawPage(index);
-    const plan = planOf(page, index + 1);
+    const plan = backupOf(page, index + 1);
     await openBackup(builder, folder, plan);
     await until(plan.profile.name, () => showsPage(builder, plan.profile.name));
     const check = async (tab, at, what) => {
@@ -142,7 +133,7 @@ await withBrowser(async ({ open, folder, site }) => {
     // The moments come in no order, since a visitor's clock may be set back.
     const visitor = await open(await exportPage(builder, folder), { now, zone: "Asia/Tokyo" });
     for (const at of shuffled(moments)) {
-      await visitor.run((at) => { fakeNow = at; dispatchEvent(new Event("pageshow")); }, at);
+      await windClock(visitor, at);
       await check(visitor, at, "the export");
     }
     await visitor.close();

@@ -2,7 +2,8 @@
 // The preview reads a search by Stet's Unicode tables, and the export by the browser's. This checks
 // that they agree about every character that could be a capital, an accent or a space.
 import assert from "node:assert/strict";
-import { exportPage, openBackup, searchFor, until, withBrowser } from "./support/browser.mjs";
+import { until, withBrowser } from "./support/browser.mjs";
+import { exportPage, openBackup, planOf, searchFor } from "./support/marquee.mjs";
 
 const now = Date.parse("2027-03-01T09:00Z");
 const titleLength = 1000;
@@ -20,9 +21,8 @@ await withBrowser(async ({ open, folder, site }) => {
   const titles = ["Fried rice"];
   for (let at = 0; at < characters.length; at += titleLength) titles.push(`[${characters.slice(at, at + titleLength).join("")}]`);
   const blocks = titles.map((title, index) => ({ id: index + 1, kind: "episode", number: index + 1, title }));
-  const stack = { blocks, numbers: blocks.map(({ id }) => [id, id]) };
-  await openBackup(builder, folder, { id: 1, profile: { name: "Unicode" }, spots: 1, stack });
-  await until("the backup", () => builder.run(() => document.querySelector(".maker").textContent === "Unicode"));
+  await openBackup(builder, folder, planOf(blocks, { profile: { name: "Unicode" }, spots: 1 }));
+  await until("the backup", async () => (await builder.texts(".maker"))[0] === "Unicode");
   const visitor = await open(await exportPage(builder, folder), { now });
 
   // The builder folded the export's titles, so one is only found if the script folds it in the same way.

@@ -1,7 +1,8 @@
 #!/usr/bin/env node
 // Exports the sample from the built site, opens the file in Chromium, and winds its clock forward.
 import assert from "node:assert/strict";
-import { exportPage, until, withBrowser } from "./support/browser.mjs";
+import { until, withBrowser } from "./support/browser.mjs";
+import { exportPage, searchBox, windClock } from "./support/marquee.mjs";
 
 const at = (time) => Date.parse(`2027-${time}Z`);
 
@@ -19,52 +20,40 @@ const changes = [
   ["03-22T00:00", "Recipes by email", "What’s in my kitchen"],
 ];
 
-const texts = (tab, selector) => tab.run((selector) => [...document.querySelectorAll(selector)]
-  .filter((element) => element.checkVisibility())
-  .map((element) => element.textContent), selector);
+const shown = (tab, selector) => tab.texts(selector, { visibleOnly: true });
 
 const appearance = (tab) => tab.run(() => ({
   words: document.querySelector(".followers").innerText,
   links: [...document.querySelectorAll(".followers a")].map((link) => link.href),
 }));
 
-const windClock = (tab, now) => tab.run((now) => {
-  fakeNow = now;
-  dispatchEvent(new Event("pageshow"));
-}, now);
-
 async function followsTheSchedule(builder, visitor) {
   for (const [index, [time, ...top]] of changes.entries()) {
     if (index > 0) {
       await windClock(visitor, at(time) - 1);
-      assert.deepEqual(await texts(visitor, ".top-spots strong"), changes[index - 1].slice(1), `before ${time}`);
+      assert.deepEqual(await shown(visitor, ".top-spots strong"), changes[index - 1].slice(1), `before ${time}`);
       await builder.click("Next change");
     }
     await windClock(visitor, at(time));
-    assert.deepEqual(await texts(visitor, ".top-spots strong"), top, time);
+    assert.deepEqual(await shown(visitor, ".top-spots strong"), top, time);
     assert.deepEqual(await appearance(visitor), await appearance(builder), `the preview at ${time}`);
   }
 }
 
 async function changesWhileOpen(visitor) {
   await windClock(visitor, at("03-10T10:00") - 1);
-  assert.deepEqual(await texts(visitor, ".tile-clock"), ["0d 00h 00m 01s"]);
+  assert.deepEqual(await shown(visitor, ".tile-clock"), ["0d 00h 00m 01s"]);
   await visitor.run(() => { fakeNow += 1; });
-  await until("a tick", async () => (await texts(visitor, ".top-spots strong"))[0] === "Order the cookbook");
+  await until("a tick", async () => (await shown(visitor, ".top-spots strong"))[0] === "Order the cookbook");
 }
 
 async function findsEpisodes(visitor) {
-  const lookUp = (typed) => visitor.run((typed) => {
-    const field = document.querySelector(".finder input");
-    field.value = typed;
-    field.dispatchEvent(new Event("input"));
-  }, typed);
-  const answer = () => texts(visitor, ".found strong, .finder .aside");
+  const answer = () => shown(visitor, ".found strong, .finder .aside");
 
   assert.deepEqual(await answer(), ["Freezer dumplings"]);
-  await lookUp("#41");
+  await visitor.fill(searchBox, "#41");
   assert.deepEqual(await answer(), ["Midnight chili noodles"]);
-  await lookUp("42");
+  await visitor.fill(searchBox, "42");
   assert.deepEqual(await answer(), ["There’s no episode with that number here."]);
   await windClock(visitor, Date.parse("2040-01-01"));
   assert.deepEqual(await answer(), ["One-pan gnocchi"]);

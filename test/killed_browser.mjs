@@ -9,12 +9,12 @@ const now = Date.parse("2027-03-01T09:00Z");
 async function addEpisode(builder, title) {
   await builder.click("Add a block");
   await builder.click("Episode");
-  await builder.run(() => document.querySelector("#field-title").focus());
+  await builder.focus("#field-title");
   await builder.call("Input.insertText", { text: title });
   await builder.click("Save");
 }
 
-const lists = (builder, name) => builder.run((name) => !!document.querySelector(`[aria-label="Edit ${name}"]`), name);
+const lists = (builder, name) => builder.has(`[aria-label="Edit ${name}"]`);
 
 await withBrowser(async ({ open, crash, site }) => {
   let builder = await open(site, { now });

@@ -2,35 +2,21 @@
 // Opens a page with three years of daily episodes in the built site, edits and exports it, and then
 // goes back to a backup that has none of them.
 import assert from "node:assert/strict";
-import { exportPage, openBackup, setStart, until, withBrowser } from "./support/browser.mjs";
+import { timed, until, withBrowser } from "./support/browser.mjs";
+import { episode, exportPage, openBackup, planOf, shownReplaces } from "./support/marquee.mjs";
 
 const count = 1100;
 const day = 86_400_000;
 const now = Date.parse("2027-03-01T09:00Z");
 
 // Episode 1,080 started an hour ago, and each one replaces the one before.
-const blocks = Array.from({ length: count }, (_, index) => count - index).map((number) => ({
-  id: number,
-  kind: "episode",
-  number,
-  title: `Dish ${number}`,
-  address: `https://example.com/${number}`,
+const blocks = Array.from({ length: count }, (_, index) => count - index).map((number) => episode(number, `Dish ${number}`, {
   starts: new Date(now - 3_600_000 + (number - 1080) * day).toISOString(),
   replaces: number > 1 ? number - 1 : null,
 }));
-const plan = { id: 1, profile: {}, spots: 3, stack: { blocks, numbers: blocks.map(({ id }) => [id, id]) } };
+const plan = planOf(blocks);
 
-async function timed(what, step) {
-  const start = performance.now();
-  const result = await step();
-  console.log(`${what}: ${Math.round(performance.now() - start)} ms`);
-  return result;
-}
-
-const summary = (tab) => tab.run(() => [
-  document.querySelector(".top-spots strong")?.textContent,
-  document.querySelectorAll(".archive li").length,
-]);
+const summary = async (tab) => [(await tab.texts(".top-spots strong"))[0], (await tab.texts(".archive li")).length];
 
 await withBrowser(async ({ open, folder, site }) => {
   const builder = await open(site, { now });
@@ -50,8 +36,8 @@ await withBrowser(async ({ open, folder, site }) => {
 
   await builder.click("Add a block");
   await timed("new episode", () => builder.click("Episode"));
-  const replaced = await timed("new start", () => setStart(builder, "2027-03-11T09:00"));
-  assert.equal(replaced, "#1090 Dish 1090");
+  await timed("new start", () => builder.fill("#field-starts", "2027-03-11T09:00"));
+  assert.equal(await shownReplaces(builder), "#1090 Dish 1090");
   await builder.click("Cancel");
 
   const file = await timed("export", () => exportPage(builder, folder));
@@ -59,7 +45,7 @@ await withBrowser(async ({ open, folder, site }) => {
   assert.deepEqual(await summary(visitor), ["Dish 1090", 1089]);
   await visitor.close();
 
-  const notice = () => builder.run(() => document.querySelector("dialog[open]")?.textContent ?? "");
+  const notice = async () => (await builder.texts("dialog[open]"))[0] ?? "";
   await timed("ask", async () => {
     await openBackup(builder, folder, { ...plan, stack: {} });
     await until("the question", notice);

@@ -1,20 +1,14 @@
 #!/usr/bin/env node
 // Searches 2,000 episodes in the preview and in the export, and times each key.
 import assert from "node:assert/strict";
-import { exportPage, openBackup, searchFor, until, withBrowser } from "./support/browser.mjs";
+import { until, withBrowser } from "./support/browser.mjs";
+import { episode, exportPage, openBackup, planOf, searchBox, searchFor } from "./support/marquee.mjs";
 
 const count = 2000;
 const now = Date.parse("2027-03-01T09:00Z");
 
-const blocks = Array.from({ length: count }, (_, index) => index + 1).map((number) => ({
-  id: number,
-  kind: "episode",
-  number,
-  title: `Soup ${number}`,
-  address: `https://example.com/${number}`,
-  ends: "2027-02-01T00:00:00Z",
-}));
-const stack = { blocks, numbers: blocks.map(({ id }) => [id, id]) };
+const blocks = Array.from({ length: count }, (_, index) => index + 1)
+  .map((number) => episode(number, `Soup ${number}`, { ends: "2027-02-01T00:00:00Z" }));
 
 const tenFrom = (highest) => Array.from({ length: 10 }, (_, index) => `#${highest - index}`);
 const cases = [
@@ -27,28 +21,26 @@ const cases = [
 
 // Presses real keys, and returns how long each took to be drawn, in order from the quickest.
 async function timeKeys(tab, text) {
-  await searchFor(tab, "");
-  await tab.run(() => document.querySelector(".finder input").focus());
+  await tab.fill(searchBox, "");
+  await tab.focus(searchBox);
   const times = [];
   for (const key of text) {
     const start = performance.now();
     await tab.call("Input.insertText", { text: key });
-    await tab.run(() => new Promise((resolve) => requestAnimationFrame(() => setTimeout(resolve))));
+    await tab.nextFrame();
     times.push(Math.round(performance.now() - start));
   }
   return times.sort((a, b) => a - b);
 }
 
-const found = (tab) => tab.run(() => [...document.querySelectorAll(".found strong")].map((it) => it.textContent));
-
 await withBrowser(async ({ open, folder, site }) => {
   const builder = await open(site, { now });
-  await openBackup(builder, folder, { id: 1, profile: {}, spots: 3, stack });
-  await until("the backup", () => builder.run((count) => document.querySelectorAll(".archive li").length === count, count));
+  await openBackup(builder, folder, planOf(blocks));
+  await until("the backup", async () => (await builder.texts(".archive li")).length === count);
   const trySearches = async (tab, what) => {
     for (const [typed, expected] of cases) assert.deepEqual(await searchFor(tab, typed), expected, `${typed} in ${what}`);
     console.log(`keys in ${what}: ${(await timeKeys(tab, "soup 1987")).join(", ")} ms`);
-    assert.deepEqual(await found(tab), ["Soup 1987"]);
+    assert.deepEqual(await tab.texts(".found strong"), ["Soup 1987"]);
   };
   await trySearches(builder, "the preview");
 

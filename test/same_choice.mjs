@@ -2,7 +2,8 @@
 // Opens the list under Replaces with real keys, and picks the option that it already shows. A
 // page test's `type` can't do that.
 import assert from "node:assert/strict";
-import { setStart, until, withBrowser } from "./support/browser.mjs";
+import { until, withBrowser } from "./support/browser.mjs";
+import { shownReplaces } from "./support/marquee.mjs";
 
 const keyCodes = { Enter: 13, Escape: 27, " ": 32 };
 
@@ -14,13 +15,19 @@ async function press(tab, key) {
 
 // Opens the list, types a letter or two to find an option in it, and closes it with a key.
 async function useList(tab, letters, closingKey) {
-  const isOpen = () => tab.run(() => document.querySelector(".editor select").matches(":open"));
-  await tab.run(() => document.querySelector(".editor select").focus());
+  const isOpen = () => tab.has(".editor select:open");
+  await tab.focus(".editor select");
   await press(tab, " ");
   await until("the list to open", isOpen);
   for (const text of letters) await tab.call("Input.dispatchKeyEvent", { type: "char", text });
   await press(tab, closingKey);
   await until("the list to close", async () => !(await isOpen()));
+}
+
+async function replacesWithStart(builder, start) {
+  await builder.focus("#field-starts");
+  await builder.fill("#field-starts", start);
+  return shownReplaces(builder);
 }
 
 const cases = [
@@ -36,11 +43,11 @@ await withBrowser(async ({ open, site }) => {
 
     // Looking at the list isn't choosing.
     await useList(builder, "", "Escape");
-    assert.equal(await setStart(builder, "2027-03-08T18:00"), "#42 One-pan gnocchi");
+    assert.equal(await replacesWithStart(builder, "2027-03-08T18:00"), "#42 One-pan gnocchi");
 
-    assert.equal(await setStart(builder, start), suggested);
+    assert.equal(await replacesWithStart(builder, start), suggested);
     await useList(builder, letters, "Enter");
-    assert.equal(await setStart(builder, "2027-03-08T18:00"), suggested);
+    assert.equal(await replacesWithStart(builder, "2027-03-08T18:00"), suggested);
     await builder.click("Cancel");
   }
 });

@@ -1,23 +1,21 @@
 #!/usr/bin/env node
 // Tries the same searches in the builder's preview and in its export, on a small page of episodes.
 import assert from "node:assert/strict";
-import { exportPage, openBackup, searchFor, until, withBrowser } from "./support/browser.mjs";
+import { until, withBrowser } from "./support/browser.mjs";
+import { episode, exportPage, openBackup, planOf, searchFor } from "./support/marquee.mjs";
 
 const now = Date.parse("2027-03-01T09:00Z");
 
-const episode = (number, title, fields = { ends: "2027-02-01T00:00:00Z" }) => (
-  { id: number, kind: "episode", number, title, address: `https://example.com/${number}`, ...fields }
-);
+const ended = { ends: "2027-02-01T00:00:00Z" };
 const blocks = [
   { id: 1, kind: "link", title: "Dumpling shop", address: "https://example.com/shop" },
-  episode(21, "12 dumpling folds"),
-  episode(3, "Pork dumplings"),
+  episode(21, "12 dumpling folds", ended),
+  episode(3, "Pork dumplings", ended),
   episode(50, "Rice dumplings", { starts: "2027-02-22T18:00:00Z", ends: "2027-03-05T18:00:00Z" }),
-  { ...episode(30, "Mac & cheese (vegan)"), note: "Better than rice" },
-  episode(7, "Phở bò"),
-  episode(12, "Grandma’s fried rice"),
+  episode(30, "Mac & cheese (vegan)", { ...ended, note: "Better than rice" }),
+  episode(7, "Phở bò", ended),
+  episode(12, "Grandma’s fried rice", ended),
 ];
-const numbers = blocks.filter(({ number }) => number).map(({ id }) => [id, id]);
 
 const offer = ["Try the newest one", "Rice dumplings"];
 const noWords = ["There’s no episode with those words here.", ...offer];
@@ -68,7 +66,7 @@ const box = (tab) => tab.run(() => {
 
 await withBrowser(async ({ open, folder, site }) => {
   const builder = await open(site, { now });
-  await openBackup(builder, folder, { id: 1, profile: {}, spots: 3, stack: { blocks, numbers } });
+  await openBackup(builder, folder, planOf(blocks));
   await until("the backup", async () => (await parts(builder))[0].includes("Dumpling shop"));
   const visitor = await open(await exportPage(builder, folder), { now });
   const tabs = Object.entries({ "the preview": builder, "the export": visitor });
@@ -81,8 +79,8 @@ await withBrowser(async ({ open, folder, site }) => {
     assert.deepEqual(await searchFor(tab, "pork"), ["#3"]);
   }
 
-  await builder.run(() => document.querySelector("[role=switch]").click());
-  await until("the finished blocks", () => builder.run(() => !!document.querySelector("[aria-label^='Edit #3 ']")));
+  await builder.toggle("[role=switch]");
+  await until("the finished blocks", () => builder.has("[aria-label^='Edit #3 ']"));
   await builder.click("Edit #3 Pork dumplings");
   await builder.click("Withdraw");
   assert.deepEqual(await searchFor(builder, "pork"), noWords);

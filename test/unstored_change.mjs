@@ -9,15 +9,11 @@ const blocksStorage = { profile: { default_content_setting_values: { cookies: 2 
 
 async function retitle(tab, title, newTitle) {
   await tab.click(`Edit ${title}`);
-  await tab.run((newTitle) => {
-    const field = document.querySelector("#field-title");
-    field.value = newTitle;
-    field.dispatchEvent(new Event("input", { bubbles: true }));
-  }, newTitle);
+  await tab.fill("#field-title", newTitle);
   await tab.click("Save");
 }
 
-const lastTitle = (tab) => tab.run(() => [...document.querySelectorAll("button.name")].at(-1).textContent);
+const lastTitle = async (tab) => (await tab.texts("button.name")).at(-1);
 
 const warningsInSight = (tab) => tab.run(() => [...document.querySelectorAll(".alert")].filter((alert) => {
   const { left, top, width, height } = alert.getBoundingClientRect();

@@ -1,4 +1,5 @@
 // Just enough of Chromium's DevTools protocol to drive the built site and the page that it exports.
+// The steps that are about Marquee's own controls are in marquee.mjs.
 import { spawn, spawnSync } from "node:child_process";
 import fs from "node:fs";
 import http from "node:http";
@@ -48,6 +49,60 @@ export async function until(what, check) {
   throw new Error(`Gave up waiting for ${what}.`);
 }
 
+// Takes a step, and prints how long it took.
+export async function timed(what, step) {
+  const start = performance.now();
+  const result = await step();
+  console.log(`${what}: ${Math.round(performance.now() - start)} ms`);
+  return result;
+}
+
+// These run in the page. A tab has a method for each, and code that's given to its `run` can call
+// them as `steps.fill` and so on, which is quicker for many in a row.
+const steps = {
+  nextFrame() {
+    return new Promise((resolve) => requestAnimationFrame(() => setTimeout(resolve)));
+  },
+
+  focus(selector) {
+    document.querySelector(selector).focus();
+  },
+
+  // Presses the button that has this label.
+  async click(label) {
+    const buttons = [...document.querySelectorAll("button")];
+    buttons.find((button) => (button.ariaLabel ?? button.textContent) === label).click();
+    await steps.nextFrame();
+  },
+
+  // Presses a checkbox, a radio button or a switch.
+  async toggle(selector) {
+    steps.focus(selector);
+    document.querySelector(selector).click();
+    await steps.nextFrame();
+  },
+
+  // This leaves the focus where it is.
+  async fill(selector, value) {
+    const field = document.querySelector(selector);
+    field.value = value;
+    field.dispatchEvent(new Event("input", { bubbles: true }));
+
+    // The builder draws in a later frame, and the exported page at once.
+    if (field.closest(".builder")) await steps.nextFrame();
+  },
+
+  has(selector) {
+    return document.querySelector(selector) !== null;
+  },
+
+  texts(selector, { visibleOnly = false } = {}) {
+    return [...document.querySelectorAll(selector)]
+      .filter((element) => !visibleOnly || element.checkVisibility())
+      .map((element) => element.textContent);
+  },
+};
+
 // Opens a tab whose clock stands still at `now`, until the test assigns to the page's `fakeNow`.
 async function openTab(send, url, { now, zone = "UTC" }) {
   const { targetId } = await send("Target.createTarget", { url: "about:blank", newWindow: true });
@@ -64,15 +119,13 @@ async function openTab(send, url, { now, zone = "UTC" }) {
   await call("Emulation.setTimezoneOverride", { timezoneId: zone });
   await call("Emulation.setDeviceMetricsOverride", { width: 1280, height: 800, deviceScaleFactor: 1, mobile: false });
   await call("Page.addScriptToEvaluateOnNewDocument", { source: `fakeNow = ${now}; Date.now = () => fakeNow` });
+  await call("Page.addScriptToEvaluateOnNewDocument", { source: `steps = { ${Object.values(steps).join(", ")} }` });
   await call("Page.navigate", { url });
   await until("the page", () => run(() => document.readyState === "complete" && !!document.querySelector(".followers")));
 
-  const click = (label) => run(async (label) => {
-    const buttons = [...document.querySelectorAll("button")];
-    buttons.find((button) => (button.ariaLabel ?? button.textContent) === label).click();
-    await new Promise((resolve) => requestAnimationFrame(() => setTimeout(resolve)));
-  }, label);
-  return { call, run, click, close: () => send("Target.closeTarget", { targetId }) };
+  const tab = { call, run, close: () => send("Target.closeTarget", { targetId }) };
+  for (const name of Object.keys(steps)) tab[name] = (...values) => run(`steps.${name}`, ...values);
+  return tab;
 }
 
 function startChromium(folder) {
@@ -116,24 +169,6 @@ export async function withBrowser(test, preferences = {}) {
   }
 }
 
-// Gives the builder a plan, as a backup. It may still be reading that when this returns.
-export async function openBackup(builder, folder, plan) {
-  const file = `${folder}/backup-${plan.id}.json`;
-  fs.writeFileSync(file, JSON.stringify(plan));
-  await builder.click("Backups and more");
-  const { result } = await builder.call("Runtime.evaluate", { expression: "document.querySelector('[type=file]')" });
-  await builder.call("DOM.setFileInputFiles", { objectId: result.objectId, files: [file] });
-}
-
-// Exports the builder's page, and returns the file's address.
-export async function exportPage(builder, folder) {
-  fs.rmSync(`${folder}/index.html`, { force: true });
-  await builder.click("Export");
-  await builder.click("Download index.html");
-  await until("the download", () => fs.existsSync(`${folder}/index.html`));
-  return `file://${folder}/index.html`;
-}
-
 // Reloads, and stays if the browser asks first. Returns whether it asked, which it only does once
 // the page has been used.
 export async function asksBeforeReload(tab) {
@@ -152,29 +187,3 @@ export async function asksBeforeReload(tab) {
   await reloading;
   return hasAsked;
 }
-
-// Enters a date in the editor, and returns what Replaces then shows.
-export const setDate = (tab, selector, value) => tab.run(async (selector, value) => {
-  const field = document.querySelector(selector);
-  field.focus();
-  field.value = value;
-  field.dispatchEvent(new Event("input", { bubbles: true }));
-  await new Promise((resolve) => requestAnimationFrame(() => setTimeout(resolve)));
-  return document.querySelector(".editor option:checked").textContent;
-}, selector, value);
-
-export const setStart = (tab, value) => setDate(tab, ".editor [type=datetime-local]", value);
-
-// Types in the followers' search box, and returns the lines that show under it. A match is its number,
-// and the episode that's offered is its title.
-export const searchFor = (tab, typed) => tab.run(async (typed) => {
-  const field = document.querySelector(".finder input");
-  field.value = typed;
-  field.dispatchEvent(new Event("input", { bubbles: true }));
-
-  // The builder draws in a later frame, and the exported page at once.
-  if (field.closest(".builder")) await new Promise((resolve) => requestAnimationFrame(() => setTimeout(resolve)));
-  return [...document.querySelectorAll(".found small, .finder p, .offer :is(h2, h3, strong)")]
-    .filter((line) => line.checkVisibility())
-    .map((line) => (line.closest(".found") ? line.textContent.replace("Episode ", "#") : line.textContent));
-}, typed);
